@@ -1,0 +1,25 @@
+test "a replacement isn't escaped again" {
+  escapes = replacing([("<", "&lt;"), ("&", "&amp;")])
+  expect escape("é<&lt;", escapes, starts_line: false) == "é&lt;&amp;lt;"
+}
+
+test "the first escape that applies wins" {
+  escapes = replacing([("*/", "1"), ("*", "2")])
+  expect escape("**/*", escapes, starts_line: false) == "212"
+}
+
+test "text with no replacement is refused" {
+  expect escape("a */", refusing(["*/"]), starts_line: false) is none
+  expect escape("a * /", refusing(["*/"]), starts_line: false) == "a * /"
+}
+
+test "a line starts after its indent, whatever spaces that's made of" {
+  escapes = replacing([("@", "!")], at: :line_start)
+  expect escape(" \t\u{a0}@@ @", escapes, starts_line: true) == " \t\u{a0}!@ @"
+  expect escape("@a", escapes, starts_line: false) == "@a"
+}
+
+test "an escape can be limited to either end of a word" {
+  escapes = replacing([("@", "!")], at: :word_start) + replacing([("_", "?")], at: :word_end)
+  expect escape("@a b@c @d_e_, f_", escapes, starts_line: false) == "!a b@c !d_e?, f?"
+}
