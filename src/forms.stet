@@ -1,0 +1,102 @@
+// Puts finished lines inside a language's comment markers, if they're safe there.
+
+import ./characters
+import ./escaping { Escape, Pattern }
+
+// The text that opens or closes a comment, with any space that pads it, such as "/// " or " */".
+pub type Marker = Text where it.trim().size > 0
+
+pub type Shape =
+  | lines(prefix: Marker)                             // Each line is a comment of its own.
+  | block(open: Marker, prefix: Text, close: Marker)  // The two ends each get a line.
+  // This is only used if all of the comment fits on a line.
+  | one_line(open: Marker, close: Marker)
+
+// One way to write a comment in a language.
+pub data Form {
+  shape: Shape,
+
+  // These are applied to each finished line, as a Python string needs its backslashes doubled.
+  escapes: List<Escape> = [],
+
+  // What can't be inside the comment, apart from its closing marker. If comments nest, list the
+  // opening marker.
+  forbidden: List<Pattern> = [],
+
+  // What joins a line to the next if the line ends with it, as a backslash does in C.
+  line_joiners: List<Pattern> = [],
+}
+
+// Returns the comment, with each line indented and ended, or none if this form can't hold the
+// lines.
+pub fn Form.enclose(self, lines: [Text], indent: Str) -> Text? {
+  claim if result is some(comment) { @is_sealed(comment) }
+
+  var escaped = List<Text>()
+  for line in lines {
+    escaped.push(try escaping.escape(line, @escapes, starts_line: true))
+  }
+
+  // An empty line gives a joiner something to swallow other than the code after the comment.
+  if escaped.last() is some(last) and @ends_with_joiner(last) { escaped.push("") }
+
+  comment = match @shape {
+    :lines(prefix) => prefix_lines(escaped, indent + prefix)
+    :block(open, prefix, close) =>
+      "{indent}{open}\n{prefix_lines(escaped, indent + prefix)}{indent}{close}\n"
+    :one_line(open, close) => {
+      [line] = escaped else return none
+      "{indent}{open}{line}{close}\n"
+    }
+  }
+
+  if @is_sealed(comment) { comment } else { none }
+}
+
+fn prefix_lines(lines: [Text], prefix: Str) -> Text {
+  var text = ""
+  for line in lines {
+    text.add(if line.is_empty() { prefix.trim_end() } else { prefix })
+    text.add(line)
+    text.push('\n')
+  }
+
+  text
+}
+
+fn Form.ends_with_joiner(self, line: Str) -> Bool {
+  @line_joiners.any(joiner => line.ends_with(joiner))
+}
+
+// Whether a compiler would read all of this text as a comment, and nothing after it. This looks at
+// the finished text, so it also sees a marker that's formed where content meets the markup.
+pub fn Form.is_sealed(self, comment: Str) -> Bool {
+  text = comment.strip_suffix("\n") else return false
+  if text.chars.any(char => char != '\n' and characters.is_line_break(char)) { return false }
+  inside = match @shape {
+    :lines(prefix) => {
+      if not text.split('\n').all(line => line.trim_start().starts_with(prefix.trim())) {
+        return false
+      }
+
+      text
+    }
+    :block(open, _, close) | :one_line(open, close) =>
+      between(text.trim(), open.trim(), close.trim()) else return false
+  }
+
+  not @ends_with_joiner(inside) and not @forbidden.any(each => inside.contains(each))
+}
+
+// Returns what's between the markers, unless the closing one also comes sooner.
+fn between(text: Str, open: Str, close: Str) -> Str? {
+  inside = try (try text.strip_prefix(open)).strip_suffix(close)
+
+  // The closing marker may begin inside the opening one, as it does in "/**/".
+  start = max(open.size - close.size + 1, 0)
+  if text.bytes[start..].find_bytes(close) == text.size - close.size - start {
+    inside
+  } else {
+    none
+  }
+}
