@@ -1,0 +1,72 @@
+// What a caller says about a declaration: its signature and its documentation.
+
+pub data Parameter {
+  // An empty name is for a parameter that has none. It keeps its position, and isn't documented.
+  name: Text,
+  type_name: Text = "",
+}
+
+pub data Signature {
+  type_parameters: List<Text> = [],
+  parameters: List<Parameter> = [],
+
+  // The type of the result, which may be "" if it isn't known, or none if nothing is returned.
+  returns: Text? = none,
+
+  // The errors that it's declared to throw.
+  errors: List<Text> = [],
+}
+
+// Each text here is prose: plain words, with `code` between backticks and a blank line between
+// paragraphs. A blank one counts as missing.
+pub data Docs {
+  summary: Text = "",
+  details: Text = "",
+  type_parameters: Map<Text, Text> = Map(),
+  parameters: Map<Text, Text> = Map(),
+  returns: Text = "",
+  errors: Map<Text, Text> = Map(),
+  deprecation: Text = "",
+}
+
+// A kind of documentation, which has one section in a comment.
+pub type Part = summary | details | type_parameters | parameters | returns | errors | deprecation
+
+// One thing that can be documented.
+pub type Topic =
+  | summary
+  | details
+  | type_parameter(Text)
+  | parameter(Text)
+  | returns
+  | error(Text)
+  | deprecation
+
+Topic is Shown {
+  fn text(self) -> Text {
+    match self {
+      :summary => "the summary"
+      :details => "the detailed description"
+      :type_parameter(name) => "type parameter {name}"
+      :parameter(name) => "parameter {name}"
+      :returns => "the result"
+      :error(name) => "error {name}"
+      :deprecation => "the deprecation"
+    }
+  }
+}
+
+// Returns what's written about a topic, which is empty if nothing is.
+pub fn Docs.prose(self, topic: Topic) -> Str {
+  match topic {
+    :summary => @summary
+    :details => @details
+    :type_parameter(name) => @type_parameters.get(name) else ""
+    :parameter(name) => @parameters.get(name) else ""
+    :returns => @returns
+    :error(name) => @errors.get(name) else ""
+    :deprecation => @deprecation
+  }
+}
+
+pub fn Docs.covers(self, topic: Topic) -> Bool { not @prose(topic).is_blank() }

@@ -1,0 +1,69 @@
+// Checks documentation against a signature, and decides what the comment has and in what order.
+
+import ./declarations { Docs, Part, Signature, Topic }
+import ./reports { Warning }
+
+// One item in a section of the comment.
+pub data Entry { topic: Topic, name: Text = "", type_name: Text = "" }
+
+// Returns a section's entries in order, leaving out those that nothing is written about.
+pub fn entries(part: Part, signature: Signature, docs: Docs) -> List<Entry> {
+  possible_entries(part, signature, docs).filter(entry => docs.covers(entry.topic))
+}
+
+fn possible_entries(part: Part, signature: Signature, docs: Docs) -> List<Entry> {
+  match part {
+    :summary => [Entry { topic: :summary }]
+    :details => [Entry { topic: :details }]
+    :type_parameters =>
+      signature.type_parameters.map(name => Entry { topic: :type_parameter(name), name })
+    :parameters => signature.parameters.filter(each => not each.name.is_empty()).map(each => Entry {
+      topic: :parameter(each.name),
+      name: each.name,
+      type_name: each.type_name,
+    })
+    :returns => if signature.returns is some(type_name) {
+      [Entry { topic: :returns, type_name }]
+    } else {
+      []
+    }
+    :errors => error_names(signature, docs).map(name => Entry { topic: :error(name), name })
+    :deprecation => [Entry { topic: :deprecation }]
+  }
+}
+
+// Most languages let a function throw what it doesn't declare, so those errors follow the others.
+fn error_names(signature: Signature, docs: Docs) -> List<Text> {
+  Set.of(signature.errors + docs.errors.keys()).keys()
+}
+
+// Warns of each part of the signature that has no documentation.
+pub fn missing(signature: Signature, docs: Docs) -> List<Warning> {
+  required = possible_entries(:summary, signature, docs)
+    + possible_entries(:type_parameters, signature, docs)
+    + possible_entries(:parameters, signature, docs)
+    + possible_entries(:returns, signature, docs)
+    + possible_entries(:errors, signature, docs)
+
+  required
+    .filter(entry => not docs.covers(entry.topic))
+    .map(entry => Warning.undocumented(entry.topic))
+}
+
+// Warns of documentation for something that the signature doesn't have.
+pub fn unmatched(signature: Signature, docs: Docs) -> List<Warning> {
+  type_parameters = Set.of(signature.type_parameters)
+  parameters = Set.of(signature.parameters.map(parameter => parameter.name))
+
+  var topics = List<Topic>()
+  for name, _ in docs.type_parameters {
+    if not type_parameters.has(name) { topics.push(:type_parameter(name)) }
+  }
+
+  for name, _ in docs.parameters {
+    if name.is_empty() or not parameters.has(name) { topics.push(:parameter(name)) }
+  }
+
+  if signature.returns is none { topics.push(:returns) }
+  topics.filter(topic => docs.covers(topic)).map(topic => Warning.not_in_signature(topic))
+}
