@@ -17,6 +17,8 @@ pub data Signature {
   errors: List<Text> = [],
 }
 
+pub fn Signature.parameter_names(self) -> List<Text> { @parameters.map(each => each.name) }
+
 // Each text here is prose: plain words, with `code` between backticks and a blank line between
 // paragraphs. A blank one counts as missing.
 pub data Docs {

@@ -53,7 +53,7 @@ pub fn missing(signature: Signature, docs: Docs) -> List<Warning> {
 // Warns of documentation for something that the signature doesn't have.
 pub fn unmatched(signature: Signature, docs: Docs) -> List<Warning> {
   type_parameters = Set.of(signature.type_parameters)
-  parameters = Set.of(signature.parameters.map(parameter => parameter.name))
+  parameters = Set.of(signature.parameter_names())
 
   var topics = List<Topic>()
   for name, _ in docs.type_parameters {

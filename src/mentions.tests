@@ -1,0 +1,44 @@
+import ./helpers { taking }
+
+fn rename(text: Str, old_names: [Text], new_names: [Text]) -> Renamed {
+  Renaming(taking(old_names), taking(new_names)).apply(text)
+}
+
+test "two parameters can swap names" {
+  expect rename("`a` to `b`.\n\n`a - b`", ["a", "b"], ["b", "a"])
+    == Renamed { text: "`b` to `a`.\n\n`b - a`" }
+}
+
+test "only a whole name is a mention" {
+  expect rename("`n + n2 + _n + né + f(n)`", ["n"], ["count"])
+    == Renamed { text: "`count + n2 + _n + né + f(count)`" }
+}
+
+test "a range or a spread has mentions, and a name needn't be a word" {
+  expect rename("`0..n` `...n` `*args`", ["n", "*args"], ["k", "*rest"])
+    == Renamed { text: "`0..k` `...k` `*rest`" }
+}
+
+test "a bare word, a member and a string are left alone, and reported" {
+  text = each("the size", "`list.size`", "`List::size`", "`p->size`", "`f(\"size\")`", "`'size'`")
+  expect rename(text, ["size"], ["n"]) == Renamed { text, doubtful: Set.of(["size"]) }
+}
+
+test "a name that hasn't changed isn't reported" {
+  expect rename("a `a`", ["a"], ["a"]) == Renamed { text: "a `a`" }
+}
+
+test "code that only now looks like a parameter is reported" {
+  expect rename("`n` is under `limit`", ["n"], ["limit"])
+    == Renamed { text: "`limit` is under `limit`", doubtful: Set.of(["limit"]) }
+}
+
+test "a mention of a parameter that's gone or unnamed is reported" {
+  expect rename("`a` `b` `c`", ["a", "b", "c"], ["c", ""]).dropped == Set.of(["b", "c"])
+}
+
+test "type parameters are matched by their own positions" {
+  ancestor = Signature { ..taking(["item"]), type_parameters: ["T"] }
+  heir = Signature { ..taking(["value"]), type_parameters: ["V"] }
+  expect Renaming(ancestor, heir).apply("`item: List<T>`").text == "`value: List<V>`"
+}
