@@ -1,10 +1,20 @@
 // What a caller says about a declaration: its signature and its documentation.
 
+pub data Declaration {
+  signature: Signature = Signature {},
+  docs: Docs = Docs {},
+
+  // The declarations that this one implements or overrides, which supply what its docs lack.
+  implements: List<Declaration> = [],
+}
+
 pub data Parameter {
   // An empty name is for a parameter that has none. It keeps its position, and isn't documented.
   name: Text,
   type_name: Text = "",
 }
+
+pub fn Parameter.is_named(self) -> Bool { not @name.is_empty() }
 
 pub data Signature {
   type_parameters: List<Text> = [],
@@ -72,3 +82,15 @@ pub fn Docs.prose(self, topic: Topic) -> Str {
 }
 
 pub fn Docs.covers(self, topic: Topic) -> Bool { not @prose(topic).is_blank() }
+
+pub fn Docs.write(edit self, topic: Topic, take text: Text) {
+  match topic {
+    :summary => @summary = text
+    :details => @details = text
+    :type_parameter(name) => @type_parameters[name] = text
+    :parameter(name) => @parameters[name] = text
+    :returns => @returns = text
+    :error(name) => @errors[name] = text
+    :deprecation => @deprecation = text
+  }
+}

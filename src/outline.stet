@@ -17,7 +17,7 @@ fn possible_entries(part: Part, signature: Signature, docs: Docs) -> List<Entry>
     :details => [Entry { topic: :details }]
     :type_parameters =>
       signature.type_parameters.map(name => Entry { topic: :type_parameter(name), name })
-    :parameters => signature.parameters.filter(each => not each.name.is_empty()).map(each => Entry {
+    :parameters => signature.parameters.filter(each => each.is_named()).map(each => Entry {
       topic: :parameter(each.name),
       name: each.name,
       type_name: each.type_name,

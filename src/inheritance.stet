@@ -1,0 +1,71 @@
+// Fills the gaps in a declaration's documentation from the declarations that it implements.
+
+import ./declarations { Declaration, Docs, Signature, Topic }
+import ./mentions { Renaming }
+import ./reports { Warning }
+
+pub data Completed { docs: Docs, warnings: List<Warning> = [] }
+
+pub fn complete(heir: Declaration) -> Completed {
+  var completed = Completed { docs: heir.docs }
+  for ancestor in ancestors(heir) {
+    completed.inherit(ancestor.signature, ancestor.docs, heir.signature)
+  }
+
+  completed
+}
+
+type Ancestor { signature: read Signature, docs: read Docs, implements: [Declaration] }
+
+// Lists the nearest first, and those that are equally near in the order that they're given.
+fn ancestors(heir: Declaration) -> List<Ancestor> {
+  var found = List<Ancestor>(), next = 0, parents = heir.implements[..]
+  loop {
+    for parent in parents {
+      found.push(Ancestor {
+        signature: parent.signature,
+        docs: parent.docs,
+        implements: parent.implements,
+      })
+    }
+
+    if next == found.size { return found }
+    parents = found[next].implements
+    next += 1
+  }
+}
+
+fn Completed.inherit(edit self, ancestor: Signature, offered: Docs, heir: Signature) {
+  renaming = Renaming(ancestor, heir)
+  for (theirs, ours) in matching_topics(ancestor, heir) {
+    if @docs.covers(ours) or not offered.covers(theirs) { continue }
+    renamed = renaming.apply(offered.prose(theirs))
+    if renamed.dropped.is_empty() {
+      @docs.write(ours, renamed.text)
+      for name in renamed.doubtful { @warnings.push(:doubtful_name(ours, name)) }
+    } else {
+      for name in renamed.dropped { @warnings.push(:not_inherited(ours, name)) }
+    }
+  }
+}
+
+// Pairs each of the ancestor's topics that can be inherited with the heir's. A deprecation isn't
+// one, and nor is an error that the heir doesn't declare, since neither need be true of the heir.
+fn matching_topics(ancestor: Signature, heir: Signature) -> List<(Topic, Topic)> {
+  var pairs: List<(Topic, Topic)> = [(:summary, :summary), (:details, :details)]
+  for position, ours in heir.type_parameters {
+    if ancestor.type_parameters.get(position) is some(theirs) {
+      pairs.push((:type_parameter(theirs), :type_parameter(ours)))
+    }
+  }
+
+  for position, ours in heir.parameters {
+    if ancestor.parameters.get(position) is some(theirs) and theirs.is_named() and ours.is_named() {
+      pairs.push((:parameter(theirs.name), :parameter(ours.name)))
+    }
+  }
+
+  if ancestor.returns is not none and heir.returns is not none { pairs.push((:returns, :returns)) }
+  for name in heir.errors { pairs.push((:error(name), :error(name))) }
+  pairs
+}
