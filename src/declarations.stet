@@ -14,7 +14,7 @@ pub data Parameter {
   type_name: Text = "",
 }
 
-pub fn Parameter.is_named(self) -> Bool { not @name.is_empty() }
+internal fn Parameter.is_named(self) -> Bool { not @name.is_empty() }
 
 pub data Signature {
   type_parameters: List<Text> = [],
@@ -27,7 +27,7 @@ pub data Signature {
   errors: List<Text> = [],
 }
 
-pub fn Signature.parameter_names(self) -> List<Text> { @parameters.map(each => each.name) }
+internal fn Signature.parameter_names(self) -> List<Text> { @parameters.map(each => each.name) }
 
 // Each text here is prose: plain words, with `code` between backticks and a blank line between
 // paragraphs. A blank one counts as missing.
@@ -69,7 +69,7 @@ Topic is Shown {
 }
 
 // Returns what's written about a topic, which is empty if nothing is.
-pub fn Docs.prose(self, topic: Topic) -> Str {
+internal fn Docs.prose(self, topic: Topic) -> Str {
   match topic {
     :summary => @summary
     :details => @details
@@ -81,9 +81,9 @@ pub fn Docs.prose(self, topic: Topic) -> Str {
   }
 }
 
-pub fn Docs.covers(self, topic: Topic) -> Bool { not @prose(topic).is_blank() }
+internal fn Docs.covers(self, topic: Topic) -> Bool { not @prose(topic).is_blank() }
 
-pub fn Docs.write(edit self, topic: Topic, take text: Text) {
+internal fn Docs.write(edit self, topic: Topic, take text: Text) {
   match topic {
     :summary => @summary = text
     :details => @details = text

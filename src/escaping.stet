@@ -13,16 +13,6 @@ pub data Escape { text: Pattern, replacement: Text? = none, at: Position = :anyw
 
 pub type Pattern = Text where it.size > 0
 
-// Makes an escape from each pair of a text and its replacement.
-pub fn replacing(pairs: [(Pattern, Text)], at: Position = :anywhere) -> List<Escape> {
-  pairs.map(((text, replacement)) => Escape { text, replacement, at })
-}
-
-// Makes escapes for texts that there's no way to write.
-pub fn refusing(texts: [Pattern], at: Position = :anywhere) -> List<Escape> {
-  texts.map(text => Escape { text, at })
-}
-
 // Where the scan of a text has got to.
 type Place = line_start | word_start | inside_word
 

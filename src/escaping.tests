@@ -1,3 +1,5 @@
+import ../conventions { refusing, replacing }
+
 test "a replacement isn't escaped again" {
   escapes = replacing([("<", "&lt;"), ("&", "&amp;")])
   expect escape("é<&lt;", escapes, starts_line: false) == "é&lt;&amp;lt;"

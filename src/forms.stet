@@ -29,7 +29,7 @@ pub data Form {
 
 // Returns the comment, with each line indented and ended, or none if this form can't hold the
 // lines.
-pub fn Form.enclose(self, lines: [Text], indent: Str) -> Text? {
+internal fn Form.enclose(self, lines: [Text], indent: Str) -> Text? {
   claim if result is some(comment) { @is_sealed(comment) }
 
   var escaped = List<Text>()
@@ -53,6 +53,15 @@ pub fn Form.enclose(self, lines: [Text], indent: Str) -> Text? {
   if @is_sealed(comment) { comment } else { none }
 }
 
+// Returns the markers that share a line with the content, and so take up some of its width.
+internal fn Shape.margins(self) -> Text {
+  match self {
+    :lines(prefix) => prefix
+    :block(_, prefix, _) => prefix
+    :one_line(open, close) => open + close
+  }
+}
+
 fn prefix_lines(lines: [Text], prefix: Str) -> Text {
   var text = ""
   for line in lines {
@@ -70,7 +79,7 @@ fn Form.ends_with_joiner(self, line: Str) -> Bool {
 
 // Whether a compiler would read all of this text as a comment, and nothing after it. This looks at
 // the finished text, so it also sees a marker that's formed where content meets the markup.
-pub fn Form.is_sealed(self, comment: Str) -> Bool {
+internal fn Form.is_sealed(self, comment: Str) -> Bool {
   text = comment.strip_suffix("\n") else return false
   if text.chars.any(char => char != '\n' and characters.is_line_break(char)) { return false }
   inside = match @shape {

@@ -1,3 +1,5 @@
+import ../conventions { replacing }
+
 const starred = Form { shape: :block("/**", " * ", " */") }
 const short = Form { shape: :one_line("/**", "*/") }
 const slashes = Form { shape: :lines("/// "), line_joiners: [`\`] }
@@ -30,12 +32,12 @@ test "a last line can't join itself to what follows" {
 }
 
 test "a form's own escapes can make content safe" {
-  form = Form { ..starred, escapes: escaping.replacing([("*/", `*\/`)]) }
+  form = Form { ..starred, escapes: replacing([("*/", `*\/`)]) }
   expect form.enclose(["**//"], "") == "/**\n * **\\//\n */\n"
 }
 
 test "an escape that makes a new marker is refused" {
-  form = Form { ..starred, escapes: escaping.replacing([("*/", "")]) }
+  form = Form { ..starred, escapes: replacing([("*/", "")]) }
   expect form.enclose(["**//"], "") is none
 }
 

@@ -11,12 +11,8 @@ import ./wrapping { Word }
 pub data Wrapper { open: Text = "", close: Text = "" }
 
 // Fills in the placeholders, in one pass so that a value is never taken for another.
-pub fn Wrapper.fill(self, values: [(Text, Text)]) -> Wrapper {
+internal fn Wrapper.fill(self, values: [(Text, Text)]) -> Wrapper {
   Wrapper { open: fill(@open, values), close: fill(@close, values) }
-}
-
-pub fn Wrapper.has_placeholder(self, name: Str) -> Bool {
-  @open.contains("${name}") or @close.contains("${name}")
 }
 
 fn fill(template: Str, values: [(Text, Text)]) -> Text {
@@ -40,7 +36,7 @@ pub data ProseStyle {
 
   // This goes between code and any text that touches it, apart from ordinary punctuation.
   code_gap: Text = "",
-}
+} where escapes.all(escape => not escape.text.has(' ') and not escape.text.has('\t'))
 
 // Escapes content, which has to be within one line. Returns none if it can't be written.
 pub fn escape_content(text: Str, escapes: [Escape], starts_line: Bool = false) -> Text? {
@@ -51,7 +47,7 @@ pub fn escape_content(text: Str, escapes: [Escape], starts_line: Bool = false) -
 type Piece = plain(Text) | quoted(Text)
 
 // Returns a paragraph's words in this style, or none if one of them can't be written.
-pub fn ProseStyle.words(self, paragraph: Str, signature: Signature) -> List<Word>? {
+internal fn ProseStyle.words(self, paragraph: Str, signature: Signature) -> List<Word>? {
   var words = List<Word>()
   for pieces in @split_words(paragraph, signature) {
     text = try @spell(pieces, starts_line: false)

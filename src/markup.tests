@@ -1,4 +1,4 @@
-import ./escaping { refusing, replacing }
+import ../conventions { refusing, replacing }
 import ./helpers { taking }
 
 const html = ProseStyle {

@@ -1,7 +1,27 @@
 // Checks documentation against a signature, and decides what the comment has and in what order.
 
 import ./declarations { Docs, Part, Signature, Topic }
-import ./reports { Warning }
+import ./reports { Problem, Warning }
+
+pub fn check_names(signature: Signature, docs: Docs) {
+  check_list(signature.type_parameters)
+  check_list(signature.parameter_names().filter(name => not name.is_empty()))
+  for name in error_names(signature, docs) {
+    if name.is_blank() { fail Problem.bad_name(name) }
+  }
+}
+
+fn check_list(names: [Text]) {
+  var seen = Set<Text>()
+  for name in names {
+    if name.is_blank() or name.chars.any(char => char.is_space() or char == '`') {
+      fail Problem.bad_name(name)
+    }
+
+    if seen.has(name) { fail Problem.duplicate_name(name) }
+    seen.add(name)
+  }
+}
 
 // One item in a section of the comment.
 pub data Entry { topic: Topic, name: Text = "", type_name: Text = "" }

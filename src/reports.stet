@@ -7,6 +7,8 @@ pub type Warning =
   | undocumented(Topic)
   // This was written, but the signature has no such thing, so it's left out.
   | not_in_signature(Topic)
+  // The convention has no section for this, so it's left out.
+  | no_section(Topic)
   // An ancestor's text wasn't used, since it mentions a parameter that this declaration lacks.
   | not_inherited(topic: Topic, name: Text)
   // Inherited text has a name that wasn't renamed, and may be taken for the wrong parameter.
@@ -18,10 +20,37 @@ Warning is Shown {
       :undocumented(:summary) => "there is no summary"
       :undocumented(topic) => "{topic} is undocumented"
       :not_in_signature(topic) => "{topic} is left out, since it isn't in the signature"
+      :no_section(topic) => "{topic} is left out, since the convention has no section for it"
       :not_inherited(topic, name) =>
         "{topic} isn't inherited, since it mentions {name}, which is gone"
       :doubtful_name(topic, name) =>
         "the inherited text of {topic} has \"{name}\", which may now be the wrong name"
+    }
+  }
+}
+
+// Why no comment could be made.
+pub type Problem =
+  // Two parameters, or two type parameters, have this name, so text could go to the wrong one.
+  | duplicate_name(Text)
+  // A parameter's or a type parameter's name has whitespace or a backtick, so it would be read as
+  // another name. Or a type parameter or an error has no name.
+  | bad_name(Text)
+  // The indent has something other than spaces and tabs, which would be outside the comment.
+  | bad_indent
+  // This has text that the convention says is special, and gives no way to write.
+  | unwritable(Topic)
+  // None of the convention's forms can hold the content.
+  | no_safe_form
+
+Problem is Shown {
+  fn text(self) -> Text {
+    match self {
+      :duplicate_name(name) => "the signature has {name} more than once"
+      :bad_name(name) => "\"{name}\" can't be used as a name"
+      :bad_indent => "the indent can only have spaces and tabs"
+      :unwritable(topic) => "{topic} has text that can't be written in this convention"
+      :no_safe_form => "none of the convention's comment forms can hold this text"
     }
   }
 }

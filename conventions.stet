@@ -1,0 +1,66 @@
+// Describes how a language and its documentation tool write comments. presets.stet has several
+// finished descriptions, which you can use, change or learn from.
+
+pub module
+
+import ./src/declarations
+import ./src/escaping
+import ./src/forms
+import ./src/markup
+
+pub data Convention {
+  // The first form that's safe for the content is used.
+  forms: List<Form>,
+  prose: ProseStyle = ProseStyle {},
+
+  // These apply to each $name and $type in a section's markup.
+  name_escapes: List<Escape> = [],
+
+  // Sections are written in this order. A part that isn't here is left out, with a warning.
+  sections: Map<Part, Section>,
+}
+
+// How one part of the documentation is written. Its wrappers may have line breaks.
+pub data Section {
+  // Lines that come before the first item.
+  heading: List<Text> = [],
+
+  // This goes around each item. $name is the parameter, type parameter or error that it's about.
+  item: Wrapper = Wrapper {},
+
+  // This is used instead for a parameter or a result whose $type is known.
+  typed_item: Wrapper? = none,
+
+  // This starts each of an item's lines after the first.
+  indent: Text = "",
+
+  // This goes around each of an item's paragraphs after the first. The default is a blank line.
+  paragraph: Wrapper = Wrapper { open: "\n" },
+
+  // There's a blank line between two sections, unless both are compact.
+  is_compact: Bool = false,
+}
+
+pub type Part = declarations.Part
+
+pub type Form = forms.Form
+pub type Shape = forms.Shape
+pub type Marker = forms.Marker
+
+pub type ProseStyle = markup.ProseStyle
+pub type Wrapper = markup.Wrapper
+pub type Quoting = markup.Quoting
+
+pub type Escape = escaping.Escape
+pub type Pattern = escaping.Pattern
+pub type Position = escaping.Position
+
+// Makes an escape from each pair of a text and its replacement.
+pub fn replacing(pairs: [(Pattern, Text)], at: Position = :anywhere) -> List<Escape> {
+  pairs.map(((text, replacement)) => Escape { text, replacement, at })
+}
+
+// Makes escapes for texts that there's no way to write.
+pub fn refusing(texts: [Pattern], at: Position = :anywhere) -> List<Escape> {
+  texts.map(text => Escape { text, at })
+}

@@ -1,0 +1,120 @@
+import ./conventions { Form, ProseStyle, Section, Wrapper, refusing }
+import ./presets
+import ./src/helpers { describing, taking }
+
+fn summarized(summary: Str) -> Declaration { Declaration { docs: Docs { summary } } }
+
+// A convention in the manner of NumPy's, in Lua's comments.
+fn lua() -> Convention {
+  Convention {
+    forms: [Form { shape: :block("--[[", "", "]]") }, Form { shape: :lines("-- ") }],
+    sections: Map.of_pairs([
+      (Part.summary, Section {}),
+      (
+        :parameters,
+        Section {
+          heading: ["Parameters"],
+          item: Wrapper { open: "$name\n" },
+          typed_item: Wrapper { open: "$name : $type\n" },
+          indent: "    ",
+        },
+      ),
+    ]),
+  }
+}
+
+test "an override gets a wrapped comment under its own names" {
+  parent = Declaration {
+    signature: taking(["src", "n"]),
+    docs: Docs {
+      ..describing([
+        ("n", "How many bytes of `src` to copy, at the very most."),
+        ("src", "Theirs."),
+      ]),
+      summary: "Copies from `src`.",
+      details: "One.\n\nTwo.",
+    },
+  }
+
+  child = Declaration {
+    signature: taking(["input", "limit", "mode"]),
+    docs: describing([("source", "Stale."), ("input", "Any */* @type.")]),
+    implements: [parent],
+  }
+
+  comment = render(child, presets.javadoc(), Layout { width: 50, indent: "  " })
+  expect comment.text == """
+      /**
+       * Copies from \{@code input}.
+       *
+       * <p>One.
+       *
+       * <p>Two.
+       *
+       * @param input Any *&#47;* &#64;type.
+       * @param limit How many bytes of \{@code input}
+       *   to copy, at the very most.
+       */
+
+    """
+
+  expect comment.warnings.map(warning => "{warning}") == [
+    "parameter mode is undocumented",
+    "parameter source is left out, since it isn't in the signature",
+  ]
+}
+
+test "the first safe form is picked" {
+  expect render(summarized("a[b]"), lua()).text == "--[[\na[b]\n]]\n"
+  expect render(summarized("a[b[c]]"), lua()).text == "-- a[b[c]]\n"
+  expect render(summarized("]]"), Convention {
+    ..lua(),
+    forms: lua().forms[..1],
+  }) fails :no_safe_form
+}
+
+test "one line is used only if it fits" {
+  expect render(summarized("Hello."), presets.javadoc(), Layout { width: 13 }).text
+    == "/** Hello. */\n"
+  expect render(summarized("Hello."), presets.javadoc(), Layout { width: 12 }).text
+    == "/**\n * Hello.\n */\n"
+}
+
+test "width is measured in columns" {
+  expect render(summarized("日本 語 é ]]"), lua(), Layout { width: 14, indent: "\t" }).text
+    == "\t-- 日本 語\n\t-- é ]]\n"
+}
+
+test "a section can have a heading, types, and line breaks in its markup" {
+  signature = Signature {
+    parameters: [Parameter { name: "a", type_name: "int |\n nil" }, Parameter { name: "b" }],
+  }
+
+  docs = describing([("a", "One.\n\nTwo."), ("b", "B.")])
+  expect render(Declaration { signature, docs }, lua()).text
+    == "--[[\nParameters\na : int | nil\n    One.\n\n    Two.\nb\n    B.\n]]\n"
+}
+
+test "with nothing to say there's no comment, and text with no section gets a warning" {
+  expect render(Declaration { docs: Docs { deprecation: "Old." } }, lua())
+    == Comment { text: "", warnings: [:undocumented(:summary), :no_section(:deprecation)] }
+}
+
+test "names that would be misread are refused" {
+  name = each("a b", "a\n@return", "`a`")
+  expect render(Declaration { signature: taking([name]) }, lua()) fails :bad_name(_)
+  expect render(Declaration { signature: Signature { errors: [""] } }, lua()) fails :bad_name("")
+  expect render(Declaration { signature: taking(["", "", "a", "a"]) }, lua()) fails :duplicate_name(
+    "a"
+  )
+}
+
+test "text that can't be escaped is refused" {
+  strict = Convention { ..lua(), prose: ProseStyle { escapes: refusing(["@"]) } }
+  expect render(summarized("a@b"), strict) fails :unwritable(:summary)
+
+  odd = Declaration { signature: taking(["a*/"]), docs: describing([("a*/", "A.")]) }
+  expect render(odd, presets.javadoc()) fails :unwritable(:parameter("a*/"))
+}
+
+expect render(summarized("A."), lua(), Layout { indent: "x" }) fails :bad_indent

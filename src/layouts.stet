@@ -1,0 +1,55 @@
+// Picks a comment form, and wraps the content to fit it.
+
+import unicode
+import ./escaping
+import ./forms { Form }
+import ./wrapping { Paragraph }
+
+// Where the comment goes in its file.
+pub data Layout {
+  // The most columns in a line, counting the indent and the comment's markers.
+  width: Size = 80,
+
+  // Spaces and tabs to start each line with.
+  indent: Text = "",
+  tab_width: u8 = 4,
+}
+
+// A line is never wrapped or joined to another.
+pub type Block = line(Text) | paragraph(Paragraph)
+
+// Returns the comment in the first of the forms that can hold it.
+pub fn first_safe(blocks: [Block], candidates: [Form], layout: Layout) -> Text? {
+  for form in candidates {
+    width = layout.width - layout.columns(layout.indent + form.shape.margins())
+    lines = layout.wrap(blocks, form, width)
+    if form.shape is :one_line(_, _) and lines.any(line => layout.columns_in(form, line) > width) {
+      continue
+    }
+
+    if form.enclose(lines, layout.indent) is some(comment) { return comment }
+  }
+
+  none
+}
+
+fn Layout.wrap(self, blocks: [Block], form: Form, width: Int) -> List<Text> {
+  var lines = List<Text>()
+  for block in blocks {
+    match block {
+      :line(line) => lines.push(line)
+      :paragraph(paragraph) => lines.append(paragraph.wrap(width, text => @columns_in(form, text)))
+    }
+  }
+
+  lines
+}
+
+// If the form refuses the text, then the form won't be used and the answer doesn't matter.
+fn Layout.columns_in(self, form: Form, text: Str) -> Int {
+  @columns(escaping.escape(text, form.escapes, starts_line: false) else text)
+}
+
+fn Layout.columns(self, text: Str) -> Int {
+  unicode.display_width(text) + text.count("\t") * @tab_width
+}

@@ -1,0 +1,93 @@
+// Writes each section in the convention's markup, ready to be wrapped.
+
+import unicode
+import ../conventions { Convention, Section }
+import ./declarations { Docs, Signature }
+import ./layouts { Block }
+import ./markup { Wrapper }
+import ./outline { Entry }
+import ./prose
+import ./reports { Problem }
+import ./wrapping { Paragraph, Word }
+
+pub fn write(signature: Signature, docs: Docs, convention: Convention) -> List<Block> {
+  var blocks = List<Block>(), follows_compact = false
+  for part, section in convention.sections {
+    entries = outline.entries(part, signature, docs)
+    if entries.is_empty() { continue }
+    if not blocks.is_empty() and not (follows_compact and section.is_compact) {
+      blocks.push(:line(""))
+    }
+
+    follows_compact = section.is_compact
+
+    for line in section.heading { blocks.push(:line(line)) }
+    writer = ItemWriter { convention, section, signature }
+    for entry in entries {
+      blocks.append(
+        writer.item(entry, docs.prose(entry.topic)) else fail Problem.unwritable(entry.topic)
+      )
+    }
+  }
+
+  blocks
+}
+
+// Its methods return none for content that the convention has no way to write.
+type ItemWriter { convention: read Convention, section: read Section, signature: read Signature }
+
+fn ItemWriter.item(self, entry: Entry, text: Str) -> List<Block>? {
+  var blocks = try @prose_in(try @wrapper(entry), text)
+  hang(edit blocks, @section.indent)
+  blocks
+}
+
+fn ItemWriter.wrapper(self, entry: Entry) -> Wrapper? {
+  name = try @name(entry.name)
+  if @section.typed_item is some(typed) and not entry.type_name.is_blank() {
+    typed.fill([("name", name), ("type", try @name(entry.type_name))])
+  } else {
+    @section.item.fill([("name", name)])
+  }
+}
+
+// A type may have been written over several lines.
+fn ItemWriter.name(self, name: Str) -> Text? {
+  markup.escape_content(unicode.words(name).join(" "), @convention.name_escapes, starts_line: true)
+}
+
+// Writes prose with the wrapper's opening on its first line, and the closing on its last.
+fn ItemWriter.prose_in(self, wrapper: Wrapper, text: Str) -> List<Block>? {
+  paragraphs = prose.paragraphs(text)
+  var blocks = List<Block>()
+  for index, paragraph in paragraphs {
+    var around = if index == 0 { Wrapper { open: wrapper.open } } else { copy @section.paragraph }
+    if index == paragraphs.size - 1 { around.close.add(wrapper.close) }
+    blocks.append(surround(try @convention.prose.words(paragraph, @signature), around))
+  }
+
+  blocks
+}
+
+// If the wrapper has line breaks, only its innermost lines share a line with the words.
+fn surround(take words: List<Word>, wrapper: Wrapper) -> List<Block> {
+  before = wrapper.open.split('\n').list()
+  after = wrapper.close.split('\n').list()
+  paragraph = Paragraph { open: before[before.size - 1], words, close: after[0] }
+  before[..before.size - 1].map(line => Block.line(line))
+    + [Block.paragraph(paragraph)]
+    + after[1..].map(line => Block.line(line))
+}
+
+// Indents every line but the first.
+fn hang(edit blocks: List<Block>, indent: Str) {
+  for index, edit block in blocks {
+    match edit block {
+      :line(line) => if index > 0 and not line.is_empty() { line.insert(0, indent) }
+      :paragraph(paragraph) => {
+        if index > 0 { paragraph.open.insert(0, indent) }
+        paragraph.indent = indent
+      }
+    }
+  }
+}
