@@ -12,6 +12,7 @@ pub data Convention {
   // The first form that's safe for the content is used.
   forms: List<Form>,
   prose: ProseStyle = ProseStyle {},
+  examples: ExampleStyle = ExampleStyle {},
 
   // These apply to each $name and $type in a section's markup.
   name_escapes: List<Escape> = [],
@@ -39,6 +40,27 @@ pub data Section {
 
   // There's a blank line between two sections, unless both are compact.
   is_compact: Bool = false,
+}
+
+// An example is written as its section's item, which holds the caption and then the code.
+pub data ExampleStyle {
+  // This is only written if there's a caption.
+  caption: Wrapper = Wrapper {},
+
+  // The code is written in the first of these that can hold it.
+  blocks: List<CodeBlock> = [CodeBlock {}],
+}
+
+pub data CodeBlock {
+  // The lines before and after the code. $language is the example's, and $fence is a run of at
+  // least three backticks that's longer than any in the code.
+  open: List<Text> = [],
+  close: List<Text> = [],
+  indent: Text = "",
+  escapes: List<Escape> = [],
+
+  // Whether a reader sees the escapes, and not the text that they stand for.
+  is_lossy: Bool = false,
 }
 
 pub type Part = declarations.Part

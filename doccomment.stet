@@ -15,6 +15,7 @@ pub type Declaration = declarations.Declaration
 pub type Signature = declarations.Signature
 pub type Parameter = declarations.Parameter
 pub type Docs = declarations.Docs
+pub type Example = declarations.Example
 pub type Topic = declarations.Topic
 pub type Layout = layouts.Layout
 pub type Warning = reports.Warning
@@ -37,17 +38,16 @@ pub fn render(
   outline.check_names(signature, declaration.docs)
 
   completed = inheritance.complete(declaration)
+  body = sections.write(signature, completed.docs, convention)
   warnings = outline.missing(signature, completed.docs)
     + outline.unmatched(signature, completed.docs)
     + without_section(signature, completed.docs, convention)
     + completed.warnings
+    + body.warnings
 
-  blocks = sections.write(signature, completed.docs, convention)
-  if blocks.is_empty() { return Comment { text: "", warnings } }
-  Comment {
-    text: layouts.first_safe(blocks, convention.forms, layout) else fail :no_safe_form,
-    warnings,
-  }
+  if body.blocks.is_empty() { return Comment { text: "", warnings } }
+  text = layouts.first_safe(body.blocks, convention.forms, layout) else fail :no_safe_form
+  Comment { text, warnings }
 }
 
 fn without_section(signature: Signature, docs: Docs, convention: Convention) -> List<Warning> {

@@ -118,3 +118,38 @@ test "text that can't be escaped is refused" {
 }
 
 expect render(summarized("A."), lua(), Layout { indent: "x" }) fails :bad_indent
+
+test "examples are escaped, and never wrapped" {
+  examples = [
+    Example { code: "@Test /* a long line */\r\n\r\n  f(a < b);\r\n", caption: "A test of `f`:" },
+    Example { code: "g();" },
+  ]
+
+  expect render(Declaration { docs: Docs { examples } }, presets.javadoc(), Layout {
+    width: 20,
+  }).text == """
+    /**
+     * <p>A test of
+     * \{@code f}:
+     * <pre>
+     * &#64;Test /* a long line *&#47;
+     *
+     *   f(a &lt; b);
+     * </pre>
+     *
+     * <pre>
+     * g();
+     * </pre>
+     */
+
+    """
+}
+
+test "a section's indent moves all of an example's lines alike" {
+  var convention = lua()
+  convention.sections[:examples] = Section { heading: ["Usage:"], indent: "  " }
+  comment =
+    render(Declaration { docs: Docs { examples: [Example { code: "a\n b\u{7}" }] } }, convention)
+  expect comment.text == "--[[\nUsage:\n  a\n   bU+0007\n]]\n"
+  expect comment.warnings == [:undocumented(:summary), :altered(:example(0))]
+}

@@ -3,7 +3,8 @@
 pub module
 
 import ./conventions {
-  Convention, Form, Part, ProseStyle, Quoting, Section, Wrapper, refusing, replacing,
+  CodeBlock, Convention, ExampleStyle, Form, Part, ProseStyle, Quoting, Section, Wrapper, refusing,
+  replacing,
 }
 
 // A section whose items each start with a tag.
@@ -44,10 +45,15 @@ pub fn javadoc() -> Convention {
         Quoting { open: "<code>", close: "</code>", escapes: html },
       ],
     },
+    examples: ExampleStyle {
+      caption: Wrapper { open: "<p>" },
+      blocks: [CodeBlock { open: ["<pre>"], close: ["</pre>"], escapes: html }],
+    },
     name_escapes: refusing(["<", "@", "*/", `\u`]),
     sections: Map.of_pairs([
       (Part.summary, Section { paragraph: Wrapper { open: "\n<p>" } }),
       (:details, Section { item: Wrapper { open: "<p>" }, paragraph: Wrapper { open: "\n<p>" } }),
+      (:examples, Section {}),
       (:type_parameters, tagged("@param <$name> ", "<p>")),
       (:parameters, tagged("@param $name ", "<p>")),
       (:returns, tagged("@return ", "<p>")),

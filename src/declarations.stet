@@ -39,10 +39,28 @@ pub data Docs {
   returns: Text = "",
   errors: Map<Text, Text> = Map(),
   deprecation: Text = "",
+  examples: List<Example> = [],
+}
+
+pub data Example {
+  // This keeps its lines, and is never wrapped.
+  code: Text,
+
+  // A word such as "rust" or "c++", for the conventions that label code.
+  language: Text = "",
+  caption: Text = "",
 }
 
 // A kind of documentation, which has one section in a comment.
-pub type Part = summary | details | type_parameters | parameters | returns | errors | deprecation
+pub type Part =
+  | summary
+  | details
+  | type_parameters
+  | parameters
+  | returns
+  | errors
+  | deprecation
+  | examples
 
 // One thing that can be documented.
 pub type Topic =
@@ -53,6 +71,7 @@ pub type Topic =
   | returns
   | error(Text)
   | deprecation
+  | example(index: Size)
 
 Topic is Shown {
   fn text(self) -> Text {
@@ -64,6 +83,7 @@ Topic is Shown {
       :returns => "the result"
       :error(name) => "error {name}"
       :deprecation => "the deprecation"
+      :example(index) => "example {index + 1}"
     }
   }
 }
@@ -78,6 +98,7 @@ internal fn Docs.prose(self, topic: Topic) -> Str {
     :returns => @returns
     :error(name) => @errors.get(name) else ""
     :deprecation => @deprecation
+    :example(index) => if @examples.get(index) is some(example) { example.caption } else { "" }
   }
 }
 
@@ -92,5 +113,6 @@ internal fn Docs.write(edit self, topic: Topic, take text: Text) {
     :returns => @returns = text
     :error(name) => @errors[name] = text
     :deprecation => @deprecation = text
+    :example(index) => @examples[index].caption = text
   }
 }

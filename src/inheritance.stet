@@ -1,7 +1,7 @@
 // Fills the gaps in a declaration's documentation from the declarations that it implements.
 
-import ./declarations { Declaration, Docs, Signature, Topic }
-import ./mentions { Renaming }
+import ./declarations { Declaration, Docs, Example, Signature, Topic }
+import ./mentions { Renamed, Renaming }
 import ./reports { Warning }
 
 pub data Completed { docs: Docs, warnings: List<Warning> = [] }
@@ -40,13 +40,38 @@ fn Completed.inherit(edit self, ancestor: Signature, offered: Docs, heir: Signat
   for (theirs, ours) in matching_topics(ancestor, heir) {
     if @docs.covers(ours) or not offered.covers(theirs) { continue }
     renamed = renaming.apply(offered.prose(theirs))
-    if renamed.dropped.is_empty() {
-      @docs.write(ours, renamed.text)
-      for name in renamed.doubtful { @warnings.push(:doubtful_name(ours, name)) }
-    } else {
-      for name in renamed.dropped { @warnings.push(:not_inherited(ours, name)) }
+    if accept(renamed, ours, edit @warnings) { @docs.write(ours, renamed.text) }
+  }
+
+  if @docs.examples.is_empty() {
+    @docs.examples = inherit_examples(offered.examples, renaming, edit @warnings)
+  }
+}
+
+// The code isn't renamed, since its names are its own variables more often than not.
+fn inherit_examples(
+  offered: [Example],
+  renaming: Renaming,
+  edit warnings: List<Warning>,
+) -> List<Example> {
+  var inherited = List<Example>()
+  for example in offered {
+    var caption = renaming.apply(example.caption)
+    caption.doubtful.add_all(renaming.old_names_in(example.code))
+    if accept(caption, :example(inherited.size), edit warnings) {
+      inherited.push(Example { ..example, caption: caption.text })
     }
   }
+
+  inherited
+}
+
+// Decides whether renamed text is fit to inherit, and warns of whatever is wrong with it.
+fn accept(renamed: Renamed, topic: Topic, edit warnings: List<Warning>) -> Bool {
+  for name in renamed.dropped { warnings.push(:not_inherited(topic, name)) }
+  if not renamed.dropped.is_empty() { return false }
+  for name in renamed.doubtful { warnings.push(:doubtful_name(topic, name)) }
+  true
 }
 
 // Pairs each of the ancestor's topics that can be inherited with the heir's. A deprecation isn't

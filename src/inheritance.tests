@@ -76,3 +76,18 @@ test "only what the heir's signature has is inherited, and never a deprecation" 
     errors: Map.of_pairs([("Closed", "C")]),
   }
 }
+
+test "examples are inherited only if there are none, and their code is left alone" {
+  examples = [
+    Example { code: "f(n=1)", caption: "A small `n`." },
+    Example { code: "g()", caption: "`gone`" },
+  ]
+  parent = Declaration { signature: taking(["n", "gone"]), docs: Docs { examples } }
+  expect heir_of([parent], ["count"]) == Completed {
+    docs: Docs { examples: [Example { code: "f(n=1)", caption: "A small `count`." }] },
+    warnings: [:doubtful_name(:example(0), "n"), :not_inherited(:example(1), "gone")],
+  }
+
+  own = Docs { examples: [Example { code: "mine()" }] }
+  expect heir_of([parent], ["count"], own) == Completed { docs: own }
+}

@@ -10,12 +10,16 @@ import ./wrapping { Word }
 // The markup on each side of some content. It's written as it is, apart from its $placeholders.
 pub data Wrapper { open: Text = "", close: Text = "" }
 
+internal fn Wrapper.around(self, inner: Wrapper) -> Wrapper {
+  Wrapper { open: @open + inner.open, close: inner.close + @close }
+}
+
 // Fills in the placeholders, in one pass so that a value is never taken for another.
 internal fn Wrapper.fill(self, values: [(Text, Text)]) -> Wrapper {
   Wrapper { open: fill(@open, values), close: fill(@close, values) }
 }
 
-fn fill(template: Str, values: [(Text, Text)]) -> Text {
+internal fn fill(template: Str, values: [(Text, Text)]) -> Text {
   escapes = values.map(((name, replacement)) => Escape { text: "${name}", replacement })
   escaping.escape(template, escapes, starts_line: false) else panic("each has a replacement")
 }

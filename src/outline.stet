@@ -28,7 +28,8 @@ pub data Entry { topic: Topic, name: Text = "", type_name: Text = "" }
 
 // Returns a section's entries in order, leaving out those that nothing is written about.
 pub fn entries(part: Part, signature: Signature, docs: Docs) -> List<Entry> {
-  possible_entries(part, signature, docs).filter(entry => docs.covers(entry.topic))
+  possible_entries(part, signature, docs)
+    .filter(entry => part is :examples or docs.covers(entry.topic))
 }
 
 fn possible_entries(part: Part, signature: Signature, docs: Docs) -> List<Entry> {
@@ -49,6 +50,7 @@ fn possible_entries(part: Part, signature: Signature, docs: Docs) -> List<Entry>
     }
     :errors => error_names(signature, docs).map(name => Entry { topic: :error(name), name })
     :deprecation => [Entry { topic: :deprecation }]
+    :examples => List.filled_by(docs.examples.size, index => Entry { topic: :example(index) })
   }
 }
 

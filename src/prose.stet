@@ -37,6 +37,13 @@ pub fn spans(paragraph: Str) -> List<Span> {
   found
 }
 
+// Returns a run of backticks that can enclose the code in Markdown.
+pub fn fence_for(code: Str) -> Text {
+  var size = 3
+  for run in backtick_runs(code) { size = max(size, run.size() + 1) }
+  "`".repeat(size)
+}
+
 type Run { start: Size, end: Size }
 
 fn Run.size(self) -> Int { @end - @start }

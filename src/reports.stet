@@ -13,6 +13,8 @@ pub type Warning =
   | not_inherited(topic: Topic, name: Text)
   // Inherited text has a name that wasn't renamed, and may be taken for the wrong parameter.
   | doubtful_name(topic: Topic, name: Text)
+  // An example couldn't be written exactly, so a reader will see an escape in its code.
+  | altered(Topic)
 
 Warning is Shown {
   fn text(self) -> Text {
@@ -21,6 +23,7 @@ Warning is Shown {
       :undocumented(topic) => "{topic} is undocumented"
       :not_in_signature(topic) => "{topic} is left out, since it isn't in the signature"
       :no_section(topic) => "{topic} is left out, since the convention has no section for it"
+      :altered(topic) => "{topic} had to be altered to be safe in the comment"
       :not_inherited(topic, name) =>
         "{topic} isn't inherited, since it mentions {name}, which is gone"
       :doubtful_name(topic, name) =>

@@ -3,42 +3,71 @@
 import unicode
 import ../conventions { Convention, Section }
 import ./declarations { Docs, Signature }
+import ./examples
 import ./layouts { Block }
 import ./markup { Wrapper }
 import ./outline { Entry }
 import ./prose
-import ./reports { Problem }
+import ./reports { Problem, Warning }
 import ./wrapping { Paragraph, Word }
 
-pub fn write(signature: Signature, docs: Docs, convention: Convention) -> List<Block> {
-  var blocks = List<Block>(), follows_compact = false
+pub data Body { blocks: List<Block> = [], warnings: List<Warning> = [] }
+
+pub fn write(signature: Signature, docs: Docs, convention: Convention) -> Body {
+  var body = Body {}, follows_compact = false
   for part, section in convention.sections {
     entries = outline.entries(part, signature, docs)
     if entries.is_empty() { continue }
-    if not blocks.is_empty() and not (follows_compact and section.is_compact) {
-      blocks.push(:line(""))
+    if not body.blocks.is_empty() and not (follows_compact and section.is_compact) {
+      body.blocks.push(:line(""))
     }
 
     follows_compact = section.is_compact
+    for line in section.heading { body.blocks.push(:line(line)) }
 
-    for line in section.heading { blocks.push(:line(line)) }
-    writer = ItemWriter { convention, section, signature }
-    for entry in entries {
-      blocks.append(
-        writer.item(entry, docs.prose(entry.topic)) else fail Problem.unwritable(entry.topic)
-      )
+    writer = ItemWriter { convention, section, signature, docs }
+    for index, entry in entries {
+      if index > 0 and part is :examples and not section.is_compact { body.blocks.push(:line("")) }
+      item = writer.item(entry, edit body.warnings) else fail Problem.unwritable(entry.topic)
+      body.blocks.append(item)
     }
   }
 
-  blocks
+  body
 }
 
 // Its methods return none for content that the convention has no way to write.
-type ItemWriter { convention: read Convention, section: read Section, signature: read Signature }
+type ItemWriter {
+  convention: read Convention,
+  section: read Section,
+  signature: read Signature,
+  docs: read Docs,
+}
 
-fn ItemWriter.item(self, entry: Entry, text: Str) -> List<Block>? {
-  var blocks = try @prose_in(try @wrapper(entry), text)
-  hang(edit blocks, @section.indent)
+fn ItemWriter.item(self, entry: Entry, edit warnings: List<Warning>) -> List<Block>? {
+  wrapper = try @wrapper(entry)
+  text = @docs.prose(entry.topic)
+  if entry.topic is :example(index) {
+    code = try examples.write(@docs.examples[index], @convention.examples.blocks)
+    if code.is_altered { warnings.push(:altered(entry.topic)) }
+    return @example(wrapper, text, code.lines)
+  }
+
+  @prose_in(wrapper, text)
+}
+
+fn ItemWriter.example(self, wrapper: Wrapper, caption: Str, code: [Text]) -> List<Block>? {
+  opening = Wrapper { open: wrapper.open }
+  var blocks = if not caption.is_blank() {
+    try @prose_in(opening.around(@convention.examples.caption), caption)
+  } else if not opening.open.is_blank() {
+    surround([], opening)
+  } else {
+    List<Block>()
+  }
+
+  for line in code { blocks.push(:line(examples.indented(line, @section.indent))) }
+  for line in wrapper.close.lines() { blocks.push(:line(line)) }
   blocks
 }
 
@@ -66,6 +95,7 @@ fn ItemWriter.prose_in(self, wrapper: Wrapper, text: Str) -> List<Block>? {
     blocks.append(surround(try @convention.prose.words(paragraph, @signature), around))
   }
 
+  hang(edit blocks, @section.indent)
   blocks
 }
 

@@ -1,0 +1,49 @@
+// Writes an example's code, line for line.
+
+import ../conventions { CodeBlock }
+import ./characters
+import ./declarations { Example }
+import ./markup
+import ./prose
+
+pub data Written { lines: List<Text>, is_altered: Bool }
+
+// Uses the first of the blocks that can hold the code, and returns none if none can.
+pub fn write(example: Example, blocks: [CodeBlock]) -> Written? {
+  if not is_language(example.language) { return none }
+  code = characters.split_lines(example.code)
+  values: List<(Text, Text)> = [
+    ("language", example.language),
+    ("fence", prose.fence_for(example.code)),
+  ]
+  has_controls = characters.spell_out_controls(example.code) != example.code
+  for block in blocks {
+    escaped = escape_lines(code, block) else continue
+    return Written {
+      lines: block.open.map(line => markup.fill(line, values))
+        + escaped.map(line => indented(line, block.indent))
+        + block.close.map(line => markup.fill(line, values)),
+      is_altered: has_controls or (block.is_lossy and escaped != code),
+    }
+  }
+
+  none
+}
+
+// The language goes in the markup, where there's no escaping.
+fn is_language(word: Str) -> Bool {
+  word.bytes.all(byte => byte.is_letter() or byte.is_digit() or "+-#_.,".has(byte))
+}
+
+fn escape_lines(code: [Text], block: CodeBlock) -> List<Text>? {
+  var escaped = List<Text>()
+  for line in code {
+    escaped.push(try markup.escape_content(line, block.escapes, starts_line: true))
+  }
+
+  escaped
+}
+
+pub fn indented(line: Str, indent: Str) -> Text {
+  if line.is_empty() { "" } else { indent + line }
+}
