@@ -14,6 +14,10 @@ pub data Convention {
   prose: ProseStyle = ProseStyle {},
   examples: ExampleStyle = ExampleStyle {},
 
+  // These go around a reference's note. The escapes apply to its $target.
+  symbol_link: Quoting = Quoting { open: "$target " },
+  url_link: Quoting = Quoting { open: "$target " },
+
   // These apply to each $name and $type in a section's markup.
   name_escapes: List<Escape> = [],
 

@@ -16,6 +16,8 @@ pub type Signature = declarations.Signature
 pub type Parameter = declarations.Parameter
 pub type Docs = declarations.Docs
 pub type Example = declarations.Example
+pub type Reference = declarations.Reference
+pub type Target = declarations.Target
 pub type Topic = declarations.Topic
 pub type Layout = layouts.Layout
 pub type Warning = reports.Warning

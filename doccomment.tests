@@ -153,3 +153,25 @@ test "a section's indent moves all of an example's lines alike" {
   expect comment.text == "--[[\nUsage:\n  a\n   bU+0007\n]]\n"
   expect comment.warnings == [:undocumented(:summary), :altered(:example(0))]
 }
+
+test "references link to symbols and URLs" {
+  references = [
+    Reference { target: :symbol("List#add(int, Object)") },
+    Reference { target: :url(`http://a.test/*/"é"?b=%20&c`), note: "by @ann" },
+  ]
+
+  expect render(Declaration { docs: Docs { references } }, presets.javadoc()).text.lines() == [
+    "/**",
+    " * @see List#add(int, Object)",
+    ` * @see <a href="http://a.test/%2A/%22%C3%A9%22?b=%20&amp;c">`
+      + "http://a.test/%2A/%22%C3%A9%22?b=%20&amp;c</a>",
+    " *   by &#64;ann",
+    " */",
+  ]
+}
+
+test "a reference that leads nowhere is refused" {
+  target = each(Target.symbol(" "), Target.url("script"), Target.url("a/b:c"), Target.url(":"))
+  docs = Docs { references: [Reference { target }] }
+  expect render(Declaration { docs }, presets.javadoc()) fails :unwritable(:reference(0))
+}

@@ -29,6 +29,7 @@ pub fn javadoc() -> Convention {
     (`\u`, "&#92;u"),
   ])
 
+  names = refusing(["<", `"`, "@", "*/", `\u`])
   Convention {
     forms: [
       Form {
@@ -49,7 +50,9 @@ pub fn javadoc() -> Convention {
       caption: Wrapper { open: "<p>" },
       blocks: [CodeBlock { open: ["<pre>"], close: ["</pre>"], escapes: html }],
     },
-    name_escapes: refusing(["<", "@", "*/", `\u`]),
+    symbol_link: Quoting { open: "$target ", escapes: names },
+    url_link: Quoting { open: `<a href="$target">$target</a> `, escapes: html },
+    name_escapes: names,
     sections: Map.of_pairs([
       (Part.summary, Section { paragraph: Wrapper { open: "\n<p>" } }),
       (:details, Section { item: Wrapper { open: "<p>" }, paragraph: Wrapper { open: "\n<p>" } }),
@@ -58,6 +61,7 @@ pub fn javadoc() -> Convention {
       (:parameters, tagged("@param $name ", "<p>")),
       (:returns, tagged("@return ", "<p>")),
       (:errors, tagged("@throws $name ", "<p>")),
+      (:references, tagged("@see ", "<br>")),
       (:deprecation, tagged("@deprecated ", "<p>")),
     ]),
   }

@@ -40,6 +40,7 @@ pub data Docs {
   errors: Map<Text, Text> = Map(),
   deprecation: Text = "",
   examples: List<Example> = [],
+  references: List<Reference> = [],
 }
 
 pub data Example {
@@ -51,6 +52,12 @@ pub data Example {
   caption: Text = "",
 }
 
+pub data Reference { target: Target, note: Text = "" }
+
+// A symbol is spelled as the documentation tool expects, such as List#add. A URL has to be
+// absolute.
+pub type Target = symbol(Text) | url(Text)
+
 // A kind of documentation, which has one section in a comment.
 pub type Part =
   | summary
@@ -61,6 +68,7 @@ pub type Part =
   | errors
   | deprecation
   | examples
+  | references
 
 // One thing that can be documented.
 pub type Topic =
@@ -72,6 +80,7 @@ pub type Topic =
   | error(Text)
   | deprecation
   | example(index: Size)
+  | reference(index: Size)
 
 Topic is Shown {
   fn text(self) -> Text {
@@ -84,6 +93,7 @@ Topic is Shown {
       :error(name) => "error {name}"
       :deprecation => "the deprecation"
       :example(index) => "example {index + 1}"
+      :reference(index) => "reference {index + 1}"
     }
   }
 }
@@ -99,6 +109,7 @@ internal fn Docs.prose(self, topic: Topic) -> Str {
     :error(name) => @errors.get(name) else ""
     :deprecation => @deprecation
     :example(index) => if @examples.get(index) is some(example) { example.caption } else { "" }
+    :reference(index) => if @references.get(index) is some(found) { found.note } else { "" }
   }
 }
 
@@ -114,5 +125,6 @@ internal fn Docs.write(edit self, topic: Topic, take text: Text) {
     :error(name) => @errors[name] = text
     :deprecation => @deprecation = text
     :example(index) => @examples[index].caption = text
+    :reference(index) => @references[index].note = text
   }
 }

@@ -1,6 +1,6 @@
 // Fills the gaps in a declaration's documentation from the declarations that it implements.
 
-import ./declarations { Declaration, Docs, Example, Signature, Topic }
+import ./declarations { Declaration, Docs, Example, Reference, Signature, Topic }
 import ./mentions { Renamed, Renaming }
 import ./reports { Warning }
 
@@ -46,6 +46,10 @@ fn Completed.inherit(edit self, ancestor: Signature, offered: Docs, heir: Signat
   if @docs.examples.is_empty() {
     @docs.examples = inherit_examples(offered.examples, renaming, edit @warnings)
   }
+
+  if @docs.references.is_empty() {
+    @docs.references = inherit_references(offered.references, renaming, edit @warnings)
+  }
 }
 
 // The code isn't renamed, since its names are its own variables more often than not.
@@ -60,6 +64,22 @@ fn inherit_examples(
     caption.doubtful.add_all(renaming.old_names_in(example.code))
     if accept(caption, :example(inherited.size), edit warnings) {
       inherited.push(Example { ..example, caption: caption.text })
+    }
+  }
+
+  inherited
+}
+
+fn inherit_references(
+  offered: [Reference],
+  renaming: Renaming,
+  edit warnings: List<Warning>,
+) -> List<Reference> {
+  var inherited = List<Reference>()
+  for reference in offered {
+    note = renaming.apply(reference.note)
+    if accept(note, :reference(inherited.size), edit warnings) {
+      inherited.push(Reference { ..reference, note: note.text })
     }
   }
 

@@ -91,3 +91,13 @@ test "examples are inherited only if there are none, and their code is left alon
   own = Docs { examples: [Example { code: "mine()" }] }
   expect heir_of([parent], ["count"], own) == Completed { docs: own }
 }
+
+test "references are inherited only if there are none" {
+  references = [Reference { target: :symbol("n"), note: "Checks `n`." }]
+  parent = Declaration { signature: taking(["n"]), docs: Docs { references } }
+  expect heir_of([parent], ["k"]).docs.references
+    == [Reference { target: :symbol("n"), note: "Checks `k`." }]
+
+  own = Docs { references: [Reference { target: :symbol("mine") }] }
+  expect heir_of([parent], ["k"], own).docs == own
+}

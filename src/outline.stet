@@ -26,10 +26,11 @@ fn check_list(names: [Text]) {
 // One item in a section of the comment.
 pub data Entry { topic: Topic, name: Text = "", type_name: Text = "" }
 
-// Returns a section's entries in order, leaving out those that nothing is written about.
+// Returns a section's entries in order, leaving out those that nothing is written about. An example
+// or a reference needs no prose.
 pub fn entries(part: Part, signature: Signature, docs: Docs) -> List<Entry> {
   possible_entries(part, signature, docs)
-    .filter(entry => part is :examples or docs.covers(entry.topic))
+    .filter(entry => part is :examples | :references or docs.covers(entry.topic))
 }
 
 fn possible_entries(part: Part, signature: Signature, docs: Docs) -> List<Entry> {
@@ -51,6 +52,7 @@ fn possible_entries(part: Part, signature: Signature, docs: Docs) -> List<Entry>
     :errors => error_names(signature, docs).map(name => Entry { topic: :error(name), name })
     :deprecation => [Entry { topic: :deprecation }]
     :examples => List.filled_by(docs.examples.size, index => Entry { topic: :example(index) })
+    :references => List.filled_by(docs.references.size, index => Entry { topic: :reference(index) })
   }
 }
 

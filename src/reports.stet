@@ -41,7 +41,8 @@ pub type Problem =
   | bad_name(Text)
   // The indent has something other than spaces and tabs, which would be outside the comment.
   | bad_indent
-  // This has text that the convention says is special, and gives no way to write.
+  // This has text that the convention says is special, and gives no way to write. Or it's an
+  // example whose language isn't one word, or a reference to a blank symbol or a relative URL.
   | unwritable(Topic)
   // None of the convention's forms can hold the content.
   | no_safe_form

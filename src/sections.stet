@@ -2,10 +2,11 @@
 
 import unicode
 import ../conventions { Convention, Section }
-import ./declarations { Docs, Signature }
+import ./declarations { Docs, Signature, Target }
+import ./escaping { Escape }
 import ./examples
 import ./layouts { Block }
-import ./markup { Wrapper }
+import ./markup { Quoting, Wrapper }
 import ./outline { Entry }
 import ./prose
 import ./reports { Problem, Warning }
@@ -47,13 +48,15 @@ type ItemWriter {
 fn ItemWriter.item(self, entry: Entry, edit warnings: List<Warning>) -> List<Block>? {
   wrapper = try @wrapper(entry)
   text = @docs.prose(entry.topic)
-  if entry.topic is :example(index) {
-    code = try examples.write(@docs.examples[index], @convention.examples.blocks)
-    if code.is_altered { warnings.push(:altered(entry.topic)) }
-    return @example(wrapper, text, code.lines)
+  match entry.topic {
+    :example(index) => {
+      code = try examples.write(@docs.examples[index], @convention.examples.blocks)
+      if code.is_altered { warnings.push(:altered(entry.topic)) }
+      @example(wrapper, text, code.lines)
+    }
+    :reference(index) => @prose_in(wrapper.around(try @link(@docs.references[index].target)), text)
+    else => @prose_in(wrapper, text)
   }
-
-  @prose_in(wrapper, text)
 }
 
 fn ItemWriter.example(self, wrapper: Wrapper, caption: Str, code: [Text]) -> List<Block>? {
@@ -72,23 +75,52 @@ fn ItemWriter.example(self, wrapper: Wrapper, caption: Str, code: [Text]) -> Lis
 }
 
 fn ItemWriter.wrapper(self, entry: Entry) -> Wrapper? {
-  name = try @name(entry.name)
+  name = try escape_name(entry.name, @convention.name_escapes)
   if @section.typed_item is some(typed) and not entry.type_name.is_blank() {
-    typed.fill([("name", name), ("type", try @name(entry.type_name))])
+    typed.fill([
+      ("name", name),
+      ("type", try escape_name(entry.type_name, @convention.name_escapes)),
+    ])
   } else {
     @section.item.fill([("name", name)])
   }
 }
 
-// A type may have been written over several lines.
-fn ItemWriter.name(self, name: Str) -> Text? {
-  markup.escape_content(unicode.words(name).join(" "), @convention.name_escapes, starts_line: true)
+fn ItemWriter.link(self, target: Target) -> Wrapper? {
+  match target {
+    :symbol(name) => if name.is_blank() { none } else { fill_link(@convention.symbol_link, name) }
+    :url(url) => fill_link(@convention.url_link, try encode_url(url.trim()))
+  }
+}
+
+fn fill_link(link: Quoting, target: Str) -> Wrapper? {
+  Wrapper { open: link.open, close: link.close }.fill([
+    ("target", try escape_name(target, link.escapes)),
+  ])
+}
+
+const scheme_characters =
+  ascii_set_where(c => c is 'a'..='z' | 'A'..='Z' | '0'..='9' | '+' | '-' | '.')
+
+const url_characters = ascii_set_where(c => '!' <= c <= '~' and not "\"*<>\\^`\{|}".has(c))
+
+// Without a scheme, a URL in Markdown's angle brackets would be an HTML tag.
+fn encode_url(url: Str) -> Text? {
+  (scheme, some(_)) = url.cut(':') else return none
+  if scheme.size < 2 or not scheme[0].is_letter() { return none }
+  if scheme.skip(0, scheme_characters) < scheme.size { return none }
+  url.percent_encode(url_characters)
+}
+
+// A type or a symbol may have been written over several lines.
+fn escape_name(name: Str, escapes: [Escape]) -> Text? {
+  markup.escape_content(unicode.words(name).join(" "), escapes, starts_line: true)
 }
 
 // Writes prose with the wrapper's opening on its first line, and the closing on its last.
 fn ItemWriter.prose_in(self, wrapper: Wrapper, text: Str) -> List<Block>? {
   paragraphs = prose.paragraphs(text)
-  var blocks = List<Block>()
+  var blocks = if paragraphs.is_empty() { surround([], wrapper) } else { List<Block>() }
   for index, paragraph in paragraphs {
     var around = if index == 0 { Wrapper { open: wrapper.open } } else { copy @section.paragraph }
     if index == paragraphs.size - 1 { around.close.add(wrapper.close) }

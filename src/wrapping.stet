@@ -12,20 +12,23 @@ pub fn Word.add(edit self, text: Str) {
 // The first line starts with `open`, and the others with `indent`. The last ends with `close`.
 pub data Paragraph { open: Text = "", words: List<Word>, close: Text = "", indent: Text = "" }
 
-// Puts as many words on each line as fit in the width, and at least one.
+// Puts as many words on each line as fit in the width. A word that fits nowhere overflows.
 pub fn Paragraph.wrap(self, width: Int, measure: fn(Str) -> Int) -> List<Text> {
   if @words.is_empty() { return [@open.trim_end() + @close] }
 
-  var lines = List<Text>(), line = @open + @words[0].leading
-  var used = measure(line)
-  for index in 1..@words.size {
-    word = @words[index]
-    used += 1 + measure(word.text)
+  // The first word may leave the opening only at a space, and only to get more room.
+  can_break_first =
+    @open.ends_with(" ") and not @open.is_blank() and measure(@open) > measure(@indent)
+  var lines = List<Text>(), line = @open, used = measure(@open)
+  for index, word in @words {
+    addition = if index == 0 { word.leading } else { " {word.text}" }
+    used += measure(addition)
     if index == @words.size - 1 { used += measure(@close) }
-    if used <= width {
-      line.add(" {word.text}")
+    if used <= width or (index == 0 and not can_break_first) {
+      line.add(addition)
     } else {
-      lines.push(replace(edit line, @indent + word.leading))
+      lines.push(line.trim_end())
+      line = @indent + word.leading
       used = measure(line)
     }
   }

@@ -14,6 +14,12 @@ test "a word has its leading spelling wherever it comes first" {
   expect Paragraph { words: [word, word, word] }.wrap_bytes(4) == [`\# #`, `\#`]
 }
 
+test "the first word moves down if that gives it more room" {
+  expect Paragraph { open: "@param a ", words: plain("word"), indent: "  " }.wrap_bytes(10)
+    == ["@param a", "  word"]
+  expect Paragraph { open: "* ", words: plain("word"), indent: "  " }.wrap_bytes(3) == ["* word"]
+}
+
 expect Paragraph { open: "@see X ", words: [] }.wrap_bytes(80) == ["@see X"]
 
 type Length = Int where 1 <= it <= 12
