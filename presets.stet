@@ -3,8 +3,8 @@
 pub module
 
 import ./conventions {
-  CodeBlock, Convention, ExampleStyle, Form, Part, ProseStyle, Quoting, Section, Wrapper, refusing,
-  replacing,
+  CodeBlock, Convention, Escape, Position, ExampleStyle, Form, Part, ProseStyle, Quoting, Section,
+  Wrapper, refusing, replacing,
 }
 
 // A section whose items each start with a tag.
@@ -63,6 +63,241 @@ pub fn javadoc() -> Convention {
       (:errors, tagged("@throws $name ", "<p>")),
       (:references, tagged("@see ", "<br>")),
       (:deprecation, tagged("@deprecated ", "<p>")),
+    ]),
+  }
+}
+
+// Keeps plain text from being read as Markdown. Emphasis can't end inside a word, so snake_case
+// needs no escape.
+fn markdown_escapes() -> List<Escape> {
+  backslashed("\\`*~[")
+    + replacing([("<", "&lt;"), ("&", "&amp;")])
+    + backslashed("_", at: :word_end)
+    + backslashed("#-+=>|:", at: :line_start)
+    + backslashed(".)", at: :number_end)
+}
+
+fn backslashed(characters: Str, at: Position = :anywhere) -> List<Escape> {
+  characters.char_list().map(char => Escape { text: "{char}", replacement: "\\{char}", at })
+}
+
+fn markdown_code(refused: [Escape]) -> List<Quoting> {
+  [
+    Quoting { open: "`", close: "`", escapes: refusing(["`"]) + refused },
+    Quoting { open: "`` ", close: " ``", escapes: refusing(["``"]) + refused },
+  ]
+}
+
+// A section under a Markdown heading.
+fn headed(title: Str, item: Str = "", indent: Str = "") -> Section {
+  Section { heading: ["# {title}", ""], item: Wrapper { open: item }, indent }
+}
+
+// Rust, for rustdoc.
+pub fn rustdoc() -> Convention {
+  names = refusing(["`"])
+  Convention {
+    forms: [Form { shape: :lines("/// ") }],
+    prose: ProseStyle { escapes: markdown_escapes(), code: markdown_code([]) },
+    examples: ExampleStyle { blocks: [CodeBlock { open: ["$fence$language"], close: ["$fence"] }] },
+    symbol_link: Quoting { open: "[`$target`] ", escapes: names },
+    url_link: Quoting { open: "<$target> " },
+    name_escapes: names,
+    sections: Map.of_pairs([
+      (Part.summary, Section {}),
+      (:details, Section {}),
+      (:deprecation, headed("Deprecated")),
+      (:type_parameters, headed("Type parameters", "* `$name` - ", "  ")),
+      (:parameters, headed("Arguments", "* `$name` - ", "  ")),
+      (:returns, headed("Returns")),
+      (:errors, headed("Errors", "* `$name` - ", "  ")),
+      (:examples, headed("Examples")),
+      (:references, headed("See also", "* ", "  ")),
+    ]),
+  }
+}
+
+// JavaScript and TypeScript, for JSDoc. Editors show its text as Markdown.
+pub fn jsdoc() -> Convention {
+  // Code has no escapes that a reader won't see, so these touch as little of it as they can.
+  code = replacing([("*/", `*\/`), (`{@`, `{\@`)]) + replacing([("@", `\@`)], at: :word_start)
+  Convention {
+    forms: [Form { shape: :one_line("/** ", " */") }, Form { shape: :block("/**", " * ", " */") }],
+    prose: ProseStyle {
+      escapes: replacing([("*/", `\*\/`), ("@", `\@`)]) + markdown_escapes(),
+      code: markdown_code(code.map(escape => Escape { ..escape, replacement: none })),
+    },
+    examples: ExampleStyle {
+      caption: Wrapper { open: "<caption>", close: "</caption>" },
+      blocks: [
+        CodeBlock {
+          escapes: code + replacing([("<caption>", `\<caption>`)], at: :line_start),
+          is_lossy: true,
+        },
+      ],
+    },
+    symbol_link: Quoting { open: `{@link $target} `, escapes: code + refusing(["}"]) },
+    url_link: Quoting { open: `{@link $target} ` },
+    name_escapes: code,
+    sections: Map.of_pairs([
+      (Part.summary, Section {}),
+      (:details, Section {}),
+      (:type_parameters, tagged("@template $name - ")),
+      (
+        :parameters,
+        Section {
+          ..tagged("@param $name - "),
+          typed_item: Wrapper { open: `@param {$type} $name - ` },
+        },
+      ),
+      // Without the hyphen, text that starts with a brace would be read as the type.
+      (
+        :returns,
+        Section { ..tagged("@returns - "), typed_item: Wrapper { open: `@returns {$type} ` } },
+      ),
+      (:errors, tagged(`@throws {$name} `)),
+      (:deprecation, tagged("@deprecated ")),
+      (:references, tagged("@see ")),
+      (:examples, Section { ..tagged("@example "), indent: "" }),
+    ]),
+  }
+}
+
+// C and C++, for Doxygen.
+pub fn doxygen() -> Convention {
+  commands = backslashed(`\@<>&#%$`)
+
+  // A backslash makes some of these into commands, so an invisible character comes first instead.
+  line_starts = "-+=~|".char_list()
+    .map(char => Escape { text: "{char}", replacement: "&zwj;{char}", at: :line_start })
+  escapes = commands
+    + backslashed("`*[")
+    + backslashed("_", at: :word_end)
+    + backslashed(".", at: :number_end)
+    + line_starts
+  Convention {
+    forms: [
+      // Compilers warn of both of these in a block comment. ??/ is the trigraph for a backslash.
+      Form { shape: :block("/**", " * ", " */"), forbidden: ["/*", "??/\n"] },
+      Form { shape: :lines("/// "), line_joiners: [`\`, "??/"] },
+    ],
+    prose: ProseStyle {
+      escapes,
+      code: [
+        Quoting { open: "`", close: "`", escapes: refusing(["`", "'", `\`, "@"]) },
+        Quoting { open: "<tt>", close: "</tt>", escapes },
+      ],
+    },
+    examples: ExampleStyle {
+      blocks: [
+        CodeBlock {
+          open: ["@code"],
+          close: ["@endcode"],
+          escapes: refusing(["@endcode", `\endcode`]),
+        },
+        CodeBlock { open: ["<pre>"], close: ["</pre>"], escapes: commands },
+      ],
+    },
+    symbol_link: Quoting { open: "$target ", escapes: backslashed(`\@<>`) },
+    url_link: Quoting { open: "$target ", escapes: backslashed("@") },
+    name_escapes: commands,
+    // A blank line would end a tag's text, so its paragraphs have a line break instead.
+    sections: Map.of_pairs([
+      (Part.summary, Section { item: Wrapper { open: "@brief " } }),
+      (:details, Section {}),
+      (:examples, Section {}),
+      (:type_parameters, tagged("@tparam $name ", "<br>")),
+      (:parameters, tagged("@param $name ", "<br>")),
+      (:returns, tagged("@return ", "<br>")),
+      (:errors, tagged("@throws $name ", "<br>")),
+      (:deprecation, tagged("@deprecated ", "<br>")),
+      (:references, tagged("@see ", "<br>")),
+    ]),
+  }
+}
+
+// A section whose items are XML elements.
+fn element(open: Str, close: Str) -> Section {
+  Section {
+    item: Wrapper { open, close },
+    paragraph: Wrapper { open: "<para>", close: "</para>" },
+    is_compact: true,
+  }
+}
+
+// C#, for its XML documentation.
+pub fn csharp() -> Convention {
+  text = replacing([("&", "&amp;"), ("<", "&lt;"), (">", "&gt;")])
+  attribute = text + replacing([(`"`, "&quot;")])
+  Convention {
+    forms: [Form { shape: :lines("/// ") }],
+    prose: ProseStyle {
+      escapes: text,
+      code: [Quoting { open: "<c>", close: "</c>", escapes: text }],
+      parameter: Quoting { open: `<paramref name="`, close: `"/>`, escapes: attribute },
+      type_parameter: Quoting { open: `<typeparamref name="`, close: `"/>`, escapes: attribute },
+    },
+    examples: ExampleStyle {
+      blocks: [CodeBlock { open: ["<code>"], close: ["</code>"], escapes: text }],
+    },
+    symbol_link: Quoting { open: `cref="$target">`, escapes: attribute },
+    url_link: Quoting { open: `href="$target">`, escapes: attribute },
+    name_escapes: attribute,
+    sections: Map.of_pairs([
+      (Part.summary, element("<summary>", "</summary>")),
+      (:details, element("<remarks>", "</remarks>")),
+      (:deprecation, element("<remarks>Deprecated: ", "</remarks>")),
+      (:type_parameters, element(`<typeparam name="$name">`, "</typeparam>")),
+      (:parameters, element(`<param name="$name">`, "</param>")),
+      (:returns, element("<returns>", "</returns>")),
+      (:errors, element(`<exception cref="$name">`, "</exception>")),
+      (:examples, element("<example>", "</example>")),
+      (:references, element("<seealso ", "</seealso>")),
+    ]),
+  }
+}
+
+// Python docstrings, in reStructuredText for Sphinx. These go inside the declaration.
+pub fn sphinx() -> Convention {
+  quotes = `"""`
+  inline_markup = backslashed("\\`*|") + backslashed("_", at: :word_end)
+  Convention {
+    forms: [
+      Form { shape: :one_line(quotes, quotes), forbidden: [`\`] },
+      Form { shape: :block(quotes, "", quotes), forbidden: [`\`] },
+      Form { shape: :block(`r"""`, "", quotes) },
+      Form { shape: :block(quotes, "", quotes), escapes: replacing([(`\`, `\\`), (`""`, `\"\"`)]) },
+    ],
+    prose: ProseStyle {
+      // Punctuation that starts a line can make a field, a directive, a list or a heading.
+      escapes: replacing([("::", `\:\:`)])
+        + replacing([(":", `\:`), ("..", `\..`)], at: :word_start)
+        + backslashed(".)", at: :number_end)
+        + inline_markup
+        + backslashed(`!"#$%&'+,-./:;<=>?@^_~`, at: :line_start),
+      code: [Quoting { open: "``", close: "``", escapes: refusing(["`"]) }],
+      code_gap: `\ `,
+    },
+    examples: ExampleStyle {
+      caption: Wrapper { close: "\n" },
+      blocks: [CodeBlock { open: [".. code-block:: $language", ""], indent: "    " }],
+    },
+    symbol_link: Quoting { open: ":py:obj:`$target` ", escapes: refusing(["`", `\`]) },
+    url_link: Quoting { open: "`<$target>`__ ", escapes: backslashed("_", at: :word_end) },
+    name_escapes: inline_markup + backslashed(":"),
+    sections: Map.of_pairs([
+      (Part.summary, Section {}),
+      (:details, Section {}),
+      (
+        :deprecation,
+        Section { item: Wrapper { open: ".. warning:: Deprecated: " }, indent: "   " },
+      ),
+      (:type_parameters, tagged(":Type parameter $name: ")),
+      (:parameters, tagged(":param $name: ")),
+      (:returns, tagged(":returns: ")),
+      (:errors, tagged(":raises $name: ")),
+      (:examples, Section {}),
+      (:references, Section { item: Wrapper { open: ".. seealso:: " }, indent: "   " }),
     ]),
   }
 }

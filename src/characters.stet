@@ -23,10 +23,11 @@ pub fn split_lines(text: Str) -> List<Text> {
 }
 
 // Compilers reject these even in a comment, or take them for the end of the file: the control
-// characters, the byte order mark, and those that reorder the text around them.
+// characters, the byte order mark, the two that XML forbids, and those that reorder the text around
+// them.
 fn is_unwritable(char: Char) -> Bool {
   if char == '\t' or is_line_break(char) { return false }
-  char is '\u{0}'..='\u{1f}' | '\u{7f}'..='\u{9f}' | '\u{feff}'
+  char is '\u{0}'..='\u{1f}' | '\u{7f}'..='\u{9f}' | '\u{feff}' | '\u{fffe}' | '\u{ffff}'
     or char is '\u{202a}'..='\u{202e}' | '\u{2066}'..='\u{2069}'
 }
 

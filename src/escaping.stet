@@ -6,6 +6,7 @@ pub type Position =
   | line_start  // Only whitespace comes before it on its line.
   | word_start  // It's at the start of the text, or follows whitespace.
   | word_end    // No ASCII letter or digit follows it.
+  | number_end  // It ends a number that starts its line, as the dot does in a numbered list.
 
 // Text that has a special meaning, and what to write in its place. If there's no replacement, then
 // content that has the text can't be written where this escape applies.
@@ -14,19 +15,25 @@ pub data Escape { text: Pattern, replacement: Text? = none, at: Position = :anyw
 pub type Pattern = Text where it.size > 0
 
 // Where the scan of a text has got to.
-type Place = line_start | word_start | inside_word
+type Place = line_start | first_number | word_start | inside_word
 
 fn Place.after(self, char: Char) -> Place {
-  if not char.is_space() { :inside_word } else if self is :line_start { self } else { :word_start }
+  if char.is_space() {
+    return if self is :line_start { :line_start } else { :word_start }
+  }
+
+  if char.is_digit() and self is :line_start | :first_number { :first_number } else { :inside_word }
 }
 
 fn Escape.applies(self, rest: Str, place: Place) -> Bool {
-  if not rest.starts_with(@text) { return false }
+  after = rest.strip_prefix(@text) else return false
+  ends_word = not (after.get(0) is some(next) and (next.is_letter() or next.is_digit()))
   match @at {
     :anywhere => true
     :line_start => place is :line_start
-    :word_start => place is not :inside_word
-    :word_end => not (rest.get(@text.size) is some(next) and (next.is_letter() or next.is_digit()))
+    :word_start => place is :line_start | :word_start
+    :word_end => ends_word
+    :number_end => place is :first_number and ends_word
   }
 }
 

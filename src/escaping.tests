@@ -25,3 +25,10 @@ test "an escape can be limited to either end of a word" {
   escapes = replacing([("@", "!")], at: :word_start) + replacing([("_", "?")], at: :word_end)
   expect escape("@a b@c @d_e_, f_", escapes, starts_line: false) == "!a b@c !d_e?, f?"
 }
+
+test "a list's number is told from other numbers" {
+  escapes = replacing([(".", "!")], at: :number_end)
+  expect escape(" 12. 3.", escapes, starts_line: true) == " 12! 3."
+  text = each("1.5", "a1.", ".")
+  expect escape(text, escapes, starts_line: true) == text
+}

@@ -20,7 +20,7 @@ pub fn write(example: Example, blocks: [CodeBlock]) -> Written? {
   for block in blocks {
     escaped = escape_lines(code, block) else continue
     return Written {
-      lines: block.open.map(line => markup.fill(line, values))
+      lines: block.open.map(line => "{markup.fill(line, values).trim_end()}")
         + escaped.map(line => indented(line, block.indent))
         + block.close.map(line => markup.fill(line, values)),
       is_altered: has_controls or (block.is_lossy and escaped != code),

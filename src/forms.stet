@@ -73,8 +73,11 @@ fn prefix_lines(lines: [Text], prefix: Str) -> Text {
   text
 }
 
+const blanks = ascii_set(" \t")
+
+// GCC joins lines even if spaces follow the backslash.
 fn Form.ends_with_joiner(self, line: Str) -> Bool {
-  @line_joiners.any(joiner => line.ends_with(joiner))
+  @line_joiners.any(joiner => line.trim_end_chars(blanks).ends_with(joiner))
 }
 
 // Whether a compiler would read all of this text as a comment, and nothing after it. This looks at

@@ -28,6 +28,7 @@ test "forbidden text is refused in the content, but not in the markers" {
 
 test "a last line can't join itself to what follows" {
   expect slashes.enclose([`C:\`], "") == "/// C:\\\n///\n"
+  expect slashes.enclose([`C:\ `], "") == "/// C:\\ \n///\n"
   expect quoted.enclose([`C:\`], "") is none
 }
 
