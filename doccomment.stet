@@ -5,6 +5,7 @@ pub module
 
 import ./conventions { Convention, Part }
 import ./src/declarations
+import ./src/forms
 import ./src/inheritance
 import ./src/layouts
 import ./src/outline
@@ -35,6 +36,10 @@ pub fn render(
   convention: Convention,
   layout: Layout = Layout {},
 ) -> Comment fails Problem {
+  claim if succeeds and result.text != "" {
+    any form in convention.forms { forms.is_sealed(result.text, form) }
+  }
+
   if not layout.indent.bytes.all(byte => byte is ' ' | '\t') { fail :bad_indent }
   signature = declaration.signature
   outline.check_names(signature, declaration.docs)

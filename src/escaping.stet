@@ -40,9 +40,17 @@ fn Escape.applies(self, rest: Str, place: Place) -> Bool {
 // Escapes part of a line in one pass, so a replacement is never escaped again. At each position the
 // first escape that applies wins. Returns none if that one has no replacement.
 pub fn escape(text: Str, escapes: [Escape], starts_line: Bool) -> Text? {
+  claim every marker: Ascii {
+    if removes(escapes, marker) and result is some(escaped) { not escaped.bytes.has(marker) }
+  }
+
   var escaped = "", rest = text
   var place: Place = if starts_line { :line_start } else { :word_start }
   while not rest.is_empty() {
+    invariant every marker: Ascii {
+      if removes(escapes, marker) { not escaped.bytes.has(marker) }
+    }
+
     if escapes.first_where(each => each.applies(rest, place)) is some(found) {
       escaped.add(try found.replacement)
       rest = rest[found.text.size..]
@@ -54,4 +62,12 @@ pub fn escape(text: Str, escapes: [Escape], starts_line: Bool) -> Text? {
   }
 
   escaped
+}
+
+// A character is escaped wherever it is, and no replacement brings it back, like @ in Javadoc.
+spec fn removes(escapes: [Escape], marker: u8) -> Bool {
+  (any each in escapes { each.at is :anywhere and each.text.bytes == [marker] })
+    and every each in escapes {
+      if each.replacement is some(text) { not text.bytes.has(marker) }
+    }
 }

@@ -10,6 +10,13 @@ pub data Written { lines: List<Text>, is_altered: Bool }
 
 // Uses the first of the blocks that can hold the code, and returns none if none can.
 pub fn write(example: Example, blocks: [CodeBlock]) -> Written? {
+  claim if result is some(written) {
+    any block in blocks {
+      written.lines.size
+        == block.open.size + characters.split_lines(example.code).size + block.close.size
+    }
+  }
+
   if not is_language(example.language) { return none }
   code = characters.split_lines(example.code)
   values: List<(Text, Text)> = [

@@ -30,7 +30,7 @@ pub data Form {
 // Returns the comment, with each line indented and ended, or none if this form can't hold the
 // lines.
 internal fn Form.enclose(self, lines: [Text], indent: Str) -> Text? {
-  claim if result is some(comment) { @is_sealed(comment) }
+  claim if result is some(comment) { is_sealed(comment, self) }
 
   var escaped = List<Text>()
   for line in lines {
@@ -50,7 +50,7 @@ internal fn Form.enclose(self, lines: [Text], indent: Str) -> Text? {
     }
   }
 
-  if @is_sealed(comment) { comment } else { none }
+  if is_sealed(comment, self) { comment } else { none }
 }
 
 // Returns the markers that share a line with the content, and so take up some of its width.
@@ -82,10 +82,10 @@ fn Form.ends_with_joiner(self, line: Str) -> Bool {
 
 // Whether a compiler would read all of this text as a comment, and nothing after it. This looks at
 // the finished text, so it also sees a marker that's formed where content meets the markup.
-internal fn Form.is_sealed(self, comment: Str) -> Bool {
+pub fn is_sealed(comment: Str, form: Form) -> Bool {
   text = comment.strip_suffix("\n") else return false
   if text.chars.any(char => char != '\n' and characters.is_line_break(char)) { return false }
-  inside = match @shape {
+  inside = match form.shape {
     :lines(prefix) => {
       if not text.split('\n').all(line => line.trim_start().starts_with(prefix.trim())) {
         return false
@@ -97,11 +97,18 @@ internal fn Form.is_sealed(self, comment: Str) -> Bool {
       between(text.trim(), open.trim(), close.trim()) else return false
   }
 
-  not @ends_with_joiner(inside) and not @forbidden.any(each => inside.contains(each))
+  not form.ends_with_joiner(inside) and not form.forbidden.any(each => inside.contains(each))
 }
 
 // Returns what's between the markers, unless the closing one also comes sooner.
 fn between(text: Str, open: Str, close: Str) -> Str? {
+  claim if result is some(inside) { text == open + inside + close }
+  claim if result is not none {
+    every at in 0..text.size - close.size {
+      at + close.size <= open.size or not appears_at(text, close, at)
+    }
+  }
+
   inside = try (try text.strip_prefix(open)).strip_suffix(close)
 
   // The closing marker may begin inside the opening one, as it does in "/**/".

@@ -43,6 +43,6 @@ test "an escape that makes a new marker is refused" {
 }
 
 test "the check rejects text that isn't exactly one comment" {
-  expect not slashes.is_sealed(each("/// a", "/// a\nb\n", "/// a\u{2028}b\n", "/// a\\\n", "\n"))
-  expect not starred.is_sealed(each("/** a\n", "a */\n", "/** a */ b */\n", "/**/ */\n", "/**/\n"))
+  expect not is_sealed(each("/// a", "/// a\nb\n", "/// a\u{2028}b\n", "/// a\\\n", "\n"), slashes)
+  expect not is_sealed(each("/** a\n", "a */\n", "/** a */ b */\n", "/**/ */\n", "/**/\n"), starred)
 }

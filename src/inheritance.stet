@@ -6,9 +6,30 @@ import ./reports { Warning }
 
 pub data Completed { docs: Docs, warnings: List<Warning> = [] }
 
+// Whatever was written is still there, word for word.
+spec fn keeps_what_was_written(before: Docs, after: Docs) -> Bool {
+  (before.summary.is_blank() or after.summary == before.summary)
+    and (before.details.is_blank() or after.details == before.details)
+    and (before.returns.is_blank() or after.returns == before.returns)
+    and after.deprecation == before.deprecation
+    and keeps_entries(before.type_parameters, after.type_parameters)
+    and keeps_entries(before.parameters, after.parameters)
+    and keeps_entries(before.errors, after.errors)
+    and (before.examples.is_empty() or after.examples == before.examples)
+    and (before.references.is_empty() or after.references == before.references)
+}
+
+spec fn keeps_entries(before: Map<Text, Text>, after: Map<Text, Text>) -> Bool {
+  every name, text in before { text.is_blank() or after.get(name) == text }
+}
+
 pub fn complete(heir: Declaration) -> Completed {
+  claim keeps_what_was_written(heir.docs, result.docs)
+
   var completed = Completed { docs: heir.docs }
   for ancestor in ancestors(heir) {
+    invariant keeps_what_was_written(heir.docs, completed.docs)
+
     completed.inherit(ancestor.signature, ancestor.docs, heir.signature)
   }
 
@@ -36,8 +57,12 @@ fn ancestors(heir: Declaration) -> List<Ancestor> {
 }
 
 fn Completed.inherit(edit self, ancestor: Signature, offered: Docs, heir: Signature) {
+  claim keeps_what_was_written(old @docs, @docs)
+
   renaming = Renaming(ancestor, heir)
   for (theirs, ours) in matching_topics(ancestor, heir) {
+    invariant keeps_what_was_written(old @docs, @docs)
+
     if @docs.covers(ours) or not offered.covers(theirs) { continue }
     renamed = renaming.apply(offered.prose(theirs))
     if accept(renamed, ours, edit @warnings) { @docs.write(ours, renamed.text) }
@@ -97,6 +122,18 @@ fn accept(renamed: Renamed, topic: Topic, edit warnings: List<Warning>) -> Bool 
 // Pairs each of the ancestor's topics that can be inherited with the heir's. A deprecation isn't
 // one, and nor is an error that the heir doesn't declare, since neither need be true of the heir.
 fn matching_topics(ancestor: Signature, heir: Signature) -> List<(Topic, Topic)> {
+  claim every pair in result { pair.1 is not :deprecation | :example(_) | :reference(_) }
+
+  // A parameter is only ever given the text of the one at its own position.
+  claim every pair in result {
+    if pair.1 is :parameter(name) {
+      any position in 0..min(ancestor.parameters.size, heir.parameters.size) {
+        heir.parameters[position].name == name
+          and pair.0 == :parameter(ancestor.parameters[position].name)
+      }
+    }
+  }
+
   var pairs: List<(Topic, Topic)> = [(:summary, :summary), (:details, :details)]
   for position, ours in heir.type_parameters {
     if ancestor.type_parameters.get(position) is some(theirs) {

@@ -20,6 +20,10 @@ pub type Block = line(Text) | paragraph(Paragraph)
 
 // Returns the comment in the first of the forms that can hold it.
 pub fn first_safe(blocks: [Block], candidates: [Form], layout: Layout) -> Text? {
+  claim if result is some(comment) {
+    any form in candidates { forms.is_sealed(comment, form) }
+  }
+
   for form in candidates {
     width = layout.width - layout.columns(layout.indent + form.shape.margins())
     lines = layout.wrap(blocks, form, width)

@@ -1,6 +1,6 @@
 // Checks documentation against a signature, and decides what the comment has and in what order.
 
-import ./declarations { Docs, Part, Signature, Topic }
+import ./declarations { Docs, Parameter, Part, Signature, Topic }
 import ./reports { Problem, Warning }
 
 pub fn check_names(signature: Signature, docs: Docs) {
@@ -29,8 +29,26 @@ pub data Entry { topic: Topic, name: Text = "", type_name: Text = "" }
 // Returns a section's entries in order, leaving out those that nothing is written about. An example
 // or a reference needs no prose.
 pub fn entries(part: Part, signature: Signature, docs: Docs) -> List<Entry> {
-  possible_entries(part, signature, docs)
-    .filter(entry => part is :examples | :references or docs.covers(entry.topic))
+  claim if part is :parameters {
+    result.map(entry => entry.name)
+      == signature.parameters
+        .filter(each => each.name != "" and has_text(docs.parameters, each.name))
+        .map(each => each.name)
+  }
+
+  // No parameter is given another's text.
+  claim if part is :parameters {
+    every entry in result { entry.topic == :parameter(entry.name) }
+  }
+
+  possible = possible_entries(part, signature, docs)
+  if part is :examples | :references { return possible }
+  prove if part is :parameters {
+    possible == signature.parameters.filter(each => each.is_named()).map(parameter_entry)
+  }
+
+  proof same_names(signature.parameters, docs)
+  possible.filter(entry => docs.covers(entry.topic))
 }
 
 fn possible_entries(part: Part, signature: Signature, docs: Docs) -> List<Entry> {
@@ -39,11 +57,7 @@ fn possible_entries(part: Part, signature: Signature, docs: Docs) -> List<Entry>
     :details => [Entry { topic: :details }]
     :type_parameters =>
       signature.type_parameters.map(name => Entry { topic: :type_parameter(name), name })
-    :parameters => signature.parameters.filter(each => each.is_named()).map(each => Entry {
-      topic: :parameter(each.name),
-      name: each.name,
-      type_name: each.type_name,
-    })
+    :parameters => signature.parameters.filter(each => each.is_named()).map(parameter_entry)
     :returns => if signature.returns is some(type_name) {
       [Entry { topic: :returns, type_name }]
     } else {
@@ -56,6 +70,10 @@ fn possible_entries(part: Part, signature: Signature, docs: Docs) -> List<Entry>
   }
 }
 
+fn parameter_entry(parameter: Parameter) -> Entry {
+  Entry { topic: :parameter(parameter.name), name: parameter.name, type_name: parameter.type_name }
+}
+
 // Most languages let a function throw what it doesn't declare, so those errors follow the others.
 fn error_names(signature: Signature, docs: Docs) -> List<Text> {
   Set.of(signature.errors + docs.errors.keys()).keys()
@@ -63,11 +81,21 @@ fn error_names(signature: Signature, docs: Docs) -> List<Text> {
 
 // Warns of each part of the signature that has no documentation.
 pub fn missing(signature: Signature, docs: Docs) -> List<Warning> {
+  claim every parameter in signature.parameters {
+    parameter.name == ""
+      or has_text(docs.parameters, parameter.name)
+        != result.has(:undocumented(:parameter(parameter.name)))
+  }
+
   required = possible_entries(:summary, signature, docs)
     + possible_entries(:type_parameters, signature, docs)
     + possible_entries(:parameters, signature, docs)
     + possible_entries(:returns, signature, docs)
     + possible_entries(:errors, signature, docs)
+
+  prove every parameter in signature.parameters {
+    parameter.name == "" or required.has(parameter_entry(parameter))
+  }
 
   required
     .filter(entry => not docs.covers(entry.topic))
@@ -90,4 +118,21 @@ pub fn unmatched(signature: Signature, docs: Docs) -> List<Warning> {
 
   if signature.returns is none { topics.push(:returns) }
   topics.filter(topic => docs.covers(topic)).map(topic => Warning.not_in_signature(topic))
+}
+
+spec fn has_text(texts: Map<Text, Text>, name: Str) -> Bool {
+  texts.get(name) is some(text) and not text.is_blank()
+}
+
+proof fn same_names(parameters: [Parameter], docs: Docs) {
+  claim parameters
+      .filter(each => each.is_named())
+      .map(parameter_entry)
+      .filter(entry => docs.covers(entry.topic))
+      .map(entry => entry.name)
+    == parameters
+      .filter(each => each.name != "" and has_text(docs.parameters, each.name))
+      .map(each => each.name)
+
+  if parameters.size > 0 { same_names(parameters[..parameters.size - 1], docs) }
 }
