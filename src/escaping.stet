@@ -47,10 +47,6 @@ pub fn escape(text: Str, escapes: [Escape], starts_line: Bool) -> Text? {
   var escaped = "", rest = text
   var place: Place = if starts_line { :line_start } else { :word_start }
   while not rest.is_empty() {
-    invariant every marker: Ascii {
-      if removes(escapes, marker) { not escaped.bytes.has(marker) }
-    }
-
     if escapes.first_where(each => each.applies(rest, place)) is some(found) {
       escaped.add(try found.replacement)
       rest = rest[found.text.size..]

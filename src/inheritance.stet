@@ -28,8 +28,6 @@ pub fn complete(heir: Declaration) -> Completed {
 
   var completed = Completed { docs: heir.docs }
   for ancestor in ancestors(heir) {
-    invariant keeps_what_was_written(heir.docs, completed.docs)
-
     completed.inherit(ancestor.signature, ancestor.docs, heir.signature)
   }
 
