@@ -1,0 +1,116 @@
+// Tries the rules on the finished comment, through the public interface.
+import doccomment { Declaration, Docs, Layout, Parameter, Signature, Warning }
+import doccomment/conventions { Convention }
+import doccomment/presets
+
+// With few names, ancestors often reuse each other's in another position.
+type Name = a | b | c | d
+data Slot { name: Name, is_documented: Bool, mentioned: u8 }
+
+fn without_duplicates(slots: [Slot]) -> List<Slot> {
+  var kept = List<Slot>()
+  for slot in slots {
+    if not kept.any(other => other.name == slot.name) { kept.push(slot) }
+  }
+
+  kept
+}
+
+// Each level implements the next. Its texts say where they're from, and mention one parameter.
+fn lineage(levels: [List<Slot>]) -> Declaration {
+  var implements = List<Declaration>()
+  for level, slots in reverse levels {
+    var docs = Docs { summary: "S" }
+    for slot in reverse slots {
+      mentioned = slots[Int(slot.mentioned) % slots.size].name
+      if slot.is_documented {
+        docs.parameters[slot.name.name] = "{level} `{mentioned.name}`"
+      }
+    }
+
+    signature = Signature { parameters: slots.map(slot => Parameter { name: slot.name.name }) }
+    implements = [Declaration { signature, docs, implements }]
+  }
+
+  implements[0]
+}
+
+fn expected_text(levels: [List<Slot>], position: Int) -> Text? {
+  for level, slots in levels {
+    slot = slots.get(position) else continue
+    mentioned = levels[0].get(Int(slot.mentioned) % slots.size) else continue
+    if slot.is_documented { return "{level} \{@code {mentioned.name.name}}" }
+  }
+
+  none
+}
+
+test "parameters match a plain model of inheritance" (own: List<Slot>, above: List<List<Slot>>) {
+  levels = ([own] + above).map(slots => without_duplicates(slots))
+  var lines = List<Text>(), warnings = List<Warning>()
+  for position, slot in levels[0] {
+    if expected_text(levels, position) is some(text) {
+      lines.push(" * @param {slot.name.name} {text}")
+    } else {
+      warnings.push(:undocumented(:parameter(slot.name.name)))
+    }
+  }
+
+  comment = doccomment.render(lineage(levels), presets.javadoc())
+  expect comment.text.lines().filter(line => line.contains("@param")).join("\n") == lines.join("\n")
+  expect comment.warnings.filter(warning => warning is not :not_inherited(_, _)) == warnings
+}
+
+fn all_presets() -> List<Convention> {
+  [
+    presets.javadoc(),
+    presets.jsdoc(),
+    presets.doxygen(),
+    presets.rustdoc(),
+    presets.csharp(),
+    presets.sphinx(),
+  ]
+}
+
+test "a preset never refuses prose or code" (prose: Text, code: Text, width: u8) {
+  docs = Docs {
+    summary: prose,
+    details: prose,
+    deprecation: prose,
+    examples: [doccomment.Example { code, caption: prose }],
+    references: [doccomment.Reference { target: :url("http:{code}"), note: prose }],
+  }
+
+  for convention in all_presets() {
+    expect not doccomment.render(Declaration { docs }, convention, Layout { width }).text.is_empty()
+  }
+}
+
+test "no input and no convention causes a panic" (
+  signature: Signature,
+  docs: Docs,
+  parent: Docs,
+  convention: Convention,
+  width: Size,
+) {
+  declaration = Declaration { signature, docs, implements: [Declaration { docs: parent }] }
+  _ = doccomment.render(declaration, convention, Layout { width }) catch _ { return }
+}
+
+test "no name, type or symbol starts a tag in Javadoc or JSDoc" {
+  name = each("@x", `{@x}`, "a @x", "a\n@x", "*/@x")
+  declaration = each(
+    Declaration { signature: Signature { returns: name }, docs: Docs { returns: "R" } },
+    Declaration { docs: Docs { errors: Map.of_pairs([(name, "E")]) } },
+    Declaration { docs: Docs { references: [doccomment.Reference { target: :symbol(name) }] } },
+  )
+
+  comment = doccomment.render(
+    declaration,
+    each(presets.javadoc(), presets.jsdoc()),
+  ) catch :unwritable(_) {
+    return
+  }
+
+  expect not comment.text.contains(" @x") and not comment.text.contains(`{@x`)
+}
