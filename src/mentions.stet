@@ -111,12 +111,22 @@ fn first_token(code: Str) -> Str {
   (name, _) = unicode.split_prefix_where(code, is_name_char)
   if not name.is_empty() { return name }
 
-  first = code.first_chars(1)
-  if first is "\"" | "'" and code[1..].find_bytes(first) is some(size) {
-    code[..size + 2]
+  if code[0] is '"' | '\'' and string_size(code) is some(size) {
+    code[..size]
   } else {
-    first
+    code.first_chars(1)
   }
+}
+
+// Returns the size of the string that the code starts with, or none if it's never closed.
+fn string_size(code: Str) -> Int? {
+  var is_escaped = false
+  for at in 1..code.size {
+    if code[at] == code[0] and not is_escaped { return at + 1 }
+    is_escaped = code[at] == '\\' and not is_escaped
+  }
+
+  none
 }
 
 fn is_name_char(char: Char) -> Bool {

@@ -24,6 +24,10 @@ test "a bare word, a member and a string are left alone, and reported" {
   expect rename(text, ["size"], ["n"]) == Renamed { text, doubtful: Set.of(["size"]) }
 }
 
+test "a string doesn't end at an escaped quote" {
+  expect rename("`'\\' n\\\\' + n`", ["n"], ["k"]).text == "`'\\' n\\\\' + k`"
+}
+
 test "a name that hasn't changed isn't reported" {
   expect rename("a `a`", ["a"], ["a"]) == Renamed { text: "a `a`" }
 }
