@@ -43,6 +43,9 @@ pub fn render(
   if not layout.indent.bytes.all(byte => byte is ' ' | '\t') { fail :bad_indent }
   signature = declaration.signature
   outline.check_names(signature, declaration.docs)
+  for ancestor in inheritance.ancestors(declaration) {
+    outline.check_names(ancestor.signature, ancestor.docs)
+  }
 
   completed = inheritance.complete(declaration)
   body = sections.write(signature, completed.docs, convention)

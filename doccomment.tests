@@ -109,6 +109,12 @@ test "names that would be misread are refused" {
   )
 }
 
+test "an ancestor's duplicate name is refused, since a mention of it has no one position" {
+  parent = Declaration { signature: taking(["a", "a"]), docs: Docs { summary: "`a`" } }
+  heir = Declaration { signature: taking(["x", "y"]), implements: [parent] }
+  expect render(heir, lua()) fails :duplicate_name("a")
+}
+
 test "text that can't be escaped is refused" {
   strict = Convention { ..lua(), prose: ProseStyle { escapes: refusing(["@"]) } }
   expect render(summarized("a@b"), strict) fails :unwritable(:summary)

@@ -34,10 +34,10 @@ pub fn complete(heir: Declaration) -> Completed {
   completed
 }
 
-type Ancestor { signature: read Signature, docs: read Docs, implements: [Declaration] }
+pub data Ancestor { signature: read Signature, docs: read Docs, implements: [Declaration] }
 
 // Lists the nearest first, and those that are equally near in the order that they're given.
-fn ancestors(heir: Declaration) -> List<Ancestor> {
+pub fn ancestors(heir: Declaration) -> List<Ancestor> {
   var found = List<Ancestor>(), next = 0, parents = heir.implements[..]
   loop {
     for parent in parents {

@@ -50,7 +50,7 @@ pub type Problem =
 Problem is Shown {
   fn text(self) -> Text {
     match self {
-      :duplicate_name(name) => "the signature has {name} more than once"
+      :duplicate_name(name) => "a signature has {name} more than once"
       :bad_name(name) => "\"{name}\" can't be used as a name"
       :bad_indent => "the indent can only have spaces and tabs"
       :unwritable(topic) => "{topic} has text that can't be written in this convention"
