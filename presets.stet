@@ -3,7 +3,7 @@
 pub module
 
 import ./conventions {
-  CodeBlock, Convention, Escape, Position, ExampleStyle, Form, Part, ProseStyle, Quoting, Section,
+  CodeBlock, Convention, Escape, ExampleStyle, Form, Part, Position, ProseStyle, Quoting, Section,
   Wrapper, refusing, replacing,
 }
 
@@ -165,7 +165,7 @@ pub fn jsdoc() -> Convention {
 
 // C and C++, for Doxygen.
 pub fn doxygen() -> Convention {
-  commands = backslashed(`\@<>&#%$`)
+  commands = backslashed(`\@<>&#%$"`)
 
   // A backslash makes some of these into commands, so an invisible character comes first instead.
   line_starts = "-+=~|".char_list()

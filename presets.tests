@@ -187,6 +187,10 @@ test "C gets line comments when a block comment isn't safe" {
   expect summary_in(doxygen(), "`*/` C:\\") == "/// @brief `*/` C:\\\\\n///\n"
 }
 
+test "quotes are escaped for Doxygen, which reads no escapes between them" {
+  expect summary_in(doxygen(), `"@a"`).lines()[1] == ` * @brief \"\@a\"`
+}
+
 test "a docstring is plain, raw or escaped, as its content needs" {
   expect summary_in(sphinx(), "Plain.").lines() == [`"""Plain."""`]
   expect summary_in(sphinx(), `Say "a"`).lines() == [`"""`, `Say "a"`, `"""`]
