@@ -15,3 +15,17 @@
 5. An inherited mention of a parameter names my parameter at the same position.
 6. My examples keep their line breaks.
 7. I'm warned of each part that's undocumented, and of any text of mine that's left out.
+
+## Other rules
+- Between ancestors that are equally near, the first one listed wins.
+- A parameter with an empty name keeps its position, but has no entry and no warning. Use that for
+  a repeated placeholder such as `_`, since a repeated name is refused, even in an ancestor.
+- An error that's documented but not declared is kept, after the declared ones, with no warning.
+- A word, inline code, a link or an example's line that's wider than the comment overflows it.
+- Width is in display columns, and a tab counts as `tab_width` of them wherever it is.
+- Every Unicode line break becomes LF. One at the very end of an example adds no line.
+- A control character, or one that overrides the direction of text, is written as its number, such
+  as U+001B. In an example, that gets the `altered` warning.
+- Inline code that the convention can't mark safely is written as plain, escaped words.
+- A URL needs a scheme, and characters that aren't safe in markup are percent-encoded.
+- Javadoc's references and error names can't have `<`, so give them without type arguments.
