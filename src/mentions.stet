@@ -84,6 +84,8 @@ fn Renaming.add_code(self, edit renamed: Renamed, source: Str) {
 
   var rest = source
   while not rest.is_empty() {
+    decreases rest.size  // A token is never empty.
+
     token = first_token(rest)
     if is_member(before: source[..source.size - rest.size]) or not @fates.has(token) {
       @add_unchanged(edit renamed, token)
