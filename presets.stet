@@ -273,8 +273,11 @@ pub fn sphinx() -> Convention {
       escapes: replacing([("::", `\:\:`)])
         + replacing([(":", `\:`), ("..", `\..`)], at: :word_start)
         + backslashed(".)", at: :number_end)
+        + backslashed(".)", at: :letter_end)
+        // A line of doubled backslashes would underline a heading. An escaped space isn't shown.
+        + replacing([(`\`, `\ \\`)], at: :line_start)
         + inline_markup
-        + backslashed(`!"#$%&'+,-./:;<=>?@^_~`, at: :line_start),
+        + backslashed(`!"#$%&'()+,-./:;<=>?@[]^_{}~•‣⁃`, at: :line_start),
       code: [Quoting { open: "``", close: "``", escapes: refusing(["`"]) }],
       code_gap: `\ `,
     },

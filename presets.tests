@@ -212,3 +212,16 @@ test "JSDoc alters an example only where it has to, and says so" {
     == [" * @example", ` * import "@scope/a"`, " * @example", ` * \@sealed /* a *\/`]
   expect comment.warnings == [:altered(:example(1))]
 }
+
+test "Sphinx's prose doesn't become a list or a heading" {
+  (summary, written) = each(
+    ("(1) Reads the file.", `\(1) Reads the file.`),
+    ("J. Smith's method.", `J\. Smith's method.`),
+    ("iv) Reads.", `iv\) Reads.`),
+    ("• Reads the file.", `\• Reads the file.`),
+    ("]]]]", `\]]]]`),
+    (`\\`, `\ \\\\`),
+  )
+
+  expect summary_in(sphinx(), summary).lines()[1] == written
+}

@@ -7,6 +7,7 @@ pub type Position =
   | word_start  // It's at the start of the text, or follows whitespace.
   | word_end    // No ASCII letter or digit follows it.
   | number_end  // It ends a number that starts its line, as the dot does in a numbered list.
+  | letter_end  // The same, for a list that's labeled with single letters or Roman numerals.
 
 // Text that has a special meaning, and what to write in its place. If there's no replacement, then
 // content that has the text can't be written where this escape applies.
@@ -15,14 +16,20 @@ pub data Escape { text: Pattern, replacement: Text? = none, at: Position = :anyw
 pub type Pattern = Text where it.size > 0
 
 // Where the scan of a text has got to.
-type Place = line_start | first_number | word_start | inside_word
+type Place = line_start | first_number | first_numeral | first_letter | word_start | inside_word
 
 fn Place.after(self, char: Char) -> Place {
   if char.is_space() {
     return if self is :line_start { :line_start } else { :word_start }
   }
 
-  if char.is_digit() and self is :line_start | :first_number { :first_number } else { :inside_word }
+  match char.lower_ascii() {
+    '0'..='9' if self is :line_start | :first_number => :first_number
+    'i' | 'v' | 'x' | 'l' | 'c' | 'd' | 'm' if self is :line_start | :first_numeral =>
+      :first_numeral
+    'a'..='z' if self is :line_start => :first_letter
+    else => :inside_word
+  }
 }
 
 fn Escape.applies(self, rest: Str, place: Place) -> Bool {
@@ -34,6 +41,7 @@ fn Escape.applies(self, rest: Str, place: Place) -> Bool {
     :word_start => place is :line_start | :word_start
     :word_end => ends_word
     :number_end => place is :first_number and ends_word
+    :letter_end => place is :first_letter | :first_numeral and ends_word
   }
 }
 

@@ -32,3 +32,11 @@ test "a list's number is told from other numbers" {
   text = each("1.5", "a1.", ".")
   expect escape(text, escapes, starts_line: true) == text
 }
+
+test "a list's letter or Roman numeral is told from other words" {
+  escapes = replacing([(".", "!")], at: :letter_end)
+  label = each("a", "J", "i", "xiv", "MCM")
+  expect escape("{label}. {label}.", escapes, starts_line: true) == "{label}! {label}."
+  text = each("e.g.", "ai.", "is.", "a1.", ".")
+  expect escape(text, escapes, starts_line: true) == text
+}

@@ -56,6 +56,18 @@ const fragments: List<Text> = [
   "[a](b)",
   "|",
   ">",
+  "(1)",
+  "J.",
+  "iv)",
+  "•",
+  "‣",
+  "⁃",
+  "(",
+  ")",
+  "[",
+  "]",
+  "'",
+  "::",
 ]
 
 data Case is Json { preset: Text, prose: Text, code: Text, comment: Text }

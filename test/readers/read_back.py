@@ -1,5 +1,7 @@
 """Reads the comments that real_tools.stet made, using none of the package's code."""
 import ast
+import importlib.util
+import inspect
 import json
 import re
 import shutil
@@ -96,7 +98,7 @@ def rustdoc(cases, folder):
 
 
 def plain_punctuation(text):
-    return text.translate(str.maketrans({"“": '"', "”": '"', "–": "--", "—": "---", "…": "..."}))
+    return text.translate(str.maketrans({"“": '"', "”": '"', "‘": "'", "’": "'", "–": "--", "—": "---", "…": "..."}))
 
 
 def csharp(cases, _folder):
@@ -111,16 +113,34 @@ def csharp(cases, _folder):
         expect(page.code.split("\n")[1:-1], code_lines(case), case)
 
 
-# For these three a compiler finds the comment's end, but the tags are only found by a pattern.
-
-
 def sphinx(cases, _folder):
+    from docutils import frontend, nodes, utils
+    from docutils.parsers import rst
+
+    settings = frontend.get_default_settings(rst.Parser)
+    settings.report_level = settings.halt_level = 5  # Its complaints are found in the tree instead.
+    settings.syntax_highlight = "none"
     for case in cases:
         [statement] = ast.parse(case["comment"]).body
-        text, _, code = statement.value.value.partition("\n.. code-block:: text\n\n")
-        expect([line[4:] for line in code.split("\n")[:-1]], code_lines(case), case)
-        text = re.sub(r"\\.|``[^`]+``", "x", text)
-        expect(re.findall(r"(?<!\S)(?::\w+ \w+:|:|\.\.)|::|[`*|]", text), [f":param {n}:" for n in parameters(case)], case)
+        docstring = statement.value.value
+        tree = utils.new_document("docstring", settings)
+        rst.Parser().parse(inspect.cleandoc(docstring), tree)
+
+        has_code = bool(case["code"].strip())
+        structure = [node.tagname for node in tree.findall(nodes.Element, include_self=False)]
+        fields = ["field_list"] + ["field", "field_name", "field_body"] * 2 if case["code"] else []
+        # An address in prose becomes a link to itself, and its text stays the same.
+        inline = ("paragraph", "literal", "reference")
+        expect([tag for tag in structure if tag not in inline], fields + ["literal_block"] * has_code, case)
+        prose = spelled(case["prose"])
+        wanted = prose + "".join(f"param {name} {prose}" for name in parameters(case)) + spelled(case["code"])
+        expect(letters(tree.astext()), letters(wanted), case)
+        if has_code:
+            code = docstring.partition("\n.. code-block:: text\n\n")[2]
+            expect([line[4:] for line in code.split("\n")[:-1]], code_lines(case), case)
+
+
+# For these two a compiler finds the comment's end, but the tags are only found by a pattern.
 
 
 def jsdoc(cases, folder):
@@ -147,9 +167,9 @@ def doxygen(cases, folder):
 
 def main():
     cases = json.load(sys.stdin.buffer)
-    tools = {javadoc: "javac", rustdoc: "rustdoc", csharp: None, sphinx: None, jsdoc: "node", doxygen: "gcc"}
+    tools = {javadoc: "javac", rustdoc: "rustdoc", csharp: None, sphinx: "docutils", jsdoc: "node", doxygen: "gcc"}
     for reader, tool in tools.items():
-        if tool and not shutil.which(tool):
+        if tool and not (shutil.which(tool) or importlib.util.find_spec(tool)):
             print(f"{reader.__name__}: skipped, since {tool} isn't installed")
             continue
         chosen = [case for case in cases if case["preset"] == reader.__name__]
