@@ -65,6 +65,9 @@ pub data CodeBlock {
 
   // Whether a reader sees the escapes, and not the text that they stand for.
   is_lossy: Bool = false,
+
+  // Whether the tool rejects this block if it holds only whitespace. The next one is then tried.
+  needs_code: Bool = false,
 }
 
 pub type Part = declarations.Part

@@ -99,7 +99,12 @@ pub fn rustdoc() -> Convention {
   Convention {
     forms: [Form { shape: :lines("/// ") }],
     prose: ProseStyle { escapes: markdown_escapes(), code: markdown_code([]) },
-    examples: ExampleStyle { blocks: [CodeBlock { open: ["$fence$language"], close: ["$fence"] }] },
+    examples: ExampleStyle {
+      blocks: [
+        CodeBlock { open: ["$fence$language"], close: ["$fence"], needs_code: true },
+        CodeBlock {},
+      ],
+    },
     symbol_link: Quoting { open: "[`$target`] ", escapes: names },
     url_link: Quoting { open: "<$target> " },
     name_escapes: names,
@@ -283,7 +288,10 @@ pub fn sphinx() -> Convention {
     },
     examples: ExampleStyle {
       caption: Wrapper { close: "\n" },
-      blocks: [CodeBlock { open: [".. code-block:: $language", ""], indent: "    " }],
+      blocks: [
+        CodeBlock { open: [".. code-block:: $language", ""], indent: "    ", needs_code: true },
+        CodeBlock {},
+      ],
     },
     symbol_link: Quoting { open: ":py:obj:`$target` ", escapes: refusing(["`", `\`]) },
     url_link: Quoting { open: "`<$target>`__ ", escapes: backslashed("_", at: :word_end) },

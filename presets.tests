@@ -225,3 +225,12 @@ test "Sphinx's prose doesn't become a list or a heading" {
 
   expect summary_in(sphinx(), summary).lines()[1] == written
 }
+
+test "an example with no code keeps its caption and lines, but has no block to be rejected" {
+  (code, count) = each(("", 0), ("\n\n", 2))
+  declaration = Declaration { docs: Docs { examples: [Example { code, caption: "So." }] } }
+  expect doccomment.render(declaration, sphinx()).text
+    == "\"\"\"\nSo.\n\n" + "\n".repeat(count) + "\"\"\"\n"
+  expect doccomment.render(declaration, rustdoc()).text
+    == "/// # Examples\n///\n/// So.\n" + "///\n".repeat(count)
+}

@@ -25,6 +25,7 @@ pub fn write(example: Example, blocks: [CodeBlock]) -> Written? {
   ]
   has_controls = characters.spell_out_controls(example.code) != example.code
   for block in blocks {
+    if block.needs_code and example.code.chars.all(char => char.is_space()) { continue }
     escaped = escape_lines(code, block) else continue
     return Written {
       lines: block.open.map(line => "{markup.fill(line, values).trim_end()}")
