@@ -29,7 +29,7 @@ pub fn javadoc() -> Convention {
     (`\u`, "&#92;u"),
   ])
 
-  names = refusing(["<", `"`, "@", "*/", `\u`])
+  names = refusing(["<", "&", `"`, "@", `{`, "}", "*/", `\u`])
   Convention {
     forms: [
       Form {
@@ -105,7 +105,8 @@ pub fn rustdoc() -> Convention {
         CodeBlock {},
       ],
     },
-    symbol_link: Quoting { open: "[`$target`] ", escapes: names },
+    // With ]: in it, the line would define a link, and wouldn't be shown.
+    symbol_link: Quoting { open: "[`$target`] ", escapes: names + refusing(["]:"]) },
     url_link: Quoting { open: "<$target> " },
     name_escapes: names,
     sections: Map.of_pairs([
@@ -126,11 +127,16 @@ pub fn rustdoc() -> Convention {
 pub fn jsdoc() -> Convention {
   // Code has no escapes that a reader won't see, so these touch as little of it as they can.
   code = replacing([("*/", `*\/`), (`{@`, `{\@`)]) + replacing([("@", `\@`)], at: :word_start)
+
+  // A caption ends at the first </caption>, in any mix of capitals, even if that's in inline code.
+  caption_ends = refusing(["</ca", "</cA", "</Ca", "</CA"])
   Convention {
     forms: [Form { shape: :one_line("/** ", " */") }, Form { shape: :block("/**", " * ", " */") }],
     prose: ProseStyle {
       escapes: replacing([("*/", `\*\/`), ("@", `\@`)]) + markdown_escapes(),
-      code: markdown_code(code.map(escape => Escape { ..escape, replacement: none })),
+      code: markdown_code(
+        code.map(escape => Escape { ..escape, replacement: none }) + caption_ends
+      ),
     },
     examples: ExampleStyle {
       caption: Wrapper { open: "<caption>", close: "</caption>" },
@@ -203,9 +209,13 @@ pub fn doxygen() -> Convention {
         CodeBlock { open: ["<pre>"], close: ["</pre>"], escapes: commands },
       ],
     },
-    symbol_link: Quoting { open: "$target ", escapes: backslashed(`\@<>`) },
+    // The & in f(T&) can't start an entity, and has to stay as it is for the link to be found.
+    symbol_link: Quoting {
+      open: "$target ",
+      escapes: replacing([("&", "&")], at: :word_end) + backslashed("\\@<>&\"`"),
+    },
     url_link: Quoting { open: "$target ", escapes: backslashed("@") },
-    name_escapes: commands,
+    name_escapes: commands + backslashed("`"),
     // A blank line would end a tag's text, so its paragraphs have a line break instead.
     sections: Map.of_pairs([
       (Part.summary, Section { item: Wrapper { open: "@brief " } }),

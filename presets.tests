@@ -234,3 +234,22 @@ test "an example with no code keeps its caption and lines, but has no block to b
   expect doccomment.render(declaration, rustdoc()).text
     == "/// # Examples\n///\n/// So.\n" + "///\n".repeat(count)
 }
+
+test "inline code can't end JSDoc's caption" {
+  tag = each("caption", "CAPTION")
+  docs = Docs { examples: [Example { caption: "`</{tag}>`", code: "f()" }] }
+  expect doccomment.render(Declaration { docs }, jsdoc()).text.lines()[1]
+    == " * @example <caption>&lt;/{tag}></caption>"
+}
+
+test "a symbol that would be read as other markup is refused" {
+  (convention, symbol) = each((rustdoc(), "a]: b"), (javadoc(), "a&lt;"), (javadoc(), "}a"))
+  docs = Docs { references: [Reference { target: :symbol(symbol) }] }
+  expect doccomment.render(Declaration { docs }, convention) fails :unwritable(:reference(0))
+}
+
+test "a symbol can't open a quotation or inline code in Doxygen, which would hide the next tags" {
+  docs = Docs { references: [Reference { target: :symbol("f(T&)\"`&lt;") }] }
+  expect doccomment.render(Declaration { docs }, doxygen()).text.lines()[1]
+    == " * @see f(T&)\\\"\\`\\&lt;"
+}

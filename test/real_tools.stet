@@ -1,8 +1,9 @@
 // Renders hostile text in each preset, and has other people's compilers and parsers read it back.
-import doccomment { Declaration, Docs, Example, Layout, Parameter, Signature }
+import doccomment { Declaration, Docs, Example, Layout, Parameter, Reference, Topic }
 import exec
 import json { Json }
 import random
+import unicode
 import doccomment/presets
 
 const fragments: List<Text> = [
@@ -17,6 +18,7 @@ const fragments: List<Text> = [
   "\u{2028}",
   "\u{85}",
   "\u{a0}",
+  "\u{200b}",
   "\u{0}",
   "\u{202e}",
   "word",
@@ -68,29 +70,174 @@ const fragments: List<Text> = [
   "]",
   "'",
   "::",
+  ":",
+  "]:",
+  "</caption>",
+  "$name",
 ]
 
-data Case is Json { preset: Text, prose: Text, code: Text, comment: Text }
+// One thing that a reader should find in the comment.
+data Item is Json {
+  topic: Text,
+  kind: Text,
+  prose: Text,
+  name: Text = "",
+  type_name: Text = "",
+  code: Text = "",
+}
 
-fn hostile_text(edit rng: random.Rng) -> Text {
-  var pieces: List<Text> = ["word"]
-  for _ in 0..rng.below(24) { pieces.push(fragments[rng.below(fragments.size)]) }
-  rng.shuffle(edit pieces)
+// If the preset refused to write it, then `refused` is the topic that it blamed.
+data Case is Json {
+  preset: Text,
+  indent: Text,
+  items: List<Item>,
+  comment: Text = "",
+  refused: Text = "",
+}
+
+// Builds a declaration that inherits about half of its text, and lists what its comment should say.
+type Sample {
+  rng: random.Rng,
+  heir: Declaration = Declaration {},
+  parent: Declaration = Declaration {},
+  items: List<Item> = [],
+}
+
+fn Sample.new(seed: Int) -> Sample {
+  var sample = Sample { rng: random.new(seed) }
+
+  // With only a summary, it can take a one-line form.
+  if not sample.one_in(4) {
+    sample.add_signature()
+    sample.add_examples()
+    sample.add_references()
+    if sample.one_in(2) { sample.describe(:details, "details") }
+    if sample.one_in(2) { sample.describe(:deprecation, "deprecation") }
+  }
+
+  sample.describe(:summary, "summary")
+  sample.heir.implements = [sample.parent]
+  sample
+}
+
+fn Sample.one_in(edit self, count: Int) -> Bool { @rng.below(count) == 0 }
+
+fn Sample.hostile(edit self, word: Str = "word", limit: Int = 24) -> Text {
+  var pieces: List<Text> = [word]
+  for _ in 0..@rng.below(limit) { pieces.push(fragments[@rng.below(fragments.size)]) }
+  @rng.shuffle(edit pieces)
   pieces.join("")
 }
 
-// With no code it has only a summary, which can take a one-line form.
-fn declaration(prose: Str, code: Str) -> Declaration {
-  if code.is_empty() { return Declaration { docs: Docs { summary: prose } } }
-  Declaration {
-    signature: Signature { parameters: [Parameter { name: "b" }, Parameter { name: "a" }] },
-    docs: Docs {
-      summary: prose,
-      parameters: Map.of_pairs([("a", prose), ("b", prose)]),
-      examples: [Example { code, language: "text" }],
-    },
+// Most are harmless, since one name that's refused leaves nothing to read back.
+fn Sample.name(edit self, word: Str) -> Text {
+  @hostile(word, if @one_in(3) { 5 } else { 1 })
+}
+
+// Every convention refuses a parameter's name that has whitespace or a backtick.
+fn Sample.parameter_name(edit self, word: Str) -> Text {
+  unicode.words(@name(word)).join("").replace("`", "")
+}
+
+fn Sample.add_signature(edit self) {
+  if @one_in(2) {
+    name = @parameter_name("T")
+    @heir.signature.type_parameters.push(name)
+    @parent.signature.type_parameters.push("Old")
+    @describe(:type_parameter(name), "type_parameter", name, old_name: "Old")
+  }
+
+  for word in ["second", "first"] {
+    parameter = Parameter { name: @parameter_name(word), type_name: @name("Type") }
+    @heir.signature.parameters.push(parameter)
+    @parent.signature.parameters.push(Parameter { name: "old_{word}" })
+    @describe(
+      :parameter(parameter.name),
+      "parameter",
+      parameter.name,
+      parameter.type_name,
+      "old_{word}",
+    )
+  }
+
+  if @one_in(2) {
+    type_name = @name("Type")
+    @heir.signature.returns = type_name
+    @parent.signature.returns = ""
+    @describe(:returns, "returns", type_name: type_name)
+  }
+
+  if @one_in(2) {
+    name = @name("Failure")
+    @heir.signature.errors.push(name)
+    @describe(:error(name), "error", name, old_name: name)
   }
 }
+
+// Returns prose as it's given and as it should be read, which differ if a mention is renamed.
+fn Sample.prose(edit self, is_inherited: Bool) -> (Text, Text) {
+  text = @hostile()
+  if @heir.signature.parameters.is_empty() or @one_in(2) { return (text, text) }
+  mention = if @one_in(2) { "`old_second` " } else { "`f(old_second)`." }
+  renamed = mention.replace("old_second", @heir.signature.parameters[0].name)
+  ((if is_inherited { mention } else { renamed }) + text, renamed + text)
+}
+
+fn Sample.describe(
+  edit self,
+  topic: Topic,
+  kind: Str,
+  name: Str = "",
+  type_name: Str = "",
+  old_name: Str = "",
+) {
+  is_inherited = topic is not :deprecation and @one_in(2)
+  (given, prose) = @prose(is_inherited)
+  @items.push(Item { topic: "{topic}", kind, prose, name, type_name })
+
+  key = if is_inherited { old_name } else { name }
+  edit docs = if is_inherited { @parent.docs } else { @heir.docs }
+  match topic {
+    :summary => docs.summary = given
+    :details => docs.details = given
+    :type_parameter(_) => docs.type_parameters[key] = given
+    :parameter(_) => docs.parameters[key] = given
+    :returns => docs.returns = given
+    :error(_) => docs.errors[key] = given
+    :deprecation => docs.deprecation = given
+    :example(_) | :reference(_) => panic("these are inherited as whole lists")
+  }
+}
+
+fn Sample.add_examples(edit self) {
+  is_inherited = @one_in(2)
+  for index in 0..@rng.below(3) {
+    (caption, prose) = if @one_in(3) { ("", "") } else { @prose(is_inherited) }
+    code = if @one_in(8) { @hostile("", 3) } else { @hostile() }
+    @items.push(Item { topic: "{Topic.example(index)}", kind: "example", prose, code })
+
+    edit docs = if is_inherited { @parent.docs } else { @heir.docs }
+    docs.examples.push(Example { code, caption, language: "text" })
+  }
+}
+
+fn Sample.add_references(edit self) {
+  is_inherited = @one_in(2)
+  for kind in ["symbol", "url"] {
+    if @one_in(2) { continue }
+    (note, prose) = if @one_in(3) { ("", "") } else { @prose(is_inherited) }
+    name = if kind == "url" { "http://{@hostile()}" } else { @name("Symbol") }
+
+    edit docs = if is_inherited { @parent.docs } else { @heir.docs }
+    @items.push(Item { topic: "{Topic.reference(docs.references.size)}", kind, prose, name })
+    docs.references.push(Reference {
+      target: if kind == "url" { :url(name) } else { :symbol(name) },
+      note,
+    })
+  }
+}
+
+const indents: List<Text> = ["", "  ", "    ", "\t", " \t "]
 
 fn main() {
   conventions = [
@@ -102,14 +249,20 @@ fn main() {
     ("sphinx", presets.sphinx()),
   ]
 
-  var rng = random.new(1), cases = List<Case>()
-  for round in 0..1500 {
-    prose = hostile_text(edit rng)
-    code = if round % 3 == 0 { "" } else { hostile_text(edit rng) }
-    layout = Layout { width: rng.below(100) }
+  var cases = List<Case>()
+  for seed in 0..2400 {
+    var sample = Sample(seed)
+    layout = Layout { width: sample.rng.below(100), indent: indents[seed % indents.size] }
     for (preset, convention) in conventions {
-      comment = doccomment.render(declaration(prose, code), convention, layout).text
-      cases.push(Case { preset, prose, code, comment })
+      var case = Case { preset, indent: layout.indent, items: sample.items }
+      case.comment = doccomment.render(
+        sample.heir, convention, layout,
+      ).text catch :unwritable(topic) {
+        case.refused = "{topic}"
+        ""
+      }
+
+      cases.push(case)
     }
   }
 

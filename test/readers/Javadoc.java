@@ -1,5 +1,5 @@
 // Parses a file with the JDK, and prints each method's doc comment as HTML, followed by a NUL.
-// A @param becomes <param name=…>, and any tag that the package doesn't write is an error.
+// A block tag gets a mark for read_back.py, and any tag that the package doesn't write is an error.
 import com.sun.source.doctree.*;
 import com.sun.source.tree.MethodTree;
 import com.sun.source.util.*;
@@ -18,7 +18,7 @@ public class Javadoc {
       public Void visitMethod(MethodTree method, Void unused) {
         var comment = DocTrees.instance(task).getDocCommentTree(getCurrentPath());
         write(comment.getFullBody(), out);
-        write(comment.getBlockTags(), out);
+        for (var tag : comment.getBlockTags()) writeTag(tag, out);
         out.append('\0');
         return null;
       }
@@ -26,18 +26,46 @@ public class Javadoc {
     System.out.writeBytes(out.toString().getBytes(StandardCharsets.UTF_8));
   }
 
+  static void writeTag(DocTree tag, StringBuilder out) {
+    if (tag instanceof ErroneousTree unread) {
+      out.append(mark(unread.getBody().split("\\s")[0]) + mark("unread"));
+      return;
+    }
+    out.append(mark("@" + ((BlockTagTree) tag).getTagName()));
+    switch (tag.getKind()) {
+      case PARAM -> {
+        var param = (ParamTree) tag;
+        out.append(param.isTypeParameter() ? "&lt;" + param.getName().getName() + ">" : param.getName().getName());
+        write(param.getDescription(), out);
+      }
+      case THROWS -> {
+        write(List.of(((ThrowsTree) tag).getExceptionName()), out);
+        write(((ThrowsTree) tag).getDescription(), out);
+      }
+      case RETURN -> write(((ReturnTree) tag).getDescription(), out);
+      case SEE -> write(((SeeTree) tag).getReference(), out);
+      case DEPRECATED -> write(((DeprecatedTree) tag).getBody(), out);
+      default -> throw new AssertionError("unintended tag: " + tag);
+    }
+  }
+
   static void write(List<? extends DocTree> nodes, StringBuilder out) {
     for (var node : nodes) {
       switch (node.getKind()) {
         case TEXT -> out.append(((TextTree) node).getBody());
-        case CODE -> out.append(((LiteralTree) node).getBody().getBody().replace("&", "&amp;").replace("<", "&lt;"));
+        case CODE -> out.append(literal(((LiteralTree) node).getBody().getBody()));
+        case REFERENCE -> out.append(literal(((ReferenceTree) node).getSignature()));
         case ENTITY, START_ELEMENT, END_ELEMENT -> out.append(node);
-        case PARAM -> {
-          out.append("<param name=" + ((ParamTree) node).getName() + ">");
-          write(((ParamTree) node).getDescription(), out);
-        }
         default -> throw new AssertionError("unintended tag: " + node);
       }
     }
+  }
+
+  static String mark(String name) {
+    return "\u27e6" + name + "\u27e7";
+  }
+
+  static String literal(String text) {
+    return text.replace("&", "&amp;").replace("<", "&lt;");
   }
 }

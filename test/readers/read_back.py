@@ -1,4 +1,8 @@
-"""Reads the comments that real_tools.stet made, using none of the package's code."""
+"""Reads the comments that real_tools.stet made, using none of the package's code.
+
+Each reader makes a transcript of what its tool found: the text, with a ⟦mark⟧ for each tag or
+element. That has to match the transcript of the items that the comment was made from.
+"""
 import ast
 import importlib.util
 import inspect
@@ -10,9 +14,13 @@ import sys
 import tempfile
 from html.parser import HTMLParser
 from pathlib import Path
+from urllib.parse import quote
 from xml.etree import ElementTree
 
 LINE_BREAK = re.compile("\r\n|[\n\r\x85\u2028]")
+
+# A preset may refuse a name or a symbol that has one of these, and nothing else.
+REFUSED = {"javadoc": r'[<&"@{}]|\*/|\\u', "jsdoc": "}", "rustdoc": "`|]:", "sphinx": r"[`\\]"}
 
 
 def run(folder, name, source, *command):
@@ -21,80 +29,134 @@ def run(folder, name, source, *command):
 
 
 def expect(found, wanted, case):
-    assert found == wanted, f"{found!r} isn't {wanted!r}, in {case!r}"
+    assert found == wanted, f"\n{case['comment']}\n found {found!r}\nwanted {wanted!r}"
 
 
 def spelled(text):
     return text.replace("\0", "U+0000").replace("\u202e", "U+202E")
 
 
-def code_lines(case):
-    return LINE_BREAK.sub("\n", spelled(case["code"])).removesuffix("\n").split("\n") if case["code"] else []
-
-
-def parameters(case):
-    return ["b", "a"] if case["code"] else []
-
-
 def letters(text):
-    return re.sub(r"[\s`]", "", text)
+    return re.sub(r"[\s\u200b`]", "", text)
+
+
+def examples(case, needs_code=False):
+    """Returns each example's lines."""
+    codes = [item["code"] for item in case["items"] if item["kind"] == "example"]
+    return [
+        LINE_BREAK.sub("\n", spelled(code)).removesuffix("\n").split("\n") if code else []
+        for code in codes
+        if code.strip() or not needs_code
+    ]
+
+
+def wanted_transcript(case, templates, headings={}):
+    """Fills in a template for each item. They're in the tool's order, and a heading comes once."""
+    transcript, last_heading = "", ""
+    for kind, template in templates.items():
+        for item in case["items"]:
+            if item["kind"] != kind:
+                continue
+            heading = headings.get(kind, "")
+            transcript += heading * (heading != last_heading) + template.format(
+                **{key: spelled(text) for key, text in item.items()},
+                url=quote(item["name"].strip(" \t\r\n"), safe="!#$%&'()+,/:;=?@[]"),
+                block="⟦pre⟧" if item["code"].strip() else "",
+            )
+            last_heading = heading
+    return letters(transcript)
 
 
 class Page(HTMLParser):
-    """Collects what a reader would see: the elements, the prose and the example."""
+    """Makes the transcript of some HTML, and keeps the examples apart."""
 
-    def __init__(self, html, code_element="pre"):
+    def __init__(self, html, unmarked):
         super().__init__()
-        self.code_element, self.in_code = code_element, False
-        self.elements, self.names, self.prose, self.code = [], [], "", ""
+        self.unmarked, self.in_code = unmarked, False
+        self.transcript, self.codes = "", []
         self.feed(html)
         self.close()
 
-    def handle_starttag(self, tag, attributes):
-        self.elements.append(tag)
-        self.in_code |= tag == self.code_element
-        if tag == "param":
-            self.names.append(dict(attributes)["name"])
+    def handle_starttag(self, tag, _attributes):
+        if tag not in self.unmarked:
+            self.transcript += f"⟦{tag}⟧"
+        if tag == "pre":
+            self.in_code = True
+            self.codes.append("")
 
     def handle_endtag(self, tag):
-        self.in_code &= tag != self.code_element
+        self.in_code &= tag != "pre"
 
     def handle_data(self, text):
         if self.in_code:
-            self.code += text
+            self.codes[-1] += text
         else:
-            self.prose += text
-
-
-def expect_tagged_prose(page, case):
-    expect(page.names, parameters(case), case)
-    expect(letters(page.prose), letters(spelled(case["prose"])) * (1 + len(page.names)), case)
+            self.transcript += text
 
 
 def javadoc(cases, folder):
-    source = "class A {\n" + "".join(case["comment"] + "void f(int b, int a) {}\n" for case in cases) + "}"
+    templates = {
+        "summary": "{prose}",
+        "details": "{prose}",
+        "example": "{prose}⟦pre⟧",
+        "type_parameter": "⟦@param⟧<{name}>{prose}",
+        "parameter": "⟦@param⟧{name}{prose}",
+        "returns": "⟦@return⟧{prose}",
+        "error": "⟦@throws⟧{name}{prose}",
+        "symbol": "⟦@see⟧{name}{prose}",
+        "url": "⟦@see⟧⟦a⟧{url}{prose}",
+        "deprecation": "⟦@deprecated⟧{prose}",
+    }
+    source = "class A {\n" + "".join(case["comment"] + "void f() {}\n" for case in cases) + "}"
     pages = run(folder, "A.java", source, "java", Path(__file__).resolve().with_name("Javadoc.java"))
     for case, html in zip(cases, pages.split("\0")[:-1], strict=True):
-        page = Page(html)
-        expect_tagged_prose(page, case)
-        expect(set(page.elements) - {"p", "code", "pre", "param"}, set(), case)
-        expect([line.removeprefix(" ") for line in page.code.split("\n")[1:-1]], code_lines(case), case)
+        page = Page(html, unmarked=("p", "br", "code"))
+        found = letters(page.transcript).split("⟦@")
+        wanted = wanted_transcript(case, templates).split("⟦@")
+        # If a tag's name isn't valid Java, the JDK finds where the tag ends but doesn't read it.
+        tagged = [item for kind in templates for item in case["items"] if item["kind"] == kind and "@" in templates[kind]]
+        for at, (item, text) in enumerate(zip(tagged, found[1:]), 1):
+            if text.endswith("⟦unread⟧") and item["kind"] != "url" and re.search(r"\W|^\d", item["name"]):
+                wanted[at] = wanted[at].partition("⟧")[0] + "⟧⟦unread⟧"
+        expect(found, wanted, case)
+        expect([[line.removeprefix(" ") for line in code.split("\n")[1:-1]] for code in page.codes], examples(case), case)
 
 
 def rustdoc(cases, folder):
+    named = "⟦li⟧{name} - {prose}"
+    templates = {
+        "summary": "{prose}",
+        "details": "{prose}",
+        "deprecation": "{prose}",
+        "type_parameter": named,
+        "parameter": named,
+        "returns": "{prose}",
+        "error": named,
+        "example": "{prose}{block}",
+        "symbol": "⟦li⟧[{name}]{prose}",
+        "url": "⟦li⟧⟦a⟧{url}{prose}",
+    }
+    titles = {
+        "deprecation": "Deprecated",
+        "type_parameter": "Type parameters⟦ul⟧",
+        "parameter": "Arguments⟦ul⟧",
+        "returns": "Returns",
+        "error": "Errors⟦ul⟧",
+        "example": "Examples",
+        "symbol": "See also⟦ul⟧",
+        "url": "See also⟦ul⟧",
+    }
+    headings = {kind: f"⟦h2⟧⟦a⟧§{title}" for kind, title in titles.items()}
     source = "".join(f"{case['comment']}pub fn f{n}() {{}}\n" for n, case in enumerate(cases))
-    run(folder, "a.rs", source, "rustdoc", "-Dwarnings")
+    # None of the symbols is declared, so each is shown in its brackets.
+    run(folder, "a.rs", source, "rustdoc", "-Dwarnings", "-Arustdoc::broken_intra_doc_links")
     for n, case in enumerate(cases):
         html = (folder / f"doc/a/fn.f{n}.html").read_text(encoding="utf-8")
-        page = Page(html.split('<div class="docblock">')[1].split("</details>")[0])
-        prose = spelled(case["prose"])
-        wanted = f"{prose} §Arguments b - {prose} a - {prose} §Examples" if case["code"] else prose
-        expect(letters(plain_punctuation(page.prose)), letters(wanted), case)
-        structure = [tag for tag in page.elements if tag not in ("p", "code", "div")]
-        expect(structure, ["h2", "a", "ul", "li", "li", "h2", "a", "pre"] if case["code"] else [], case)
+        page = Page(html.split('<div class="docblock">')[1].split("</details>")[0], unmarked=("p", "code", "div"))
+        expect(letters(plain_punctuation(page.transcript)), wanted_transcript(case, templates, headings), case)
         # rustdoc doesn't take the marker's space off a line that has only whitespace.
-        lines = [" " + line if line.isspace() else line for line in code_lines(case)]
-        expect(page.code.strip("\n"), "\n".join(lines).strip("\n"), case)
+        codes = ["\n".join(" " + line if line.isspace() else line for line in lines) for lines in examples(case, True)]
+        expect([code.strip("\n") for code in page.codes], [code.strip("\n") for code in codes], case)
 
 
 def plain_punctuation(text):
@@ -102,80 +164,186 @@ def plain_punctuation(text):
 
 
 def csharp(cases, _folder):
+    templates = {
+        "summary": "⟦summary⟧{prose}",
+        "details": "⟦remarks⟧{prose}",
+        "deprecation": "⟦remarks⟧Deprecated: {prose}",
+        "type_parameter": "⟦typeparam {name}⟧{prose}",
+        "parameter": "⟦param {name}⟧{prose}",
+        "returns": "⟦returns⟧{prose}",
+        "error": "⟦exception {name}⟧{prose}",
+        "example": "⟦example⟧{prose}⟦code⟧{code}",
+        "symbol": "⟦seealso {name}⟧{prose}",
+        "url": "⟦seealso {url}⟧{prose}",
+    }
+
+    def transcript(element):
+        values = "".join(element.attrib.values())
+        is_inline = element.tag in ("doc", "para", "c", "paramref", "typeparamref")
+        start = values if is_inline else f"⟦{element.tag} {values}⟧"
+        return start + (element.text or "") + "".join(transcript(child) + (child.tail or "") for child in element)
+
     for case in cases:
-        lines = case["comment"].splitlines()
+        lines = [line.removeprefix(case["indent"]) for line in case["comment"].splitlines()]
         expect({line[:3] for line in lines}, {"///"}, case)
-        xml = "\n".join(line[4:] for line in lines)
-        root = ElementTree.fromstring(f"<doc>{xml}</doc>")
-        expect([child.tag for child in root], ["summary"] + ["param", "param", "example"] * bool(case["code"]), case)
-        page = Page(xml, code_element="code")
-        expect_tagged_prose(page, case)
-        expect(page.code.split("\n")[1:-1], code_lines(case), case)
+        root = ElementTree.fromstring("<doc>" + "\n".join(line[4:] for line in lines) + "</doc>")
+        expect(letters(transcript(root)), wanted_transcript(case, templates), case)
+        expect([code.text.split("\n")[1:-1] for code in root.iter("code")], examples(case), case)
 
 
 def sphinx(cases, _folder):
     from docutils import frontend, nodes, utils
     from docutils.parsers import rst
+    from docutils.parsers.rst.directives import admonitions
 
+    templates = {
+        "summary": "{prose}",
+        "details": "{prose}",
+        "deprecation": "⟦warning⟧Deprecated: {prose}⟦end⟧",
+        "type_parameter": "⟦field_name⟧Type parameter {name}⟦end⟧⟦field_body⟧{prose}⟦end⟧",
+        "parameter": "⟦field_name⟧param {name}⟦end⟧⟦field_body⟧{prose}⟦end⟧",
+        "returns": "⟦field_name⟧returns⟦end⟧⟦field_body⟧{prose}⟦end⟧",
+        "error": "⟦field_name⟧raises {name}⟦end⟧⟦field_body⟧{prose}⟦end⟧",
+        "example": "{prose}{block}{code}",
+        "symbol": "⟦note⟧⟦inline⟧{name}⟦end⟧{prose}⟦end⟧",
+        "url": "⟦note⟧{url}{prose}⟦end⟧",
+    }
+
+    def transcript(node):
+        if isinstance(node, nodes.Text):
+            return node.astext()
+        inside = "".join(transcript(child) for child in node.children)
+        if node.tagname == "literal_block":
+            return f"⟦pre⟧{inside}"
+        # An address becomes a link to itself, even in prose, and its text stays the same.
+        is_address = node.tagname == "reference" and node.get("refuri", "").removeprefix("mailto:") == inside
+        if is_address or node.tagname in ("document", "paragraph", "literal", "field_list", "field"):
+            return inside
+        return f"⟦{node.tagname}⟧{inside}⟦end⟧"
+
+    # Sphinx adds these two to docutils, so two of docutils' own stand in for them.
+    rst.directives.register_directive("seealso", admonitions.Note)
+    rst.roles.register_local_role("py:obj", rst.roles.GenericRole("py:obj", nodes.inline))
     settings = frontend.get_default_settings(rst.Parser)
     settings.report_level = settings.halt_level = 5  # Its complaints are found in the tree instead.
     settings.syntax_highlight = "none"
     for case in cases:
-        [statement] = ast.parse(case["comment"]).body
+        module = ast.parse("def f():\n" * bool(case["indent"]) + case["comment"])
+        [statement] = module.body
+        if case["indent"]:
+            [statement] = statement.body
         docstring = statement.value.value
         tree = utils.new_document("docstring", settings)
         rst.Parser().parse(inspect.cleandoc(docstring), tree)
+        expect(letters(transcript(tree)), wanted_transcript(case, templates), case)
 
-        has_code = bool(case["code"].strip())
-        structure = [node.tagname for node in tree.findall(nodes.Element, include_self=False)]
-        fields = ["field_list"] + ["field", "field_name", "field_body"] * 2 if case["code"] else []
-        # An address in prose becomes a link to itself, and its text stays the same.
-        inline = ("paragraph", "literal", "reference")
-        expect([tag for tag in structure if tag not in inline], fields + ["literal_block"] * has_code, case)
-        prose = spelled(case["prose"])
-        wanted = prose + "".join(f"param {name} {prose}" for name in parameters(case)) + spelled(case["code"])
-        expect(letters(tree.astext()), letters(wanted), case)
-        if has_code:
-            code = docstring.partition("\n.. code-block:: text\n\n")[2]
-            expect([line[4:] for line in code.split("\n")[:-1]], code_lines(case), case)
+        # docutils tidies the whitespace in a block, so the exact lines are read from the docstring.
+        sources = docstring.split(f"\n{case['indent']}.. code-block:: text\n\n")[1:]
+        for block, source, lines in zip(tree.findall(nodes.literal_block), sources, examples(case, True), strict=True):
+            expect(tidied(block.astext().split("\n")), tidied(lines), case)
+            expect([line[len(case["indent"]) + 4 :] for line in source.split("\n")[: len(lines)]], lines, case)
+
+
+def tidied(lines):
+    return "\n".join(" ".join(line.split()) for line in lines).strip()
 
 
 # For these two a compiler finds the comment's end, but the tags are only found by a pattern.
 
 
+def content(case):
+    """Returns what's inside a comment's markers."""
+    if one_line := re.fullmatch(r"[ \t]*/\*\* (.*) \*/\n", case["comment"]):
+        return one_line[1] + "\n"
+    return re.sub(rf"(?m)^{case['indent']}(/\*\*\n| \*/\n|/// ?| \* ?)", "", case["comment"])
+
+
 def jsdoc(cases, folder):
+    templates = {
+        "summary": "{prose}",
+        "details": "{prose}",
+        "type_parameter": "⟦template⟧{name} - {prose}",
+        "parameter": "⟦param⟧{{{type_name}}} {name} - {prose}",
+        "returns": "⟦returns⟧{{{type_name}}} {prose}",
+        "error": "⟦throws⟧{{{name}}} {prose}",
+        "deprecation": "⟦deprecated⟧{prose}",
+        "symbol": "⟦see⟧{{⟦link⟧{name}}} {prose}",
+        "url": "⟦see⟧{{⟦link⟧{url}}} {prose}",
+        "example": "⟦example⟧{prose}⟦code⟧{code}",
+    }
+
+    def unescaped(text):
+        return re.sub("&(amp;)*", "&", letters(text).replace("\\", "")).replace("&lt;", "<")
+
     source = "console.log([\n" + "".join(case["comment"] + "1,\n" for case in cases) + "].join(''))"
-    expect(run(folder, "a.js", source, "node").strip(), "1" * len(cases), "node's output")
+    expect(run(folder, "a.js", source, "node").strip(), "1" * len(cases), {"comment": "node's output"})
     for case in cases:
-        tags = re.findall(r"(?<=[\s{])@(?:param \w|\w*)", case["comment"])
-        expect(tags, ["@param b", "@param a", "@example"] if case["code"] else [], case)
-        code = case["comment"].partition(" * @example\n")[2].split("\n")[:-2]
-        expect([line[3:].replace("\\", "") for line in code], [line.replace("\\", "") for line in code_lines(case)], case)
+        text = re.sub(r"(?<![^\s{])@(\w*)", r"⟦\1⟧", content(case))
+        text = re.sub(r"(?si)⟦example⟧(?: <caption>(.*?)</caption>)?\n?", r"⟦example⟧\1⟦code⟧", text)
+        expect(unescaped(text), unescaped(wanted_transcript(case, templates)), case)
+        codes = [code.replace("\\", "").split("\n")[:-1] for code in re.findall("⟦code⟧([^⟦]*)", text)]
+        expect(codes, [[line.replace("\\", "") for line in lines] for lines in examples(case)], case)
 
 
 def doxygen(cases, folder):
+    templates = {
+        "summary": "⟦@brief⟧{prose}",
+        "details": "{prose}",
+        "example": "{prose}⟦code⟧{code}⟦end⟧",
+        "type_parameter": "⟦@tparam⟧{name}{prose}",
+        "parameter": "⟦@param⟧{name}{prose}",
+        "returns": "⟦@return⟧{prose}",
+        "error": "⟦@throws⟧{name}{prose}",
+        "deprecation": "⟦@deprecated⟧{prose}",
+        "symbol": "⟦@see⟧{name}{prose}",
+        "url": "⟦@see⟧{url}{prose}",
+    }
+    token = (
+        r"(?s)@code\n(?P<block>.*?)[@\\]endcode|<pre>(?P<pre>.*?)</pre>"
+        r"|`(?P<code>[^`@\\]*)`|\\(?P<escaped>[\W_])|[@\\]\w*|</?\w*>?|&\w+;|[`\"]"
+    )
+
+    def read(found):
+        if found.lastgroup == "block":
+            return f"⟦code⟧\n{found['block']}⟦end⟧"
+        if found.lastgroup == "pre":  # It can hold commands, but not Markdown.
+            return "⟦code⟧" + re.sub(token, read, found["pre"].replace("`", r"\`")) + "⟦end⟧"
+        if found.lastgroup:
+            return found[found.lastgroup]
+        return "" if found[0] in ("<tt>", "</tt>", "<br>", "&zwj;") else f"⟦{found[0]}⟧"
+
     source = "".join(case["comment"] + "x\n" for case in cases)
-    expect(run(folder, "a.c", source, "gcc", "-E", "-P", "-w", "-trigraphs").split(), ["x"] * len(cases), "gcc's output")
+    output = run(folder, "a.c", source, "gcc", "-E", "-P", "-w", "-trigraphs")
+    expect(output.split(), ["x"] * len(cases), {"comment": "gcc's output"})
     for case in cases:
-        text = re.sub(r"(?m)^(///| \*) ?", "", case["comment"])
-        if block := re.search(r"(?s)\n@code\n(.*?)\n?[@\\]endcode", text):
-            expect(block[1].split("\n"), code_lines(case), case)
-            text = text.replace(block[0], "")
-        commands = re.findall(r"[@\\](?:param \w|\w*)", re.sub(r"\\[\W_]", "", text))
-        expect(commands, ["@brief"] + [f"@param {name}" for name in parameters(case)], case)
+        # Doxygen looks for no entities in a URL, where an escape would only break the link.
+        text = re.sub(r"(?m)^@see http:\S*", lambda url: url[0].replace("&", r"\&"), content(case))
+        text = re.sub(token, read, text)
+        expect(letters(text), wanted_transcript(case, templates), case)
+        expect([code.split("\n")[1:-1] for code in re.findall("⟦code⟧([^⟦]*)", text)], examples(case), case)
+
+
+def check_refusal(case):
+    [item] = [item for item in case["items"] if item["topic"] == case["refused"]]
+    pattern = REFUSED.get(case["preset"])
+    assert pattern and re.search(pattern, item["name"]), f"{case['preset']} refused {item!r}"
 
 
 def main():
     cases = json.load(sys.stdin.buffer)
     tools = {javadoc: "javac", rustdoc: "rustdoc", csharp: None, sphinx: "docutils", jsdoc: "node", doxygen: "gcc"}
+    for case in cases:
+        if case["refused"]:
+            check_refusal(case)
     for reader, tool in tools.items():
         if tool and not (shutil.which(tool) or importlib.util.find_spec(tool)):
             print(f"{reader.__name__}: skipped, since {tool} isn't installed")
             continue
-        chosen = [case for case in cases if case["preset"] == reader.__name__]
+        chosen = [case for case in cases if case["preset"] == reader.__name__ and not case["refused"]]
         with tempfile.TemporaryDirectory() as folder:
             reader(chosen, Path(folder))
         print(f"{reader.__name__}: read {len(chosen)} comments")
 
 
-main()
+if __name__ == "__main__":
+    main()
