@@ -18,6 +18,8 @@
 
 ## Other rules
 - Between ancestors that are equally near, the first one listed wins.
+- In inline code the longest name wins, so `max-size` isn't a mention of `size` if both are
+  parameters. An old name without its punctuation, as `kwargs` is of `**kwargs`, only gets a warning.
 - A parameter with an empty name keeps its position, but has no entry and no warning. Use that for
   a repeated placeholder such as `_`, since a repeated name is refused, even in an ancestor.
 - An error that's documented but not declared is kept, after the declared ones, with no warning.

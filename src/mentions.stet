@@ -6,12 +6,17 @@ import ./prose
 
 // What becomes of a name when the text that has it is inherited.
 type Fate =
-  | renamed(Text)
-  | dropped   // The heir has no parameter at that position, or no name for it.
-  | captured  // It wasn't a parameter, but it looks like one of the heir's.
+  | matched(Text)  // The heir has this name at that position. It may be the same name.
+  | dropped        // The heir has no parameter at that position, or no name for it.
+  | captured       // It wasn't a parameter, but it looks like one of the heir's.
+  | stem           // It's an old name without its punctuation, as kwargs is of **kwargs.
 
-// A name that keeps its meaning has no entry.
-pub type Renaming { fates: Map<Text, Fate> }
+pub type Renaming {
+  fates: Map<Text, Fate>,
+
+  // The sizes of the names that aren't one word, such as max-size and *args, largest first.
+  compound_sizes: List<Int>,
+}
 
 // Matches the parameters of two signatures by position, and likewise their type parameters.
 pub fn Renaming.new(ancestor: Signature, heir: Signature) -> Renaming {
@@ -19,17 +24,42 @@ pub fn Renaming.new(ancestor: Signature, heir: Signature) -> Renaming {
   for name in heir.type_parameters + heir.parameter_names() { fates[name] = :captured }
   match_positions(edit fates, ancestor.type_parameters, heir.type_parameters)
   match_positions(edit fates, ancestor.parameter_names(), heir.parameter_names())
-  fates.retain((name, fate) => not name.is_empty() and fate != :renamed(name))
-  Renaming { fates }
+  add_stems(edit fates, ancestor.type_parameters + ancestor.parameter_names())
+  compound_sizes = sizes_of_compounds(fates)
+  Renaming { fates, compound_sizes }
 }
 
 fn match_positions(edit fates: Map<Text, Fate>, old_names: [Text], new_names: [Text]) {
   for position, name in old_names {
     fates[name] = if new_names.get(position) is some(new_name) and not new_name.is_empty() {
-      :renamed(new_name)
+      :matched(new_name)
     } else {
       :dropped
     }
+  }
+}
+
+fn add_stems(edit fates: Map<Text, Fate>, old_names: [Text]) {
+  for name in old_names {
+    stem = unicode.trim_where(name, char => not is_name_char(char))
+    if is_outdated(fates, name) and not fates.has(stem) { fates[stem] = :stem }
+  }
+}
+
+fn sizes_of_compounds(fates: Map<Text, Fate>) -> List<Int> {
+  var sizes = Set<Int>()
+  for name, _ in fates {
+    if not name.chars.all(is_name_char) { sizes.add(name.size) }
+  }
+
+  sizes.keys().sorted().reversed()
+}
+
+fn is_outdated(fates: Map<Text, Fate>, name: Str) -> Bool {
+  match fates.get(name) {
+    some(:matched(new_name)) => new_name != name
+    some(:dropped | :stem) => true
+    some(:captured) | none => false
   }
 }
 
@@ -46,16 +76,12 @@ pub data Renamed {
 // Renames all the mentions at once, so two parameters can swap names.
 pub fn Renaming.apply(self, text: Str) -> Renamed {
   var renamed = Renamed {}
-  for index, paragraph in prose.paragraphs(text) {
-    if index > 0 { renamed.text.add("\n\n") }
-    for span in prose.spans(paragraph) {
-      match span {
-        :plain(words) => @add_unchanged(edit renamed, words)
-        :code(fence, source) => {
-          renamed.text.add(fence)
-          @add_code(edit renamed, source)
-          renamed.text.add(fence)
-        }
+  for piece in @pieces(text) {
+    match piece {
+      :mention(name) => @add_mention(edit renamed, name)
+      :other(words) => {
+        renamed.text.add(words)
+        renamed.doubtful.add_all(@old_names_in(words))
       }
     }
   }
@@ -63,61 +89,98 @@ pub fn Renaming.apply(self, text: Str) -> Renamed {
   renamed
 }
 
-// Returns the words in the text that were the names of parameters, and no longer are theirs.
-pub fn Renaming.old_names_in(self, text: Str) -> Set<Text> {
-  var names = Set<Text>()
-  for word in unicode.split_where(text, char => not is_name_char(char)) {
-    if @fates.get(word) is some(:renamed(_) | :dropped) { names.add(word) }
-  }
-
-  names
-}
-
-fn Renaming.add_unchanged(self, edit renamed: Renamed, text: Str) {
-  renamed.text.add(text)
-  renamed.doubtful.add_all(@old_names_in(text))
-}
-
-fn Renaming.add_code(self, edit renamed: Renamed, source: Str) {
-  // This covers names that aren't one word, such as max-size and *args.
-  if @fates.has(source.trim()) { return @add_mention(edit renamed, source.trim()) }
-
-  var rest = source
-  while not rest.is_empty() {
-    decreases rest.size  // A token is never empty.
-
-    token = first_token(rest)
-    if is_member(before: source[..source.size - rest.size]) or not @fates.has(token) {
-      @add_unchanged(edit renamed, token)
-    } else {
-      @add_mention(edit renamed, token)
-    }
-
-    rest = rest[token.size..]
-  }
-}
-
 fn Renaming.add_mention(self, edit renamed: Renamed, name: Str) {
   match @fates.get(name) {
-    some(:renamed(new_name)) => return renamed.text.add(new_name)
+    some(:matched(new_name)) => return renamed.text.add(new_name)
     some(:dropped) => renamed.dropped.add(name)
-    some(:captured) => renamed.doubtful.add(name)
+    some(:captured | :stem) => renamed.doubtful.add(name)
     none => {}
   }
 
   renamed.text.add(name)
 }
 
-// Returns the name, the quoted string or else the one character that the code starts with.
-fn first_token(code: Str) -> Str {
-  (name, _) = unicode.split_prefix_where(code, is_name_char)
-  if not name.is_empty() { return name }
+// Returns the names in the text that were those of parameters, and no longer are theirs.
+pub fn Renaming.old_names_in(self, text: Str) -> Set<Text> {
+  var names = Set<Text>(), rest = text
+  while not rest.is_empty() {
+    decreases rest.size  // A token is never empty.
 
+    token = @first_compound(text[..text.size - rest.size], rest) else first_word(rest)
+    if is_outdated(@fates, token) { names.add(token) }
+    rest = rest[token.size..]
+  }
+
+  names
+}
+
+type Piece = mention(Text) | other(Text)
+
+// Cuts prose into its mentions and the text between them.
+fn Renaming.pieces(self, text: Str) -> List<Piece> {
+  var pieces = List<Piece>()
+  for index, paragraph in prose.paragraphs(text) {
+    if index > 0 { pieces.push(:other("\n\n")) }
+    for span in prose.spans(paragraph) {
+      match span {
+        :plain(words) => pieces.push(:other(words))
+        :code(fence, source) => @add_code(edit pieces, fence, source)
+      }
+    }
+  }
+
+  pieces
+}
+
+fn Renaming.add_code(self, edit pieces: List<Piece>, fence: Str, source: Str) {
+  var other: Text = fence, rest = source
+  while not rest.is_empty() {
+    decreases rest.size  // A token is never empty.
+
+    before = source[..source.size - rest.size]
+    token = @first_compound(before, rest) else first_token(rest)
+    if is_member(before) or not @fates.has(token) {
+      other.add(token)
+    } else {
+      pieces.push(:other(replace(edit other, "")))
+      pieces.push(:mention(token))
+    }
+
+    rest = rest[token.size..]
+  }
+
+  pieces.push(:other(other + fence))
+}
+
+// Returns the longest name that isn't one word and that the text starts with. It can't touch
+// another word, or be all of a quoted string, as the lifetime 'a would in 'a'.
+fn Renaming.first_compound(self, before: Str, text: Str) -> Str? {
+  for size in @compound_sizes {
+    name = text.slice(0, size) else continue
+    if name.is_empty() or not @fates.has(name) { continue }
+
+    var left = before, right = text[size..]
+    if name[0] is '"' | '\'' and right.get(0) == name[0] { continue }
+    if left.next_back() is some(char) and is_name_char(char) { continue }
+    if right.next_char() is some(char) and is_name_char(char) { continue }
+    return name
+  }
+
+  none
+}
+
+// Returns the quoted string, the word or else the one character that the code starts with.
+fn first_token(code: Str) -> Str {
   if code[0] is '"' | '\'' and string_size(code) is some(size) {
     code[..size]
   } else {
-    code.first_chars(1)
+    first_word(code)
   }
+}
+
+fn first_word(text: Str) -> Str {
+  (word, _) = unicode.split_prefix_where(text, is_name_char)
+  if word.is_empty() { text.first_chars(1) } else { word }
 }
 
 // Returns the size of the string that the code starts with, or none if it's never closed.
@@ -132,7 +195,10 @@ fn string_size(code: Str) -> Int? {
 }
 
 fn is_name_char(char: Char) -> Bool {
-  char is '_' | '$' or unicode.is_letter(char) or unicode.is_digit(char)
+  char is '_' | '$'
+    or unicode.is_letter(char)
+    or unicode.is_digit(char)
+    or unicode.category(char) is :nonspacing_mark | :spacing_mark
 }
 
 // In list.size, size isn't a parameter, but in 0..size and ...size it is.

@@ -46,3 +46,32 @@ test "type parameters are matched by their own positions" {
   heir = Signature { ..taking(["value"]), type_parameters: ["V"] }
   expect Renaming(ancestor, heir).apply("`item: List<T>`").text == "`value: List<V>`"
 }
+
+test "a name that isn't one word is renamed inside other code" {
+  expect rename("`f(**kwargs)`", ["**kwargs"], ["**options"]) == Renamed { text: "`f(**options)`" }
+  expect rename("`max-size + 1`", ["max-size"], ["cap"]) == Renamed { text: "`cap + 1`" }
+  expect rename("`&'a T, &'a U`", ["'a"], ["'b"]) == Renamed { text: "`&'b T, &'b U`" }
+}
+
+test "the longest name wins, even if it hasn't changed" {
+  expect rename("`max-size` `max-size-size`", ["size", "max-size"], ["n", "max-size"])
+    == Renamed { text: "`max-size` `max-size-n`" }
+}
+
+test "a name that isn't one word is reported where it's left, even without its punctuation" {
+  (text, name) = each(
+    ("the max-size.", "max-size"),
+    ("`it.max-size`", "max-size"),
+    ("`'a'`", "a"),
+    ("`2*args`", "args"),
+    ("`args[0]`", "args"),
+  )
+
+  expect rename(text, ["max-size", "*args", "'a"], ["cap", "items", "'b"])
+    == Renamed { text, doubtful: Set.of([name]) }
+}
+
+test "part of a longer word isn't a mention" {
+  text = each("`max-sizes`", "`climax-size`", "`e\u{301}`")
+  expect rename(text, ["max-size", "e"], ["cap", "x"]) == Renamed { text }
+}

@@ -1,6 +1,6 @@
 // Tries the rules on the finished comment, through the public interface.
 import doccomment { Declaration, Docs, Layout, Parameter, Signature, Warning }
-import doccomment/conventions { Convention }
+import doccomment/conventions { Convention, ProseStyle, Quoting }
 import doccomment/presets
 
 // With few names, ancestors often reuse each other's in another position.
@@ -59,6 +59,75 @@ test "parameters match a plain model of inheritance" (own: List<Slot>, above: Li
   comment = doccomment.render(lineage(levels), presets.javadoc())
   expect comment.text.lines().filter(line => line.contains("@param")).join("\n") == lines.join("\n")
   expect comment.warnings.filter(warning => warning is not :not_inherited(_, _)) == warnings
+}
+
+// Some of these are parts of others, and most aren't one word.
+table Spelling   | written: Str {
+  short          | "n"
+  word           | "size"
+  hyphenated     | "max-size"
+  starred        | "*args"
+  double_starred | "**kwargs"
+  spread         | "...rest"
+  predicate      | "empty?"
+  primed         | "n'"
+  accented       | "größe"
+}
+
+// The text on each side of a name, and whether that makes it a mention.
+table Setting   | before: Str | after: Str | is_mention: Bool {
+  alone         | "`"         | "`"        | true
+  argument      | "`f(0, "    | ")`"       | true
+  first_operand | "`"         | " + 1`"    | true
+  last_operand  | "`1+"       | "`"        | true
+  bare          | "the "      | ","        | false
+  member        | "`self::"   | "`"        | false
+  quoted        | "`f(\""     | "\")`"     | false
+}
+
+data Use { position: u8, setting: Setting }
+
+fn named(spellings: [Spelling]) -> Signature {
+  Signature { parameters: Set.of(spellings).map(each => Parameter { name: each.written }) }
+}
+
+test "an inherited name is renamed by position, or else there's a warning" (
+  first: Spelling,
+  others: List<Spelling>,
+  ours: List<Spelling>,
+  uses: List<Use>,
+) {
+  above = named([first] + others)
+  signature = named(ours)
+  var given = "S", wanted = "S", gone = Set<Warning>(), doubtful = Set<Warning>()
+  for Use { position, setting } in uses {
+    at = Int(position) % above.parameters.size
+    old_name = above.parameters[at].name
+    new_name = signature.parameters.get(at)?.name else ""
+    given.add(" {setting.before}{old_name}{setting.after}")
+    wanted.add(
+      " {setting.before}{if setting.is_mention { new_name } else { old_name }}{setting.after}"
+    )
+    if setting.is_mention and new_name == "" { gone.add(:not_inherited(:summary, old_name)) }
+    if not setting.is_mention and new_name != old_name {
+      doubtful.add(:doubtful_name(:summary, old_name))
+    }
+  }
+
+  // This convention escapes nothing, so the comment shows the text just as it was inherited.
+  convention = Convention {
+    ..presets.rustdoc(),
+    prose: ProseStyle { code: [Quoting { open: "`", close: "`" }] },
+  }
+
+  implements = [Declaration { signature: above, docs: Docs { summary: given } }]
+  comment = doccomment.render(Declaration { signature, implements }, convention, Layout {
+    width: wanted.size + 4,
+  })
+
+  warnings = Set.of(comment.warnings.filter(warning => warning is not :undocumented(_)))
+  expect comment.text == if gone.is_empty() { "/// {wanted}\n" } else { "" }
+  expect warnings == if gone.is_empty() { doubtful } else { gone }
 }
 
 fn all_presets() -> List<Convention> {
