@@ -23,11 +23,67 @@ spec fn keeps_entries(before: Map<Text, Text>, after: Map<Text, Text>) -> Bool {
   every name, text in before { text.is_blank() or after.get(name) == text }
 }
 
+// The text is what the ancestor says of the same thing, with its mentions renamed.
+pub spec fn is_inherited(
+  text: Str,
+  ours: Topic,
+  ancestor: Signature,
+  offered: Docs,
+  heir: Signature,
+) -> Bool {
+  any theirs: Topic {
+    corresponds(theirs, ours, ancestor, heir)
+      and mentions.is_renamed(text, offered.prose(theirs), ancestor, heir)
+  }
+}
+
+spec fn corresponds(theirs: Topic, ours: Topic, ancestor: Signature, heir: Signature) -> Bool {
+  match ours {
+    :parameter(name) => any position in 0..min(ancestor.parameters.size, heir.parameters.size) {
+      heir.parameters[position].name == name
+        and theirs == :parameter(ancestor.parameters[position].name)
+    }
+    :type_parameter(name) => any position in 0..min(
+      ancestor.type_parameters.size, heir.type_parameters.size,
+    ) {
+      heir.type_parameters[position] == name
+        and theirs == :type_parameter(ancestor.type_parameters[position])
+    }
+    :example(_) => theirs is :example(_)
+    :reference(_) => theirs is :reference(_)
+    :summary | :details | :returns | :error(_) => theirs == ours
+    :deprecation => false
+  }
+}
+
 pub fn complete(heir: Declaration) -> Completed {
   claim keeps_what_was_written(heir.docs, result.docs)
+  claim every topic: Topic {
+    result.docs.prose(topic) == heir.docs.prose(topic) or any ancestor in ancestors(heir) {
+      is_inherited(
+        result.docs.prose(topic),
+        topic,
+        ancestor.signature,
+        ancestor.docs,
+        heir.signature,
+      )
+    }
+  }
 
   var completed = Completed { docs: heir.docs }
   for ancestor in ancestors(heir) {
+    invariant every topic: Topic {
+      completed.docs.prose(topic) == heir.docs.prose(topic) or any source in ancestors(heir) {
+        is_inherited(
+          completed.docs.prose(topic),
+          topic,
+          source.signature,
+          source.docs,
+          heir.signature,
+        )
+      }
+    }
+
     completed.inherit(ancestor.signature, ancestor.docs, heir.signature)
   }
 
@@ -56,22 +112,71 @@ pub fn ancestors(heir: Declaration) -> List<Ancestor> {
 
 fn Completed.inherit(edit self, ancestor: Signature, offered: Docs, heir: Signature) {
   claim keeps_what_was_written(old @docs, @docs)
+  claim every topic: Topic {
+    @docs.prose(topic) == (old @docs).prose(topic)
+      or is_inherited(@docs.prose(topic), topic, ancestor, offered, heir)
+  }
 
   renaming = Renaming(ancestor, heir)
   for (theirs, ours) in matching_topics(ancestor, heir) {
     invariant keeps_what_was_written(old @docs, @docs)
+    invariant every topic: Topic {
+      @docs.prose(topic) == (old @docs).prose(topic)
+        or is_inherited(@docs.prose(topic), topic, ancestor, offered, heir)
+    }
 
     if @docs.covers(ours) or not offered.covers(theirs) { continue }
     renamed = renaming.apply(offered.prose(theirs))
+    proof mentions.renames_by_position(
+      renaming,
+      renamed.text,
+      offered.prose(theirs),
+      ancestor,
+      heir,
+    )
     if accept(renamed, ours, edit @warnings) { @docs.write(ours, renamed.text) }
   }
 
   if @docs.examples.is_empty() {
     @docs.examples = inherit_examples(offered.examples, renaming, edit @warnings)
+    prove every index, example in @docs.examples {
+      is_inherited(example.caption, :example(index), ancestor, offered, heir)
+    } by {
+      prove every at, original in offered.examples {
+        if renaming.rewrites(original.caption, example.caption) {
+          is_inherited(example.caption, :example(index), ancestor, offered, heir)
+        }
+      } by {
+        mentions.renames_by_position(
+          renaming,
+          example.caption,
+          offered.prose(:example(at)),
+          ancestor,
+          heir,
+        )
+      }
+    }
   }
 
   if @docs.references.is_empty() {
     @docs.references = inherit_references(offered.references, renaming, edit @warnings)
+    prove every index, reference in @docs.references {
+      is_inherited(reference.note, :reference(index), ancestor, offered, heir)
+    } by {
+      prove every at, original in offered.references {
+        if renaming.rewrites(original.note, reference.note) {
+          is_inherited(reference.note, :reference(index), ancestor, offered, heir)
+        }
+      } by {
+        mentions.renames_by_position(
+          renaming,
+          reference.note,
+          offered.prose(:reference(at)),
+          ancestor,
+          heir,
+        )
+      }
+    }
   }
 }
 
@@ -81,6 +186,12 @@ fn inherit_examples(
   renaming: Renaming,
   edit warnings: List<Warning>,
 ) -> List<Example> {
+  claim every example in result {
+    any original in offered {
+      renaming.rewrites(original.caption, example.caption) and example.code == original.code
+    }
+  }
+
   var inherited = List<Example>()
   for example in offered {
     var caption = renaming.apply(example.caption)
@@ -98,6 +209,12 @@ fn inherit_references(
   renaming: Renaming,
   edit warnings: List<Warning>,
 ) -> List<Reference> {
+  claim every reference in result {
+    any original in offered {
+      renaming.rewrites(original.note, reference.note) and reference.target == original.target
+    }
+  }
+
   var inherited = List<Reference>()
   for reference in offered {
     note = renaming.apply(reference.note)
@@ -122,15 +239,8 @@ fn accept(renamed: Renamed, topic: Topic, edit warnings: List<Warning>) -> Bool 
 fn matching_topics(ancestor: Signature, heir: Signature) -> List<(Topic, Topic)> {
   claim every pair in result { pair.1 is not :deprecation | :example(_) | :reference(_) }
 
-  // A parameter is only ever given the text of the one at its own position.
-  claim every pair in result {
-    if pair.1 is :parameter(name) {
-      any position in 0..min(ancestor.parameters.size, heir.parameters.size) {
-        heir.parameters[position].name == name
-          and pair.0 == :parameter(ancestor.parameters[position].name)
-      }
-    }
-  }
+  // A parameter or a type parameter is only ever given the text of the one at its own position.
+  claim every pair in result { corresponds(pair.0, pair.1, ancestor, heir) }
 
   var pairs: List<(Topic, Topic)> = [(:summary, :summary), (:details, :details)]
   for position, ours in heir.type_parameters {

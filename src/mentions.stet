@@ -4,6 +4,8 @@ import unicode
 import ./declarations { Signature }
 import ./prose
 
+part proofs/mentions
+
 // What becomes of a name when the text that has it is inherited.
 type Fate =
   | matched(Text)  // The heir has this name at that position. It may be the same name.
@@ -18,10 +20,44 @@ pub type Renaming {
   compound_sizes: List<Int>,
 }
 
+// What the heir calls the thing that has this name in the ancestor, or none if it has no such
+// thing. A name that's both a parameter's and a type parameter's means the parameter.
+spec fn current_name(name: Str, ancestor: Signature, heir: Signature) -> Text? {
+  if ancestor.parameters.find_last_where(each => each.name == name) is some(position) {
+    parameter = try heir.parameters.get(position)
+    if parameter.name == "" { none } else { parameter.name }
+  } else if ancestor.type_parameters.find_last_where(each => each == name) is some(position) {
+    type_parameter = try heir.type_parameters.get(position)
+    if type_parameter == "" { none } else { type_parameter }
+  } else {
+    name
+  }
+}
+
+spec fn Renaming.new_name(self, name: Str) -> Text? {
+  match @fates.get(name) {
+    some(:matched(new_name)) => new_name
+    some(:dropped) => none
+    some(:captured | :stem) | none => name
+  }
+}
+
 // Matches the parameters of two signatures by position, and likewise their type parameters.
 pub fn Renaming.new(ancestor: Signature, heir: Signature) -> Renaming {
+  claim every name: Text { result.new_name(name) == current_name(name, ancestor, heir) }
+
   var fates = Map<Text, Fate>()
-  for name in heir.type_parameters + heir.parameter_names() { fates[name] = :captured }
+  for name in heir.type_parameters + heir.parameter_names() {
+    invariant every other: Text { fates.get(other) is none | some(:captured) }
+
+    fates[name] = :captured
+  }
+
+  prove every name: Text {
+    ancestor.parameter_names().find_last_where(each => each == name)
+      == ancestor.parameters.find_last_where(each => each.name == name)
+  }
+
   match_positions(edit fates, ancestor.type_parameters, heir.type_parameters)
   match_positions(edit fates, ancestor.parameter_names(), heir.parameter_names())
   add_stems(edit fates, ancestor.type_parameters + ancestor.parameter_names())
@@ -29,8 +65,26 @@ pub fn Renaming.new(ancestor: Signature, heir: Signature) -> Renaming {
   Renaming { fates, compound_sizes }
 }
 
+spec fn fate_by_position(name: Str, old_names: [Text], new_names: [Text]) -> Fate? {
+  position = try old_names.find_last_where(each => each == name)
+  if position < new_names.size and new_names[position] != "" {
+    :matched(new_names[position])
+  } else {
+    :dropped
+  }
+}
+
 fn match_positions(edit fates: Map<Text, Fate>, old_names: [Text], new_names: [Text]) {
+  claim every name: Text {
+    fates.get(name) == (fate_by_position(name, old_names, new_names) else (old fates).get(name))
+  }
+
   for position, name in old_names {
+    invariant every other: Text {
+      fates.get(other)
+        == (fate_by_position(other, old_names[..position], new_names) else (old fates).get(other))
+    }
+
     fates[name] = if new_names.get(position) is some(new_name) and not new_name.is_empty() {
       :matched(new_name)
     } else {
@@ -40,6 +94,11 @@ fn match_positions(edit fates: Map<Text, Fate>, old_names: [Text], new_names: [T
 }
 
 fn add_stems(edit fates: Map<Text, Fate>, old_names: [Text]) {
+  claim every name: Text {
+    fates.get(name) == (old fates).get(name)
+      or (not (old fates).has(name) and fates.get(name) == :stem)
+  }
+
   for name in old_names {
     stem = unicode.trim_where(name, char => not is_name_char(char))
     if is_outdated(fates, name) and not fates.has(stem) { fates[stem] = :stem }
@@ -73,10 +132,52 @@ pub data Renamed {
   doubtful: Set<Text> = Set(),
 }
 
+spec fn Renaming.rewritten(self, piece: Piece) -> Text? {
+  match piece {
+    :mention(name) => @new_name(name)
+    :other(words) => words
+  }
+}
+
+// Each mention in the original has its current name, and the text between them is kept.
+pub spec fn is_renamed(renamed: Str, original: Str, ancestor: Signature, heir: Signature) -> Bool {
+  opaque
+
+  if not (Renaming.new(ancestor, heir).pieces(original) returns _) { return false }
+  pieces = Renaming.new(ancestor, heir).pieces(original)
+  pieces.all(piece => current_text(piece, ancestor, heir) is not none)
+    and renamed.bytes
+      == pieces.flat_map(piece => (current_text(piece, ancestor, heir) else "").bytes)
+}
+
+spec fn current_text(piece: Piece, ancestor: Signature, heir: Signature) -> Text? {
+  match piece {
+    :mention(name) => current_name(name, ancestor, heir)
+    :other(words) => words
+  }
+}
+
+// The same, by this renaming's own table of names.
+pub spec fn Renaming.rewrites(self, original: Str, renamed: Str) -> Bool {
+  @pieces(original) returns _
+    and @pieces(original).all(piece => @rewritten(piece) is not none)
+    and renamed.bytes == @pieces(original).flat_map(piece => (@rewritten(piece) else "").bytes)
+}
+
 // Renames all the mentions at once, so two parameters can swap names.
 pub fn Renaming.apply(self, text: Str) -> Renamed {
+  claim result.dropped.is_empty() == @pieces(text).all(piece => @rewritten(piece) is not none)
+  claim if result.dropped.is_empty() { @rewrites(text, result.text) }
+
   var renamed = Renamed {}
-  for piece in @pieces(text) {
+  pieces = @pieces(text)
+  for index, piece in pieces {
+    invariant renamed.dropped.is_empty()
+      == pieces[..index].all(each => @rewritten(each) is not none)
+    invariant if renamed.dropped.is_empty() {
+      renamed.text.bytes == pieces[..index].flat_map(each => (@rewritten(each) else "").bytes)
+    }
+
     match piece {
       :mention(name) => @add_mention(edit renamed, name)
       :other(words) => {
