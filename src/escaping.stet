@@ -52,10 +52,22 @@ pub fn escape(text: Str, escapes: [Escape], starts_line: Bool) -> Text? {
     if removes(escapes, marker) and result is some(escaped) { not escaped.bytes.has(marker) }
   }
 
+  // Text that has nothing special in it is neither changed nor refused.
+  claim if is_ordinary(text, escapes) { result == text }
+
+  // Most forms have no escapes, and each word is measured through them.
+  if escapes.is_empty() { return text }
+
   var escaped = "", rest = text
   var place: Place = if starts_line { :line_start } else { :word_start }
   while not rest.is_empty() {
+    invariant if is_ordinary(text, escapes) { escaped.bytes + rest.bytes == text.bytes }
+
     if escapes.first_where(each => each.applies(rest, place)) is some(found) {
+      prove if escaped.bytes + rest.bytes == text.bytes {
+        appears_at(text, found.text, escaped.size)
+      }
+
       escaped.add(try found.replacement)
       rest = rest[found.text.size..]
       for char in found.text.chars { place = place.after(char) }
@@ -66,6 +78,10 @@ pub fn escape(text: Str, escapes: [Escape], starts_line: Bool) -> Text? {
   }
 
   escaped
+}
+
+spec fn is_ordinary(text: Str, escapes: [Escape]) -> Bool {
+  every each in escapes { not text.contains(each.text) }
 }
 
 // A character is escaped wherever it is, and no replacement brings it back, like @ in Javadoc.

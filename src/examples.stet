@@ -8,12 +8,30 @@ import ./prose
 
 pub data Written { lines: List<Text>, is_altered: Bool }
 
+// A line of code as it's written in a block.
+pub spec fn in_block(line: Str, block: CodeBlock) -> [u8] {
+  moved_in(
+    (markup.escape_content(line, block.escapes, starts_line: true) else line).bytes,
+    block.indent,
+  )
+}
+
+pub spec fn moved_in(line: [u8], indent: Str) -> [u8] {
+  if line.size == 0 { [] } else { indent.bytes + line }
+}
+
+// Between the block's own lines are the lines of the code, in order, and nothing else.
+pub spec fn holds(lines: [Text], code: [Text], block: CodeBlock) -> Bool {
+  lines.size == block.open.size + code.size + block.close.size and every index, line in code {
+    lines[block.open.size + index].bytes == in_block(line, block)
+  }
+}
+
 // Uses the first of the blocks that can hold the code, and returns none if none can.
 pub fn write(example: Example, blocks: [CodeBlock]) -> Written? {
   claim if result is some(written) {
     any block in blocks {
-      written.lines.size
-        == block.open.size + characters.split_lines(example.code).size + block.close.size
+      holds(written.lines, characters.split_lines(example.code), block)
     }
   }
 
@@ -44,6 +62,12 @@ fn is_language(word: Str) -> Bool {
 }
 
 fn escape_lines(code: [Text], block: CodeBlock) -> List<Text>? {
+  claim if result is some(lines) {
+    lines.size == code.size and every index, line in code {
+      markup.escape_content(line, block.escapes, starts_line: true) == lines[index]
+    }
+  }
+
   var escaped = List<Text>()
   for line in code {
     escaped.push(try markup.escape_content(line, block.escapes, starts_line: true))
