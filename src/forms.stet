@@ -80,9 +80,48 @@ fn Form.ends_with_joiner(self, line: Str) -> Bool {
   @line_joiners.any(joiner => line.trim_end_chars(blanks).ends_with(joiner))
 }
 
+// Returns the text as a compiler sees it, once each line that ends with a joiner has run into the
+// next.
+fn Form.join_lines(self, text: Str) -> Text {
+  var joined = ""
+  for line in text.split('\n') {
+    trimmed = line.trim_end_chars(blanks)
+    if @line_joiners.first_where(joiner => trimmed.ends_with(joiner)) is some(joiner) {
+      joined.add(trimmed.trim_suffix(joiner))
+    } else {
+      joined.add("{line}\n")
+    }
+  }
+
+  joined
+}
+
+// The comment goes on to the end of this text, and stops there.
+pub spec fn is_one_comment(comment: Str, shape: Shape) -> Bool {
+  text = comment.strip_suffix("\n") else return false
+  match shape {
+    :lines(prefix) => every line in text.parts('\n') {
+      line.trim_start().starts_with(prefix.trim())
+    }
+    :block(open, _, close) | :one_line(open, close) =>
+      closes_once(text.trim(), open.trim(), close.trim())
+  }
+}
+
+spec fn closes_once(text: [u8], open: [u8], close: [u8]) -> Bool {
+  text.starts_with(open)
+    and text.ends_with(close)
+    and text.size >= open.size + close.size
+    and every at in 0..text.size - close.size {
+      at + close.size <= open.size or not appears_at(text, close, at)
+    }
+}
+
 // Whether a compiler would read all of this text as a comment, and nothing after it. This looks at
 // the finished text, so it also sees a marker that's formed where content meets the markup.
 pub fn is_sealed(comment: Str, form: Form) -> Bool {
+  claim if result { is_one_comment(comment, form.shape) }
+
   text = comment.strip_suffix("\n") else return false
   if text.chars.any(char => char != '\n' and characters.is_line_break(char)) { return false }
   inside = match form.shape {
@@ -93,8 +132,14 @@ pub fn is_sealed(comment: Str, form: Form) -> Bool {
 
       text
     }
-    :block(open, _, close) | :one_line(open, close) =>
+    :block(open, _, close) | :one_line(open, close) => {
+      if not form.line_joiners.is_empty()
+          and between(form.join_lines(text).trim(), open.trim(), close.trim()) is none {
+        return false
+      }
+
       between(text.trim(), open.trim(), close.trim()) else return false
+    }
   }
 
   not form.ends_with_joiner(inside) and not form.forbidden.any(each => inside.contains(each))

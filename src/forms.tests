@@ -46,3 +46,10 @@ test "the check rejects text that isn't exactly one comment" {
   expect not is_sealed(each("/// a", "/// a\nb\n", "/// a\u{2028}b\n", "/// a\\\n", "\n"), slashes)
   expect not is_sealed(each("/** a\n", "a */\n", "/** a */ b */\n", "/**/ */\n", "/**/\n"), starred)
 }
+
+test "a closing marker can't be made by joining two lines" {
+  bare = Form { shape: :block("/*", "", "*/"), line_joiners: [`\`] }
+  expect bare.enclose([each(`*\`, `*\ `), "/ a"], "") is none
+  expect bare.enclose([`*\`, `\`, "/ a"], "") is none
+  expect bare.enclose([`*\`, "a"], "") == "/*\n*\\\na\n*/\n"
+}
