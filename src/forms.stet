@@ -27,14 +27,65 @@ pub data Form {
   line_joiners: List<Pattern> = [],
 }
 
+// One line of content as a whole line of the comment.
+internal spec fn Form.framed(self, line: Str, indent: Str) -> [u8] {
+  escaped = escaping.escape(line, @escapes, starts_line: true) else line
+  match @shape {
+    :lines(prefix) => prefixed(escaped, indent.bytes + prefix.bytes)
+    :block(_, prefix, _) => prefixed(escaped, indent.bytes + prefix.bytes)
+    :one_line(open, close) => indent.bytes + open.bytes + escaped.bytes + close.bytes + "\n"
+  }
+}
+
+const whitespace = ascii_set(" \t\n\r\u{c}")
+
+spec fn prefixed(line: Str, prefix: [u8]) -> [u8] {
+  (if line == "" { prefix.trim_end_chars(whitespace) } else { prefix }) + line.bytes + "\n"
+}
+
+// Apart from its markers, and perhaps an empty last line, the comment is just these lines in order.
+internal spec fn Form.encloses(self, comment: Str, lines: [Text], indent: Str) -> Bool {
+  opaque
+
+  content = lines.flat_map(line => @framed(line, indent))
+  match @shape {
+    :lines(prefix) => comment.bytes == content
+      or comment.bytes == content + prefixed("", indent.bytes + prefix.bytes)
+    :block(open, prefix, close) => {
+      top = indent.bytes + open.bytes + "\n"
+      bottom = indent.bytes + close.bytes + "\n"
+      comment.bytes == top + content + bottom
+        or comment.bytes == top + content + prefixed("", indent.bytes + prefix.bytes) + bottom
+    }
+    :one_line(_, _) => comment.bytes == content
+  }
+}
+
 // Returns the comment, with each line indented and ended, or none if this form can't hold the
 // lines.
 internal fn Form.enclose(self, lines: [Text], indent: Str) -> Text? {
   claim if result is some(comment) { is_sealed(comment, self) }
+  claim if result is some(comment) { @encloses(comment, lines, indent) }
 
   var escaped = List<Text>()
-  for line in lines {
+  for index, line in lines {
+    invariant escaped
+      == lines[..index].map(each => escaping.escape(each, @escapes, starts_line: true) else each)
+
     escaped.push(try escaping.escape(line, @escapes, starts_line: true))
+  }
+
+  spec margin = indent.bytes + match @shape {
+    :lines(prefix) => prefix.bytes
+    :block(_, prefix, _) => prefix.bytes
+    :one_line(_, _) => []
+  }
+
+  prove if @shape is not :one_line(_, _) {
+    escaped.flat_map(line => prefixed(line, margin))
+      == lines.flat_map(line => @framed(line, indent))
+  } by {
+    flat_map_same(escaped, line => prefixed(line, margin), lines, line => @framed(line, indent))
   }
 
   // An empty line gives a joiner something to swallow other than the code after the comment.
@@ -63,6 +114,8 @@ internal fn Shape.margins(self) -> Text {
 }
 
 fn prefix_lines(lines: [Text], prefix: Str) -> Text {
+  claim result.bytes == lines.flat_map(line => prefixed(line, prefix))
+
   var text = ""
   for line in lines {
     text.add(if line.is_empty() { prefix.trim_end() } else { prefix })

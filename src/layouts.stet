@@ -18,10 +18,29 @@ pub data Layout {
 // A line is never wrapped or joined to another.
 pub type Block = line(Text) | paragraph(Paragraph)
 
+// Each block has its own group of lines. A line stays as it is, and a paragraph keeps its words.
+pub spec fn is_wrapping(groups: [List<Text>], blocks: [Block]) -> Bool {
+  groups.size == blocks.size and every index, block in blocks {
+    match block {
+      :line(line) => groups[index] == [line]
+      :paragraph(paragraph) => paragraph.is_written_in(groups[index])
+    }
+  }
+}
+
+// The comment is made of these blocks, in order, and of nothing else.
+pub spec fn is_made_of(comment: Str, blocks: [Block], form: Form, indent: Str) -> Bool {
+  any groups: List<List<Text>> {
+    is_wrapping(groups, blocks) and form.encloses(comment, groups.flat_map(group => group), indent)
+  }
+}
+
 // Returns the comment in the first of the forms that can hold it.
 pub fn first_safe(blocks: [Block], candidates: [Form], layout: Layout) -> Text? {
   claim if result is some(comment) {
-    any form in candidates { forms.is_sealed(comment, form) }
+    any form in candidates {
+      forms.is_sealed(comment, form) and is_made_of(comment, blocks, form, layout.indent)
+    }
   }
 
   for form in candidates {
@@ -38,12 +57,22 @@ pub fn first_safe(blocks: [Block], candidates: [Form], layout: Layout) -> Text? 
 }
 
 fn Layout.wrap(self, blocks: [Block], form: Form, width: Int) -> List<Text> {
+  claim any groups: List<List<Text>> {
+    is_wrapping(groups, blocks) and result == groups.flat_map(group => group)
+  }
+
   var lines = List<Text>()
-  for block in blocks {
+  spec var done = List<List<Text>>()
+  for index, block in blocks {
+    invariant is_wrapping(done, blocks[..index]) and lines == done.flat_map(group => group)
+
+    spec start = lines.size
     match block {
       :line(line) => lines.push(line)
       :paragraph(paragraph) => lines.append(paragraph.wrap(width, text => @columns_in(form, text)))
     }
+
+    spec done += [lines[start..]]
   }
 
   lines
