@@ -36,8 +36,33 @@ pub fn render(
   convention: Convention,
   layout: Layout = Layout {},
 ) -> Comment fails Problem {
+  // Rule 1: the text is one whole comment.
   claim if succeeds and result.text != "" {
     any form in convention.forms { forms.is_sealed(result.text, form) }
+  }
+
+  // What was written for this declaration, with what it inherits.
+  spec docs = inheritance.complete(declaration).docs
+
+  // Rule 7: there's a warning for each part that's undocumented, and for any text that's left out.
+  claim if succeeds {
+    every topic: Topic {
+      if outline.is_required(topic, declaration.signature) and not outline.is_written(topic, docs) {
+        result.warnings.has(:undocumented(topic))
+      }
+    }
+  }
+
+  claim if succeeds {
+    every topic: Topic {
+      if outline.is_written(topic, declaration.docs) {
+        match outline.place_of(topic, declaration.signature) {
+          some((part, _)) =>
+            convention.sections.has(part) or result.warnings.has(:no_section(topic))
+          none => result.warnings.has(:not_in_signature(topic))
+        }
+      }
+    }
   }
 
   if not layout.indent.bytes.all(byte => byte is ' ' | '\t') { fail :bad_indent }
@@ -48,6 +73,7 @@ pub fn render(
   }
 
   completed = inheritance.complete(declaration)
+  proof inheritance.still_written(declaration.docs, completed.docs)
   body = sections.write(signature, completed.docs, convention)
   warnings = outline.missing(signature, completed.docs)
     + outline.unmatched(signature, completed.docs)
@@ -61,8 +87,27 @@ pub fn render(
 }
 
 fn without_section(signature: Signature, docs: Docs, convention: Convention) -> List<Warning> {
-  Part.all
-    .filter(part => not convention.sections.has(part))
-    .flat_map(part => outline.entries(part, signature, docs))
-    .map(entry => Warning.no_section(entry.topic))
+  claim every topic: Topic {
+    if outline.is_written(topic, docs) and outline.place_of(topic, signature) is some((part, _)) {
+      convention.sections.has(part) or result.has(:no_section(topic))
+    }
+  }
+
+  var warnings = List<Warning>()
+  for index, part in Part.all {
+    invariant every topic: Topic {
+      if outline.is_written(topic, docs)
+          and outline.place_of(topic, signature) is some((home, _))
+          and Int(home) < index {
+        convention.sections.has(home) or warnings.has(:no_section(topic))
+      }
+    }
+
+    if convention.sections.has(part) { continue }
+    warnings.append(
+      outline.entries(part, signature, docs).map(entry => Warning.no_section(entry.topic))
+    )
+  }
+
+  warnings
 }

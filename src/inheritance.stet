@@ -2,6 +2,7 @@
 
 import ./declarations { Declaration, Docs, Example, Reference, Signature, Topic }
 import ./mentions { Renamed, Renaming }
+import ./outline
 import ./reports { Warning }
 
 pub data Completed { docs: Docs, warnings: List<Warning> = [] }
@@ -258,4 +259,15 @@ fn matching_topics(ancestor: Signature, heir: Signature) -> List<(Topic, Topic)>
   if ancestor.returns is not none and heir.returns is not none { pairs.push((:returns, :returns)) }
   for name in heir.errors { pairs.push((:error(name), :error(name))) }
   pairs
+}
+
+pub proof fn still_written(before: Docs, after: Docs) {
+  require keeps_what_was_written(before, after)
+  claim every topic: Topic {
+    if outline.is_written(topic, before) {
+      outline.is_written(topic, after) and after.prose(topic) == before.prose(topic)
+    }
+  } by {
+    cases topic
+  }
 }

@@ -26,6 +26,53 @@ fn check_list(names: [Text]) {
 // One item in a section of the comment.
 pub data Entry { topic: Topic, name: Text = "", type_name: Text = "" }
 
+// Where a topic is documented, or none if the signature has no such thing.
+pub spec fn place_of(topic: Topic, signature: Signature) -> (Part, Entry)? {
+  match topic {
+    :summary => (:summary, Entry { topic })
+    :details => (:details, Entry { topic })
+    :type_parameter(name) => if signature.type_parameters.has(name) {
+      (:type_parameters, Entry { topic, name })
+    } else {
+      none
+    }
+    :parameter(name) => {
+      parameter = try signature.parameters.first_where(each => name != "" and each.name == name)
+      (:parameters, Entry { topic, name, type_name: parameter.type_name })
+    }
+    :returns => (:returns, Entry { topic, type_name: try signature.returns })
+    :error(name) => (:errors, Entry { topic, name })
+    :deprecation => (:deprecation, Entry { topic })
+    :example(_) => (:examples, Entry { topic })
+    :reference(_) => (:references, Entry { topic })
+  }
+}
+
+pub spec fn is_written(topic: Topic, docs: Docs) -> Bool {
+  match topic {
+    :summary => not docs.summary.is_blank()
+    :details => not docs.details.is_blank()
+    :type_parameter(name) => has_text(docs.type_parameters, name)
+    :parameter(name) => has_text(docs.parameters, name)
+    :returns => not docs.returns.is_blank()
+    :error(name) => has_text(docs.errors, name)
+    :deprecation => not docs.deprecation.is_blank()
+    :example(index) => index < docs.examples.size
+    :reference(index) => index < docs.references.size
+  }
+}
+
+pub spec fn is_required(topic: Topic, signature: Signature) -> Bool {
+  match topic {
+    :summary => true
+    :type_parameter(name) => signature.type_parameters.has(name)
+    :parameter(name) => name != "" and signature.parameters.any(each => each.name == name)
+    :returns => signature.returns is not none
+    :error(name) => signature.errors.has(name)
+    :details | :deprecation | :example(_) | :reference(_) => false
+  }
+}
+
 // Returns a section's entries in order, leaving out those that nothing is written about. An example
 // or a reference needs no prose.
 pub fn entries(part: Part, signature: Signature, docs: Docs) -> List<Entry> {
@@ -41,6 +88,15 @@ pub fn entries(part: Part, signature: Signature, docs: Docs) -> List<Entry> {
     every entry in result { entry.topic == :parameter(entry.name) }
   }
 
+  // Whatever is written has its entry.
+  claim every topic: Topic {
+    if is_written(topic, docs)
+        and place_of(topic, signature) is some((home, entry))
+        and home == part {
+      result.has(entry)
+    }
+  }
+
   possible = possible_entries(part, signature, docs)
   if part is :examples | :references { return possible }
   prove if part is :parameters {
@@ -52,6 +108,14 @@ pub fn entries(part: Part, signature: Signature, docs: Docs) -> List<Entry> {
 }
 
 fn possible_entries(part: Part, signature: Signature, docs: Docs) -> List<Entry> {
+  claim every topic: Topic {
+    if (is_written(topic, docs) or is_required(topic, signature))
+        and place_of(topic, signature) is some((home, entry))
+        and home == part {
+      result.has(entry)
+    }
+  }
+
   match part {
     :summary => [Entry { topic: :summary }]
     :details => [Entry { topic: :details }]
@@ -81,10 +145,8 @@ fn error_names(signature: Signature, docs: Docs) -> List<Text> {
 
 // Warns of each part of the signature that has no documentation.
 pub fn missing(signature: Signature, docs: Docs) -> List<Warning> {
-  claim every parameter in signature.parameters {
-    parameter.name == ""
-      or has_text(docs.parameters, parameter.name)
-        != result.has(:undocumented(:parameter(parameter.name)))
+  claim every topic: Topic {
+    if is_required(topic, signature) { result.has(:undocumented(topic)) != is_written(topic, docs) }
   }
 
   required = possible_entries(:summary, signature, docs)
@@ -93,8 +155,22 @@ pub fn missing(signature: Signature, docs: Docs) -> List<Warning> {
     + possible_entries(:returns, signature, docs)
     + possible_entries(:errors, signature, docs)
 
-  prove every parameter in signature.parameters {
-    parameter.name == "" or required.has(parameter_entry(parameter))
+  prove every topic: Topic {
+    if is_required(topic, signature) {
+      place_of(topic, signature) is some((_, entry))
+        and entry.topic == topic
+        and required.has(entry)
+    }
+  } by {
+    cases topic
+  }
+
+  undocumented(required, docs)
+}
+
+fn undocumented(required: [Entry], docs: Docs) -> List<Warning> {
+  claim every entry in required {
+    result.has(:undocumented(entry.topic)) != docs.covers(entry.topic)
   }
 
   required
@@ -104,19 +180,50 @@ pub fn missing(signature: Signature, docs: Docs) -> List<Warning> {
 
 // Warns of documentation for something that the signature doesn't have.
 pub fn unmatched(signature: Signature, docs: Docs) -> List<Warning> {
+  claim every topic: Topic {
+    result.has(:not_in_signature(topic))
+      == (is_written(topic, docs) and place_of(topic, signature) is none)
+  }
+
   type_parameters = Set.of(signature.type_parameters)
   parameters = Set.of(signature.parameter_names())
 
   var topics = List<Topic>()
   for name, _ in docs.type_parameters {
+    invariant every done, _ in docs.type_parameters {
+      _rest.has(done) or signature.type_parameters.has(done) or topics.has(:type_parameter(done))
+    }
+
+    invariant every topic in topics { place_of(topic, signature) is none }
+
     if not type_parameters.has(name) { topics.push(:type_parameter(name)) }
   }
 
   for name, _ in docs.parameters {
+    invariant every done, _ in docs.type_parameters {
+      signature.type_parameters.has(done) or topics.has(:type_parameter(done))
+    }
+
+    invariant every done, _ in docs.parameters {
+      _rest.has(done) or (done != "" and parameters.has(done)) or topics.has(:parameter(done))
+    }
+
+    invariant every topic in topics { place_of(topic, signature) is none }
+
     if name.is_empty() or not parameters.has(name) { topics.push(:parameter(name)) }
   }
 
   if signature.returns is none { topics.push(:returns) }
+  prove every topic in topics {
+    place_of(topic, signature) is none and is_written(topic, docs) == docs.covers(topic)
+  }
+
+  prove every topic: Topic {
+    if is_written(topic, docs) and place_of(topic, signature) is none { topics.has(topic) }
+  } by {
+    cases topic
+  }
+
   topics.filter(topic => docs.covers(topic)).map(topic => Warning.not_in_signature(topic))
 }
 
