@@ -44,25 +44,50 @@ pub fn render(
   // What was written for this declaration, with what it inherits.
   spec docs = inheritance.complete(declaration).docs
 
+  // Rule 3: the parameters' items follow one another in the signature's order, under its names.
+  claim if succeeds {
+    layouts.shows(
+      result.text,
+      sections.parameter_items(declaration.signature, docs, convention),
+      convention.forms,
+      layout.indent,
+    )
+  }
+
+  // Rule 4: all that was written for this declaration is shown as if it had no ancestors.
+  claim if succeeds {
+    sections.shows_all(
+      result.text, declaration.signature, declaration.docs, convention, layout.indent,
+    )
+  }
+
+  // Rule 5: what's inherited is shown too, and is an ancestor's text, renamed by position.
+  claim if succeeds {
+    sections.shows_all(result.text, declaration.signature, docs, convention, layout.indent)
+      and inheritance.is_own_or_inherited(docs, declaration, inheritance.ancestors(declaration))
+  }
+
+  // Rule 6: each example keeps its lines.
+  claim if succeeds and convention.sections.has(:examples) {
+    sections.shows_examples(result.text, docs.examples, convention, layout.indent)
+  }
+
   // Rule 7: there's a warning for each part that's undocumented, and for any text that's left out.
   claim if succeeds {
-    every topic: Topic {
-      if outline.is_required(topic, declaration.signature) and not outline.is_written(topic, docs) {
-        result.warnings.has(:undocumented(topic))
-      }
-    }
+    outline.warns_of_missing(result.warnings, declaration.signature, docs)
   }
 
   claim if succeeds {
-    every topic: Topic {
-      if outline.is_written(topic, declaration.docs) {
-        match outline.place_of(topic, declaration.signature) {
-          some((part, _)) =>
-            convention.sections.has(part) or result.warnings.has(:no_section(topic))
-          none => result.warnings.has(:not_in_signature(topic))
-        }
-      }
-    }
+    warns_of_omitted(result.warnings, declaration.signature, declaration.docs, convention)
+  }
+
+  // No warning about inherited text or an altered example is lost.
+  claim if succeeds {
+    every warning in inheritance.complete(declaration).warnings { result.warnings.has(warning) }
+  }
+
+  claim if succeeds and convention.sections.has(:examples) {
+    sections.warns_of_altered(result.warnings, docs, convention)
   }
 
   if not layout.indent.bytes.all(byte => byte is ' ' | '\t') { fail :bad_indent }
@@ -73,17 +98,55 @@ pub fn render(
   }
 
   completed = inheritance.complete(declaration)
-  proof inheritance.still_written(declaration.docs, completed.docs)
   body = sections.write(signature, completed.docs, convention)
-  warnings = outline.missing(signature, completed.docs)
+  text = if body.blocks.is_empty() {
+    ""
+  } else {
+    layouts.first_safe(body.blocks, convention.forms, layout) else fail :no_safe_form
+  }
+
+  proof layouts.shows_whole(text, body.blocks, convention.forms, layout.indent)
+  proof sections.shows_body(
+    text, body.blocks, signature, declaration.docs, completed.docs, convention, layout.indent,
+  )
+
+  warnings = all_warnings(signature, completed, convention, body.warnings)
+  proof inheritance.still_written(declaration.docs, completed.docs)
+  Comment { text, warnings }
+}
+
+spec fn warns_of_omitted(
+  warnings: [Warning],
+  signature: Signature,
+  docs: Docs,
+  convention: Convention,
+) -> Bool {
+  every topic: Topic {
+    if outline.is_written(topic, docs) {
+      match outline.place_of(topic, signature) {
+        some((part, _)) => convention.sections.has(part) or warnings.has(:no_section(topic))
+        none => warnings.has(:not_in_signature(topic))
+      }
+    }
+  }
+}
+
+fn all_warnings(
+  signature: Signature,
+  completed: inheritance.Completed,
+  convention: Convention,
+  from_writing: [Warning],
+) -> List<Warning> {
+  claim outline.warns_of_missing(result, signature, completed.docs)
+  claim warns_of_omitted(result, signature, completed.docs, convention)
+  claim every warning in completed.warnings { result.has(warning) }
+  claim every warning in from_writing { result.has(warning) }
+
+  outline.missing(signature, completed.docs)
     + outline.unmatched(signature, completed.docs)
     + without_section(signature, completed.docs, convention)
     + completed.warnings
-    + body.warnings
-
-  if body.blocks.is_empty() { return Comment { text: "", warnings } }
-  text = layouts.first_safe(body.blocks, convention.forms, layout) else fail :no_safe_form
-  Comment { text, warnings }
+    + from_writing
 }
 
 fn without_section(signature: Signature, docs: Docs, convention: Convention) -> List<Warning> {

@@ -2,6 +2,7 @@
 
 import ./characters
 import ./escaping { Escape, Pattern }
+import ./runs
 
 // The text that opens or closes a comment, with any space that pads it, such as "/// " or " */".
 pub type Marker = Text where it.trim().size > 0
@@ -216,4 +217,13 @@ fn between(text: Str, open: Str, close: Str) -> Str? {
   } else {
     none
   }
+}
+
+pub proof fn has_its_lines(form: Form, comment: Str, lines: [Text], indent: Str) {
+  require form.encloses(comment, lines, indent)
+  claim runs.has_run(comment.bytes, lines.flat_map(line => form.framed(line, indent)))
+
+  content = lines.flat_map(line => form.framed(line, indent))
+  at = if form.shape is :block(open, _, _) { indent.size + open.size + 1 } else { 0 }
+  prove at + content.size <= comment.size and comment.bytes[at..at + content.size] == content
 }

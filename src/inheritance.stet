@@ -8,7 +8,7 @@ import ./reports { Warning }
 pub data Completed { docs: Docs, warnings: List<Warning> = [] }
 
 // Whatever was written is still there, word for word.
-spec fn keeps_what_was_written(before: Docs, after: Docs) -> Bool {
+pub spec fn keeps_what_was_written(before: Docs, after: Docs) -> Bool {
   (before.summary.is_blank() or after.summary == before.summary)
     and (before.details.is_blank() or after.details == before.details)
     and (before.returns.is_blank() or after.returns == before.returns)
@@ -25,7 +25,7 @@ spec fn keeps_entries(before: Map<Text, Text>, after: Map<Text, Text>) -> Bool {
 }
 
 // The text is what the ancestor says of the same thing, with its mentions renamed.
-pub spec fn is_inherited(
+spec fn is_inherited(
   text: Str,
   ours: Topic,
   ancestor: Signature,
@@ -57,33 +57,23 @@ spec fn corresponds(theirs: Topic, ours: Topic, ancestor: Signature, heir: Signa
   }
 }
 
-pub fn complete(heir: Declaration) -> Completed {
-  claim keeps_what_was_written(heir.docs, result.docs)
-  claim every topic: Topic {
-    result.docs.prose(topic) == heir.docs.prose(topic) or any ancestor in ancestors(heir) {
-      is_inherited(
-        result.docs.prose(topic),
-        topic,
-        ancestor.signature,
-        ancestor.docs,
-        heir.signature,
-      )
+pub spec fn is_own_or_inherited(docs: Docs, heir: Declaration, sources: [Ancestor]) -> Bool {
+  opaque
+
+  every topic: Topic {
+    docs.prose(topic) == heir.docs.prose(topic) or any source in sources {
+      is_inherited(docs.prose(topic), topic, source.signature, source.docs, heir.signature)
     }
   }
+}
+
+pub fn complete(heir: Declaration) -> Completed {
+  claim keeps_what_was_written(heir.docs, result.docs)
+  claim is_own_or_inherited(result.docs, heir, ancestors(heir))
 
   var completed = Completed { docs: heir.docs }
   for ancestor in ancestors(heir) {
-    invariant every topic: Topic {
-      completed.docs.prose(topic) == heir.docs.prose(topic) or any source in ancestors(heir) {
-        is_inherited(
-          completed.docs.prose(topic),
-          topic,
-          source.signature,
-          source.docs,
-          heir.signature,
-        )
-      }
-    }
+    invariant is_own_or_inherited(completed.docs, heir, ancestors(heir))
 
     completed.inherit(ancestor.signature, ancestor.docs, heir.signature)
   }

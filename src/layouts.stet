@@ -3,7 +3,10 @@
 import unicode
 import ./escaping
 import ./forms { Form }
+import ./runs { has_run }
 import ./wrapping { Paragraph }
+
+part proofs/layouts
 
 // Where the comment goes in its file.
 pub data Layout {
@@ -32,6 +35,25 @@ pub spec fn is_wrapping(groups: [List<Text>], blocks: [Block]) -> Bool {
 pub spec fn is_made_of(comment: Str, blocks: [Block], form: Form, indent: Str) -> Bool {
   any groups: List<List<Text>> {
     is_wrapping(groups, blocks) and form.encloses(comment, groups.flat_map(group => group), indent)
+  }
+}
+
+// The comment has these lines one after another, each with its form's markers and its line break.
+pub spec fn shows_lines(comment: Str, lines: [Text], candidates: [Form], indent: Str) -> Bool {
+  opaque
+
+  lines.size == 0 or any form in candidates {
+    has_run(comment.bytes, lines.flat_map(line => form.framed(line, indent)))
+  }
+}
+
+// The comment has these blocks one after another, however they're wrapped.
+pub spec fn shows(comment: Str, blocks: [Block], candidates: [Form], indent: Str) -> Bool {
+  opaque
+
+  any groups: List<List<Text>> {
+    is_wrapping(groups, blocks)
+      and shows_lines(comment, groups.flat_map(group => group), candidates, indent)
   }
 }
 

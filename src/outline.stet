@@ -28,6 +28,8 @@ pub data Entry { topic: Topic, name: Text = "", type_name: Text = "" }
 
 // Where a topic is documented, or none if the signature has no such thing.
 pub spec fn place_of(topic: Topic, signature: Signature) -> (Part, Entry)? {
+  opaque
+
   match topic {
     :summary => (:summary, Entry { topic })
     :details => (:details, Entry { topic })
@@ -49,6 +51,8 @@ pub spec fn place_of(topic: Topic, signature: Signature) -> (Part, Entry)? {
 }
 
 pub spec fn is_written(topic: Topic, docs: Docs) -> Bool {
+  opaque
+
   match topic {
     :summary => not docs.summary.is_blank()
     :details => not docs.details.is_blank()
@@ -73,20 +77,17 @@ pub spec fn is_required(topic: Topic, signature: Signature) -> Bool {
   }
 }
 
+// The named parameters that have text, in order. Each has its own name, type and text.
+pub spec fn documented_parameters(parameters: [Parameter], docs: Docs) -> [Entry] {
+  parameters
+    .filter(each => each.name != "" and has_text(docs.parameters, each.name))
+    .map(each => Entry { topic: :parameter(each.name), name: each.name, type_name: each.type_name })
+}
+
 // Returns a section's entries in order, leaving out those that nothing is written about. An example
 // or a reference needs no prose.
 pub fn entries(part: Part, signature: Signature, docs: Docs) -> List<Entry> {
-  claim if part is :parameters {
-    result.map(entry => entry.name)
-      == signature.parameters
-        .filter(each => each.name != "" and has_text(docs.parameters, each.name))
-        .map(each => each.name)
-  }
-
-  // No parameter is given another's text.
-  claim if part is :parameters {
-    every entry in result { entry.topic == :parameter(entry.name) }
-  }
+  claim if part is :parameters { result == documented_parameters(signature.parameters, docs) }
 
   // Whatever is written has its entry.
   claim every topic: Topic {
@@ -103,7 +104,7 @@ pub fn entries(part: Part, signature: Signature, docs: Docs) -> List<Entry> {
     possible == signature.parameters.filter(each => each.is_named()).map(parameter_entry)
   }
 
-  proof same_names(signature.parameters, docs)
+  proof same_entries(signature.parameters, docs)
   possible.filter(entry => docs.covers(entry.topic))
 }
 
@@ -141,6 +142,14 @@ fn parameter_entry(parameter: Parameter) -> Entry {
 // Most languages let a function throw what it doesn't declare, so those errors follow the others.
 fn error_names(signature: Signature, docs: Docs) -> List<Text> {
   Set.of(signature.errors + docs.errors.keys()).keys()
+}
+
+pub spec fn warns_of_missing(warnings: [Warning], signature: Signature, docs: Docs) -> Bool {
+  every topic: Topic {
+    if is_required(topic, signature) and not is_written(topic, docs) {
+      warnings.has(:undocumented(topic))
+    }
+  }
 }
 
 // Warns of each part of the signature that has no documentation.
@@ -231,15 +240,12 @@ spec fn has_text(texts: Map<Text, Text>, name: Str) -> Bool {
   texts.get(name) is some(text) and not text.is_blank()
 }
 
-proof fn same_names(parameters: [Parameter], docs: Docs) {
+proof fn same_entries(parameters: [Parameter], docs: Docs) {
   claim parameters
       .filter(each => each.is_named())
       .map(parameter_entry)
       .filter(entry => docs.covers(entry.topic))
-      .map(entry => entry.name)
-    == parameters
-      .filter(each => each.name != "" and has_text(docs.parameters, each.name))
-      .map(each => each.name)
+    == documented_parameters(parameters, docs)
 
-  if parameters.size > 0 { same_names(parameters[..parameters.size - 1], docs) }
+  if parameters.size > 0 { same_entries(parameters[..parameters.size - 1], docs) }
 }

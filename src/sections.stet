@@ -1,67 +1,298 @@
 // Writes each section in the convention's markup, ready to be wrapped.
 
 import unicode
-import ../conventions { Convention, Section }
-import ./declarations { Docs, Signature, Target }
+import ../conventions { CodeBlock, Convention, Section }
+import ./characters
+import ./declarations { Docs, Example, Reference, Signature, Target, Topic }
 import ./escaping { Escape }
 import ./examples
+import ./inheritance
 import ./layouts { Block }
 import ./markup { Quoting, Wrapper }
 import ./outline { Entry }
 import ./prose
 import ./reports { Problem, Warning }
+import ./runs { has_run }
 import ./wrapping { Paragraph, Word }
+
+part proofs/sections
 
 pub data Body { blocks: List<Block> = [], warnings: List<Warning> = [] }
 
+// The item that documents a topic. It's none if that has no place in the comment, or is unwritable.
+spec fn item_about(
+  topic: Topic,
+  signature: Signature,
+  docs: Docs,
+  convention: Convention,
+) -> List<Block>? {
+  (part, entry) = try outline.place_of(topic, signature)
+  section = try convention.sections.get(part)
+  ItemWriter { convention, section, signature }.blocks_for(entry, docs)
+}
+
+spec fn has_section(topic: Topic, signature: Signature, convention: Convention) -> Bool {
+  outline.place_of(topic, signature) is some((part, _)) and convention.sections.has(part)
+}
+
+// The items of the signature's named parameters that have text, in its order and under its names.
+pub spec fn parameter_items(signature: Signature, docs: Docs, convention: Convention) -> [Block] {
+  section = convention.sections.get(:parameters) else return []
+  entries = outline.documented_parameters(signature.parameters, docs)
+  ItemWriter { convention, section, signature }.blocks_for_all(entries, docs)
+}
+
+// The comment has an item for everything that's written and has a place in it.
+pub spec fn shows_all(
+  comment: Str,
+  signature: Signature,
+  docs: Docs,
+  convention: Convention,
+  indent: Str,
+) -> Bool {
+  opaque
+
+  every topic: Topic {
+    if outline.is_written(topic, docs) and has_section(topic, signature, convention) {
+      shows_item(comment, topic, signature, docs, convention, indent)
+    }
+  }
+}
+
+// The comment has the item about a topic, whole.
+spec fn shows_item(
+  comment: Str,
+  topic: Topic,
+  signature: Signature,
+  docs: Docs,
+  convention: Convention,
+  indent: Str,
+) -> Bool {
+  opaque
+
+  item_about(topic, signature, docs, convention) is some(item)
+    and layouts.shows(comment, item, convention.forms, indent)
+}
+
+pub spec fn shows_examples(
+  comment: Str,
+  all: [Example],
+  convention: Convention,
+  indent: Str,
+) -> Bool {
+  opaque
+
+  every example in all {
+    if characters.split_lines(example.code) returns code {
+      shows_code(comment, code, convention, indent)
+    }
+  }
+}
+
+// Each line of the code, escaped and indented, is a line of the comment, with none between them.
+spec fn shows_code(comment: Str, code: [Text], convention: Convention, indent: Str) -> Bool {
+  opaque
+
+  section = convention.sections.get(:examples) else return false
+  any block in convention.examples.blocks {
+    any lines: List<Text> {
+      is_code(lines, code, block, section)
+        and layouts.shows_lines(comment, lines, convention.forms, indent)
+    }
+  }
+}
+
+spec fn is_code(lines: [Text], code: [Text], block: CodeBlock, section: Section) -> Bool {
+  lines.size == code.size and every index, line in code {
+    lines[index].bytes == examples.moved_in(examples.in_block(line, block), section.indent)
+  }
+}
+
+spec fn has_item(blocks: [Block], item: List<Block>?) -> Bool {
+  item is some(run) and has_run(blocks, run)
+}
+
+spec fn has_every_item(
+  blocks: [Block],
+  signature: Signature,
+  docs: Docs,
+  convention: Convention,
+) -> Bool {
+  opaque
+
+  every topic: Topic {
+    if outline.is_written(topic, docs) and has_section(topic, signature, convention) {
+      has_item(blocks, item_about(topic, signature, docs, convention))
+    }
+  }
+}
+
+pub spec fn warns_of_altered(warnings: [Warning], docs: Docs, convention: Convention) -> Bool {
+  every topic: Topic {
+    if is_altered(topic, docs, convention) { warnings.has(:altered(topic)) }
+  }
+}
+
+spec fn is_altered(topic: Topic, docs: Docs, convention: Convention) -> Bool {
+  opaque
+
+  claim if result { topic is :example(_) and outline.is_written(topic, docs) }
+
+  topic is :example(index)
+    and docs.examples.get(index) is some(example)
+    and examples.write(example, convention.examples.blocks) is some(code)
+    and code.is_altered
+}
+
 pub fn write(signature: Signature, docs: Docs, convention: Convention) -> Body {
+  claim if succeeds {
+    has_run(result.blocks, parameter_items(signature, docs, convention))
+  }
+
+  claim if succeeds { has_every_item(result.blocks, signature, docs, convention) }
+  claim if succeeds and convention.sections.has(:examples) {
+    warns_of_altered(result.warnings, docs, convention)
+  }
+
   var body = Body {}, follows_compact = false
   for part, section in convention.sections {
+    invariant if convention.sections.has(:examples) and not _rest.has(:examples) {
+      warns_of_altered(body.warnings, docs, convention)
+    }
+
+    invariant _rest.has(:parameters)
+      or has_run(body.blocks, parameter_items(signature, docs, convention))
+    invariant every topic: Topic {
+      if outline.is_written(topic, docs)
+          and outline.place_of(topic, signature) is some((home, _))
+          and convention.sections.has(home)
+          and not _rest.has(home) {
+        has_item(body.blocks, item_about(topic, signature, docs, convention))
+      }
+    }
+
     entries = outline.entries(part, signature, docs)
     if entries.is_empty() { continue }
+    spec before = body.blocks
     if not body.blocks.is_empty() and not (follows_compact and section.is_compact) {
       body.blocks.push(:line(""))
     }
 
     follows_compact = section.is_compact
-    for line in section.heading { body.blocks.push(:line(line)) }
+    body.blocks.append(section.heading.map(line => Block.line(line)))
 
-    writer = ItemWriter { convention, section, signature, docs }
-    for index, entry in entries {
-      if index > 0 and part is :examples and not section.is_compact { body.blocks.push(:line("")) }
-      item = writer.item(entry, edit body.warnings) else fail Problem.unwritable(entry.topic)
-      body.blocks.append(item)
-    }
+    writer = ItemWriter { convention, section, signature }
+    writer.add_items(
+      edit body,
+      entries,
+      docs,
+      is_spaced: part is :examples and not section.is_compact,
+    )
+    proof runs_remain(before, body.blocks)
   }
 
   body
 }
 
 // Its methods return none for content that the convention has no way to write.
-type ItemWriter {
-  convention: read Convention,
-  section: read Section,
-  signature: read Signature,
-  docs: read Docs,
-}
+type ItemWriter { convention: read Convention, section: read Section, signature: read Signature }
 
-fn ItemWriter.item(self, entry: Entry, edit warnings: List<Warning>) -> List<Block>? {
+spec fn ItemWriter.blocks_for(self, entry: Entry, docs: Docs) -> List<Block>? {
+  opaque
+
   wrapper = try @wrapper(entry)
-  text = @docs.prose(entry.topic)
   match entry.topic {
     :example(index) => {
-      code = try examples.write(@docs.examples[index], @convention.examples.blocks)
+      example = try docs.examples.get(index)
+      @example(
+        wrapper,
+        example.caption,
+        (try examples.write(example, @convention.examples.blocks)).lines,
+      )
+    }
+    :reference(index) => @reference(wrapper, try docs.references.get(index))
+    else => @prose_in(wrapper, docs.prose(entry.topic))
+  }
+}
+
+spec fn ItemWriter.blocks_for_all(self, entries: [Entry], docs: Docs) -> [Block] {
+  entries.flat_map(entry => @blocks_for(entry, docs) else [])
+}
+
+spec fn ItemWriter.warns_of(self, entries: [Entry], docs: Docs, warnings: [Warning]) -> Bool {
+  every entry in entries {
+    if is_altered(entry.topic, docs, @convention) { warnings.has(:altered(entry.topic)) }
+  }
+}
+
+fn ItemWriter.add_items(self, edit body: Body, entries: [Entry], docs: Docs, is_spaced: Bool) {
+  claim (old body.warnings).is_prefix_of(body.warnings)
+  claim if succeeds { @warns_of(entries, docs, body.warnings) }
+  claim (old body.blocks).is_prefix_of(body.blocks)
+  claim if succeeds and not is_spaced {
+    identical(body.blocks, old body.blocks + @blocks_for_all(entries, docs))
+  }
+
+  claim if succeeds {
+    every entry in entries { has_item(body.blocks, @blocks_for(entry, docs)) }
+  }
+
+  for index, entry in entries {
+    invariant (old body.warnings).is_prefix_of(body.warnings)
+    invariant @warns_of(entries[..index], docs, body.warnings)
+    invariant (old body.blocks).is_prefix_of(body.blocks)
+    invariant is_spaced
+      or identical(body.blocks, old body.blocks + @blocks_for_all(entries[..index], docs))
+    invariant every done in entries[..index] { has_item(body.blocks, @blocks_for(done, docs)) }
+
+    spec before = body.blocks
+    if index > 0 and is_spaced { body.blocks.push(:line("")) }
+    item = @item(entry, docs, edit body.warnings) else fail Problem.unwritable(entry.topic)
+    proof runs.in_middle(body.blocks, item, [])
+    body.blocks.append(item)
+    proof runs_remain(before, body.blocks)
+  }
+}
+
+fn ItemWriter.item(self, entry: Entry, docs: Docs, edit warnings: List<Warning>) -> List<Block>? {
+  claim if result is not none { identical(result, @blocks_for(entry, docs)) }
+  claim (old warnings).is_prefix_of(warnings)
+  claim if result is not none and is_altered(entry.topic, docs, @convention) {
+    warnings.has(:altered(entry.topic))
+  }
+
+  wrapper = try @wrapper(entry)
+  text = docs.prose(entry.topic)
+  match entry.topic {
+    :example(index) => {
+      code = try examples.write(docs.examples[index], @convention.examples.blocks)
       if code.is_altered { warnings.push(:altered(entry.topic)) }
       @example(wrapper, text, code.lines)
     }
-    :reference(index) => @prose_in(wrapper.around(try @link(@docs.references[index].target)), text)
+    :reference(index) => @reference(wrapper, docs.references[index])
     else => @prose_in(wrapper, text)
   }
 }
 
+fn ItemWriter.reference(self, wrapper: Wrapper, reference: Reference) -> List<Block>? {
+  @prose_in(wrapper.around(try @link(reference.target)), reference.note)
+}
+
+spec fn is_indented(lines: [Text], code: [Text], indent: Str) -> Bool {
+  lines.size == code.size
+    and every index, line in code { lines[index].bytes == examples.moved_in(line, indent) }
+}
+
 fn ItemWriter.example(self, wrapper: Wrapper, caption: Str, code: [Text]) -> List<Block>? {
+  claim if result is some(item) {
+    any lines: List<Text> {
+      is_indented(lines, code, @section.indent)
+        and has_run(item, lines.map(line => Block.line(line)))
+    }
+  }
+
   opening = Wrapper { open: wrapper.open }
-  var blocks = if not caption.is_blank() {
+  heading = if not caption.is_blank() {
     try @prose_in(opening.around(@convention.examples.caption), caption)
   } else if not opening.open.is_blank() {
     surround([], opening)
@@ -69,9 +300,10 @@ fn ItemWriter.example(self, wrapper: Wrapper, caption: Str, code: [Text]) -> Lis
     List<Block>()
   }
 
-  for line in code { blocks.push(:line(examples.indented(line, @section.indent))) }
-  for line in wrapper.close.lines() { blocks.push(:line(line)) }
-  blocks
+  indented = code.map(line => examples.indented(line, @section.indent))
+  closing = wrapper.close.lines().map(line => Block.line(line))
+  proof runs.in_middle(heading, indented.map(line => Block.line(line)), closing)
+  heading + indented.map(line => Block.line(line)) + closing
 }
 
 fn ItemWriter.wrapper(self, entry: Entry) -> Wrapper? {
