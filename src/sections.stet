@@ -349,11 +349,38 @@ fn escape_name(name: Str, escapes: [Escape]) -> Text? {
   markup.escape_content(unicode.words(name).join(" "), escapes, starts_line: true)
 }
 
+spec fn words_in(blocks: [Block]) -> [Word] { blocks.flat_map(block => words_of(block)) }
+
+spec fn words_of(block: Block) -> List<Word> {
+  if block is :paragraph(paragraph) { paragraph.words } else { [] }
+}
+
+// This only speaks of an opening that's within one line, as each preset's tags are.
+spec fn opens_with(blocks: [Block], open: Str) -> Bool {
+  blocks.size > 0
+    and (open.bytes.has('\n') or (blocks[0] is :paragraph(first) and first.open == open))
+}
+
 // Writes prose with the wrapper's opening on its first line, and the closing on its last.
 fn ItemWriter.prose_in(self, wrapper: Wrapper, text: Str) -> List<Block>? {
+  claim if result is some(item) {
+    opens_with(item, wrapper.open)
+      and words_in(item) == prose.paragraphs(text)
+        .flat_map(each => @convention.prose.words(each, @signature) else [])
+  }
+
   paragraphs = prose.paragraphs(text)
   var blocks = if paragraphs.is_empty() { surround([], wrapper) } else { List<Block>() }
   for index, paragraph in paragraphs {
+    invariant if index == 0 and paragraphs.size > 0 {
+      blocks.is_empty()
+    } else {
+      opens_with(blocks, wrapper.open)
+    }
+
+    invariant words_in(blocks)
+      == paragraphs[..index].flat_map(each => @convention.prose.words(each, @signature) else [])
+
     var around = if index == 0 { Wrapper { open: wrapper.open } } else { copy @section.paragraph }
     if index == paragraphs.size - 1 { around.close.add(wrapper.close) }
     blocks.append(surround(try @convention.prose.words(paragraph, @signature), around))
@@ -365,6 +392,8 @@ fn ItemWriter.prose_in(self, wrapper: Wrapper, text: Str) -> List<Block>? {
 
 // If the wrapper has line breaks, only its innermost lines share a line with the words.
 fn surround(take words: List<Word>, wrapper: Wrapper) -> List<Block> {
+  claim opens_with(result, wrapper.open) and words_in(result) == old words
+
   before = wrapper.open.split('\n').list()
   after = wrapper.close.split('\n').list()
   paragraph = Paragraph { open: before[before.size - 1], words, close: after[0] }
@@ -375,7 +404,17 @@ fn surround(take words: List<Word>, wrapper: Wrapper) -> List<Block> {
 
 // Indents every line but the first.
 fn hang(edit blocks: List<Block>, indent: Str) {
+  claim words_in(blocks) == words_in(old blocks)
+  claim every open: Text {
+    if opens_with(old blocks, open) { opens_with(blocks, open) }
+  }
+
   for index, edit block in blocks {
+    invariant every at in 0..blocks.size { words_of(blocks[at]) == words_of((old blocks)[at]) }
+    invariant every open: Text {
+      if opens_with(old blocks, open) { opens_with(blocks, open) }
+    }
+
     match edit block {
       :line(line) => if index > 0 and not line.is_empty() { line.insert(0, indent) }
       :paragraph(paragraph) => {
@@ -384,4 +423,6 @@ fn hang(edit blocks: List<Block>, indent: Str) {
       }
     }
   }
+
+  proof flat_map_same(blocks, block => words_of(block), old blocks, block => words_of(block))
 }
