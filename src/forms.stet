@@ -222,8 +222,4 @@ fn between(text: Str, open: Str, close: Str) -> Str? {
 pub proof fn has_its_lines(form: Form, comment: Str, lines: [Text], indent: Str) {
   require form.encloses(comment, lines, indent)
   claim runs.has_run(comment.bytes, lines.flat_map(line => form.framed(line, indent)))
-
-  content = lines.flat_map(line => form.framed(line, indent))
-  at = if form.shape is :block(open, _, _) { indent.size + open.size + 1 } else { 0 }
-  prove at + content.size <= comment.size and comment.bytes[at..at + content.size] == content
 }

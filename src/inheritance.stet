@@ -73,8 +73,6 @@ pub fn complete(heir: Declaration) -> Completed {
 
   var completed = Completed { docs: heir.docs }
   for ancestor in ancestors(heir) {
-    invariant is_own_or_inherited(completed.docs, heir, ancestors(heir))
-
     completed.inherit(ancestor.signature, ancestor.docs, heir.signature)
   }
 
@@ -257,7 +255,5 @@ pub proof fn still_written(before: Docs, after: Docs) {
     if outline.is_written(topic, before) {
       outline.is_written(topic, after) and after.prose(topic) == before.prose(topic)
     }
-  } by {
-    cases topic
   }
 }

@@ -19,7 +19,6 @@ pub proof fn nested<T: Exact>(whole: [T], middle: [T], run: [T]) {
   outer = start_of(whole, middle)
   inner = start_of(middle, run)
   prove identical(whole[outer + inner..outer + inner + run.size], run)
-  found_at(whole, run, outer + inner)
 }
 
 pub proof fn found_at<T: Exact>(whole: [T], run: [T], at: Int) {
@@ -51,8 +50,6 @@ pub proof fn flat_mapped<T: Exact, U: Exact>(whole: [T], run: [T], f: fn(T) -> L
     if identical(whole[at..at + run.size], run) { has_run(whole.flat_map(f), run.flat_map(f)) }
   } by {
     prove identical(whole, whole[..at] + run + whole[at + run.size..])
-    flat_map_join(whole[..at], run, f)
-    flat_map_join(whole[..at] + run, whole[at + run.size..], f)
     in_middle(whole[..at].flat_map(f), run.flat_map(f), whole[at + run.size..].flat_map(f))
   }
 }

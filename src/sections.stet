@@ -238,11 +238,6 @@ fn ItemWriter.add_items(self, edit body: Body, entries: [Entry], docs: Docs, is_
   }
 
   for index, entry in entries {
-    invariant (old body.warnings).is_prefix_of(body.warnings)
-    invariant @warns_of(entries[..index], docs, body.warnings)
-    invariant (old body.blocks).is_prefix_of(body.blocks)
-    invariant is_spaced
-      or identical(body.blocks, old body.blocks + @blocks_for_all(entries[..index], docs))
     invariant every done in entries[..index] { has_item(body.blocks, @blocks_for(done, docs)) }
 
     spec before = body.blocks
@@ -378,9 +373,6 @@ fn ItemWriter.prose_in(self, wrapper: Wrapper, text: Str) -> List<Block>? {
       opens_with(blocks, wrapper.open)
     }
 
-    invariant words_in(blocks)
-      == paragraphs[..index].flat_map(each => @convention.prose.words(each, @signature) else [])
-
     var around = if index == 0 { Wrapper { open: wrapper.open } } else { copy @section.paragraph }
     if index == paragraphs.size - 1 { around.close.add(wrapper.close) }
     blocks.append(surround(try @convention.prose.words(paragraph, @signature), around))
@@ -410,11 +402,6 @@ fn hang(edit blocks: List<Block>, indent: Str) {
   }
 
   for index, edit block in blocks {
-    invariant every at in 0..blocks.size { words_of(blocks[at]) == words_of((old blocks)[at]) }
-    invariant every open: Text {
-      if opens_with(old blocks, open) { opens_with(blocks, open) }
-    }
-
     match edit block {
       :line(line) => if index > 0 and not line.is_empty() { line.insert(0, indent) }
       :paragraph(paragraph) => {
@@ -423,6 +410,4 @@ fn hang(edit blocks: List<Block>, indent: Str) {
       }
     }
   }
-
-  proof flat_map_same(blocks, block => words_of(block), old blocks, block => words_of(block))
 }

@@ -77,5 +77,4 @@ proof fn trimming_keeps_ink(text: [u8]) {
   claim ink(text.trim_end()) == ink(text)
 
   prove text == text.trim_end() + text[text.trim_end().size..]
-  prove ink(text[text.trim_end().size..]) == []
 }

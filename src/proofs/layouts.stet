@@ -4,11 +4,6 @@ pub proof fn shows_whole(comment: Str, blocks: [Block], candidates: [Form], inde
   require blocks.is_empty() or any form in candidates { is_made_of(comment, blocks, form, indent) }
   claim shows(comment, blocks, candidates, indent)
 
-  if blocks.is_empty() {
-    prove is_wrapping(List<List<Text>>(), blocks)
-      and shows_lines(comment, List<List<Text>>().flat_map(group => group), candidates, indent)
-  }
-
   prove every form in candidates {
     if is_made_of(comment, blocks, form, indent) { shows(comment, blocks, candidates, indent) }
   } by {
@@ -67,10 +62,6 @@ pub proof fn shows_run(
       if identical(blocks[at..at + run.size], run) { shows(comment, run, candidates, indent) }
     } by {
       own = groups[at..at + run.size]
-      prove has_run(groups, own)
-      prove every index in 0..run.size {
-        identical(run[index], blocks[at + index]) and identical(own[index], groups[at + index])
-      }
 
       runs.flat_mapped(groups, own, group => group)
       shows_some_lines(
@@ -80,7 +71,6 @@ pub proof fn shows_run(
         candidates,
         indent,
       )
-      prove is_wrapping(own, run)
     }
   }
 }
@@ -88,13 +78,4 @@ pub proof fn shows_run(
 pub proof fn lines_stay_whole(comment: Str, lines: [Text], candidates: [Form], indent: Str) {
   require shows(comment, lines.map(line => Block.line(line)), candidates, indent)
   claim shows_lines(comment, lines, candidates, indent)
-
-  prove every groups: List<List<Text>> {
-    if is_wrapping(groups, lines.map(line => Block.line(line))) {
-      groups.flat_map(group => group) == lines
-    }
-  } by {
-    flat_map_same(groups, group => group, lines, line => [line])
-    prove lines.flat_map(line => [line]) == lines
-  }
 }

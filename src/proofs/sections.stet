@@ -40,6 +40,8 @@ pub proof fn shows_body(
     convention.forms,
     indent,
   )
+
+  // Each item is a run of the blocks, so it's shown too.
   prove every topic: Topic {
     if outline.is_written(topic, docs) and has_section(topic, signature, convention) {
       shows_item(comment, topic, signature, docs, convention, indent)
@@ -50,6 +52,7 @@ pub proof fn shows_body(
     }
   }
 
+  // Inheriting didn't change the declaration's own text, so it didn't change those items.
   prove every topic: Topic {
     if outline.is_written(topic, own) and has_section(topic, signature, convention) {
       shows_item(comment, topic, signature, own, convention, indent)
