@@ -106,6 +106,9 @@ fn Completed.inherit(edit self, ancestor: Signature, offered: Docs, heir: Signat
       or is_inherited(@docs.prose(topic), topic, ancestor, offered, heir)
   }
 
+  // Many ancestors only pass on another's text, and matching their names would be wasted.
+  if offered == Docs {} { return }
+
   renaming = Renaming(ancestor, heir)
   for (theirs, ours) in matching_topics(ancestor, heir) {
     invariant keeps_what_was_written(old @docs, @docs)
