@@ -20,6 +20,7 @@
 - Between ancestors that are equally near, the first one listed wins.
 - In inline code the longest name wins, so `max-size` isn't a mention of `size` if both are
   parameters. An old name without its punctuation, as `kwargs` is of `**kwargs`, only gets a warning.
+- If an ancestor has a parameter and a type parameter of the same name, a mention means the parameter.
 - A parameter with an empty name keeps its position, but has no entry and no warning. Use that for
   a repeated placeholder such as `_`, since a repeated name is refused, even in an ancestor.
 - An error that's documented but not declared is kept, after the declared ones, with no warning.
@@ -30,4 +31,10 @@
   as U+001B. In an example, that gets the `altered` warning.
 - Inline code that the convention can't mark safely is written as plain, escaped words.
 - A URL needs a scheme, and characters that aren't safe in markup are percent-encoded.
-- Javadoc's references and error names can't have `<`, so give them without type arguments.
+- Javadoc's names and references can't have `<`, so give them without type arguments. Nor can they
+  have `&`, `"`, `@`, a brace, `*/` or `\u`.
+- A rustdoc name can't have a backtick. A symbol can't have a backtick or `]:` in rustdoc, `}` in
+  JSDoc, or a backtick or a backslash in Sphinx.
+- In Sphinx and rustdoc, an example whose code is only whitespace keeps its caption and its lines,
+  but has no code block, since they'd report an empty one.
+- A word of prose that has only invisible characters counts as a space.
