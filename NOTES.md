@@ -30,6 +30,7 @@
 - A control character, or one that overrides the direction of text, is written as its number, such
   as U+001B. In an example, that gets the `altered` warning.
 - Inline code that the convention can't mark safely is written as plain, escaped words.
+- An address in prose isn't escaped, so a tool may show it as a link.
 - A URL needs a scheme, and characters that aren't safe in markup are percent-encoded.
 - Javadoc's names and references can't have `<`, so give them without type arguments. Nor can they
   have `&`, `"`, `@`, a brace, `*/` or `\u`.
