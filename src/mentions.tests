@@ -75,3 +75,8 @@ test "part of a longer word isn't a mention" {
   text = each("`max-sizes`", "`climax-size`", "`e\u{301}`")
   expect rename(text, ["max-size", "e"], ["cap", "x"]) == Renamed { text }
 }
+
+test "an escape, a format, a member after # and a string's prefix are left alone, and reported" {
+  text = each("`\\n`", "`%n`", "`%d%n`", "`List#n`", "`this.#n`", "`n'text'`")
+  expect rename(text, ["n"], ["count"]) == Renamed { text, doubtful: Set.of(["n"]) }
+}
