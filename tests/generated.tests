@@ -80,9 +80,18 @@ table Setting   | before: Str | after: Str | is_mention: Bool {
   argument      | "`f(0, "    | ")`"       | true
   first_operand | "`"         | " + 1`"    | true
   last_operand  | "`1+"       | "`"        | true
+  remainder     | "`i%"       | "`"        | true
+  after_call    | "`f()%"     | "`"        | true
+  length        | "`1+#"      | "`"        | true
   bare          | "the "      | ","        | false
   member        | "`self::"   | "`"        | false
   quoted        | "`f(\""     | "\")`"     | false
+  method        | "`List#"    | "`"        | false
+  private_field | "`this.#"   | "`"        | false
+  escape        | "`\\"       | "`"        | false
+  format        | "`%"        | "`"        | false
+  next_format   | "`%Y%"      | "`"        | false
+  string_prefix | "`"         | "\"x\"`"   | false
 }
 
 data Use { position: u8, setting: Setting }
