@@ -240,14 +240,13 @@ fn Renaming.add_code(self, edit pieces: List<Piece>, fence: Str, source: Str) {
 
     before = source[..source.size - rest.size]
     token = @first_compound(before, rest) else first_token(rest)
-    if is_member(before) or not @fates.has(token) {
-      other.add(token)
-    } else {
+    rest = rest[token.size..]
+    if @fates.has(token) and stands_alone(before, rest) {
       pieces.push(:other(replace(edit other, "")))
       pieces.push(:mention(token))
+    } else {
+      other.add(token)
     }
-
-    rest = rest[token.size..]
   }
 
   pieces.push(:other(other + fence))
@@ -260,9 +259,9 @@ fn Renaming.first_compound(self, before: Str, text: Str) -> Str? {
     name = text.slice(0, size) else continue
     if name.is_empty() or not @fates.has(name) { continue }
 
-    var left = before, right = text[size..]
+    var right = text[size..]
     if name[0] is '"' | '\'' and right.get(0) == name[0] { continue }
-    if left.next_back() is some(char) and is_name_char(char) { continue }
+    if ends_in_word(before) { continue }
     if right.next_char() is some(char) and is_name_char(char) { continue }
     return name
   }
@@ -272,11 +271,7 @@ fn Renaming.first_compound(self, before: Str, text: Str) -> Str? {
 
 // Returns the quoted string, the word or else the one character that the code starts with.
 fn first_token(code: Str) -> Str {
-  if code[0] is '"' | '\'' and string_size(code) is some(size) {
-    code[..size]
-  } else {
-    first_word(code)
-  }
+  if string_size(code) is some(size) { code[..size] } else { first_word(code) }
 }
 
 fn first_word(text: Str) -> Str {
@@ -284,8 +279,9 @@ fn first_word(text: Str) -> Str {
   if word.is_empty() { text.first_chars(1) } else { word }
 }
 
-// Returns the size of the string that the code starts with, or none if it's never closed.
+// Returns the size of the string that the code starts with, or none if there's no closed one.
 fn string_size(code: Str) -> Int? {
+  if code.get(0) is not some('"' | '\'') { return none }
   var is_escaped = false
   for at in 1..code.size {
     if code[at] == code[0] and not is_escaped { return at + 1 }
@@ -302,9 +298,34 @@ fn is_name_char(char: Char) -> Bool {
     or unicode.category(char) is :nonspacing_mark | :spacing_mark
 }
 
-// In list.size, size isn't a parameter, but in 0..size and ...size it is.
+// Whether a name between these two pieces of code is a variable. It isn't in list.n, \n, %n or n"".
+fn stands_alone(before: Str, after: Str) -> Bool {
+  not is_member(before)
+    and not before.ends_with(`\`)
+    and not is_format(before)
+    and string_size(after) is none
+}
+
+// In list.size and List#size, size isn't a parameter, but in 0..size, ...size and #size it is.
 fn is_member(before: Str) -> Bool {
+  if before.strip_suffix("#") is some(owner) { return owner.ends_with(".") or ends_in_word(owner) }
   (before.ends_with(".") and not before.ends_with(".."))
     or before.ends_with("::")
     or before.ends_with("->")
+}
+
+// The last % is a format's in %d and %m%d, but it follows an operand in i%d and f()%d.
+fn is_format(before: Str) -> Bool {
+  left = before.strip_suffix("%") else return false
+  (rest, word) = unicode.split_suffix_where(left, is_name_char)
+  if word.is_empty() {
+    not rest.ends_with(")") and not rest.ends_with("]")
+  } else {
+    rest.ends_with("%")
+  }
+}
+
+fn ends_in_word(text: Str) -> Bool {
+  var left = text
+  left.next_back() is some(char) and is_name_char(char)
 }
