@@ -1,0 +1,27 @@
+// Inherits long runs of punctuation, to find any whose time grows with the square of its size.
+import doccomment { Declaration, Docs, Parameter, Signature }
+import doccomment/presets
+
+// One pass over a run takes some 50 ms, and a pass for each repeat takes about a minute.
+const repeats = 200_000
+const limit = 5s
+
+fn inherit_run_of(unit: Str) {
+  ancestor = Declaration {
+    signature: Signature { parameters: [Parameter { name: "n" }] },
+    docs: Docs { summary: "`` {unit.repeat(repeats)} ``" },
+  }
+
+  heir = Declaration {
+    signature: Signature { parameters: [Parameter { name: "k" }] },
+    implements: [ancestor],
+  }
+
+  start = Clock.monotonic()
+  comment = doccomment.render(heir, presets.csharp())
+  time = Clock.monotonic() - start
+  if comment.text.size < repeats { panic("a run of {unit} was lost") }
+  if time > limit { panic("a run of {unit} took {time}") }
+}
+
+fn main() { inherit_run_of(`\"`) }
