@@ -24,4 +24,11 @@ fn inherit_run_of(unit: Str) {
   if time > limit { panic("a run of {unit} took {time}") }
 }
 
-fn main() { inherit_run_of(`\"`) }
+// These are a name, and each character that makes the search for mentions look ahead or back.
+const special = "n\\\"'%#.`"
+
+fn main() {
+  for first in special.chars {
+    for second in special.chars { inherit_run_of("{first}{second}") }
+  }
+}
