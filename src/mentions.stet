@@ -269,8 +269,10 @@ fn Renaming.first_compound(self, before: Str, text: Str) -> Str? {
   none
 }
 
-// Returns the quoted string, the word or else the one character that the code starts with.
+// Returns the quoted string, the word or else the one character that the code starts with. A
+// character may be escaped, and then a quote opens no string.
 fn first_token(code: Str) -> Str {
+  if code[0] == '\\' and code.get(1) is some('\\' | '"' | '\'') { return code[..2] }
   if string_size(code) is some(size) { code[..size] } else { first_word(code) }
 }
 

@@ -28,6 +28,11 @@ test "a string doesn't end at an escaped quote" {
   expect rename("`'\\' n\\\\' + n`", ["n"], ["k"]).text == "`'\\' n\\\\' + k`"
 }
 
+test "an escaped quote opens no string, but one after an escaped backslash does" {
+  expect rename("`\\' n '`", ["n"], ["k"]).text == "`\\' k '`"
+  expect rename("`\\\\' n '`", ["n"], ["k"]).text == "`\\\\' n '`"
+}
+
 test "a name that hasn't changed isn't reported" {
   expect rename("a `a`", ["a"], ["a"]) == Renamed { text: "a `a`" }
 }
