@@ -53,3 +53,15 @@ test "a closing marker can't be made by joining two lines" {
   expect bare.enclose([`*\`, `\`, "/ a"], "") is none
   expect bare.enclose([`*\`, "a"], "") == "/*\n*\\\na\n*/\n"
 }
+
+test "a nested comment can't be opened where the content meets a marker" {
+  (open, close, opener, line) = each(
+    ("/**", "*/", "/*", "Lists src/"),
+    (`{-|`, "-}", `{-`, `Reads a {`),
+    ("(**", "*)", "(*", "Reads a ("),
+  )
+
+  form = Form { shape: :one_line(open, close), forbidden: [opener] }
+  expect form.enclose([line], "") is none
+  expect form.enclose(["{line} "], "") == "{open}{line} {close}\n"
+}
