@@ -166,15 +166,32 @@ spec fn closes_once(text: [u8], open: [u8], close: [u8]) -> Bool {
   text.starts_with(open)
     and text.ends_with(close)
     and text.size >= open.size + close.size
-    and every at in 0..text.size - close.size {
-      at + close.size <= open.size or not appears_at(text, close, at)
-    }
+    and is_only_at_ends(close, text, open.size, close.size)
+}
+
+// The comment doesn't have this text, unless that's wholly inside its opening or closing marker.
+spec fn is_free_of(comment: Str, forbidden: Str, shape: Shape) -> Bool {
+  text = comment.strip_suffix("\n") else return false
+  match shape {
+    :lines(_) => not text.contains(forbidden)
+    :block(open, _, close) | :one_line(open, close) =>
+      is_only_at_ends(forbidden, text.trim(), open.trim().size, close.trim().size)
+  }
+}
+
+spec fn is_only_at_ends(part: [u8], text: [u8], start_size: Int, end_size: Int) -> Bool {
+  every at in 0..text.size - end_size {
+    at + part.size <= start_size or not appears_at(text, part, at)
+  }
 }
 
 // Whether a compiler would read all of this text as a comment, and nothing after it. This looks at
 // the finished text, so it also sees a marker that's formed where content meets the markup.
 pub fn is_sealed(comment: Str, form: Form) -> Bool {
   claim if result { is_one_comment(comment, form.shape) }
+  claim if result {
+    every each in form.forbidden { is_free_of(comment, each, form.shape) }
+  }
 
   text = comment.strip_suffix("\n") else return false
   if text.chars.any(char => char != '\n' and characters.is_line_break(char)) { return false }
