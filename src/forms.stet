@@ -20,8 +20,8 @@ pub data Form {
   // These are applied to each finished line, as a Python string needs its backslashes doubled.
   escapes: List<Escape> = [],
 
-  // What can't be inside the comment, apart from its closing marker. If comments nest, list the
-  // opening marker.
+  // What can't be in the comment, even if part of it is in a marker. If comments nest, list the
+  // opening marker. The closing one needn't be listed.
   forbidden: List<Pattern> = [],
 
   // What joins a line to the next if the line ends with it, as a backslash does in C.
@@ -201,39 +201,49 @@ pub fn is_sealed(comment: Str, form: Form) -> Bool {
         return false
       }
 
+      if form.forbidden.any(each => text.contains(each)) { return false }
       text
     }
     :block(open, _, close) | :one_line(open, close) => {
       if not form.line_joiners.is_empty()
-          and between(form.join_lines(text).trim(), open.trim(), close.trim()) is none {
+          and between(form.join_lines(text).trim(), open.trim(), close.trim(), form.forbidden)
+            is none {
         return false
       }
 
-      between(text.trim(), open.trim(), close.trim()) else return false
+      between(text.trim(), open.trim(), close.trim(), form.forbidden) else return false
     }
   }
 
-  not form.ends_with_joiner(inside) and not form.forbidden.any(each => inside.contains(each))
+  not form.ends_with_joiner(inside)
 }
 
-// Returns what's between the markers, unless the closing one also comes sooner.
-fn between(text: Str, open: Str, close: Str) -> Str? {
+// Returns what's between the markers, unless the closing one comes sooner too, or there's any
+// forbidden text.
+fn between(text: Str, open: Str, close: Str, forbidden: [Pattern]) -> Str? {
   claim if result is some(inside) { text == open + inside + close }
+  claim if result is not none { is_only_at_ends(close, text, open.size, close.size) }
   claim if result is not none {
-    every at in 0..text.size - close.size {
-      at + close.size <= open.size or not appears_at(text, close, at)
-    }
+    every each in forbidden { is_only_at_ends(each, text, open.size, close.size) }
   }
 
   inside = try (try text.strip_prefix(open)).strip_suffix(close)
-
-  // The closing marker may begin inside the opening one, as it does in "/**/".
-  start = max(open.size - close.size + 1, 0)
-  if text.bytes[start..].find_bytes(close) == text.size - close.size - start {
-    inside
-  } else {
-    none
+  end = text.size - close.size
+  if overlaps(close, text, open.size, end)
+      or forbidden.any(each => overlaps(each, text, open.size, end)) {
+    return none
   }
+
+  inside
+}
+
+// Whether the text has this part anywhere from start to end. It may begin or end in a marker, as
+// */ does in /**/, and /* does in /**a/*/.
+fn overlaps(part: [u8], text: [u8], start: Size, end: Size) -> Bool {
+  claim result or is_only_at_ends(part, text, start, text.size - end)
+
+  from = max(start - part.size + 1, 0)
+  text[from..].find_bytes(part) is some(at) and from + at < end
 }
 
 pub proof fn has_its_lines(form: Form, comment: Str, lines: [Text], indent: Str) {
