@@ -253,3 +253,8 @@ test "a symbol can't open a quotation or inline code in Doxygen, which would hid
   expect doccomment.render(Declaration { docs }, doxygen()).text.lines()[1]
     == " * @see f(T&)\\\"\\`\\&lt;"
 }
+
+test "Sphinx's inline code can start with the bracket that would close the one before it" {
+  (summary, written) = each(("(`)`)", "(\\ ``)``)"), ("[`] *a*`]", "[\\ ``] *a*``]"))
+  expect summary_in(sphinx(), summary).contains(written)
+}
