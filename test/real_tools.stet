@@ -237,6 +237,18 @@ fn Sample.add_references(edit self) {
   }
 }
 
+const punctuation = `!"#$%&'()*+,-./:;<=>?@[\]^_{|}~`
+
+// A summary in which this character touches both ends of code that's each kind of punctuation.
+fn Sample.touching(outside: Char) -> Sample {
+  prose = punctuation.char_list().map(code => "{outside}`{code}`{outside}").join(" ")
+  Sample {
+    rng: random.new(0),
+    heir: Declaration { docs: Docs { summary: prose } },
+    items: [Item { topic: "{Topic.summary}", kind: "summary", prose }],
+  }
+}
+
 const indents: List<Text> = ["", "  ", "    ", "\t", " \t "]
 
 fn main() {
@@ -249,10 +261,12 @@ fn main() {
     ("sphinx", presets.sphinx()),
   ]
 
+  var samples = List.filled_by(2400, seed => Sample(seed))
+    + punctuation.char_list().map(outside => Sample.touching(outside))
+
   var cases = List<Case>()
-  for seed in 0..2400 {
-    var sample = Sample(seed)
-    layout = Layout { width: sample.rng.below(100), indent: indents[seed % indents.size] }
+  for index, edit sample in samples {
+    layout = Layout { width: sample.rng.below(100), indent: indents[index % indents.size] }
     for (preset, convention) in conventions {
       var case = Case { preset, indent: layout.indent, items: sample.items }
       case.comment = doccomment.render(

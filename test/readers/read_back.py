@@ -13,11 +13,13 @@ import subprocess
 import sys
 import tempfile
 from html.parser import HTMLParser
+from itertools import groupby
 from pathlib import Path
 from urllib.parse import quote
 from xml.etree import ElementTree
 
 LINE_BREAK = re.compile("\r\n|[\n\r\x85\u2028]")
+INLINE_CODE = re.compile("(?<!`)(`+)(?!`)(.+?)(?<!`)\\1(?!`)")
 
 # A preset may refuse a name or a symbol that has one of these, and nothing else.
 REFUSED = {"javadoc": r'[<&"@{}]|\*/|\\u', "jsdoc": "}", "rustdoc": "`|]:", "sphinx": r"[`\\]"}
@@ -37,7 +39,18 @@ def spelled(text):
 
 
 def letters(text):
-    return re.sub(r"[\s\u200b`]", "", text)
+    return re.sub(r"[\s\u200b]", "", text)
+
+
+def shown(prose):
+    """Returns prose without the backticks that mark its code. A reader should see any others."""
+
+    def unmarked(span):
+        return span[2] if letters(span[2]) else span[0]
+
+    groups = groupby(LINE_BREAK.split(prose), lambda line: bool(letters(line)))
+    paragraphs = [" ".join(lines) for has_text, lines in groups if has_text]
+    return " ".join(INLINE_CODE.sub(unmarked, paragraph) for paragraph in paragraphs)
 
 
 def examples(case, needs_code=False):
@@ -59,7 +72,7 @@ def wanted_transcript(case, templates, headings={}):
                 continue
             heading = headings.get(kind, "")
             transcript += heading * (heading != last_heading) + template.format(
-                **{key: spelled(text) for key, text in item.items()},
+                **{key: spelled(text) for key, text in (item | {"prose": shown(item["prose"])}).items()},
                 url=quote(item["name"].strip(" \t\r\n"), safe="!#$%&'()+,/:;=?@[]"),
                 block="⟦pre⟧" if item["code"].strip() else "",
             )
@@ -273,7 +286,7 @@ def jsdoc(cases, folder):
     }
 
     def unescaped(text):
-        return re.sub("&(amp;)*", "&", letters(text).replace("\\", "")).replace("&lt;", "<")
+        return re.sub("&(amp;)*", "&", re.sub(r"[\\`]", "", letters(text))).replace("&lt;", "<")
 
     source = "console.log([\n" + "".join(case["comment"] + "1,\n" for case in cases) + "].join(''))"
     expect(run(folder, "a.js", source, "node").strip(), "1" * len(cases), {"comment": "node's output"})
