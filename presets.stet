@@ -293,7 +293,15 @@ pub fn sphinx() -> Convention {
         + replacing([(`\`, `\ \\`)], at: :line_start)
         + inline_markup
         + backslashed(`!"#$%&'()+,-./:;<=>?@[]^_{}~•‣⁃`, at: :line_start),
-      code: [Quoting { open: "``", close: "``", escapes: refusing(["`"]) }],
+      // Code doesn't open between a pair of brackets, as in (``)``), so a gap has to part them.
+      code: [
+        Quoting {
+          open: "``",
+          close: "``",
+          escapes: refusing(["`"]) + refusing([")", "]"], at: :word_start),
+        },
+        Quoting { open: "\\ ``", close: "``", escapes: refusing(["`"]) },
+      ],
       code_gap: `\ `,
     },
     examples: ExampleStyle {
