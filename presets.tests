@@ -258,3 +258,11 @@ test "Sphinx's inline code can start with the bracket that would close the one b
   (summary, written) = each(("(`)`)", "(\\ ``)``)"), ("[`] *a*`]", "[\\ ``] *a*``]"))
   expect summary_in(sphinx(), summary).contains(written)
 }
+
+test "an example's code can't start JSDoc's caption" {
+  tag = each("caption", "Caption", "captioN")
+  docs = Docs { summary: "A.", examples: [Example { code: "<{tag}>a</{tag}>\n<Captions/>" }] }
+  comment = doccomment.render(Declaration { docs }, jsdoc())
+  expect comment.text.lines()[4..6] == [" * \\<{tag}>a</{tag}>", " * <Captions/>"]
+  expect comment.warnings == [:altered(:example(0))]
+}
