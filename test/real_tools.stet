@@ -73,6 +73,8 @@ const fragments: List<Text> = [
   ":",
   "]:",
   "</caption>",
+  "<caption>a</caption>\n",
+  "<CapTion>a</cAption>\n",
   "$name",
 ]
 

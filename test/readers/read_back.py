@@ -292,7 +292,7 @@ def jsdoc(cases, folder):
     expect(run(folder, "a.js", source, "node").strip(), "1" * len(cases), {"comment": "node's output"})
     for case in cases:
         text = re.sub(r"(?<![^\s{])@(\w*)", r"⟦\1⟧", content(case))
-        text = re.sub(r"(?si)⟦example⟧(?: <caption>(.*?)</caption>)?\n?", r"⟦example⟧\1⟦code⟧", text)
+        text = re.sub(r"(?si)⟦example⟧(?:\s*<caption>(.*?)</caption>)?\n?", r"⟦example⟧\1⟦code⟧", text)
         expect(unescaped(text), unescaped(wanted_transcript(case, templates)), case)
         codes = [code.replace("\\", "").split("\n")[:-1] for code in re.findall("⟦code⟧([^⟦]*)", text)]
         expect(codes, [[line.replace("\\", "") for line in lines] for lines in examples(case)], case)
