@@ -3,8 +3,8 @@
 pub module
 
 import ./conventions {
-  CodeBlock, Convention, Escape, ExampleStyle, Form, Part, Position, ProseStyle, Quoting, Section,
-  Wrapper, refusing, replacing,
+  CodeBlock, Convention, Escape, ExampleStyle, Form, Part, Pattern, Position, ProseStyle, Quoting,
+  Section, Wrapper, refusing, replacing,
 }
 
 // A section whose items each start with a tag.
@@ -123,13 +123,26 @@ pub fn rustdoc() -> Convention {
   }
 }
 
+// Returns each way to write the text in a mix of capitals.
+fn in_any_case(text: Str) -> List<Pattern> {
+  var spellings: List<Text> = [""]
+  for char in text.chars {
+    cases = Set.of(["{char}".lower_ascii(), "{char}".upper_ascii()]).keys()
+    spellings = spellings.flat_map(start => cases.map(next => start + next))
+  }
+
+  spellings.filter_map(spelling => Pattern.of(spelling))
+}
+
 // JavaScript and TypeScript, for JSDoc. Editors show its text as Markdown.
 pub fn jsdoc() -> Convention {
   // Code has no escapes that a reader won't see, so these touch as little of it as they can.
   code = replacing([("*/", `*\/`), (`{@`, `{\@`)]) + replacing([("@", `\@`)], at: :word_start)
 
-  // A caption ends at the first </caption>, in any mix of capitals, even if that's in inline code.
-  caption_ends = refusing(["</ca", "</cA", "</Ca", "</CA"])
+  // A caption's tags can be in any mix of capitals, and it ends even inside inline code.
+  caption_starts = in_any_case("<caption>")
+    .map(tag => Escape { text: tag, replacement: "\\{tag}", at: :line_start })
+  caption_ends = refusing(in_any_case("</ca"))
   Convention {
     forms: [Form { shape: :one_line("/** ", " */") }, Form { shape: :block("/**", " * ", " */") }],
     prose: ProseStyle {
@@ -140,12 +153,7 @@ pub fn jsdoc() -> Convention {
     },
     examples: ExampleStyle {
       caption: Wrapper { open: "<caption>", close: "</caption>" },
-      blocks: [
-        CodeBlock {
-          escapes: code + replacing([("<caption>", `\<caption>`)], at: :line_start),
-          is_lossy: true,
-        },
-      ],
+      blocks: [CodeBlock { escapes: code + caption_starts, is_lossy: true }],
     },
     symbol_link: Quoting { open: `{@link $target} `, escapes: code + refusing(["}"]) },
     url_link: Quoting { open: `{@link $target} ` },
