@@ -48,3 +48,10 @@ test "a value that looks like a placeholder is left alone" {
     Wrapper { open: "$name $type $5", close: "$name" }.fill([("name", "$type"), ("type", "T")])
   expect filled == Wrapper { open: "$type T $5", close: "$type" }
 }
+
+test "code with no opening mark is escaped for the start of a line" {
+  escapes = replacing([("@", `\@`)], at: :line_start)
+  style = ProseStyle { escapes, code: [Quoting { escapes }] }
+  words = style.words("`@param x`", Signature {}) else []
+  expect words.map(word => word.leading) == [`\@param x`]
+}
