@@ -1,6 +1,9 @@
 // Tries the rules on the finished comment, through the public interface.
 import doccomment { Declaration, Docs, Layout, Parameter, Signature, Warning }
-import doccomment/conventions { Convention, ProseStyle, Quoting }
+import unicode
+import doccomment/conventions {
+  CodeBlock, Convention, ExampleStyle, Form, Part, ProseStyle, Quoting, Section, Wrapper,
+}
 import doccomment/presets
 
 // With few names, ancestors often reuse each other's in another position.
@@ -191,4 +194,47 @@ test "no name, type or symbol starts a tag in Javadoc or JSDoc" {
   }
 
   expect not comment.text.contains(" @x") and not comment.text.contains(`{@x`)
+}
+
+table Fragment | written: Str {
+  tag          | "@tag"
+  word         | "word"
+  space        | " "
+  wide_space   | "\u{a0}"
+  invisible    | "\u{200b}"
+  backtick     | "`"
+  tag_as_code  | "`@tag`"
+  paragraph    | "\n\n"
+}
+
+test "a tag that a convention lists never starts a line, though there's no markup before it" (
+  fragments: List<Fragment>,
+  width: u8,
+) {
+  escapes = conventions.replacing([("@", `\@`)], at: :line_start)
+  bare = Quoting { open: each("", " "), escapes }
+  convention = Convention {
+    forms: [Form { shape: :lines("// ") }],
+    prose: ProseStyle { escapes, code: [bare], parameter: bare },
+    examples: ExampleStyle { blocks: [CodeBlock { escapes }] },
+    symbol_link: Quoting { open: "$target ", escapes },
+    name_escapes: escapes,
+    sections: Map.of(Part.all, part => (part, Section { item: Wrapper { open: "$name" } })),
+  }
+
+  text = fragments.map(fragment => fragment.written).join("")
+  declaration = Declaration {
+    signature: Signature { parameters: [Parameter { name: "@tag" }] },
+    docs: Docs {
+      summary: text,
+      parameters: Map.of_pairs([("@tag", text)]),
+      examples: [doccomment.Example { code: text, caption: text }],
+      references: [doccomment.Reference { target: :symbol("@tag"), note: text }],
+    },
+  }
+
+  comment = doccomment.render(declaration, convention, Layout { width: width % 20 })
+  for line in comment.text.lines() {
+    expect not unicode.trim(line.trim_prefix("//")).starts_with("@")
+  }
 }
