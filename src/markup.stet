@@ -31,7 +31,8 @@ pub data ProseStyle {
   // These apply to one word at a time, so their texts can't have whitespace.
   escapes: List<Escape> = [],
 
-  // Code is written in the first of these that can hold it, or as plain words if none can.
+  // Code is written in the first of these that can hold it, or as plain words if none can. Their
+  // escapes don't see the text that touches the code, so leave this empty if code has no marks.
   code: List<Quoting> = [],
 
   // Code that's just the name of a parameter or a type parameter tries one of these first.
@@ -100,7 +101,8 @@ fn ProseStyle.piece(self, span: prose.Span, signature: Signature) -> Piece {
   }
 
   for quoting in @quotings_for(source, signature) {
-    if escape_content(source, quoting.escapes) is some(escaped) {
+    if escape_content(source, quoting.escapes, starts_line: quoting.open.is_blank())
+        is some(escaped) {
       return :quoted(quoting.open + escaped + quoting.close)
     }
   }
