@@ -181,3 +181,9 @@ test "a reference that leads nowhere is refused" {
   docs = Docs { references: [Reference { target }] }
   expect render(Declaration { docs }, presets.javadoc()) fails :unwritable(:reference(0))
 }
+
+test "blank text about an error that isn't declared counts as missing" {
+  docs = Docs { summary: "A.", errors: Map.of_pairs([(each("Full", ""), " ")]) }
+  expect render(Declaration { docs }, presets.javadoc())
+    == Comment { text: "/** A. */\n", warnings: [] }
+}
