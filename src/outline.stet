@@ -152,10 +152,11 @@ pub spec fn warns_of_missing(warnings: [Warning], signature: Signature, docs: Do
   }
 }
 
-// Warns of each part of the signature that has no documentation.
+// Warns of each part of the signature that has no documentation, and of nothing else.
 pub fn missing(signature: Signature, docs: Docs) -> List<Warning> {
   claim every topic: Topic {
-    if is_required(topic, signature) { result.has(:undocumented(topic)) != is_written(topic, docs) }
+    result.has(:undocumented(topic))
+      == (is_required(topic, signature) and not is_written(topic, docs))
   }
 
   required = possible_entries(:summary, signature, docs)
