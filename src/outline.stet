@@ -117,6 +117,12 @@ fn possible_entries(part: Part, signature: Signature, docs: Docs) -> List<Entry>
     }
   }
 
+  claim if part is :summary | :type_parameters | :parameters | :returns | :errors {
+    every entry in result {
+      is_required(entry.topic, signature) or docs.covers(entry.topic)
+    }
+  }
+
   match part {
     :summary => [Entry { topic: :summary }]
     :details => [Entry { topic: :details }]
@@ -141,7 +147,12 @@ fn parameter_entry(parameter: Parameter) -> Entry {
 
 // Most languages let a function throw what it doesn't declare, so those errors follow the others.
 fn error_names(signature: Signature, docs: Docs) -> List<Text> {
-  Set.of(signature.errors + docs.errors.keys()).keys()
+  claim every name: Text {
+    result.has(name) == (signature.errors.has(name) or has_text(docs.errors, name))
+  }
+
+  documented = docs.errors.keys().filter(name => docs.covers(:error(name)))
+  Set.of(signature.errors + documented).keys()
 }
 
 pub spec fn warns_of_missing(warnings: [Warning], signature: Signature, docs: Docs) -> Bool {
@@ -179,8 +190,9 @@ pub fn missing(signature: Signature, docs: Docs) -> List<Warning> {
 }
 
 fn undocumented(required: [Entry], docs: Docs) -> List<Warning> {
-  claim every entry in required {
-    result.has(:undocumented(entry.topic)) != docs.covers(entry.topic)
+  claim every topic: Topic {
+    result.has(:undocumented(topic))
+      == (required.any(entry => entry.topic == topic) and not docs.covers(topic))
   }
 
   required
