@@ -101,3 +101,11 @@ test "references are inherited only if there are none" {
   own = Docs { references: [Reference { target: :symbol("mine") }] }
   expect heir_of([parent], ["k"], own).docs == own
 }
+
+test "an example that isn't inherited is reported by its number in the ancestor" {
+  lost = Example { code: "f()", caption: "`gone`" }
+  examples = [lost, Example { code: "g()" }, lost]
+  parent = Declaration { signature: taking(["gone"]), docs: Docs { examples } }
+  expect heir_of([parent]).warnings
+    == [:not_inherited(:example(0), "gone"), :not_inherited(:example(2), "gone")]
+}
