@@ -238,3 +238,44 @@ test "a tag that a convention lists never starts a line, though there's no marku
     expect not unicode.trim(line.trim_prefix("//")).starts_with("@")
   }
 }
+
+table Note | written: Str {
+  fine     | "Uses `a`."
+  doubtful | "Uses b."
+  lost     | "Uses `b`."
+}
+
+test "a warning numbers what's lost as the ancestor does, and what's kept as the comment does" (
+  notes: List<Note>,
+) {
+  docs = Docs {
+    summary: "S",
+    examples: notes.map(note => doccomment.Example { code: "f()", caption: note.written }),
+    references: notes.map(note => doccomment.Reference {
+      target: :symbol("F"),
+      note: note.written,
+    }),
+  }
+
+  above = Signature { parameters: [Parameter { name: "a" }, Parameter { name: "b" }] }
+  heir = Declaration {
+    signature: Signature { parameters: above.parameters[..1] },
+    implements: [Declaration { signature: above, docs }],
+  }
+
+  var wanted: List<Warning> = [:undocumented(:parameter("a"))]
+  for index, note in notes {
+    if note is :lost {
+      wanted += [:not_inherited(:example(index), "b"), :not_inherited(:reference(index), "b")]
+    }
+  }
+
+  for index, note in notes.filter(each => each is not :lost) {
+    if note is :doubtful {
+      wanted += [:doubtful_name(:example(index), "b"), :doubtful_name(:reference(index), "b")]
+    }
+  }
+
+  warnings = doccomment.render(heir, presets.javadoc()).warnings
+  expect warnings.size == wanted.size and Set.of(warnings) == Set.of(wanted)
+}
