@@ -126,7 +126,7 @@ fn Completed.inherit(edit self, ancestor: Signature, offered: Docs, heir: Signat
       ancestor,
       heir,
     )
-    if accept(renamed, ours, edit @warnings) { @docs.write(ours, renamed.text) }
+    if accept(renamed, ours, ours, edit @warnings) { @docs.write(ours, renamed.text) }
   }
 
   if @docs.examples.is_empty() {
@@ -185,10 +185,10 @@ fn inherit_examples(
   }
 
   var inherited = List<Example>()
-  for example in offered {
+  for index, example in offered {
     var caption = renaming.apply(example.caption)
     caption.doubtful.add_all(renaming.old_names_in(example.code))
-    if accept(caption, :example(inherited.size), edit warnings) {
+    if accept(caption, :example(inherited.size), :example(index), edit warnings) {
       inherited.push(Example { ..example, caption: caption.text })
     }
   }
@@ -208,9 +208,9 @@ fn inherit_references(
   }
 
   var inherited = List<Reference>()
-  for reference in offered {
+  for index, reference in offered {
     note = renaming.apply(reference.note)
-    if accept(note, :reference(inherited.size), edit warnings) {
+    if accept(note, :reference(inherited.size), :reference(index), edit warnings) {
       inherited.push(Reference { ..reference, note: note.text })
     }
   }
@@ -218,11 +218,12 @@ fn inherit_references(
   inherited
 }
 
-// Decides whether renamed text is fit to inherit, and warns of whatever is wrong with it.
-fn accept(renamed: Renamed, topic: Topic, edit warnings: List<Warning>) -> Bool {
-  for name in renamed.dropped { warnings.push(:not_inherited(topic, name)) }
+// Decides whether renamed text is fit to inherit, and warns of whatever is wrong with it. An item
+// of a list has one number if it's kept and another if it's lost, since a lost one leaves no gap.
+fn accept(renamed: Renamed, if_kept: Topic, if_lost: Topic, edit warnings: List<Warning>) -> Bool {
+  for name in renamed.dropped { warnings.push(:not_inherited(if_lost, name)) }
   if not renamed.dropped.is_empty() { return false }
-  for name in renamed.doubtful { warnings.push(:doubtful_name(topic, name)) }
+  for name in renamed.doubtful { warnings.push(:doubtful_name(if_kept, name)) }
   true
 }
 

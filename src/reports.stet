@@ -9,7 +9,8 @@ pub type Warning =
   | not_in_signature(Topic)
   // The convention has no section for this, so it's left out.
   | no_section(Topic)
-  // An ancestor's text wasn't used, since it mentions a parameter that this declaration lacks.
+  // An ancestor's text wasn't used, since it mentions a parameter that this declaration lacks. An
+  // example or a reference has its number in the ancestor here, and in the comment elsewhere.
   | not_inherited(topic: Topic, name: Text)
   // Inherited text has a name that wasn't renamed, and may be taken for the wrong parameter.
   | doubtful_name(topic: Topic, name: Text)
