@@ -266,3 +266,9 @@ test "an example's code can't start JSDoc's caption" {
   expect comment.text.lines()[4..6] == [" * \\<{tag}>a</{tag}>", " * <Captions/>"]
   expect comment.warnings == [:altered(:example(0))]
 }
+
+test "a caption's paragraphs stay apart in Javadoc" {
+  docs = Docs { examples: [Example { caption: "One.\n\nTwo.", code: "f()" }] }
+  expect doccomment.render(Declaration { docs }, javadoc()).text.lines()[1..4]
+    == [" * <p>One.", " *", " * <p>Two."]
+}
