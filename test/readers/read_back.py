@@ -42,7 +42,12 @@ def letters(text):
     return re.sub(r"[\s\u200b]", "", text)
 
 
-def shown(prose):
+def tidy(transcript):
+    """Keeps one ¶ between two paragraphs, and none where a mark or an end already parts them."""
+    return re.sub("(^|(?<=⟧))¶+|¶+(?=[⟦¶]|$)", "", letters(transcript))
+
+
+def shown(prose, gap):
     """Returns prose without the backticks that mark its code. A reader should see any others."""
 
     def unmarked(span):
@@ -50,7 +55,7 @@ def shown(prose):
 
     groups = groupby(LINE_BREAK.split(prose), lambda line: bool(letters(line)))
     paragraphs = [" ".join(lines) for has_text, lines in groups if has_text]
-    return " ".join(INLINE_CODE.sub(unmarked, paragraph) for paragraph in paragraphs)
+    return gap.join(INLINE_CODE.sub(unmarked, paragraph) for paragraph in paragraphs)
 
 
 def examples(case, needs_code=False):
@@ -63,7 +68,7 @@ def examples(case, needs_code=False):
     ]
 
 
-def wanted_transcript(case, templates, headings={}):
+def wanted_transcript(case, templates, headings={}, gap="¶"):
     """Fills in a template for each item. They're in the tool's order, and a heading comes once."""
     transcript, last_heading = "", ""
     for kind, template in templates.items():
@@ -72,12 +77,12 @@ def wanted_transcript(case, templates, headings={}):
                 continue
             heading = headings.get(kind, "")
             transcript += heading * (heading != last_heading) + template.format(
-                **{key: spelled(text) for key, text in (item | {"prose": shown(item["prose"])}).items()},
+                **{key: spelled(text) for key, text in (item | {"prose": shown(item["prose"], gap)}).items()},
                 url=quote(item["name"].strip(" \t\r\n"), safe="!#$%&'()+,/:;=?@[]"),
                 block="⟦pre⟧" if item["code"].strip() else "",
             )
             last_heading = heading
-    return letters(transcript)
+    return tidy(transcript)
 
 
 class Page(HTMLParser):
@@ -91,7 +96,9 @@ class Page(HTMLParser):
         self.close()
 
     def handle_starttag(self, tag, _attributes):
-        if tag not in self.unmarked:
+        if tag in ("p", "br"):
+            self.transcript += "¶"
+        elif tag not in self.unmarked:
             self.transcript += f"⟦{tag}⟧"
         if tag == "pre":
             self.in_code = True
@@ -110,8 +117,8 @@ class Page(HTMLParser):
 def javadoc(cases, folder):
     templates = {
         "summary": "{prose}",
-        "details": "{prose}",
-        "example": "{prose}⟦pre⟧",
+        "details": "¶{prose}",
+        "example": "¶{prose}⟦pre⟧",
         "type_parameter": "⟦@param⟧<{name}>{prose}",
         "parameter": "⟦@param⟧{name}{prose}",
         "returns": "⟦@return⟧{prose}",
@@ -123,8 +130,8 @@ def javadoc(cases, folder):
     source = "class A {\n" + "".join(case["comment"] + "void f() {}\n" for case in cases) + "}"
     pages = run(folder, "A.java", source, "java", Path(__file__).resolve().with_name("Javadoc.java"))
     for case, html in zip(cases, pages.split("\0")[:-1], strict=True):
-        page = Page(html, unmarked=("p", "br", "code"))
-        found = letters(page.transcript).split("⟦@")
+        page = Page(html, unmarked=("code",))
+        found = tidy(page.transcript).split("⟦@")
         wanted = wanted_transcript(case, templates).split("⟦@")
         # If a tag's name isn't valid Java, the JDK finds where the tag ends but doesn't read it.
         tagged = [item for kind in templates for item in case["items"] if item["kind"] == kind and "@" in templates[kind]]
@@ -139,13 +146,13 @@ def rustdoc(cases, folder):
     named = "⟦li⟧{name} - {prose}"
     templates = {
         "summary": "{prose}",
-        "details": "{prose}",
-        "deprecation": "{prose}",
+        "details": "¶{prose}",
+        "deprecation": "¶{prose}",
         "type_parameter": named,
         "parameter": named,
-        "returns": "{prose}",
+        "returns": "¶{prose}",
         "error": named,
-        "example": "{prose}{block}",
+        "example": "¶{prose}{block}",
         "symbol": "⟦li⟧[{name}]{prose}",
         "url": "⟦li⟧⟦a⟧{url}{prose}",
     }
@@ -165,8 +172,8 @@ def rustdoc(cases, folder):
     run(folder, "a.rs", source, "rustdoc", "-Dwarnings", "-Arustdoc::broken_intra_doc_links")
     for n, case in enumerate(cases):
         html = (folder / f"doc/a/fn.f{n}.html").read_text(encoding="utf-8")
-        page = Page(html.split('<div class="docblock">')[1].split("</details>")[0], unmarked=("p", "code", "div"))
-        expect(letters(plain_punctuation(page.transcript)), wanted_transcript(case, templates, headings), case)
+        page = Page(html.split('<div class="docblock">')[1].split("</details>")[0], unmarked=("code", "div"))
+        expect(tidy(plain_punctuation(page.transcript)), wanted_transcript(case, templates, headings), case)
         # rustdoc doesn't take the marker's space off a line that has only whitespace.
         codes = ["\n".join(" " + line if line.isspace() else line for line in lines) for lines in examples(case, True)]
         expect([code.strip("\n") for code in page.codes], [code.strip("\n") for code in codes], case)
@@ -192,15 +199,15 @@ def csharp(cases, _folder):
 
     def transcript(element):
         values = "".join(element.attrib.values())
-        is_inline = element.tag in ("doc", "para", "c", "paramref", "typeparamref")
-        start = values if is_inline else f"⟦{element.tag} {values}⟧"
+        is_inline = element.tag in ("doc", "c", "paramref", "typeparamref")
+        start = "¶" if element.tag == "para" else values if is_inline else f"⟦{element.tag} {values}⟧"
         return start + (element.text or "") + "".join(transcript(child) + (child.tail or "") for child in element)
 
     for case in cases:
         lines = [line.removeprefix(case["indent"]) for line in case["comment"].splitlines()]
         expect({line[:3] for line in lines}, {"///"}, case)
         root = ElementTree.fromstring("<doc>" + "\n".join(line[4:] for line in lines) + "</doc>")
-        expect(letters(transcript(root)), wanted_transcript(case, templates), case)
+        expect(tidy(transcript(root)), wanted_transcript(case, templates), case)
         expect([code.text.split("\n")[1:-1] for code in root.iter("code")], examples(case), case)
 
 
@@ -211,13 +218,13 @@ def sphinx(cases, _folder):
 
     templates = {
         "summary": "{prose}",
-        "details": "{prose}",
+        "details": "¶{prose}",
         "deprecation": "⟦warning⟧Deprecated: {prose}⟦end⟧",
         "type_parameter": "⟦field_name⟧Type parameter {name}⟦end⟧⟦field_body⟧{prose}⟦end⟧",
         "parameter": "⟦field_name⟧param {name}⟦end⟧⟦field_body⟧{prose}⟦end⟧",
         "returns": "⟦field_name⟧returns⟦end⟧⟦field_body⟧{prose}⟦end⟧",
         "error": "⟦field_name⟧raises {name}⟦end⟧⟦field_body⟧{prose}⟦end⟧",
-        "example": "{prose}{block}{code}",
+        "example": "¶{prose}{block}{code}",
         "symbol": "⟦note⟧⟦inline⟧{name}⟦end⟧{prose}⟦end⟧",
         "url": "⟦note⟧{url}{prose}⟦end⟧",
     }
@@ -228,9 +235,11 @@ def sphinx(cases, _folder):
         inside = "".join(transcript(child) for child in node.children)
         if node.tagname == "literal_block":
             return f"⟦pre⟧{inside}"
+        if node.tagname == "paragraph":
+            return f"¶{inside}"
         # An address becomes a link to itself, even in prose, and its text stays the same.
         is_address = node.tagname == "reference" and node.get("refuri", "").removeprefix("mailto:") == inside
-        if is_address or node.tagname in ("document", "paragraph", "literal", "field_list", "field"):
+        if is_address or node.tagname in ("document", "literal", "field_list", "field"):
             return inside
         return f"⟦{node.tagname}⟧{inside}⟦end⟧"
 
@@ -248,7 +257,7 @@ def sphinx(cases, _folder):
         docstring = statement.value.value
         tree = utils.new_document("docstring", settings)
         rst.Parser().parse(inspect.cleandoc(docstring), tree)
-        expect(letters(transcript(tree)), wanted_transcript(case, templates), case)
+        expect(tidy(transcript(tree)), wanted_transcript(case, templates), case)
 
         # docutils tidies the whitespace in a block, so the exact lines are read from the docstring.
         sources = docstring.split(f"\n{case['indent']}.. code-block:: text\n\n")[1:]
@@ -293,7 +302,7 @@ def jsdoc(cases, folder):
     for case in cases:
         text = re.sub(r"(?<![^\s{])@(\w*)", r"⟦\1⟧", content(case))
         text = re.sub(r"(?si)⟦example⟧(?:\s*<caption>(.*?)</caption>)?\n?", r"⟦example⟧\1⟦code⟧", text)
-        expect(unescaped(text), unescaped(wanted_transcript(case, templates)), case)
+        expect(unescaped(text), unescaped(wanted_transcript(case, templates, gap="")), case)
         codes = [code.replace("\\", "").split("\n")[:-1] for code in re.findall("⟦code⟧([^⟦]*)", text)]
         expect(codes, [[line.replace("\\", "") for line in lines] for lines in examples(case)], case)
 
@@ -332,7 +341,7 @@ def doxygen(cases, folder):
         # Doxygen looks for no entities in a URL, where an escape would only break the link.
         text = re.sub(r"(?m)^@see http:\S*", lambda url: url[0].replace("&", r"\&"), content(case))
         text = re.sub(token, read, text)
-        expect(letters(text), wanted_transcript(case, templates), case)
+        expect(letters(text), wanted_transcript(case, templates, gap=""), case)
         expect([code.split("\n")[1:-1] for code in re.findall("⟦code⟧([^⟦]*)", text)], examples(case), case)
 
 
