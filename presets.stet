@@ -56,7 +56,7 @@ pub fn javadoc() -> Convention {
     sections: Map.of_pairs([
       (Part.summary, Section { paragraph: Wrapper { open: "\n<p>" } }),
       (:details, Section { item: Wrapper { open: "<p>" }, paragraph: Wrapper { open: "\n<p>" } }),
-      (:examples, Section {}),
+      (:examples, Section { paragraph: Wrapper { open: "\n<p>" } }),
       (:type_parameters, tagged("@param <$name> ", "<p>")),
       (:parameters, tagged("@param $name ", "<p>")),
       (:returns, tagged("@return ", "<p>")),
