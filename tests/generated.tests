@@ -279,3 +279,35 @@ test "a warning numbers what's lost as the ancestor does, and what's kept as the
   warnings = doccomment.render(heir, presets.javadoc()).warnings
   expect warnings.size == wanted.size and Set.of(warnings) == Set.of(wanted)
 }
+
+// The claims trust the step that cuts inherited text into pieces, so this checks that it loses
+// none.
+test "under the same names, inherited text gives the comment that it would if it were written" (
+  pieces: List<(Text, Fragment, Spelling, Setting)>,
+) {
+  text = "S"
+    + pieces
+      .map(
+        ((
+          words,
+          fragment,
+          name,
+          setting,
+        )) => "{words}{fragment.written}{setting.before}{name.written}{setting.after}"
+      )
+      .join("")
+  signature = Signature { ..named(Spelling.all), returns: "", errors: ["E"] }
+  docs = Docs {
+    summary: text,
+    details: text,
+    parameters: Map.of_pairs([("size", text)]),
+    returns: text,
+    errors: Map.of_pairs([("E", text)]),
+    examples: [doccomment.Example { code: text, caption: text, language: "c" }],
+    references: [doccomment.Reference { target: :symbol("F"), note: text }],
+  }
+
+  parent = Declaration { signature, docs }
+  expect doccomment.render(Declaration { signature, implements: [parent] }, presets.rustdoc())
+    == doccomment.render(parent, presets.rustdoc())
+}
