@@ -4,6 +4,16 @@
 - **What counts as a mention of a parameter?** The spec doesn't say. Here it's a name between
   backticks, since renaming bare words would wreck a sentence about a parameter called `a` or `to`.
   An old name that's left anywhere else in inherited text gets a warning.
+- **Should a name that may be something else be renamed?** In `size()`, `f(size=1)`, `@size` and
+  `-size` it is, with no warning, though it may be a method, another function's keyword, a field or
+  an option. The alternative is to leave it and warn, which would leave `callback()` out of date.
+- **Should text skip over an ancestor that has fewer parameters?** It does: if `f(a, b)` is
+  implemented by `f(a)`, and that by `f(x, y)`, then `y` gets the text of `b`, though it may be new.
+- **Should JSDoc escape braces?** It doesn't. JSDoc may take `{…}` in an untyped parameter's text
+  for its type, or end a type such as `'}'` early. That's untried, and an escape would show in
+  editors.
+- **Should rustdoc hide an example's lines that start with `# `?** It does if the language is Rust
+  or isn't given, since Rust's authors write them for that. The alternative is to escape them.
 - **Should inherited examples be renamed too?** They aren't, since a name in an example is usually
   the example's own variable. They get the same warning.
 
@@ -19,12 +29,17 @@
 ## Other rules
 - Between ancestors that are equally near, the first one listed wins.
 - In inline code the longest name wins, so `max-size` isn't a mention of `size` if both are
-  parameters. An old name without its punctuation, as `kwargs` is of `**kwargs`, only gets a warning.
-- If an ancestor has a parameter and a type parameter of the same name, a mention means the parameter.
+  parameters. An old name without its punctuation, as `kwargs` is of `**kwargs`, only gets a
+  warning.
+- A warning that an example or a reference isn't inherited gives its number in the ancestor.
+- If an ancestor has a parameter and a type parameter of the same name, a mention means the
+  parameter.
 - A parameter with an empty name keeps its position, but has no entry and no warning. Use that for
   a repeated placeholder such as `_`, since a repeated name is refused, even in an ancestor.
 - An error that's documented but not declared is kept, after the declared ones, with no warning.
-- A word, inline code, a link or an example's line that's wider than the comment overflows it.
+- A word, inline code, a link or an example's line that's wider than the comment overflows it. A
+  word isn't parted from markup that touches it, so a long tag in C# and its first word may
+  overflow.
 - Width is in display columns, and a tab counts as `tab_width` of them wherever it is.
 - Every Unicode line break becomes LF. One at the very end of an example adds no line.
 - A control character, or one that overrides the direction of text, is written as its number, such
