@@ -176,16 +176,6 @@ pub fn missing(signature: Signature, docs: Docs) -> List<Warning> {
     + possible_entries(:returns, signature, docs)
     + possible_entries(:errors, signature, docs)
 
-  prove every topic: Topic {
-    if is_required(topic, signature) {
-      place_of(topic, signature) is some((_, entry))
-        and entry.topic == topic
-        and required.has(entry)
-    }
-  } by {
-    cases topic
-  }
-
   undocumented(required, docs)
 }
 

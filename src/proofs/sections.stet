@@ -48,6 +48,7 @@ pub proof fn shows_body(
     }
   } by {
     if item_about(topic, signature, docs, convention) is some(item) {
+      // A comment that shows some blocks shows any run of them.
       layouts.shows_run(comment, blocks, item, convention.forms, indent)
     }
   }
@@ -59,6 +60,8 @@ pub proof fn shows_body(
     }
   } by {
     inheritance.still_written(own, docs)
+
+    // The same text makes the same item, whatever else was inherited.
     shows_own_item(comment, topic, signature, own, docs, convention, indent)
   }
 
