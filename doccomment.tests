@@ -187,3 +187,42 @@ test "blank text about an error that isn't declared counts as missing" {
   expect render(Declaration { docs }, presets.javadoc())
     == Comment { text: "/** A. */\n", warnings: [] }
 }
+
+// Renders a declaration that inherits its summary, and has its own name for the one parameter.
+fn renaming(summary: Str, old_name: Str, new_name: Str) -> Comment {
+  heir = Declaration {
+    signature: taking([new_name]),
+    docs: describing([(new_name, "Mine.")]),
+    implements: [Declaration { signature: taking([old_name]), docs: Docs { summary } }],
+  }
+
+  render(heir, presets.javadoc())
+}
+
+test "a name that may be a method's gets a warning if it's changed" {
+  summary = "Pads if `length` is more than `length()`."
+  comment = renaming(summary, "length", "size")
+  expect comment.text.lines()[1] == ` * Pads if {@code size} is more than {@code size()}.`
+  expect comment.warnings == [:doubtful_name(:summary, "length")]
+  expect renaming(summary, "length", "length").warnings.is_empty()
+}
+
+test "a name that may be a keyword, an option or a field is renamed, with one warning" {
+  (code, written) = each(
+    ("open(mode=mode)", `{@code open(flags=flags)}`),
+    ("--mode", `{@code --flags}`),
+    ("@mode", "<code>&#64;flags</code>"),
+    ("x-mode", `{@code x-flags}`),
+  )
+
+  comment = renaming("`{code}`", "mode", "flags")
+  expect comment.text.lines()[1] == " * {written}"
+  expect comment.warnings == [:doubtful_name(:summary, "mode")]
+}
+
+test "any other name is taken for the parameter, with no warning" {
+  code = each(`mode="r"`, "f(mode==1)", "f(mode)", "a - mode", "mode.lower()")
+  comment = renaming("`{code}`", "mode", "flags")
+  expect comment.text.lines()[1] == " * \{@code {code.replace("mode", "flags")}}"
+  expect comment.warnings.is_empty()
+}
