@@ -103,6 +103,17 @@ fn named(spellings: [Spelling]) -> Signature {
   Signature { parameters: Set.of(spellings).map(each => Parameter { name: each.written }) }
 }
 
+// This escapes and wraps nothing, so the comment shows the summary just as it was inherited.
+fn inherit_summary(summary: Str, above: Signature, signature: Signature) -> doccomment.Comment {
+  convention = Convention {
+    ..presets.rustdoc(),
+    prose: ProseStyle { code: [Quoting { open: "`", close: "`" }] },
+  }
+
+  implements = [Declaration { signature: above, docs: Docs { summary } }]
+  doccomment.render(Declaration { signature, implements }, convention, Layout { width: 1 << 40 })
+}
+
 test "an inherited name is renamed by position, or else there's a warning" (
   first: Spelling,
   others: List<Spelling>,
@@ -126,20 +137,59 @@ test "an inherited name is renamed by position, or else there's a warning" (
     }
   }
 
-  // This convention escapes nothing, so the comment shows the text just as it was inherited.
-  convention = Convention {
-    ..presets.rustdoc(),
-    prose: ProseStyle { code: [Quoting { open: "`", close: "`" }] },
-  }
-
-  implements = [Declaration { signature: above, docs: Docs { summary: given } }]
-  comment = doccomment.render(Declaration { signature, implements }, convention, Layout {
-    width: wanted.size + 4,
-  })
-
+  comment = inherit_summary(given, above, signature)
   warnings = Set.of(comment.warnings.filter(warning => warning is not :undocumented(_)))
   expect comment.text == if gone.is_empty() { "/// {wanted}\n" } else { "" }
   expect warnings == if gone.is_empty() { doubtful } else { gone }
+}
+
+// The heir has x for a and V for T, and keeps the name b.
+table Token | written: Str {
+  changed   | "a"
+  assigned  | "a="
+  kept      | "b"
+  generic   | "T"
+  open      | "("
+  close     | ")"
+  equals    | "="
+  at        | "@"
+  hyphen    | "-"
+  dot       | "."
+  quote     | "'"
+  space     | " "
+}
+
+// Whether the one-letter name here could be a method, a field, an option or a keyword.
+fn could_be_another(code: Str, at: Int) -> Bool {
+  code[at + 1] == '('
+    or code[at - 1] is '@' | '-'
+    or (code[at + 1] == '=' and code[at + 2] != '=' and code[..at].has('('))
+}
+
+test "a changed name gets one warning if it could be another's, and otherwise none" (
+  spans: List<List<Token>>,
+) {
+  codes = spans.map(tokens => "`[{tokens.map(token => token.written).join("")}]`")
+  comment = inherit_summary(
+    "S({codes.join(",")})",
+    Signature { type_parameters: ["T"], parameters: ["a", "b"].map(name => Parameter { name }) },
+    Signature { type_parameters: ["V"], parameters: ["x", "b"].map(name => Parameter { name }) },
+  )
+
+  var wanted = Set<Warning>()
+  shown = comment.text.trim_prefix("/// S(").trim_suffix(")\n").split(',').list()
+  for index, code in codes {
+    for at, byte in code.bytes {
+      if byte is not 'a' | 'T' or code[at - 1].is_letter() or code[at + 1].is_letter() { continue }
+      is_left_alone = shown[index][at] == byte
+      if is_left_alone or could_be_another(code, at) {
+        wanted.add(:doubtful_name(:summary, code[at..at + 1]))
+      }
+    }
+  }
+
+  warnings = comment.warnings.filter(warning => warning is not :undocumented(_))
+  expect warnings.size == wanted.size and Set.of(warnings) == wanted
 }
 
 fn all_presets() -> List<Convention> {
