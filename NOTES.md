@@ -4,9 +4,6 @@
 - **What counts as a mention of a parameter?** The spec doesn't say. Here it's a name between
   backticks, since renaming bare words would wreck a sentence about a parameter called `a` or `to`.
   An old name that's left anywhere else in inherited text gets a warning.
-- **Should a name that may be something else be renamed?** In `size()`, `f(size=1)`, `@size` and
-  `-size` it is, with no warning, though it may be a method, another function's keyword, a field or
-  an option. The alternative is to leave it and warn, which would leave `callback()` out of date.
 - **Should text skip over an ancestor that has fewer parameters?** It does: if `f(a, b)` is
   implemented by `f(a)`, and that by `f(x, y)`, then `y` gets the text of `b`, though it may be new.
 - **Should JSDoc escape braces?** It doesn't. JSDoc may take `{…}` in an untyped parameter's text
@@ -25,6 +22,8 @@
 5. An inherited mention of a parameter names my parameter at the same position.
 6. My examples keep their line breaks.
 7. I'm warned of each part that's undocumented, and of any text of mine that's left out.
+8. I'm warned when a name is changed where it may be a method, a field, an option or a keyword.
+   README.md lists those places.
 
 ## Other rules
 - Between ancestors that are equally near, the first one listed wins.

@@ -128,13 +128,13 @@ pub data Renamed {
   // Parameters that the text mentions and the heir doesn't have.
   dropped: Set<Text> = Set(),
 
-  // Names that were left alone, and that a reader may now take the wrong way.
+  // Names that were left alone and may now be misread, or were changed and may not be parameters.
   doubtful: Set<Text> = Set(),
 }
 
 spec fn Renaming.rewritten(self, piece: Piece) -> Text? {
   match piece {
-    :mention(name) => @new_name(name)
+    :mention(name, _) => @new_name(name)
     :other(words) => words
   }
 }
@@ -152,7 +152,7 @@ pub spec fn is_renamed(renamed: Str, original: Str, ancestor: Signature, heir: S
 
 spec fn current_text(piece: Piece, ancestor: Signature, heir: Signature) -> Text? {
   match piece {
-    :mention(name) => current_name(name, ancestor, heir)
+    :mention(name, _) => current_name(name, ancestor, heir)
     :other(words) => words
   }
 }
@@ -179,7 +179,7 @@ pub fn Renaming.apply(self, text: Str) -> Renamed {
     }
 
     match piece {
-      :mention(name) => @add_mention(edit renamed, name)
+      :mention(name, is_ambiguous) => @add_mention(edit renamed, name, is_ambiguous)
       :other(words) => {
         renamed.text.add(words)
         renamed.doubtful.add_all(@old_names_in(words))
@@ -190,9 +190,12 @@ pub fn Renaming.apply(self, text: Str) -> Renamed {
   renamed
 }
 
-fn Renaming.add_mention(self, edit renamed: Renamed, name: Str) {
+fn Renaming.add_mention(self, edit renamed: Renamed, name: Str, is_ambiguous: Bool) {
   match @fates.get(name) {
-    some(:matched(new_name)) => return renamed.text.add(new_name)
+    some(:matched(new_name)) => {
+      if is_ambiguous and new_name != name { renamed.doubtful.add(name) }
+      return renamed.text.add(new_name)
+    }
     some(:dropped) => renamed.dropped.add(name)
     some(:captured | :stem) => renamed.doubtful.add(name)
     none => {}
@@ -215,7 +218,7 @@ pub fn Renaming.old_names_in(self, text: Str) -> Set<Text> {
   names
 }
 
-type Piece = mention(Text) | other(Text)
+type Piece = mention(name: Text, is_ambiguous: Bool) | other(Text)
 
 // Cuts prose into its mentions and the text between them.
 fn Renaming.pieces(self, text: Str) -> List<Piece> {
@@ -234,6 +237,7 @@ fn Renaming.pieces(self, text: Str) -> List<Piece> {
 }
 
 fn Renaming.add_code(self, edit pieces: List<Piece>, fence: Str, source: Str) {
+  first_parenthesis = source.find_or_end('(')
   var other: Text = fence, rest = source
   while not rest.is_empty() {
     decreases rest.size  // A token is never empty.
@@ -243,7 +247,8 @@ fn Renaming.add_code(self, edit pieces: List<Piece>, fence: Str, source: Str) {
     rest = rest[token.size..]
     if @fates.has(token) and stands_alone(before, rest) {
       pieces.push(:other(replace(edit other, "")))
-      pieces.push(:mention(token))
+      follows_parenthesis = first_parenthesis < before.size
+      pieces.push(:mention(token, may_be_another(before, rest, follows_parenthesis)))
     } else {
       other.add(token)
     }
@@ -306,6 +311,15 @@ fn stands_alone(before: Str, after: Str) -> Bool {
     and not before.ends_with(`\`)
     and not is_format(before)
     and string_size(after) is none
+}
+
+// Whether a mention may name something else: a method in n(), a field in @n, an option in -n, or
+// another function's keyword in f(n=1). It's renamed all the same, since callback() has to be.
+fn may_be_another(before: Str, after: Str, follows_parenthesis: Bool) -> Bool {
+  after.starts_with("(")
+    or before.ends_with("@")
+    or before.ends_with("-")
+    or (follows_parenthesis and after.starts_with("=") and not after.starts_with("=="))
 }
 
 // In list.size and List#size, size isn't a parameter, but in 0..size, ...size and #size it is.

@@ -60,7 +60,7 @@ test "a name that isn't one word is renamed inside other code" {
 
 test "the longest name wins, even if it hasn't changed" {
   expect rename("`max-size` `max-size-size`", ["size", "max-size"], ["n", "max-size"])
-    == Renamed { text: "`max-size` `max-size-n`" }
+    == Renamed { text: "`max-size` `max-size-n`", doubtful: Set.of(["size"]) }
 }
 
 test "a name that isn't one word is reported where it's left, even without its punctuation" {

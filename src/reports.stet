@@ -12,7 +12,8 @@ pub type Warning =
   // An ancestor's text wasn't used, since it mentions a parameter that this declaration lacks. An
   // example or a reference has its number in the ancestor here, and in the comment elsewhere.
   | not_inherited(topic: Topic, name: Text)
-  // Inherited text has a name that wasn't renamed, and may be taken for the wrong parameter.
+  // Inherited text has a name that wasn't renamed, and may be taken for the wrong parameter. Or it
+  // was renamed, but may not have been a parameter, as in size(). This is the ancestor's name.
   | doubtful_name(topic: Topic, name: Text)
   // An example couldn't be written exactly, so a reader will see an escape in its code.
   | altered(Topic)

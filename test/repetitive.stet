@@ -25,7 +25,7 @@ fn inherit_run_of(unit: Str) {
 }
 
 // These are a name, and each character that makes the search for mentions look ahead or back.
-const special = "n\\\"'%#.`"
+const special = "n\\\"'%#.`=("
 
 fn main() {
   for first in special.chars {
