@@ -272,3 +272,35 @@ test "a caption's paragraphs stay apart in Javadoc" {
   expect doccomment.render(Declaration { docs }, javadoc()).text.lines()[1..4]
     == [" * <p>One.", " *", " * <p>Two."]
 }
+
+fn with_parameter_of(type_name: Str) -> Declaration {
+  Declaration {
+    signature: Signature { parameters: [Parameter { name: "o", type_name }] },
+    docs: Docs { summary: "Does it.", parameters: Map.of_pairs([("o", "O.")]) },
+  }
+}
+
+test "JSDoc refuses a parameter's type whose braces don't pair up" {
+  type_name = each(`a} @foo`, `{x`, `'}'`, `'}' | '{'`)
+  expect doccomment.render(with_parameter_of(type_name), jsdoc()) fails :unwritable(:parameter("o"))
+}
+
+test "JSDoc refuses a result's type or an error's name whose braces don't pair up" {
+  returning = Declaration { signature: Signature { returns: "a}" }, docs: Docs { returns: "R." } }
+  expect doccomment.render(returning, jsdoc()) fails :unwritable(:returns)
+
+  throwing = Declaration { docs: Docs { errors: Map.of_pairs([("Foo} bar", "E.")]) } }
+  expect doccomment.render(throwing, jsdoc()) fails :unwritable(:error("Foo} bar"))
+}
+
+test "JSDoc writes a type whose braces pair up" {
+  expect doccomment.render(with_parameter_of(`{a: {b: number}}`), jsdoc()).text.lines()[3]
+    == ` * @param {{a: {b: number}}} o - O.`
+}
+
+test "JSDoc doesn't refuse a type or an error's name that it wouldn't write" {
+  parameters = [Parameter { name: "o", type_name: "}" }]
+  signature = Signature { parameters, returns: "}", errors: ["}"] }
+  expect doccomment.render(Declaration { signature, docs: Docs { summary: "A." } }, jsdoc()).text
+    == "/** A. */\n"
+}
