@@ -1,5 +1,5 @@
 // Tries the rules on the finished comment, through the public interface.
-import doccomment { Declaration, Docs, Layout, Parameter, Signature, Warning }
+import doccomment { Declaration, Docs, Layout, Parameter, Signature, Topic, Warning }
 import unicode
 import doccomment/conventions {
   CodeBlock, Convention, ExampleStyle, Form, Part, ProseStyle, Quoting, Section, Wrapper,
@@ -103,6 +103,8 @@ fn named(spellings: [Spelling]) -> Signature {
   Signature { parameters: Set.of(spellings).map(each => Parameter { name: each.written }) }
 }
 
+const unwrapped = Layout { width: 1 << 40 }
+
 // This escapes and wraps nothing, so the comment shows the summary just as it was inherited.
 fn inherit_summary(summary: Str, above: Signature, signature: Signature) -> doccomment.Comment {
   convention = Convention {
@@ -111,7 +113,7 @@ fn inherit_summary(summary: Str, above: Signature, signature: Signature) -> docc
   }
 
   implements = [Declaration { signature: above, docs: Docs { summary } }]
-  doccomment.render(Declaration { signature, implements }, convention, Layout { width: 1 << 40 })
+  doccomment.render(Declaration { signature, implements }, convention, unwrapped)
 }
 
 test "an inherited name is renamed by position, or else there's a warning" (
@@ -244,6 +246,59 @@ test "no name, type or symbol starts a tag in Javadoc or JSDoc" {
   }
 
   expect not comment.text.contains(" @x") and not comment.text.contains(`{@x`)
+}
+
+table TypePiece | written: Str {
+  open          | `{`
+  close         | "}"
+  empty_object  | `{}`
+  word          | "a"
+  quote         | "'"
+  tag           | "@"
+  comment_end   | "*/"
+  line_break    | "\n"
+}
+
+// Returns what follows the type that the text starts with, which a reader finds by counting braces.
+fn after_type(text: Str) -> Str? {
+  var depth = 0
+  for at, byte in text.bytes {
+    if byte == '{' { depth += 1 }
+    if byte == '}' { depth -= 1 }
+    if depth == 0 { return text[at + 1..] }
+  }
+
+  none
+}
+
+test "a JSDoc type ends just where it should, and is only refused if it couldn't" (
+  pieces: List<TypePiece>,
+) {
+  type_name = "T" + pieces.map(piece => piece.written).join("")
+  (topic, tag, after) = each(
+    (Topic.parameter("p"), "@param ", " p - Text."),
+    (Topic.returns, "@returns ", " Text."),
+    (Topic.error(type_name), "@throws ", " Text."),
+  )
+
+  declaration = match topic {
+    :parameter(name) => Declaration {
+      signature: Signature { parameters: [Parameter { name, type_name }] },
+      docs: Docs { parameters: Map.of_pairs([(name, "Text.")]) },
+    }
+    :error(name) => Declaration { docs: Docs { errors: Map.of_pairs([(name, "Text.")]) } }
+    else => Declaration {
+      signature: Signature { returns: type_name },
+      docs: Docs { returns: "Text." },
+    }
+  }
+
+  comment = doccomment.render(declaration, presets.jsdoc(), unwrapped) catch problem {
+    expect problem == :unwritable(topic) and after_type("\{{type_name}}") != ""
+    return
+  }
+
+  expect after_type(comment.text.trim_prefix("/** {tag}")) == "{after} */\n"
 }
 
 table Fragment | written: Str {

@@ -21,7 +21,7 @@ from xml.etree import ElementTree
 LINE_BREAK = re.compile("\r\n|[\n\r\x85\u2028]")
 INLINE_CODE = re.compile("(?<!`)(`+)(?!`)(.+?)(?<!`)\\1(?!`)")
 
-# A preset may refuse a name or a symbol that has one of these, and nothing else.
+# A preset may refuse a name or a symbol that has one of these. check_refusal has the other cases.
 REFUSED = {"javadoc": r'[<&"@{}]|\*/|\\u', "jsdoc": "}", "rustdoc": "`|]:", "sphinx": r"[`\\]"}
 
 
@@ -280,6 +280,14 @@ def content(case):
     return re.sub(rf"(?m)^{case['indent']}(/\*\*\n| \*/\n|/// ?| \* ?)", "", case["comment"])
 
 
+def has_unpaired_braces(item):
+    """Says whether what JSDoc writes between braces for this item would end them, or never."""
+    braces = re.sub("[^{}]", "", item["name" if item["kind"] == "error" else "type_name"])
+    while "{}" in braces:
+        braces = braces.replace("{}", "")
+    return bool(braces)
+
+
 def jsdoc(cases, folder):
     templates = {
         "summary": "{prose}",
@@ -300,6 +308,7 @@ def jsdoc(cases, folder):
     source = "console.log([\n" + "".join(case["comment"] + "1,\n" for case in cases) + "].join(''))"
     expect(run(folder, "a.js", source, "node").strip(), "1" * len(cases), {"comment": "node's output"})
     for case in cases:
+        expect([item for item in case["items"] if has_unpaired_braces(item)], [], case)
         text = re.sub(r"(?<![^\s{])@(\w*)", r"⟦\1⟧", content(case))
         text = re.sub(r"(?si)⟦example⟧(?:\s*<caption>(.*?)</caption>)?\n?", r"⟦example⟧\1⟦code⟧", text)
         expect(unescaped(text), unescaped(wanted_transcript(case, templates, gap="")), case)
@@ -347,6 +356,8 @@ def doxygen(cases, folder):
 
 def check_refusal(case):
     [item] = [item for item in case["items"] if item["topic"] == case["refused"]]
+    if case["preset"] == "jsdoc" and has_unpaired_braces(item):
+        return
     pattern = REFUSED.get(case["preset"])
     assert pattern and re.search(pattern, item["name"]), f"{case['preset']} refused {item!r}"
 
