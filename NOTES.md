@@ -6,9 +6,9 @@
   An old name that's left anywhere else in inherited text gets a warning.
 - **Should text skip over an ancestor that has fewer parameters?** It does: if `f(a, b)` is
   implemented by `f(a)`, and that by `f(x, y)`, then `y` gets the text of `b`, though it may be new.
-- **Should JSDoc escape braces?** It doesn't. JSDoc may take `{…}` in an untyped parameter's text
-  for its type, or end a type such as `'}'` early. That's untried, and an escape would show in
-  editors.
+- **Should a backslash before a brace count in a JSDoc type?** It doesn't, so `a\` and `{\}` are
+  written, since their braces pair up. JSDoc may skip the character after a backslash, and then
+  never find the type's end. That's untried, as JSDoc hasn't been run.
 - **Should rustdoc hide an example's lines that start with `# `?** It does if the language is Rust
   or isn't given, since Rust's authors write them for that. The alternative is to escape them.
 - **Should inherited examples be renamed too?** They aren't, since a name in an example is usually
@@ -24,6 +24,7 @@
 7. I'm warned of each part that's undocumented, and of any text of mine that's left out.
 8. I'm warned when a name is changed where it may be a method, a field, an option or a keyword.
    README.md lists those places.
+9. No type or error name of mine can end JSDoc's braces early, or leave them open.
 
 ## Other rules
 - Between ancestors that are equally near, the first one listed wins.

@@ -3,6 +3,7 @@
 
 pub module
 
+import ./src/brackets
 import ./src/declarations
 import ./src/escaping
 import ./src/forms
@@ -20,6 +21,10 @@ pub data Convention {
 
   // These apply to each $name and $type in a section's markup.
   name_escapes: List<Escape> = [],
+
+  // Set this if the tool reads a $type, and an error's $name, between brackets. One whose own
+  // brackets don't pair up is then refused.
+  type_brackets: TypeBrackets? = none,
 
   // Sections are written in this order. A part that isn't here is left out, with a warning.
   sections: Map<Part, Section>,
@@ -79,6 +84,7 @@ pub type Marker = forms.Marker
 pub type ProseStyle = markup.ProseStyle
 pub type Wrapper = markup.Wrapper
 pub type Quoting = markup.Quoting
+pub type TypeBrackets = brackets.TypeBrackets
 
 pub type Escape = escaping.Escape
 pub type Pattern = escaping.Pattern

@@ -4,7 +4,7 @@ pub module
 
 import ./conventions {
   CodeBlock, Convention, Escape, ExampleStyle, Form, Part, Pattern, Position, ProseStyle, Quoting,
-  Section, Wrapper, refusing, replacing,
+  Section, TypeBrackets, Wrapper, refusing, replacing,
 }
 
 // A section whose items each start with a tag.
@@ -158,6 +158,7 @@ pub fn jsdoc() -> Convention {
     symbol_link: Quoting { open: `{@link $target} `, escapes: code + refusing(["}"]) },
     url_link: Quoting { open: `{@link $target} ` },
     name_escapes: code,
+    type_brackets: TypeBrackets { open: '{', close: '}' },
     sections: Map.of_pairs([
       (Part.summary, Section {}),
       (:details, Section {}),

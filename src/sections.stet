@@ -2,6 +2,7 @@
 
 import unicode
 import ../conventions { CodeBlock, Convention, Section }
+import ./brackets
 import ./characters
 import ./declarations { Docs, Example, Reference, Signature, Target, Topic }
 import ./escaping { Escape }
@@ -302,15 +303,27 @@ fn ItemWriter.example(self, wrapper: Wrapper, caption: Str, code: [Text]) -> Lis
 }
 
 fn ItemWriter.wrapper(self, entry: Entry) -> Wrapper? {
-  name = try escape_name(entry.name, @convention.name_escapes)
+  name = if entry.topic is :error(_) {
+    try @escape_type(entry.name)
+  } else {
+    try escape_name(entry.name, @convention.name_escapes)
+  }
+
   if @section.typed_item is some(typed) and not entry.type_name.is_blank() {
-    typed.fill([
-      ("name", name),
-      ("type", try escape_name(entry.type_name, @convention.name_escapes)),
-    ])
+    typed.fill([("name", name), ("type", try @escape_type(entry.type_name))])
   } else {
     @section.item.fill([("name", name)])
   }
+}
+
+fn ItemWriter.escape_type(self, type_name: Str) -> Text? {
+  claim if result is some(written) and @convention.type_brackets is some(pair) {
+    brackets.are_paired(written.bytes, pair)
+  }
+
+  escaped = try escape_name(type_name, @convention.name_escapes)
+  if @convention.type_brackets is some(pair) and not pair.can_hold(escaped) { return none }
+  escaped
 }
 
 fn ItemWriter.link(self, target: Target) -> Wrapper? {

@@ -1,0 +1,30 @@
+// Keeps a type inside the brackets that a documentation tool reads it between.
+
+// The tool finds the end of a type by counting these, even between quotes.
+pub data TypeBrackets { open: Ascii, close: Ascii }
+
+// Each closing bracket closes an earlier opening one, and none stays open.
+pub spec fn are_paired(text: [u8], brackets: TypeBrackets) -> Bool {
+  depth_after(text, brackets) == 0
+    and every size in 0..=text.size { depth_after(text[..size], brackets) >= 0 }
+}
+
+spec fn depth_after(text: [u8], brackets: TypeBrackets) -> Int {
+  text.count(byte => byte == brackets.open) - text.count(byte => byte == brackets.close)
+}
+
+internal fn TypeBrackets.can_hold(self, type_name: Str) -> Bool {
+  claim result == are_paired(type_name.bytes, self)
+
+  var depth = 0
+  for at, byte in type_name.bytes {
+    invariant depth == depth_after(type_name.bytes[..at], self)
+    invariant every size in 0..=at { depth_after(type_name.bytes[..size], self) >= 0 }
+
+    if byte == @open { depth += 1 }
+    if byte == @close { depth -= 1 }
+    if depth < 0 { return false }
+  }
+
+  depth == 0
+}
