@@ -304,3 +304,24 @@ test "JSDoc doesn't refuse a type or an error's name that it wouldn't write" {
   expect doccomment.render(Declaration { signature, docs: Docs { summary: "A." } }, jsdoc()).text
     == "/** A. */\n"
 }
+
+test "JSDoc gets the type * where it could take a brace in the text for the type" {
+  signature = Signature {
+    parameters: [Parameter { name: "options" }, Parameter { name: "n" }],
+    returns: "",
+  }
+
+  docs = Docs {
+    summary: "Does it.",
+    parameters: Map.of_pairs([("options", "Such as `\{retries: 3}`."), ("n", "How many.")]),
+    returns: `A map such as {a: 1}.`,
+  }
+
+  written = Declaration { signature, docs }
+  declaration = each(written, Declaration { signature, implements: [written] })
+  expect doccomment.render(declaration, jsdoc()).text.lines()[3..6] == [
+    " * @param \{*} options - Such as `\{retries: 3}`.",
+    " * @param n - How many.",
+    ` * @returns {*} A map such as {a: 1}.`,
+  ]
+}
