@@ -301,6 +301,36 @@ test "a JSDoc type ends just where it should, and is only refused if it couldn't
   expect after_type(comment.text.trim_prefix("/** {tag}")) == "{after} */\n"
 }
 
+test "the first braces in a JSDoc tag are its type's, and * is only written to make it so" (
+  pieces: List<TypePiece>,
+  is_code: Bool,
+  is_inherited: Bool,
+) {
+  words = pieces.map(piece => piece.written).join("")
+  text = if is_code { "Text `{words}`" } else { "Text {words}" }
+  type_name = each("", " ", "T")
+  signature = Signature { parameters: [Parameter { name: "p", type_name }], returns: type_name }
+  docs = Docs { parameters: Map.of_pairs([("p", text)]), returns: text }
+  written = Declaration { signature, docs }
+  declaration = if is_inherited {
+    Declaration { signature, implements: [written] }
+  } else {
+    written
+  }
+
+  comment = doccomment.render(declaration, presets.jsdoc(), unwrapped).text
+  (parameter, returns) = if type_name == "T" {
+    (`{T} p -`, `{T}`)
+  } else if text.has('{') {
+    (`{*} p -`, `{*}`)
+  } else {
+    ("p -", "-")
+  }
+
+  expect comment.starts_with("/**\n * @param {parameter} Text")
+  expect comment.contains("\n * @returns {returns} Text")
+}
+
 table Fragment | written: Str {
   tag          | "@tag"
   word         | "word"
