@@ -38,7 +38,7 @@ pub data Section {
   // This goes around each item. $name is the parameter, type parameter or error that it's about.
   item: Wrapper = Wrapper {},
 
-  // This is used instead for a parameter or a result whose $type is known.
+  // This is used instead for a parameter or a result whose $type is known, or is the any_type.
   typed_item: Wrapper? = none,
 
   // This starts each of an item's lines after the first.

@@ -158,7 +158,7 @@ pub fn jsdoc() -> Convention {
     symbol_link: Quoting { open: `{@link $target} `, escapes: code + refusing(["}"]) },
     url_link: Quoting { open: `{@link $target} ` },
     name_escapes: code,
-    type_brackets: TypeBrackets { open: '{', close: '}' },
+    type_brackets: TypeBrackets { open: '{', close: '}', any_type: "*" },
     sections: Map.of_pairs([
       (Part.summary, Section {}),
       (:details, Section {}),
@@ -170,7 +170,6 @@ pub fn jsdoc() -> Convention {
           typed_item: Wrapper { open: `@param {$type} $name - ` },
         },
       ),
-      // Without the hyphen, text that starts with a brace would be read as the type.
       (
         :returns,
         Section { ..tagged("@returns - "), typed_item: Wrapper { open: `@returns {$type} ` } },

@@ -1,7 +1,14 @@
 // Keeps a type inside the brackets that a documentation tool reads it between.
 
-// The tool finds the end of a type by counting these, even between quotes.
-pub data TypeBrackets { open: Ascii, close: Ascii }
+pub data TypeBrackets {
+  // The tool finds the end of a type by counting these, even between quotes.
+  open: Ascii,
+  close: Ascii,
+
+  // This is the $type of a parameter or a result that has none, if its text has an opening
+  // bracket, which the tool could otherwise take for the start of its type.
+  any_type: Text,
+}
 
 // Each closing bracket closes an earlier opening one, and none stays open.
 pub spec fn are_paired(text: [u8], brackets: TypeBrackets) -> Bool {

@@ -201,7 +201,7 @@ type ItemWriter { convention: read Convention, section: read Section, signature:
 spec fn ItemWriter.blocks_for(self, entry: Entry, docs: Docs) -> List<Block>? {
   opaque
 
-  wrapper = try @wrapper(entry)
+  wrapper = try @wrapper(entry, docs.prose(entry.topic))
   match entry.topic {
     :example(index) => {
       example = try docs.examples.get(index)
@@ -257,8 +257,8 @@ fn ItemWriter.item(self, entry: Entry, docs: Docs, edit warnings: List<Warning>)
     warnings.has(:altered(entry.topic))
   }
 
-  wrapper = try @wrapper(entry)
   text = docs.prose(entry.topic)
+  wrapper = try @wrapper(entry, text)
   match entry.topic {
     :example(index) => {
       code = try examples.write(docs.examples[index], @convention.examples.blocks)
@@ -302,18 +302,24 @@ fn ItemWriter.example(self, wrapper: Wrapper, caption: Str, code: [Text]) -> Lis
   heading + indented.map(line => Block.line(line)) + closing
 }
 
-fn ItemWriter.wrapper(self, entry: Entry) -> Wrapper? {
+fn ItemWriter.wrapper(self, entry: Entry, text: Str) -> Wrapper? {
   name = if entry.topic is :error(_) {
     try @escape_type(entry.name)
   } else {
     try escape_name(entry.name, @convention.name_escapes)
   }
 
-  if @section.typed_item is some(typed) and not entry.type_name.is_blank() {
-    typed.fill([("name", name), ("type", try @escape_type(entry.type_name))])
+  if @section.typed_item is some(typed) and @type_to_write(entry, text) is some(type_name) {
+    typed.fill([("name", name), ("type", try @escape_type(type_name))])
   } else {
     @section.item.fill([("name", name)])
   }
+}
+
+fn ItemWriter.type_to_write(self, entry: Entry, text: Str) -> Str? {
+  if not entry.type_name.is_blank() { return entry.type_name }
+  pair = try @convention.type_brackets
+  if entry.topic is :parameter(_) | :returns and text.has(pair.open) { pair.any_type } else { none }
 }
 
 fn ItemWriter.escape_type(self, type_name: Str) -> Text? {

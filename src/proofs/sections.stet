@@ -115,7 +115,7 @@ proof fn shows_example(
   code = characters.split_lines(example.code)
   section = convention.sections.get(:examples) else return
   writer = ItemWriter { convention, section, signature }
-  wrapper = writer.wrapper(Entry { topic: :example(index) }) else return
+  wrapper = writer.wrapper(Entry { topic: :example(index) }, example.caption) else return
   written = examples.write(example, convention.examples.blocks) else return
   item = writer.example(wrapper, example.caption, written.lines) else return
   prove layouts.shows(comment, item, convention.forms, indent)
