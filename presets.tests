@@ -325,3 +325,41 @@ test "JSDoc gets the type * where it could take a brace in the text for the type
     ` * @returns {*} A map such as {a: 1}.`,
   ]
 }
+
+fn each_preset() -> Convention {
+  each(javadoc(), jsdoc(), doxygen(), rustdoc(), csharp(), sphinx())
+}
+
+fn with_examples(examples: [Example], implements: [Declaration] = []) -> Declaration {
+  Declaration { docs: Docs { summary: "Does it.", examples }, implements }
+}
+
+test "an example with no code and no caption is missing, and doesn't stop inheritance" {
+  blank = Example { code: " \n\n" }
+  parent = with_examples([Example { code: "f()" }])
+  convention = each_preset()
+  comment = doccomment.render(with_examples([blank], [parent]), convention)
+  expect comment == doccomment.render(with_examples([], [parent]), convention)
+  expect comment.text.contains("f()")
+  expect doccomment.render(with_examples([blank]), rustdoc()).text == "/// Does it.\n"
+}
+
+test "an example with only a caption has no block, and is still my own" {
+  parent = with_examples([Example { code: "f()" }])
+  declaration = with_examples([Example { code: "", caption: "See the guide." }], [parent])
+  (convention, wanted) = each(
+    (javadoc(), "/**\n * Does it.\n *\n * <p>See the guide.\n */\n"),
+    (doxygen(), "/**\n * @brief Does it.\n *\n * See the guide.\n */\n"),
+    (csharp(), "/// <summary>Does it.</summary>\n/// <example>See the guide.\n/// </example>\n"),
+  )
+
+  expect doccomment.render(declaration, convention).text == wanted
+}
+
+test "a blank example has no tag, but counts in the number of the next" {
+  declaration = with_examples([Example { code: "" }, Example { code: "a */ b" }])
+  comment = doccomment.render(declaration, jsdoc())
+  expect comment.text.count("@example") == 1
+  expect comment.warnings.map(warning => "{warning}")
+    == ["example 2 had to be altered to be safe in the comment"]
+}
