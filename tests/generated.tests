@@ -415,6 +415,69 @@ test "a warning numbers what's lost as the ancestor does, and what's kept as the
   expect warnings.size == wanted.size and Set.of(warnings) == Set.of(wanted)
 }
 
+table Filling | written: Str                     | is_blank: Bool {
+  nothing     | ""                               | true
+  whitespace  | " \t\n\r\n"                      | true
+  invisible   | "\u{a0}\u{200b}\u{feff}\u{2028}" | true
+  word        | "f()"                            | false
+  padded      | "\n \na */ b\n\n"                | false
+}
+
+data Draft { code: Filling, caption: Filling }
+
+fn Draft.is_missing(self) -> Bool { @code.is_blank and @caption.is_blank }
+
+// Each level implements the next.
+fn with_examples(levels: [List<Draft>]) -> Declaration {
+  var implements = List<Declaration>()
+  for drafts in reverse levels {
+    examples = drafts.map(draft => doccomment.Example {
+      code: draft.code.written,
+      caption: draft.caption.written,
+    })
+
+    implements = [Declaration { docs: Docs { summary: "S", examples }, implements }]
+  }
+
+  implements[0]
+}
+
+test "blank examples change nothing but the numbers of mine in the warnings" (
+  own: List<Draft>,
+  above: List<List<Draft>>,
+) {
+  convention = each(all_presets() + [Convention { ..presets.rustdoc(), sections: Map() }])
+  levels = ([own] + above).map(drafts => drafts.filter(draft => not draft.is_missing()))
+  nearest = levels.first_where(drafts => not drafts.is_empty()) else []
+  wanted = doccomment.render(with_examples([nearest]), convention)
+
+  listed = if levels[0].is_empty() { nearest } else { own }
+  numbers = List.filled_by(listed.size, at => at).filter(at => not listed[at].is_missing())
+  warnings = wanted.warnings.map(warning => match warning {
+    :altered(:example(index)) => Warning.altered(:example(numbers[index]))
+    :no_section(:example(index)) => :no_section(:example(numbers[index]))
+    else => warning
+  })
+
+  expect doccomment.render(with_examples([own] + above), convention)
+    == doccomment.Comment { text: wanted.text, warnings }
+}
+
+test "blank code has no block and no lines, and any other code has all of its lines" (
+  code: Filling,
+) {
+  convention = Convention {
+    forms: [Form { shape: :lines("|") }],
+    examples: ExampleStyle { blocks: [CodeBlock { open: ["<"], close: [">"] }] },
+    sections: Map.of_pairs([(Part.examples, Section {})]),
+  }
+
+  lines = code.written.lines().map(line => "|{line}\n").join("")
+  comment = doccomment.render(with_examples([[Draft { code, caption: :word }]]), convention)
+  expect comment.text == if code.is_blank { "|f()\n" } else { "|f()\n|<\n{lines}|>\n" }
+  expect not comment.warnings.has(:altered(:example(0)))
+}
+
 // The claims trust the step that cuts inherited text into pieces, so this checks that it loses
 // none.
 test "under the same names, inherited text gives the comment that it would if it were written" (

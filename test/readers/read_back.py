@@ -58,28 +58,24 @@ def shown(prose, gap):
     return gap.join(INLINE_CODE.sub(unmarked, paragraph) for paragraph in paragraphs)
 
 
-def examples(case, needs_code=False):
-    """Returns each example's lines."""
+def examples(case):
+    """Returns the lines of each example that has code."""
     codes = [item["code"] for item in case["items"] if item["kind"] == "example"]
-    return [
-        LINE_BREAK.sub("\n", spelled(code)).removesuffix("\n").split("\n") if code else []
-        for code in codes
-        if code.strip() or not needs_code
-    ]
+    return [LINE_BREAK.sub("\n", spelled(code)).removesuffix("\n").split("\n") for code in codes if letters(code)]
 
 
-def wanted_transcript(case, templates, headings={}, gap="¶"):
+def wanted_transcript(case, templates, headings={}, gap="¶", block="⟦pre⟧"):
     """Fills in a template for each item. They're in the tool's order, and a heading comes once."""
     transcript, last_heading = "", ""
     for kind, template in templates.items():
         for item in case["items"]:
-            if item["kind"] != kind:
+            if item["kind"] != kind or (kind == "example" and not letters(item["prose"] + item["code"])):
                 continue
             heading = headings.get(kind, "")
             transcript += heading * (heading != last_heading) + template.format(
                 **{key: spelled(text) for key, text in (item | {"prose": shown(item["prose"], gap)}).items()},
                 url=quote(item["name"].strip(" \t\r\n"), safe="!#$%&'()+,/:;=?@[]"),
-                block="⟦pre⟧" if item["code"].strip() else "",
+                block=block.format(spelled(item["code"])) if letters(item["code"]) else "",
             )
             last_heading = heading
     return tidy(transcript)
@@ -118,7 +114,7 @@ def javadoc(cases, folder):
     templates = {
         "summary": "{prose}",
         "details": "¶{prose}",
-        "example": "¶{prose}⟦pre⟧",
+        "example": "¶{prose}{block}",
         "type_parameter": "⟦@param⟧<{name}>{prose}",
         "parameter": "⟦@param⟧{name}{prose}",
         "returns": "⟦@return⟧{prose}",
@@ -175,7 +171,7 @@ def rustdoc(cases, folder):
         page = Page(html.split('<div class="docblock">')[1].split("</details>")[0], unmarked=("code", "div"))
         expect(tidy(plain_punctuation(page.transcript)), wanted_transcript(case, templates, headings), case)
         # rustdoc doesn't take the marker's space off a line that has only whitespace.
-        codes = ["\n".join(" " + line if line.isspace() else line for line in lines) for lines in examples(case, True)]
+        codes = ["\n".join(" " + line if line.isspace() else line for line in lines) for lines in examples(case)]
         expect([code.strip("\n") for code in page.codes], [code.strip("\n") for code in codes], case)
 
 
@@ -192,7 +188,7 @@ def csharp(cases, _folder):
         "parameter": "⟦param {name}⟧{prose}",
         "returns": "⟦returns⟧{prose}",
         "error": "⟦exception {name}⟧{prose}",
-        "example": "⟦example⟧{prose}⟦code⟧{code}",
+        "example": "⟦example⟧{prose}{block}",
         "symbol": "⟦seealso {name}⟧{prose}",
         "url": "⟦seealso {url}⟧{prose}",
     }
@@ -207,7 +203,7 @@ def csharp(cases, _folder):
         lines = [line.removeprefix(case["indent"]) for line in case["comment"].splitlines()]
         expect({line[:3] for line in lines}, {"///"}, case)
         root = ElementTree.fromstring("<doc>" + "\n".join(line[4:] for line in lines) + "</doc>")
-        expect(tidy(transcript(root)), wanted_transcript(case, templates), case)
+        expect(tidy(transcript(root)), wanted_transcript(case, templates, block="⟦code⟧{}"), case)
         expect([code.text.split("\n")[1:-1] for code in root.iter("code")], examples(case), case)
 
 
@@ -261,7 +257,7 @@ def sphinx(cases, _folder):
 
         # docutils tidies the whitespace in a block, so the exact lines are read from the docstring.
         sources = docstring.split(f"\n{case['indent']}.. code-block:: text\n\n")[1:]
-        for block, source, lines in zip(tree.findall(nodes.literal_block), sources, examples(case, True), strict=True):
+        for block, source, lines in zip(tree.findall(nodes.literal_block), sources, examples(case), strict=True):
             expect(tidied(block.astext().split("\n")), tidied(lines), case)
             expect([line[len(case["indent"]) + 4 :] for line in source.split("\n")[: len(lines)]], lines, case)
 
@@ -312,7 +308,7 @@ def jsdoc(cases, folder):
         text = re.sub(r"(?<![^\s{])@(\w*)", r"⟦\1⟧", content(case))
         text = re.sub(r"(?si)⟦example⟧(?:\s*<caption>(.*?)</caption>)?\n?", r"⟦example⟧\1⟦code⟧", text)
         expect(unescaped(text), unescaped(wanted_transcript(case, templates, gap="")), case)
-        codes = [code.replace("\\", "").split("\n")[:-1] for code in re.findall("⟦code⟧([^⟦]*)", text)]
+        codes = [code.replace("\\", "").split("\n")[:-1] for code in re.findall("⟦code⟧([^⟦]+)", text)]
         expect(codes, [[line.replace("\\", "") for line in lines] for lines in examples(case)], case)
 
 
@@ -320,7 +316,7 @@ def doxygen(cases, folder):
     templates = {
         "summary": "⟦@brief⟧{prose}",
         "details": "{prose}",
-        "example": "{prose}⟦code⟧{code}⟦end⟧",
+        "example": "{prose}{block}",
         "type_parameter": "⟦@tparam⟧{name}{prose}",
         "parameter": "⟦@param⟧{name}{prose}",
         "returns": "⟦@return⟧{prose}",
@@ -350,7 +346,7 @@ def doxygen(cases, folder):
         # Doxygen looks for no entities in a URL, where an escape would only break the link.
         text = re.sub(r"(?m)^@see http:\S*", lambda url: url[0].replace("&", r"\&"), content(case))
         text = re.sub(token, read, text)
-        expect(letters(text), wanted_transcript(case, templates, gap=""), case)
+        expect(letters(text), wanted_transcript(case, templates, gap="", block="⟦code⟧{}⟦end⟧"), case)
         expect([code.split("\n")[1:-1] for code in re.findall("⟦code⟧([^⟦]*)", text)], examples(case), case)
 
 
