@@ -20,7 +20,7 @@
 3. My parameters are documented in the signature's order, under the names that they have now.
 4. Inherited text never replaces what I wrote for this declaration.
 5. An inherited mention of a parameter names my parameter at the same position.
-6. My examples keep their line breaks.
+6. An example of mine that has any code keeps all of its lines, blank ones too.
 7. I'm warned of each part that's undocumented, and of any text of mine that's left out.
 8. I'm warned when a name is changed where it may be a method, a field, an option or a keyword.
    README.md lists those places.
@@ -31,7 +31,8 @@
 - In inline code the longest name wins, so `max-size` isn't a mention of `size` if both are
   parameters. An old name without its punctuation, as `kwargs` is of `**kwargs`, only gets a
   warning.
-- A warning that an example or a reference isn't inherited gives its number in the ancestor.
+- A warning that an example or a reference isn't inherited gives its number in the ancestor, where
+  blank examples count. One about an inherited example gives its number in the comment.
 - If an ancestor has a parameter and a type parameter of the same name, a mention means the
   parameter.
 - A parameter with an empty name keeps its position, but has no entry and no warning. Use that for
@@ -51,6 +52,5 @@
   have `&`, `"`, `@`, a brace, `*/` or `\u`.
 - A rustdoc name can't have a backtick. A symbol can't have a backtick or `]:` in rustdoc, `}` in
   JSDoc, or a backtick or a backslash in Sphinx.
-- In Sphinx and rustdoc, an example whose code is only whitespace keeps its caption and its lines,
-  but has no code block, since they'd report an empty one.
+- An example's language has to be one word even if it has only a caption, but not if it's missing.
 - A word of prose that has only invisible characters counts as a space.

@@ -56,7 +56,7 @@ pub data ExampleStyle {
   // This is only written if there's a caption.
   caption: Wrapper = Wrapper {},
 
-  // The code is written in the first of these that can hold it.
+  // The code is written in the first of these that can hold it, or in none if it's blank.
   blocks: List<CodeBlock> = [CodeBlock {}],
 }
 
@@ -70,9 +70,6 @@ pub data CodeBlock {
 
   // Whether a reader sees the escapes, and not the text that they stand for.
   is_lossy: Bool = false,
-
-  // Whether the tool rejects this block if it holds only whitespace. The next one is then tried.
-  needs_code: Bool = false,
 }
 
 pub type Part = declarations.Part

@@ -67,7 +67,7 @@ pub fn render(
       and inheritance.is_own_or_inherited(docs, declaration, inheritance.ancestors(declaration))
   }
 
-  // Rule 6: each example keeps its lines.
+  // Rule 6: each example that has code keeps its lines.
   claim if succeeds and convention.sections.has(:examples) {
     sections.shows_examples(result.text, docs.examples, convention, layout.indent)
   }

@@ -99,12 +99,7 @@ pub fn rustdoc() -> Convention {
   Convention {
     forms: [Form { shape: :lines("/// ") }],
     prose: ProseStyle { escapes: markdown_escapes(), code: markdown_code([]) },
-    examples: ExampleStyle {
-      blocks: [
-        CodeBlock { open: ["$fence$language"], close: ["$fence"], needs_code: true },
-        CodeBlock {},
-      ],
-    },
+    examples: ExampleStyle { blocks: [CodeBlock { open: ["$fence$language"], close: ["$fence"] }] },
     // With ]: in it, the line would define a link, and wouldn't be shown.
     symbol_link: Quoting { open: "[`$target`] ", escapes: names + refusing(["]:"]) },
     url_link: Quoting { open: "<$target> " },
@@ -314,10 +309,7 @@ pub fn sphinx() -> Convention {
     },
     examples: ExampleStyle {
       caption: Wrapper { close: "\n" },
-      blocks: [
-        CodeBlock { open: [".. code-block:: $language", ""], indent: "    ", needs_code: true },
-        CodeBlock {},
-      ],
+      blocks: [CodeBlock { open: [".. code-block:: $language", ""], indent: "    " }],
     },
     symbol_link: Quoting { open: ":py:obj:`$target` ", escapes: refusing(["`", `\`]) },
     url_link: Quoting { open: "`<$target>`__ ", escapes: backslashed("_", at: :word_end) },

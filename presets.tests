@@ -226,13 +226,11 @@ test "Sphinx's prose doesn't become a list or a heading" {
   expect summary_in(sphinx(), summary).lines()[1] == written
 }
 
-test "an example with no code keeps its caption and lines, but has no block to be rejected" {
-  (code, count) = each(("", 0), ("\n\n", 2))
+test "an example with no code keeps its caption, but has no block and no lines" {
+  code = each("", "\n\n")
   declaration = Declaration { docs: Docs { examples: [Example { code, caption: "So." }] } }
-  expect doccomment.render(declaration, sphinx()).text
-    == "\"\"\"\nSo.\n\n" + "\n".repeat(count) + "\"\"\"\n"
-  expect doccomment.render(declaration, rustdoc()).text
-    == "/// # Examples\n///\n/// So.\n" + "///\n".repeat(count)
+  expect doccomment.render(declaration, sphinx()).text == "\"\"\"\nSo.\n\n\"\"\"\n"
+  expect doccomment.render(declaration, rustdoc()).text == "/// # Examples\n///\n/// So.\n"
 }
 
 test "inline code can't end JSDoc's caption" {

@@ -44,13 +44,15 @@ pub data Docs {
 }
 
 pub data Example {
-  // This keeps its lines, and is never wrapped.
+  // This keeps its lines, and is never wrapped. If it's blank, then only the caption is shown.
   code: Text,
 
   // A word such as "rust" or "c++", for the conventions that label code.
   language: Text = "",
   caption: Text = "",
 }
+
+internal fn Example.is_missing(self) -> Bool { @code.is_blank() and @caption.is_blank() }
 
 pub data Reference { target: Target, note: Text = "" }
 

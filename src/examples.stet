@@ -30,12 +30,17 @@ pub spec fn holds(lines: [Text], code: [Text], block: CodeBlock) -> Bool {
 // Uses the first of the blocks that can hold the code, and returns none if none can.
 pub fn write(example: Example, blocks: [CodeBlock]) -> Written? {
   claim if result is some(written) {
-    any block in blocks {
-      holds(written.lines, characters.split_lines(example.code), block)
+    if example.code.is_blank() {
+      written.lines.is_empty() and not written.is_altered
+    } else {
+      any block in blocks {
+        holds(written.lines, characters.split_lines(example.code), block)
+      }
     }
   }
 
   if not is_language(example.language) { return none }
+  if example.code.is_blank() { return Written { lines: [], is_altered: false } }
   code = characters.split_lines(example.code)
   values: List<(Text, Text)> = [
     ("language", example.language),
@@ -43,7 +48,6 @@ pub fn write(example: Example, blocks: [CodeBlock]) -> Written? {
   ]
   has_controls = characters.spell_out_controls(example.code) != example.code
   for block in blocks {
-    if block.needs_code and example.code.chars.all(char => char.is_space()) { continue }
     escaped = escape_lines(code, block) else continue
     return Written {
       lines: block.open.map(line => "{markup.fill(line, values).trim_end()}")

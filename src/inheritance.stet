@@ -16,7 +16,7 @@ pub spec fn keeps_what_was_written(before: Docs, after: Docs) -> Bool {
     and keeps_entries(before.type_parameters, after.type_parameters)
     and keeps_entries(before.parameters, after.parameters)
     and keeps_entries(before.errors, after.errors)
-    and (before.examples.is_empty() or after.examples == before.examples)
+    and (not before.examples.any(outline.has_content) or after.examples == before.examples)
     and (before.references.is_empty() or after.references == before.references)
 }
 
@@ -57,13 +57,20 @@ spec fn corresponds(theirs: Topic, ours: Topic, ancestor: Signature, heir: Signa
   }
 }
 
+// Blank examples give way to an ancestor's, which may be fewer, so a blank caption can go.
+spec fn is_empty_caption(topic: Topic, docs: Docs) -> Bool {
+  topic is :example(_) and docs.prose(topic) == ""
+}
+
 pub spec fn is_own_or_inherited(docs: Docs, heir: Declaration, sources: [Ancestor]) -> Bool {
   opaque
 
   every topic: Topic {
-    docs.prose(topic) == heir.docs.prose(topic) or any source in sources {
-      is_inherited(docs.prose(topic), topic, source.signature, source.docs, heir.signature)
-    }
+    docs.prose(topic) == heir.docs.prose(topic)
+      or is_empty_caption(topic, docs)
+      or any source in sources {
+        is_inherited(docs.prose(topic), topic, source.signature, source.docs, heir.signature)
+      }
   }
 }
 
@@ -103,6 +110,7 @@ fn Completed.inherit(edit self, ancestor: Signature, offered: Docs, heir: Signat
   claim keeps_what_was_written(old @docs, @docs)
   claim every topic: Topic {
     @docs.prose(topic) == (old @docs).prose(topic)
+      or is_empty_caption(topic, @docs)
       or is_inherited(@docs.prose(topic), topic, ancestor, offered, heir)
   }
 
@@ -129,7 +137,7 @@ fn Completed.inherit(edit self, ancestor: Signature, offered: Docs, heir: Signat
     if accept(renamed, ours, ours, edit @warnings) { @docs.write(ours, renamed.text) }
   }
 
-  if @docs.examples.is_empty() {
+  if @docs.examples.all(example => example.is_missing()) {
     @docs.examples = inherit_examples(offered.examples, renaming, edit @warnings)
     prove every index, example in @docs.examples {
       is_inherited(example.caption, :example(index), ancestor, offered, heir)
@@ -186,6 +194,7 @@ fn inherit_examples(
 
   var inherited = List<Example>()
   for index, example in offered {
+    if example.is_missing() { continue }
     var caption = renaming.apply(example.caption)
     caption.doubtful.add_all(renaming.old_names_in(example.code))
     if accept(caption, :example(inherited.size), :example(index), edit warnings) {

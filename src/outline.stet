@@ -1,6 +1,6 @@
 // Checks documentation against a signature, and decides what the comment has and in what order.
 
-import ./declarations { Docs, Parameter, Part, Signature, Topic }
+import ./declarations { Docs, Example, Parameter, Part, Signature, Topic }
 import ./reports { Problem, Warning }
 
 pub fn check_names(signature: Signature, docs: Docs) {
@@ -61,7 +61,7 @@ pub spec fn is_written(topic: Topic, docs: Docs) -> Bool {
     :returns => not docs.returns.is_blank()
     :error(name) => has_text(docs.errors, name)
     :deprecation => not docs.deprecation.is_blank()
-    :example(index) => index < docs.examples.size
+    :example(index) => docs.examples.get(index) is some(example) and has_content(example)
     :reference(index) => index < docs.references.size
   }
 }
@@ -136,13 +136,28 @@ fn possible_entries(part: Part, signature: Signature, docs: Docs) -> List<Entry>
     }
     :errors => error_names(signature, docs).map(name => Entry { topic: :error(name), name })
     :deprecation => [Entry { topic: :deprecation }]
-    :examples => List.filled_by(docs.examples.size, index => Entry { topic: :example(index) })
+    :examples => example_entries(docs.examples)
     :references => List.filled_by(docs.references.size, index => Entry { topic: :reference(index) })
   }
 }
 
 fn parameter_entry(parameter: Parameter) -> Entry {
   Entry { topic: :parameter(parameter.name), name: parameter.name, type_name: parameter.type_name }
+}
+
+// A missing example has no entry, but the others keep their numbers.
+fn example_entries(examples: [Example]) -> List<Entry> {
+  claim every index: Size {
+    result.has(Entry { topic: :example(index) })
+      == (index < examples.size and has_content(examples[index]))
+  }
+
+  var found = List<Entry>()
+  for index, example in examples {
+    if not example.is_missing() { found.push(Entry { topic: :example(index) }) }
+  }
+
+  found
 }
 
 // Most languages let a function throw what it doesn't declare, so those errors follow the others.
@@ -237,6 +252,10 @@ pub fn unmatched(signature: Signature, docs: Docs) -> List<Warning> {
   }
 
   topics.filter(topic => docs.covers(topic)).map(topic => Warning.not_in_signature(topic))
+}
+
+pub spec fn has_content(example: Example) -> Bool {
+  not example.code.is_blank() or not example.caption.is_blank()
 }
 
 spec fn has_text(texts: Map<Text, Text>, name: Str) -> Bool {

@@ -84,7 +84,7 @@ pub spec fn shows_examples(
   opaque
 
   every example in all {
-    if characters.split_lines(example.code) returns code {
+    if not example.code.is_blank() and characters.split_lines(example.code) returns code {
       shows_code(comment, code, convention, indent)
     }
   }

@@ -66,7 +66,7 @@ pub proof fn shows_body(
   }
 
   prove every index, example in docs.examples {
-    if convention.sections.has(:examples) {
+    if convention.sections.has(:examples) and not example.code.is_blank() {
       shows_code(comment, characters.split_lines(example.code), convention, indent)
     }
   } by {
@@ -107,7 +107,7 @@ proof fn shows_example(
   convention: Convention,
   indent: Str,
 ) {
-  require index < docs.examples.size
+  require index < docs.examples.size, not docs.examples[index].code.is_blank()
   require shows_item(comment, :example(index), signature, docs, convention, indent)
   claim shows_code(comment, characters.split_lines(docs.examples[index].code), convention, indent)
 
