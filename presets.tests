@@ -361,3 +361,14 @@ test "a blank example has no tag, but counts in the number of the next" {
   expect comment.warnings.map(warning => "{warning}")
     == ["example 2 had to be altered to be safe in the comment"]
 }
+
+test "a URL is refused if its scheme is too long for a link in Markdown" {
+  convention = each_preset()
+  url = "a".repeat(32) + "://x/_c_/"
+  longest = Docs { references: [Reference { target: :url(url) }] }
+  expect doccomment.render(Declaration { docs: longest }, convention).text.contains("aa://x/_c")
+  expect doccomment.render(Declaration { docs: longest }, rustdoc()).text.ends_with("<{url}>\n")
+
+  docs = Docs { references: [Reference { target: :url("a{url}") }] }
+  expect doccomment.render(Declaration { docs }, convention) fails :unwritable(:reference(0))
+}
