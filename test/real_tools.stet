@@ -251,6 +251,16 @@ fn Sample.touching(outside: Char) -> Sample {
   }
 }
 
+// A reference whose URL would be read as Markdown if it weren't a link.
+fn Sample.linking(scheme: Str) -> Sample {
+  url = "{scheme}://x/_c_/"
+  Sample {
+    rng: random.new(0),
+    heir: Declaration { docs: Docs { references: [Reference { target: :url(url) }] } },
+    items: [Item { topic: "{Topic.reference(0)}", kind: "url", prose: "", name: url }],
+  }
+}
+
 const indents: List<Text> = ["", "  ", "    ", "\t", " \t "]
 
 fn main() {
@@ -265,6 +275,9 @@ fn main() {
 
   var samples = List.filled_by(2400, seed => Sample(seed))
     + punctuation.char_list().map(outside => Sample.touching(outside))
+    + List.filled_by(65, size => Sample.linking("a".repeat(size)))
+    + "1é {punctuation}".char_list().map(char => Sample.linking("a{char}a"))
+    + "1é{punctuation}".char_list().map(char => Sample.linking("{char}a"))
 
   var cases = List<Case>()
   for index, edit sample in samples {

@@ -20,6 +20,7 @@ from xml.etree import ElementTree
 
 LINE_BREAK = re.compile("\r\n|[\n\r\x85\u2028]")
 INLINE_CODE = re.compile("(?<!`)(`+)(?!`)(.+?)(?<!`)\\1(?!`)")
+MARKDOWN_SCHEME = re.compile("[A-Za-z][A-Za-z0-9+.-]{1,31}:")
 
 # A preset may refuse a name or a symbol that has one of these. check_refusal has the other cases.
 REFUSED = {"javadoc": r'[<&"@{}]|\*/|\\u', "jsdoc": "}", "rustdoc": "`|]:", "sphinx": r"[`\\]"}
@@ -353,6 +354,8 @@ def doxygen(cases, folder):
 def check_refusal(case):
     [item] = [item for item in case["items"] if item["topic"] == case["refused"]]
     if case["preset"] == "jsdoc" and has_unpaired_braces(item):
+        return
+    if item["kind"] == "url" and not MARKDOWN_SCHEME.match(item["name"]):
         return
     pattern = REFUSED.get(case["preset"])
     assert pattern and re.search(pattern, item["name"]), f"{case['preset']} refused {item!r}"
