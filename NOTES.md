@@ -47,7 +47,8 @@
   as U+001B. In an example, that gets the `altered` warning.
 - Inline code that the convention can't mark safely is written as plain, escaped words.
 - An address in prose isn't escaped, so a tool may show it as a link.
-- A URL needs a scheme, and characters that aren't safe in markup are percent-encoded.
+- A URL needs a scheme of 2 to 32 characters, in every convention. Characters that aren't safe in
+  markup are percent-encoded.
 - Javadoc's names and references can't have `<`, so give them without type arguments. Nor can they
   have `&`, `"`, `@`, a brace, `*/` or `\u`.
 - A rustdoc name can't have a backtick. A symbol can't have a backtick or `]:` in rustdoc, `}` in

@@ -44,8 +44,9 @@ pub type Problem =
   // The indent has something other than spaces and tabs, which would be outside the comment.
   | bad_indent
   // This has text that the convention says is special, and gives no way to write. Or it's an
-  // example whose language isn't one word, or a reference to a blank symbol or a relative URL. Or
-  // its type, or an error's name, has some of the convention's type_brackets that don't pair up.
+  // example whose language isn't one word, or a reference to a blank symbol or to a URL without a
+  // scheme of 2 to 32 characters. Or its type, or an error's name, has some of the convention's
+  // type_brackets that don't pair up.
   | unwritable(Topic)
   // None of the convention's forms can hold the content.
   | no_safe_form

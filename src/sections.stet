@@ -350,10 +350,11 @@ const scheme_characters =
 
 const url_characters = ascii_set_where(c => '!' <= c <= '~' and not "\"*<>\\^`\{|}".has(c))
 
-// Without a scheme, a URL in Markdown's angle brackets would be an HTML tag.
+// Markdown's angle brackets only make a link of a URL whose scheme has 2 to 32 characters. Anything
+// else in them is read as an HTML tag or as more Markdown.
 fn encode_url(url: Str) -> Text? {
   (scheme, some(_)) = url.cut(':') else return none
-  if scheme.size < 2 or not scheme[0].is_letter() { return none }
+  if scheme.size is not 2..=32 or not scheme[0].is_letter() { return none }
   if scheme.skip(0, scheme_characters) < scheme.size { return none }
   url.percent_encode(url_characters)
 }
