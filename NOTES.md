@@ -1,18 +1,9 @@
 # Notes
 
 ## Open questions
-- **What counts as a mention of a parameter?** The spec doesn't say. Here it's a name between
-  backticks, since renaming bare words would wreck a sentence about a parameter called `a` or `to`.
-  An old name that's left anywhere else in inherited text gets a warning.
-- **Should text skip over an ancestor that has fewer parameters?** It does: if `f(a, b)` is
-  implemented by `f(a)`, and that by `f(x, y)`, then `y` gets the text of `b`, though it may be new.
 - **Should a backslash before a brace count in a JSDoc type?** It doesn't, so `a\` and `{\}` are
   written, since their braces pair up. JSDoc may skip the character after a backslash, and then
   never find the type's end. That's untried, as JSDoc hasn't been run.
-- **Should rustdoc hide an example's lines that start with `# `?** It does if the language is Rust
-  or isn't given, since Rust's authors write them for that. The alternative is to escape them.
-- **Should inherited examples be renamed too?** They aren't, since a name in an example is usually
-  the example's own variable. They get the same warning.
 
 ## Rules that must always hold
 1. Nothing that I write can end the comment early, or swallow the code after it.
@@ -28,6 +19,12 @@
 
 ## Other rules
 - Between ancestors that are equally near, the first one listed wins.
+- Text is inherited past an ancestor that has fewer parameters. If `f(a, b)` is implemented by
+  `f(a)`, and that by `f(x, y)`, then `y` gets the text of `b`.
+- Only backticks make a mention, since renaming bare words would wreck a sentence about a parameter
+  called `a` or `to`. An old name that's left anywhere else in inherited text gets a warning.
+- An inherited example's code isn't renamed, since a name there is usually the example's own
+  variable. An old name in it gets the same warning.
 - In inline code the longest name wins, so `max-size` isn't a mention of `size` if both are
   parameters. An old name without its punctuation, as `kwargs` is of `**kwargs`, only gets a
   warning.
@@ -53,5 +50,7 @@
   have `&`, `"`, `@`, a brace, `*/` or `\u`.
 - A rustdoc name can't have a backtick. A symbol can't have a backtick or `]:` in rustdoc, `}` in
   JSDoc, or a backtick or a backslash in Sphinx.
+- rustdoc may hide an example's lines that start with `# `, as it does if the language is Rust or
+  isn't given. They aren't escaped, since Rust's authors write them for that.
 - An example's language has to be one word even if it has only a caption, but not if it's missing.
 - A word of prose that has only invisible characters counts as a space.
