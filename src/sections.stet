@@ -239,6 +239,7 @@ fn ItemWriter.add_items(self, edit body: Body, entries: [Entry], docs: Docs, is_
   }
 
   for index, entry in entries {
+    // Each item stays whole, since blocks are only ever added after it.
     invariant every done in entries[..index] { has_item(body.blocks, @blocks_for(done, docs)) }
 
     spec before = body.blocks

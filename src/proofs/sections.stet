@@ -59,8 +59,6 @@ pub proof fn shows_body(
       shows_item(comment, topic, signature, own, convention, indent)
     }
   } by {
-    inheritance.still_written(own, docs)
-
     // The same text makes the same item, whatever else was inherited.
     shows_own_item(comment, topic, signature, own, docs, convention, indent)
   }
@@ -89,14 +87,6 @@ proof fn shows_own_item(
   claim shows_item(comment, topic, signature, own, convention, indent)
 
   inheritance.still_written(own, docs)
-  if outline.place_of(topic, signature) is some((part, entry))
-      and convention.sections.get(part) is some(section) {
-    writer = ItemWriter { convention, section, signature }
-    prove entry.topic == topic
-    prove identical(writer.blocks_for(entry, own), writer.blocks_for(entry, docs)) by {
-      cases topic
-    }
-  }
 }
 
 proof fn shows_example(
