@@ -149,6 +149,7 @@ test "an inherited name is renamed by position, or else there's a warning" (
 table Token | written: Str {
   changed   | "a"
   assigned  | "a="
+  compared  | "a=="
   kept      | "b"
   generic   | "T"
   open      | "("
