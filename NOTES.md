@@ -1,9 +1,8 @@
 # Notes
 
 ## Open questions
-- **Should a backslash before a brace count in a JSDoc type?** It doesn't, so `a\` and `{\}` are
-  written, since their braces pair up. JSDoc may skip the character after a backslash, and then
-  never find the type's end. That's untried, as JSDoc hasn't been run.
+- **Does "any number will do" reach a list inside a numbered one?** It doesn't. Each list has to
+  start with `1. `, so that a wrapped line such as "2020. It works." stays part of its item's text.
 
 ## Rules that must always hold
 1. Nothing that I write can end the comment early, or swallow the code after it.
@@ -16,6 +15,12 @@
 8. I'm warned when a name is changed where it may be a method, a field, an option or a keyword.
    README.md lists those places.
 9. No type or error name of mine can end JSDoc's braces early, or leave them open.
+10. A list or a code block is shown inside the text that has it, under that text's tag, and draws in
+    nothing that follows.
+11. Every preset keeps all of a code block's lines, blank ones too.
+12. Nothing in an item, a code block, a label or a URL can end the comment, or start a tag or markup
+    that I didn't ask for.
+13. A URL is never split across lines, renamed, or the cause of a `doubtful_name`.
 
 ## Other rules
 - Between ancestors that are equally near, the first one listed wins.
@@ -35,15 +40,15 @@
 - A parameter with an empty name keeps its position, but has no entry and no warning. Use that for
   a repeated placeholder such as `_`, since a repeated name is refused, even in an ancestor.
 - An error that's documented but not declared is kept, after the declared ones, with no warning.
-- A word, inline code, a link or an example's line that's wider than the comment overflows it. A
+- A word, inline code, a URL or a line of code that's wider than the comment overflows it. A
   word isn't parted from markup that touches it, so a long tag in C# and its first word may
   overflow.
 - Width is in display columns, and a tab counts as `tab_width` of them wherever it is.
 - Every Unicode line break becomes LF. One at the very end of an example adds no line.
 - A control character, or one that overrides the direction of text, is written as its number, such
-  as U+001B. In an example, that gets the `altered` warning.
+  as U+001B. In an example or a code block, that gets the `altered` warning.
 - Inline code that the convention can't mark safely is written as plain, escaped words.
-- An address in prose isn't escaped, so a tool may show it as a link.
+- An address in a caption or a note is escaped like any word, but a tool may still link it.
 - A URL needs a scheme of 2 to 32 characters, in every convention. Characters that aren't safe in
   markup are percent-encoded.
 - Javadoc's names and references can't have `<`, so give them without type arguments. Nor can they
@@ -51,6 +56,15 @@
 - A rustdoc name can't have a backtick. A symbol can't have a backtick or `]:` in rustdoc, `}` in
   JSDoc, or a backtick or a backslash in Sphinx.
 - rustdoc may hide an example's lines that start with `# `, as it does if the language is Rust or
-  isn't given. They aren't escaped, since Rust's authors write them for that.
+  isn't given. So it may a code block's, if that's labelled as Rust. They aren't escaped, since
+  Rust's authors write them for that.
 - An example's language has to be one word even if it has only a caption, but not if it's missing.
 - A word of prose that has only invisible characters counts as a space.
+- An item's marker needs a space after it, and not a tab. The rest of its line is always text, so
+  `- - a` is one item.
+- Only spaces and tabs make an indent. A line of code that has less than its opening line loses what
+  it has, and a tab that's only partly lost leaves spaces.
+- A fence's language is a word that an example could have, and may follow a space. Both fences of a
+  blank block are words, so its second one opens nothing.
+- A label loses the whitespace at its ends. A bare address needs no space before it, and its scheme
+  has to be in lower case.
