@@ -23,7 +23,7 @@ pub data Convention {
   name_escapes: List<Escape> = [],
 
   // Set this if the tool reads a $type, and an error's $name, between brackets. One whose own
-  // brackets don't pair up is then refused.
+  // brackets don't pair up, or that would escape a bracket, is then refused.
   type_brackets: TypeBrackets? = none,
 
   // Sections are written in this order. A part that isn't here is left out, with a warning.

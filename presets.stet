@@ -153,7 +153,7 @@ pub fn jsdoc() -> Convention {
     symbol_link: Quoting { open: `{@link $target} `, escapes: code + refusing(["}"]) },
     url_link: Quoting { open: `{@link $target} ` },
     name_escapes: code,
-    type_brackets: TypeBrackets { open: '{', close: '}', any_type: "*" },
+    type_brackets: TypeBrackets { open: '{', close: '}', any_type: "*", escape: '\\' },
     sections: Map.of_pairs([
       (Part.summary, Section {}),
       (:details, Section {}),

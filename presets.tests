@@ -291,6 +291,16 @@ test "JSDoc refuses a result's type or an error's name whose braces don't pair u
   expect doccomment.render(throwing, jsdoc()) fails :unwritable(:error("Foo} bar"))
 }
 
+test "JSDoc refuses a backslash before a brace or at the end, and no other" {
+  name = each(`a\`, `{\}`, `\{a}`, `a\\`, `a\ `)
+  expect doccomment.render(with_parameter_of(name), jsdoc()) fails :unwritable(:parameter("o"))
+
+  throwing = Declaration { docs: Docs { errors: Map.of_pairs([(name, "E.")]) } }
+  expect doccomment.render(throwing, jsdoc()) fails :unwritable(:error(name))
+  expect doccomment.render(with_parameter_of(`'\n'`), jsdoc()).text.lines()[3]
+    == ` * @param {'\n'} o - O.`
+}
+
 test "JSDoc writes a type whose braces pair up" {
   expect doccomment.render(with_parameter_of(`{a: {b: number}}`), jsdoc()).text.lines()[3]
     == ` * @param {{a: {b: number}}} o - O.`

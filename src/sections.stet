@@ -325,7 +325,7 @@ fn ItemWriter.type_to_write(self, entry: Entry, text: Str) -> Str? {
 
 fn ItemWriter.escape_type(self, type_name: Str) -> Text? {
   claim if result is some(written) and @convention.type_brackets is some(pair) {
-    brackets.are_paired(written.bytes, pair)
+    brackets.are_paired(written.bytes, pair) and brackets.hides_no_bracket(written.bytes, pair)
   }
 
   escaped = try escape_name(type_name, @convention.name_escapes)

@@ -279,7 +279,10 @@ def content(case):
 
 def has_unpaired_braces(item):
     """Says whether what JSDoc writes between braces for this item would end them, or never."""
-    braces = re.sub("[^{}]", "", item["name" if item["kind"] == "error" else "type_name"])
+    written = item["name" if item["kind"] == "error" else "type_name"]
+    if re.search(r"\\([{}]|\s*$)", written):
+        return True
+    braces = re.sub("[^{}]", "", written)
     while "{}" in braces:
         braces = braces.replace("{}", "")
     return bool(braces)
