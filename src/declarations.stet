@@ -1,5 +1,7 @@
 // What a caller says about a declaration: its signature and its documentation.
 
+import ./prose { Syntax }
+
 pub data Declaration {
   signature: Signature = Signature {},
   docs: Docs = Docs {},
@@ -98,6 +100,10 @@ Topic is Shown {
       :reference(index) => "reference {index + 1}"
     }
   }
+}
+
+internal fn Topic.syntax(self) -> Syntax {
+  if self is :example(_) | :reference(_) { :simple } else { :full }
 }
 
 // Returns what's written about a topic, which is empty if nothing is.

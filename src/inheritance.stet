@@ -34,7 +34,7 @@ spec fn is_inherited(
 ) -> Bool {
   any theirs: Topic {
     corresponds(theirs, ours, ancestor, heir)
-      and mentions.is_renamed(text, offered.prose(theirs), ancestor, heir)
+      and mentions.is_renamed(text, offered.prose(theirs), ours.syntax(), ancestor, heir)
   }
 }
 
@@ -126,11 +126,12 @@ fn Completed.inherit(edit self, ancestor: Signature, offered: Docs, heir: Signat
     }
 
     if @docs.covers(ours) or not offered.covers(theirs) { continue }
-    renamed = renaming.apply(offered.prose(theirs))
+    renamed = renaming.apply(offered.prose(theirs), ours.syntax())
     proof mentions.renames_by_position(
       renaming,
       renamed.text,
       offered.prose(theirs),
+      ours.syntax(),
       ancestor,
       heir,
     )
@@ -143,7 +144,7 @@ fn Completed.inherit(edit self, ancestor: Signature, offered: Docs, heir: Signat
       is_inherited(example.caption, :example(index), ancestor, offered, heir)
     } by {
       prove every at, original in offered.examples {
-        if renaming.rewrites(original.caption, example.caption) {
+        if renaming.rewrites(original.caption, example.caption, :simple) {
           is_inherited(example.caption, :example(index), ancestor, offered, heir)
         }
       } by {
@@ -151,6 +152,7 @@ fn Completed.inherit(edit self, ancestor: Signature, offered: Docs, heir: Signat
           renaming,
           example.caption,
           offered.prose(:example(at)),
+          :simple,
           ancestor,
           heir,
         )
@@ -164,7 +166,7 @@ fn Completed.inherit(edit self, ancestor: Signature, offered: Docs, heir: Signat
       is_inherited(reference.note, :reference(index), ancestor, offered, heir)
     } by {
       prove every at, original in offered.references {
-        if renaming.rewrites(original.note, reference.note) {
+        if renaming.rewrites(original.note, reference.note, :simple) {
           is_inherited(reference.note, :reference(index), ancestor, offered, heir)
         }
       } by {
@@ -172,6 +174,7 @@ fn Completed.inherit(edit self, ancestor: Signature, offered: Docs, heir: Signat
           renaming,
           reference.note,
           offered.prose(:reference(at)),
+          :simple,
           ancestor,
           heir,
         )
@@ -188,14 +191,15 @@ fn inherit_examples(
 ) -> List<Example> {
   claim every example in result {
     any original in offered {
-      renaming.rewrites(original.caption, example.caption) and example.code == original.code
+      renaming.rewrites(original.caption, example.caption, :simple)
+        and example.code == original.code
     }
   }
 
   var inherited = List<Example>()
   for index, example in offered {
     if example.is_missing() { continue }
-    var caption = renaming.apply(example.caption)
+    var caption = renaming.apply(example.caption, :simple)
     caption.doubtful.add_all(renaming.old_names_in(example.code))
     if accept(caption, :example(inherited.size), :example(index), edit warnings) {
       inherited.push(Example { ..example, caption: caption.text })
@@ -212,13 +216,14 @@ fn inherit_references(
 ) -> List<Reference> {
   claim every reference in result {
     any original in offered {
-      renaming.rewrites(original.note, reference.note) and reference.target == original.target
+      renaming.rewrites(original.note, reference.note, :simple)
+        and reference.target == original.target
     }
   }
 
   var inherited = List<Reference>()
   for index, reference in offered {
-    note = renaming.apply(reference.note)
+    note = renaming.apply(reference.note, :simple)
     if accept(note, :reference(inherited.size), :reference(index), edit warnings) {
       inherited.push(Reference { ..reference, note: note.text })
     }

@@ -109,3 +109,14 @@ test "an example that isn't inherited is reported by its number in the ancestor"
   expect heir_of([parent]).warnings
     == [:not_inherited(:example(0), "gone"), :not_inherited(:example(2), "gone")]
 }
+
+test "a caption and a note have no links, so an old name in an address there is reported" {
+  docs = Docs {
+    summary: "http://n",
+    examples: [Example { code: "f()", caption: "http://n" }],
+    references: [Reference { target: :symbol("F"), note: "http://n" }],
+  }
+
+  expect heir_of([Declaration { signature: taking(["n"]), docs }], ["k"]).warnings
+    == [:doubtful_name(:example(0), "n"), :doubtful_name(:reference(0), "n")]
+}

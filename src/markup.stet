@@ -4,7 +4,7 @@ import unicode
 import ./characters
 import ./declarations { Signature }
 import ./escaping { Escape }
-import ./prose
+import ./prose { Syntax }
 import ./wrapping { Word }
 
 // The markup on each side of some content. It's written as it is, apart from its $placeholders.
@@ -52,9 +52,14 @@ pub fn escape_content(text: Str, escapes: [Escape], starts_line: Bool = false) -
 type Piece = plain(Text) | quoted(Text)
 
 // Returns a paragraph's words in this style, or none if one of them can't be written.
-internal fn ProseStyle.words(self, paragraph: Str, signature: Signature) -> List<Word>? {
+internal fn ProseStyle.words(
+  self,
+  paragraph: Str,
+  signature: Signature,
+  syntax: Syntax = :full,
+) -> List<Word>? {
   var words = List<Word>()
-  for pieces in @split_words(paragraph, signature) {
+  for pieces in split_words(@pieces(paragraph, signature, syntax)) {
     text = try @spell(pieces, starts_line: false)
     if @spell(pieces, starts_line: true) is some(leading) {
       words.push(Word { text, leading })
@@ -69,9 +74,9 @@ internal fn ProseStyle.words(self, paragraph: Str, signature: Signature) -> List
 }
 
 // Plain text in a word is kept in one piece, so that an escape sees all of it.
-fn ProseStyle.split_words(self, paragraph: Str, signature: Signature) -> List<List<Piece>> {
+fn split_words(take pieces: List<Piece>) -> List<List<Piece>> {
   var words = List<List<Piece>>(), word = List<Piece>(), plain = ""
-  for piece in prose.spans(paragraph).map(span => @piece(span, signature)) + [Piece.plain(" ")] {
+  for piece in pieces + [Piece.plain(" ")] {
     match piece {
       :quoted(_) => {
         if not plain.is_empty() { word.push(:plain(replace(edit plain, ""))) }
@@ -93,13 +98,25 @@ fn ProseStyle.split_words(self, paragraph: Str, signature: Signature) -> List<Li
   words
 }
 
-fn ProseStyle.piece(self, span: prose.Span, signature: Signature) -> Piece {
-  source = match span {
-    :plain(text) => return :plain(text)
-    :code(fence, code) if code.is_blank() => return :plain("{fence}{code}{fence}")
-    :code(_, code) => unicode.trim(code)
+fn ProseStyle.pieces(self, text: Str, signature: Signature, syntax: Syntax) -> List<Piece> {
+  var pieces = List<Piece>()
+  for span in prose.spans(text, syntax) {
+    match span {
+      :plain(words) | :address(words) => pieces.push(:plain(words))
+      :code(fence, code) if code.is_blank() => pieces.push(:plain("{fence}{code}{fence}"))
+      :code(_, code) => pieces.push(@code_piece(unicode.trim(code), signature))
+      :link(label, url) => {
+        pieces.push(:plain("["))
+        pieces.append(@pieces(label, signature, :simple))
+        pieces.push(:plain("]({url})"))
+      }
+    }
   }
 
+  pieces
+}
+
+fn ProseStyle.code_piece(self, source: Str, signature: Signature) -> Piece {
   for quoting in @quotings_for(source, signature) {
     if escape_content(source, quoting.escapes, starts_line: quoting.open.is_blank())
         is some(escaped) {

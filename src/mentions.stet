@@ -2,7 +2,7 @@
 
 import unicode
 import ./declarations { Signature }
-import ./prose
+import ./prose { Syntax }
 
 part proofs/mentions
 
@@ -135,16 +135,22 @@ pub data Renamed {
 spec fn Renaming.rewritten(self, piece: Piece) -> Text? {
   match piece {
     :mention(name, _) => @new_name(name)
-    :other(words) => words
+    :other(words) | :kept(words) => words
   }
 }
 
 // Each mention in the original has its current name, and the text between them is kept.
-pub spec fn is_renamed(renamed: Str, original: Str, ancestor: Signature, heir: Signature) -> Bool {
+pub spec fn is_renamed(
+  renamed: Str,
+  original: Str,
+  syntax: Syntax,
+  ancestor: Signature,
+  heir: Signature,
+) -> Bool {
   opaque
 
-  if not (Renaming.new(ancestor, heir).pieces(original) returns _) { return false }
-  pieces = Renaming.new(ancestor, heir).pieces(original)
+  if not (Renaming.new(ancestor, heir).pieces(original, syntax) returns _) { return false }
+  pieces = Renaming.new(ancestor, heir).pieces(original, syntax)
   pieces.all(piece => current_text(piece, ancestor, heir) is not none)
     and renamed.bytes
       == pieces.flat_map(piece => (current_text(piece, ancestor, heir) else "").bytes)
@@ -153,24 +159,26 @@ pub spec fn is_renamed(renamed: Str, original: Str, ancestor: Signature, heir: S
 spec fn current_text(piece: Piece, ancestor: Signature, heir: Signature) -> Text? {
   match piece {
     :mention(name, _) => current_name(name, ancestor, heir)
-    :other(words) => words
+    :other(words) | :kept(words) => words
   }
 }
 
 // The same, by this renaming's own table of names.
-pub spec fn Renaming.rewrites(self, original: Str, renamed: Str) -> Bool {
-  @pieces(original) returns _
-    and @pieces(original).all(piece => @rewritten(piece) is not none)
-    and renamed.bytes == @pieces(original).flat_map(piece => (@rewritten(piece) else "").bytes)
+pub spec fn Renaming.rewrites(self, original: Str, renamed: Str, syntax: Syntax) -> Bool {
+  @pieces(original, syntax) returns _
+    and @pieces(original, syntax).all(piece => @rewritten(piece) is not none)
+    and renamed.bytes
+      == @pieces(original, syntax).flat_map(piece => (@rewritten(piece) else "").bytes)
 }
 
 // Renames all the mentions at once, so two parameters can swap names.
-pub fn Renaming.apply(self, text: Str) -> Renamed {
-  claim result.dropped.is_empty() == @pieces(text).all(piece => @rewritten(piece) is not none)
-  claim if result.dropped.is_empty() { @rewrites(text, result.text) }
+pub fn Renaming.apply(self, text: Str, syntax: Syntax = :full) -> Renamed {
+  claim result.dropped.is_empty()
+    == @pieces(text, syntax).all(piece => @rewritten(piece) is not none)
+  claim if result.dropped.is_empty() { @rewrites(text, result.text, syntax) }
 
   var renamed = Renamed {}
-  pieces = @pieces(text)
+  pieces = @pieces(text, syntax)
   for index, piece in pieces {
     invariant renamed.dropped.is_empty()
       == pieces[..index].all(each => @rewritten(each) is not none)
@@ -184,6 +192,7 @@ pub fn Renaming.apply(self, text: Str) -> Renamed {
         renamed.text.add(words)
         renamed.doubtful.add_all(@old_names_in(words))
       }
+      :kept(words) => renamed.text.add(words)
     }
   }
 
@@ -218,22 +227,35 @@ pub fn Renaming.old_names_in(self, text: Str) -> Set<Text> {
   names
 }
 
-type Piece = mention(name: Text, is_ambiguous: Bool) | other(Text)
+type Piece =
+  | mention(name: Text, is_ambiguous: Bool)
+  | other(Text)
+  | kept(Text)  // A URL or some markup, in which nothing is a name.
 
 // Cuts prose into its mentions and the text between them.
-fn Renaming.pieces(self, text: Str) -> List<Piece> {
+fn Renaming.pieces(self, text: Str, syntax: Syntax) -> List<Piece> {
   var pieces = List<Piece>()
   for index, paragraph in prose.paragraphs(text) {
-    if index > 0 { pieces.push(:other("\n\n")) }
-    for span in prose.spans(paragraph) {
-      match span {
-        :plain(words) => pieces.push(:other(words))
-        :code(fence, source) => @add_code(edit pieces, fence, source)
-      }
-    }
+    if index > 0 { pieces.push(:kept("\n\n")) }
+    @add_spans(edit pieces, paragraph, syntax)
   }
 
   pieces
+}
+
+fn Renaming.add_spans(self, edit pieces: List<Piece>, text: Str, syntax: Syntax) {
+  for span in prose.spans(text, syntax) {
+    match span {
+      :plain(words) => pieces.push(:other(words))
+      :code(fence, source) => @add_code(edit pieces, fence, source)
+      :link(label, url) => {
+        pieces.push(:kept("["))
+        @add_spans(edit pieces, label, :simple)
+        pieces.push(:kept("]({url})"))
+      }
+      :address(url) => pieces.push(:kept(url))
+    }
+  }
 }
 
 fn Renaming.add_code(self, edit pieces: List<Piece>, fence: Str, source: Str) {

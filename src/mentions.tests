@@ -85,3 +85,9 @@ test "an escape, a format, a member after # and a string's prefix are left alone
   text = each("`\\n`", "`%n`", "`%d%n`", "`List#n`", "`this.#n`", "`n'text'`")
   expect rename(text, ["n"], ["count"]) == Renamed { text, doubtful: Set.of(["n"]) }
 }
+
+test "a label's mentions are renamed, and a URL is neither renamed nor reported" {
+  expect rename("[the `n`](ab:n/`n`) http://n/n", ["n"], ["k"])
+    == Renamed { text: "[the `k`](ab:n/`n`) http://n/n" }
+  expect rename("[the n](ab:c)", ["n"], ["k"]).doubtful == Set.of(["n"])
+}

@@ -1,9 +1,19 @@
-// Reads prose. It has just two kinds of markup: a blank line ends a paragraph, and code goes
-// between backticks.
+// Reads prose: its paragraphs, and the code and links in each.
 
+import unicode
 import ./characters
+import ./urls
 
-pub type Span = plain(Str) | code(fence: Str, source: Str)
+// How much of a text is read as markup.
+pub type Syntax =
+  | simple  // A blank line ends a paragraph, and code goes between backticks.
+  | full    // It may also have links.
+
+pub type Span =
+  | plain(Str)
+  | code(fence: Str, source: Str)
+  | link(label: Str, url: Str)  // The label has the simple syntax.
+  | address(Str)
 
 // Returns each paragraph as one line.
 pub fn paragraphs(prose: Str) -> List<Text> {
@@ -20,21 +30,86 @@ pub fn paragraphs(prose: Str) -> List<Text> {
   found
 }
 
-// As in Markdown, a run of backticks is closed by the next run of the same length, so that code can
-// hold backticks too. A run that's never closed is plain text.
-pub fn spans(paragraph: Str) -> List<Span> {
-  runs = backtick_runs(paragraph)
-  var found = List<Span>(), done = 0
-  for index, open in runs {
-    if open.start < done { continue }
-    close = runs[index + 1..].first_where(run => run.size() == open.size()) else continue
-    if done < open.start { found.push(:plain(paragraph[done..open.start])) }
-    found.push(:code(paragraph[open.start..open.end], paragraph[open.end..close.start]))
-    done = close.end
+// Where two spans would overlap, the one that starts first wins.
+pub fn spans(paragraph: Str, syntax: Syntax = :full) -> List<Span> {
+  scanner = Scanner(paragraph)
+  var found = List<Span>(), done = 0, at = 0
+  while at < paragraph.size {
+    if scanner.span_at(at, syntax) is some((span, end)) {
+      if done < at { found.push(:plain(paragraph[done..at])) }
+      found.push(span)
+      done = end
+      at = end
+    } else {
+      at += 1
+    }
   }
 
   if done < paragraph.size { found.push(:plain(paragraph[done..])) }
   found
+}
+
+// The closing marks are found beforehand, since a search from each opening one could take a pass
+// over the whole text.
+type Scanner { text: Str, code_ends: Map<Int, Int>, closing_parentheses: Map<Int, Int> }
+
+fn Scanner.new(text: Str) -> Scanner {
+  Scanner { text, code_ends: code_ends(text), closing_parentheses: closing_parentheses(text) }
+}
+
+// Returns the code or the link that starts here, and where it ends.
+fn Scanner.span_at(self, start: Int, syntax: Syntax) -> (Span, Int)? {
+  match @text[start] {
+    '`' => {
+      end = try @code_ends.get(start)
+      fence = @text[start..@text.skip(start, "`")]
+      (:code(fence, @text[start + fence.size..end - fence.size]), end)
+    }
+    '[' if syntax is :full => @link_at(start)
+    'h' if syntax is :full => {
+      address = try urls.address_at_start(@text[start..])
+      (:address(address), start + address.size)
+    }
+    else => none
+  }
+}
+
+fn Scanner.link_at(self, start: Int) -> (Span, Int)? {
+  var bracket = start + 1
+  while (try @text.get(bracket)) is not '[' | ']' {
+    bracket = @code_ends.get(bracket) else bracket + 1
+  }
+
+  if @text[bracket] != ']' { return none }
+  parenthesis = try @closing_parentheses.get(bracket + 1)
+  label = @text[start + 1..bracket]
+  url = @text[bracket + 2..parenthesis]
+  if label.is_blank() or not urls.has_scheme(url) { return none }
+  (:link(label, url), parenthesis + 1)
+}
+
+// Says where code would end if it started at each run of backticks. As in Markdown, a run is closed
+// by the next of the same length, so that code can hold backticks too.
+fn code_ends(text: Str) -> Map<Int, Int> {
+  var ends = Map<Int, Int>(), last_of_size = Map<Int, Int>()
+  for run in backtick_runs(text) {
+    if last_of_size.get(run.size()) is some(start) { ends[start] = run.end }
+    last_of_size[run.size()] = run.start
+  }
+
+  ends
+}
+
+// Finds the partner of each opening parenthesis that's closed before any whitespace.
+fn closing_parentheses(text: Str) -> Map<Int, Int> {
+  var partners = Map<Int, Int>(), open = List<Int>()
+  for (at, char) in unicode.char_indices(text) {
+    if char.is_space() { open.clear() }
+    if char == '(' { open.push(at) }
+    if char == ')' and open.pop() is some(start) { partners[start] = at }
+  }
+
+  partners
 }
 
 // Returns a run of backticks that can enclose the code in Markdown.

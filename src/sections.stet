@@ -11,9 +11,10 @@ import ./inheritance
 import ./layouts { Block }
 import ./markup { Quoting, Wrapper }
 import ./outline { Entry }
-import ./prose
+import ./prose { Syntax }
 import ./reports { Problem, Warning }
 import ./runs { has_run }
+import ./urls
 import ./wrapping { Paragraph, Word }
 
 part proofs/sections
@@ -212,7 +213,7 @@ spec fn ItemWriter.blocks_for(self, entry: Entry, docs: Docs) -> List<Block>? {
       )
     }
     :reference(index) => @reference(wrapper, try docs.references.get(index))
-    else => @prose_in(wrapper, docs.prose(entry.topic))
+    else => @prose_in(wrapper, docs.prose(entry.topic), :full)
   }
 }
 
@@ -267,12 +268,12 @@ fn ItemWriter.item(self, entry: Entry, docs: Docs, edit warnings: List<Warning>)
       @example(wrapper, text, code.lines)
     }
     :reference(index) => @reference(wrapper, docs.references[index])
-    else => @prose_in(wrapper, text)
+    else => @prose_in(wrapper, text, :full)
   }
 }
 
 fn ItemWriter.reference(self, wrapper: Wrapper, reference: Reference) -> List<Block>? {
-  @prose_in(wrapper.around(try @link(reference.target)), reference.note)
+  @prose_in(wrapper.around(try @link(reference.target)), reference.note, :simple)
 }
 
 spec fn is_indented(lines: [Text], code: [Text], indent: Str) -> Bool {
@@ -290,7 +291,7 @@ fn ItemWriter.example(self, wrapper: Wrapper, caption: Str, code: [Text]) -> Lis
 
   opening = Wrapper { open: wrapper.open }
   heading = if not caption.is_blank() {
-    try @prose_in(opening.around(@convention.examples.caption), caption)
+    try @prose_in(opening.around(@convention.examples.caption), caption, :simple)
   } else if not opening.open.is_blank() {
     surround([], opening)
   } else {
@@ -336,7 +337,7 @@ fn ItemWriter.escape_type(self, type_name: Str) -> Text? {
 fn ItemWriter.link(self, target: Target) -> Wrapper? {
   match target {
     :symbol(name) => if name.is_blank() { none } else { fill_link(@convention.symbol_link, name) }
-    :url(url) => fill_link(@convention.url_link, try encode_url(url.trim()))
+    :url(url) => fill_link(@convention.url_link, try urls.encode(url.trim()))
   }
 }
 
@@ -344,20 +345,6 @@ fn fill_link(link: Quoting, target: Str) -> Wrapper? {
   Wrapper { open: link.open, close: link.close }.fill([
     ("target", try escape_name(target, link.escapes)),
   ])
-}
-
-const scheme_characters =
-  ascii_set_where(c => c is 'a'..='z' | 'A'..='Z' | '0'..='9' | '+' | '-' | '.')
-
-const url_characters = ascii_set_where(c => '!' <= c <= '~' and not "\"*<>\\^`\{|}".has(c))
-
-// Markdown's angle brackets only make a link of a URL whose scheme has 2 to 32 characters. Anything
-// else in them is read as an HTML tag or as more Markdown.
-fn encode_url(url: Str) -> Text? {
-  (scheme, some(_)) = url.cut(':') else return none
-  if scheme.size is not 2..=32 or not scheme[0].is_letter() { return none }
-  if scheme.skip(0, scheme_characters) < scheme.size { return none }
-  url.percent_encode(url_characters)
 }
 
 // A type or a symbol may have been written over several lines.
@@ -378,11 +365,11 @@ spec fn opens_with(blocks: [Block], open: Str) -> Bool {
 }
 
 // Writes prose with the wrapper's opening on its first line, and the closing on its last.
-fn ItemWriter.prose_in(self, wrapper: Wrapper, text: Str) -> List<Block>? {
+fn ItemWriter.prose_in(self, wrapper: Wrapper, text: Str, syntax: Syntax) -> List<Block>? {
   claim if result is some(item) {
     opens_with(item, wrapper.open)
       and words_in(item) == prose.paragraphs(text)
-        .flat_map(each => @convention.prose.words(each, @signature) else [])
+        .flat_map(each => @convention.prose.words(each, @signature, syntax) else [])
   }
 
   paragraphs = prose.paragraphs(text)
@@ -396,7 +383,7 @@ fn ItemWriter.prose_in(self, wrapper: Wrapper, text: Str) -> List<Block>? {
 
     var around = if index == 0 { Wrapper { open: wrapper.open } } else { copy @section.paragraph }
     if index == paragraphs.size - 1 { around.close.add(wrapper.close) }
-    blocks.append(surround(try @convention.prose.words(paragraph, @signature), around))
+    blocks.append(surround(try @convention.prose.words(paragraph, @signature, syntax), around))
   }
 
   hang(edit blocks, @section.indent)

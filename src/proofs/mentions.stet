@@ -4,9 +4,12 @@ pub proof fn renames_by_position(
   renaming: Renaming,
   renamed: Str,
   original: Str,
+  syntax: Syntax,
   ancestor: Signature,
   heir: Signature,
 ) {
   require Renaming.new(ancestor, heir) returns _, identical(renaming, Renaming.new(ancestor, heir))
-  claim if renaming.rewrites(original, renamed) { is_renamed(renamed, original, ancestor, heir) }
+  claim if renaming.rewrites(original, renamed, syntax) {
+    is_renamed(renamed, original, syntax, ancestor, heir)
+  }
 }

@@ -1,0 +1,35 @@
+// Says what counts as a URL, and makes one safe to put in markup.
+
+const scheme_characters =
+  ascii_set_where(c => c is 'a'..='z' | 'A'..='Z' | '0'..='9' | '+' | '-' | '.')
+
+const url_characters = ascii_set_where(c => '!' <= c <= '~' and not "\"*<>\\^`\{|}".has(c))
+
+// Markdown's angle brackets only make a link of a URL whose scheme has 2 to 32 characters. Anything
+// else in them is read as an HTML tag or as more Markdown.
+pub fn has_scheme(url: Str) -> Bool {
+  size = url.skip(0, scheme_characters)
+  size is 2..=32 and url[0].is_letter() and url.get(size) == ':'
+}
+
+pub fn encode(url: Str) -> Text? {
+  if has_scheme(url) { url.percent_encode(url_characters) } else { none }
+}
+
+// Returns the bare address that the text starts with. It leaves out the punctuation of the sentence
+// around it.
+pub fn address_at_start(text: Str) -> Str? {
+  rest = try (text.strip_prefix("http://") else text.strip_prefix("https://"))
+  start = text.size - rest.size
+  var end = start, size = start, depth = 0
+  for char in rest.chars {
+    if char.is_space() or char is '`' | '"' | '<' | '>' { break }
+    size += char.utf8_size()
+    if char is '.' | ',' | ';' | ':' | '!' | '?' or (char == ')' and depth == 0) { continue }
+    if char == '(' { depth += 1 }
+    if char == ')' { depth -= 1 }
+    end = size
+  }
+
+  if end > start { text[..end] } else { none }
+}
