@@ -79,6 +79,7 @@ pub type Shape = forms.Shape
 pub type Marker = forms.Marker
 
 pub type ProseStyle = markup.ProseStyle
+pub type LinkStyle = markup.LinkStyle
 pub type Wrapper = markup.Wrapper
 pub type Quoting = markup.Quoting
 pub type TypeBrackets = brackets.TypeBrackets

@@ -3,8 +3,8 @@
 pub module
 
 import ./conventions {
-  CodeBlock, Convention, Escape, ExampleStyle, Form, Part, Pattern, Position, ProseStyle, Quoting,
-  Section, TypeBrackets, Wrapper, refusing, replacing,
+  CodeBlock, Convention, Escape, ExampleStyle, Form, LinkStyle, Part, Pattern, Position, ProseStyle,
+  Quoting, Section, TypeBrackets, Wrapper, refusing, replacing,
 }
 
 // A section whose items each start with a tag.
@@ -15,6 +15,10 @@ fn tagged(open: Str, paragraph: Str = "\n") -> Section {
     paragraph: Wrapper { open: paragraph },
     is_compact: true,
   }
+}
+
+fn html_link(escapes: [Escape]) -> LinkStyle {
+  LinkStyle { around: Quoting { open: `<a href="$target">`, close: "</a>", escapes } }
 }
 
 // Java, for Javadoc.
@@ -45,6 +49,7 @@ pub fn javadoc() -> Convention {
         Quoting { open: `{@code `, close: "}", escapes: refusing([`{`, "}", "@", "*/", `\u`]) },
         Quoting { open: "<code>", close: "</code>", escapes: html },
       ],
+      link: html_link(html),
     },
     examples: ExampleStyle {
       caption: Wrapper { open: "<p>" },
@@ -88,6 +93,19 @@ fn markdown_code(refused: [Escape]) -> List<Quoting> {
   ]
 }
 
+fn markdown_link() -> LinkStyle {
+  LinkStyle {
+    // Without its semicolon, nothing in the URL is an entity.
+    around: Quoting { open: "[", close: "]($target)", escapes: backslashed(";") },
+    parenthesis_escapes: backslashed("()"),
+    // [^ starts a footnote, and ]: defines a link even inside code.
+    label_escapes: backslashed("]") + backslashed("^", at: :word_start),
+    code_escapes: refusing(["]:"]),
+    // This would make it an image.
+    escapes_before: backslashed("!"),
+  }
+}
+
 // A section under a Markdown heading.
 fn headed(title: Str, item: Str = "", indent: Str = "") -> Section {
   Section { heading: ["# {title}", ""], item: Wrapper { open: item }, indent }
@@ -98,7 +116,11 @@ pub fn rustdoc() -> Convention {
   names = refusing(["`"])
   Convention {
     forms: [Form { shape: :lines("/// ") }],
-    prose: ProseStyle { escapes: markdown_escapes(), code: markdown_code([]) },
+    prose: ProseStyle {
+      escapes: markdown_escapes(),
+      code: markdown_code([]),
+      link: markdown_link(),
+    },
     examples: ExampleStyle { blocks: [CodeBlock { open: ["$fence$language"], close: ["$fence"] }] },
     // With ]: in it, the line would define a link, and wouldn't be shown.
     symbol_link: Quoting { open: "[`$target`] ", escapes: names + refusing(["]:"]) },
@@ -145,6 +167,7 @@ pub fn jsdoc() -> Convention {
       code: markdown_code(
         code.map(escape => Escape { ..escape, replacement: none }) + caption_ends
       ),
+      link: markdown_link(),
     },
     examples: ExampleStyle {
       caption: Wrapper { open: "<caption>", close: "</caption>" },
@@ -201,6 +224,8 @@ pub fn doxygen() -> Convention {
         Quoting { open: "`", close: "`", escapes: refusing(["`", "'", `\`, "@"]) },
         Quoting { open: "<tt>", close: "</tt>", escapes },
       ],
+      // A backslash is no escape in an attribute.
+      link: html_link(replacing([("&", "&amp;"), ("@", "&#64;")])),
     },
     examples: ExampleStyle {
       blocks: [
@@ -254,6 +279,9 @@ pub fn csharp() -> Convention {
       code: [Quoting { open: "<c>", close: "</c>", escapes: text }],
       parameter: Quoting { open: `<paramref name="`, close: `"/>`, escapes: attribute },
       type_parameter: Quoting { open: `<typeparamref name="`, close: `"/>`, escapes: attribute },
+      link: LinkStyle {
+        around: Quoting { open: `<see href="$target">`, close: "</see>", escapes: attribute },
+      },
     },
     examples: ExampleStyle {
       blocks: [CodeBlock { open: ["<code>"], close: ["</code>"], escapes: text }],
@@ -279,6 +307,7 @@ pub fn csharp() -> Convention {
 pub fn sphinx() -> Convention {
   quotes = `"""`
   inline_markup = backslashed("\\`*|") + backslashed("_", at: :word_end)
+  url_escapes = backslashed("_", at: :word_end)
   Convention {
     forms: [
       Form { shape: :one_line(quotes, quotes), forbidden: [`\`] },
@@ -305,6 +334,12 @@ pub fn sphinx() -> Convention {
         },
         Quoting { open: "\\ ``", close: "``", escapes: refusing(["`"]) },
       ],
+      link: LinkStyle {
+        around: Quoting { open: "`", close: " <$target>`__", escapes: url_escapes },
+        // Like code, a link doesn't open between a pair of brackets.
+        label_escapes: backslashed(")]", at: :word_start),
+        marks_code: false,
+      },
       code_gap: `\ `,
     },
     examples: ExampleStyle {
@@ -312,7 +347,7 @@ pub fn sphinx() -> Convention {
       blocks: [CodeBlock { open: [".. code-block:: $language", ""], indent: "    " }],
     },
     symbol_link: Quoting { open: ":py:obj:`$target` ", escapes: refusing(["`", `\`]) },
-    url_link: Quoting { open: "`<$target>`__ ", escapes: backslashed("_", at: :word_end) },
+    url_link: Quoting { open: "`<$target>`__ ", escapes: url_escapes },
     name_escapes: inline_markup + backslashed(":"),
     sections: Map.of_pairs([
       (Part.summary, Section {}),

@@ -5,6 +5,7 @@ import ./characters
 import ./declarations { Signature }
 import ./escaping { Escape }
 import ./prose { Syntax }
+import ./urls
 import ./wrapping { Word }
 
 // The markup on each side of some content. It's written as it is, apart from its $placeholders.
@@ -39,17 +40,43 @@ pub data ProseStyle {
   parameter: Quoting? = none,
   type_parameter: Quoting? = none,
 
-  // This goes between code and any text that touches it, apart from ordinary punctuation.
+  // Without this, a link is written as plain words.
+  link: LinkStyle? = none,
+
+  // This goes between code or a link and any text that touches it, apart from ordinary punctuation.
   code_gap: Text = "",
-} where escapes.all(escape => not escape.text.has(' ') and not escape.text.has('\t'))
+} where fit_in_words(escapes)
+
+fn fit_in_words(escapes: [Escape]) -> Bool {
+  escapes.all(escape => not escape.text.has(' ') and not escape.text.has('\t'))
+}
+
+// How a link in prose is written. A bare address is its own label.
+pub data LinkStyle {
+  // This goes around the label, and its escapes apply to the URL, which is its $target.
+  around: Quoting,
+
+  // These apply to the URL too, if its parentheses are nested or don't pair up.
+  parenthesis_escapes: List<Escape> = [],
+
+  // These come ahead of the prose's own escapes, in the label's words and in its code.
+  label_escapes: List<Escape> = [],
+  code_escapes: List<Escape> = [],
+
+  // If this is false, then the label's code is written as plain words.
+  marks_code: Bool = true,
+
+  // These come ahead of the prose's own escapes in the text that touches the link's start.
+  escapes_before: List<Escape> = [],
+} where fit_in_words(label_escapes)
 
 // Escapes content, which has to be within one line. Returns none if it can't be written.
 pub fn escape_content(text: Str, escapes: [Escape], starts_line: Bool = false) -> Text? {
   escaping.escape(characters.spell_out_controls(text), escapes, starts_line)
 }
 
-// Text that has yet to be escaped, or code that's ready to write.
-type Piece = plain(Text) | quoted(Text)
+// Text that has yet to be escaped, or else code or a word of a link that's ready to write.
+type Piece = plain(Text) | quoted(Text) | linked(Word)
 
 // Returns a paragraph's words in this style, or none if one of them can't be written.
 internal fn ProseStyle.words(
@@ -78,7 +105,7 @@ fn split_words(take pieces: List<Piece>) -> List<List<Piece>> {
   var words = List<List<Piece>>(), word = List<Piece>(), plain = ""
   for piece in pieces + [Piece.plain(" ")] {
     match piece {
-      :quoted(_) => {
+      :quoted(_) | :linked(_) => {
         if not plain.is_empty() { word.push(:plain(replace(edit plain, ""))) }
         word.push(piece)
       }
@@ -102,10 +129,13 @@ fn ProseStyle.pieces(self, text: Str, signature: Signature, syntax: Syntax) -> L
   var pieces = List<Piece>()
   for span in prose.spans(text, syntax) {
     match span {
-      :plain(words) | :address(words) => pieces.push(:plain(words))
+      :plain(words) => pieces.push(:plain(words))
       :code(fence, code) if code.is_blank() => pieces.push(:plain("{fence}{code}{fence}"))
       :code(_, code) => pieces.push(@code_piece(unicode.trim(code), signature))
-      :link(label, url) => {
+      :address(url) => pieces.append(@link_pieces(url, url, signature) else [Piece.plain(url)])
+      :link(label, url) => if @link_pieces(label, url, signature) is some(linked) {
+        pieces.append(linked)
+      } else {
         pieces.push(:plain("["))
         pieces.append(@pieces(label, signature, :simple))
         pieces.push(:plain("]({url})"))
@@ -114,6 +144,54 @@ fn ProseStyle.pieces(self, text: Str, signature: Signature, syntax: Syntax) -> L
   }
 
   pieces
+}
+
+// Returns none if this style has no links, or can't write this one.
+fn ProseStyle.link_pieces(self, label: Str, url: Str, signature: Signature) -> List<Piece>? {
+  link = try @link
+  around = try link.wrapper(url)
+
+  // A wide space just inside either mark could keep the tool from seeing it.
+  var words = (try @for_label(link).words(label, signature, :simple)).map(trimmed)
+  words[words.size - 1].add(around.close)
+
+  edit first = words[0]
+  first.text.insert(0, around.open)
+  first.leading = if around.open.is_blank() { around.open + first.leading } else { first.text }
+
+  var pieces = List<Piece>()
+  for word in words {
+    if not pieces.is_empty() { pieces.push(:plain(" ")) }
+    pieces.push(:linked(word))
+  }
+
+  pieces
+}
+
+fn trimmed(word: Word) -> Word {
+  Word { text: unicode.trim(word.text), leading: unicode.trim(word.leading) }
+}
+
+fn LinkStyle.wrapper(self, url: Str) -> Wrapper? {
+  extra = if urls.has_simple_parentheses(url) { List<Escape>() } else { @parenthesis_escapes }
+  target = try escape_content(try urls.encode(url), extra + @around.escapes)
+  Wrapper { open: @around.open, close: @around.close }.fill([("target", target)])
+}
+
+fn ProseStyle.for_label(self, link: LinkStyle) -> ProseStyle {
+  escapes = link.label_escapes + @escapes
+  if not link.marks_code { return ProseStyle { escapes } }
+  ProseStyle {
+    escapes,
+    code: @code.map(quoting => quoting.after(link.code_escapes)),
+    parameter: @parameter.map(quoting => quoting.after(link.code_escapes)),
+    type_parameter: @type_parameter.map(quoting => quoting.after(link.code_escapes)),
+    code_gap: @code_gap,
+  }
+}
+
+fn Quoting.after(self, escapes: [Escape]) -> Quoting {
+  Quoting { ..self, escapes: escapes + @escapes }
 }
 
 fn ProseStyle.code_piece(self, source: Str, signature: Signature) -> Piece {
@@ -143,11 +221,22 @@ const closing_punctuation = ascii_set(")]-/.,:;!?'")
 fn ProseStyle.spell(self, pieces: [Piece], starts_line: Bool) -> Text? {
   var word = ""
   for index, piece in pieces {
+    is_first = starts_line and index == 0
+    if index > 0 and piece is not :plain(_) and pieces[index - 1] is not :plain(_) {
+      word.add(@code_gap)
+    }
+
     match piece {
       :quoted(code) => word.add(code)
+      :linked(linked) => word.add(if is_first { linked.leading } else { linked.text })
       :plain(text) => {
         if index > 0 and not closing_punctuation.has(text[0]) { word.add(@code_gap) }
-        word.add(try escape_content(text, @escapes, starts_line and index == 0))
+        if pieces.get(index + 1) is some(:linked(_)) and @link is some(link) {
+          word.add(try escape_content(text, link.escapes_before + @escapes, is_first))
+        } else {
+          word.add(try escape_content(text, @escapes, is_first))
+        }
+
         if index < pieces.size - 1 and not opening_punctuation.has(text[text.size - 1]) {
           word.add(@code_gap)
         }

@@ -16,6 +16,18 @@ pub fn encode(url: Str) -> Text? {
   if has_scheme(url) { url.percent_encode(url_characters) } else { none }
 }
 
+// Whether each parenthesis is in a pair, and no pair is inside another.
+pub fn has_simple_parentheses(url: Str) -> Bool {
+  var is_open = false
+  for byte in url.bytes {
+    if byte is not '(' | ')' { continue }
+    if is_open == (byte == '(') { return false }
+    is_open = not is_open
+  }
+
+  not is_open
+}
+
 // Returns the bare address that the text starts with. It leaves out the punctuation of the sentence
 // around it.
 pub fn address_at_start(text: Str) -> Str? {
