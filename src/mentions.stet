@@ -3,6 +3,7 @@
 import unicode
 import ./declarations { Signature }
 import ./prose { Syntax }
+import ./structure
 
 part proofs/mentions
 
@@ -232,12 +233,27 @@ type Piece =
   | other(Text)
   | kept(Text)  // A URL or some markup, in which nothing is a name.
 
-// Cuts prose into its mentions and the text between them.
+// Cuts prose into its mentions and the text between them. Each paragraph is put on one line, and
+// indented by a space for each item that it's in.
 fn Renaming.pieces(self, text: Str, syntax: Syntax) -> List<Piece> {
-  var pieces = List<Piece>()
-  for index, paragraph in prose.paragraphs(text) {
-    if index > 0 { pieces.push(:kept("\n\n")) }
-    @add_spans(edit pieces, paragraph, syntax)
+  var pieces = List<Piece>(), margin = "", marker = ""
+  for element in structure.read(text, syntax) {
+    match element {
+      :paragraph(words, _) => {
+        if not pieces.is_empty() { pieces.push(:kept("\n\n")) }
+        if not marker.is_empty() {
+          pieces.push(:kept(margin + replace(edit marker, "")))
+          margin.push(' ')
+        } else if syntax is :full {
+          pieces.push(:kept(margin + structure.shield(words)))
+        }
+
+        @add_spans(edit pieces, words, syntax)
+      }
+      :item_start(kind, _) => marker = kind.first_marker
+      :item_end(_) => _ = margin.pop()
+      :list_start(_) | :list_end(_) => {}
+    }
   }
 
   pieces

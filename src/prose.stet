@@ -7,7 +7,7 @@ import ./urls
 // How much of a text is read as markup.
 pub type Syntax =
   | simple  // A blank line ends a paragraph, and code goes between backticks.
-  | full    // It may also have links.
+  | full    // It may also have links, and what structure.stet reads.
 
 pub type Span =
   | plain(Str)

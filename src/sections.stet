@@ -14,6 +14,7 @@ import ./outline { Entry }
 import ./prose { Syntax }
 import ./reports { Problem, Warning }
 import ./runs { has_run }
+import ./structure { Element }
 import ./urls
 import ./wrapping { Paragraph, Word }
 
@@ -368,11 +369,11 @@ spec fn opens_with(blocks: [Block], open: Str) -> Bool {
 fn ItemWriter.prose_in(self, wrapper: Wrapper, text: Str, syntax: Syntax) -> List<Block>? {
   claim if result is some(item) {
     opens_with(item, wrapper.open)
-      and words_in(item) == prose.paragraphs(text)
-        .flat_map(each => @convention.prose.words(each, @signature, syntax) else [])
+      and words_in(item) == structure.without_lists(structure.read(text, syntax))
+        .flat_map(each => @words(each) else [])
   }
 
-  paragraphs = prose.paragraphs(text)
+  paragraphs = structure.without_lists(structure.read(text, syntax))
   var blocks = if paragraphs.is_empty() { surround([], wrapper) } else { List<Block>() }
   for index, paragraph in paragraphs {
     invariant if index == 0 and paragraphs.size > 0 {
@@ -383,11 +384,16 @@ fn ItemWriter.prose_in(self, wrapper: Wrapper, text: Str, syntax: Syntax) -> Lis
 
     var around = if index == 0 { Wrapper { open: wrapper.open } } else { copy @section.paragraph }
     if index == paragraphs.size - 1 { around.close.add(wrapper.close) }
-    blocks.append(surround(try @convention.prose.words(paragraph, @signature, syntax), around))
+    blocks.append(surround(try @words(paragraph), around))
   }
 
   hang(edit blocks, @section.indent)
   blocks
+}
+
+fn ItemWriter.words(self, element: Element) -> List<Word>? {
+  :paragraph(text, syntax) = element else return []
+  @convention.prose.words(text, @signature, syntax)
 }
 
 // If the wrapper has line breaks, only its innermost lines share a line with the words.
