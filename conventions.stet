@@ -13,6 +13,7 @@ pub data Convention {
   // The first form that's safe for the content is used.
   forms: List<Form>,
   prose: ProseStyle = ProseStyle {},
+  blocks: BlockStyle = BlockStyle {},
   examples: ExampleStyle = ExampleStyle {},
 
   // These go around a reference's note. The escapes apply to its $target.
@@ -41,14 +42,48 @@ pub data Section {
   // This is used instead for a parameter or a result whose $type is known, or is the any_type.
   typed_item: Wrapper? = none,
 
+  // Otherwise this is used instead if the text starts with a list or a code block.
+  block_item: Wrapper? = none,
+
   // This starts each of an item's lines after the first.
   indent: Text = "",
+
+  // This is used instead if the text has a list or a code block.
+  block_indent: Text? = none,
 
   // This goes around each of an item's paragraphs after the first. The default is a blank line.
   paragraph: Wrapper = Wrapper { open: "\n" },
 
   // There's a blank line between two sections, unless both are compact.
   is_compact: Bool = false,
+}
+
+// How the lists in prose are written.
+pub data BlockStyle {
+  // Without this, each item is written as a paragraph of plain words.
+  lists: ListStyle? = none,
+
+  // Whether a blank line comes before each one.
+  is_spaced: Bool = false,
+}
+
+pub data ListStyle {
+  bullets: ListMarkup,
+  numbers: ListMarkup,
+
+  // Whether an item's later lines are indented to stand under its text.
+  is_hanging: Bool = false,
+
+  // This goes around each of an item's paragraphs after the first. The default is a blank line.
+  paragraph: Wrapper = Wrapper { open: "\n" },
+}
+
+pub data ListMarkup {
+  // The lines before and after the items.
+  around: Wrapper = Wrapper {},
+
+  // This goes around each item. In its opening, $number counts them from 1.
+  item: Wrapper,
 }
 
 // An example is written as its section's item, which holds the caption and then the code.

@@ -3,15 +3,17 @@
 pub module
 
 import ./conventions {
-  CodeBlock, Convention, Escape, ExampleStyle, Form, LinkStyle, Part, Pattern, Position, ProseStyle,
-  Quoting, Section, TypeBrackets, Wrapper, refusing, replacing,
+  BlockStyle, CodeBlock, Convention, Escape, ExampleStyle, Form, LinkStyle, ListMarkup, ListStyle,
+  Part, Pattern, Position, ProseStyle, Quoting, Section, TypeBrackets, Wrapper, refusing, replacing,
 }
 
-// A section whose items each start with a tag.
+// A section whose items each start with a tag. A text that has a list or a code block isn't
+// indented: Javadoc would show the indent in code, and JSDoc takes it off the first line alone.
 fn tagged(open: Str, paragraph: Str = "\n") -> Section {
   Section {
     item: Wrapper { open },
     indent: "  ",
+    block_indent: "",
     paragraph: Wrapper { open: paragraph },
     is_compact: true,
   }
@@ -19,6 +21,24 @@ fn tagged(open: Str, paragraph: Str = "\n") -> Section {
 
 fn html_link(escapes: [Escape]) -> LinkStyle {
   LinkStyle { around: Quoting { open: `<a href="$target">`, close: "</a>", escapes } }
+}
+
+fn html_lists(paragraph: Str) -> ListStyle {
+  item = Wrapper { open: "<li>", close: "</li>" }
+  ListStyle {
+    bullets: ListMarkup { around: Wrapper { open: "<ul>", close: "</ul>" }, item },
+    numbers: ListMarkup { around: Wrapper { open: "<ol>", close: "</ol>" }, item },
+    paragraph: Wrapper { open: paragraph },
+  }
+}
+
+// Markdown and reStructuredText write these alike.
+fn hanging_lists() -> ListStyle {
+  ListStyle {
+    bullets: ListMarkup { item: Wrapper { open: "- " } },
+    numbers: ListMarkup { item: Wrapper { open: "$number. " } },
+    is_hanging: true,
+  }
 }
 
 // Java, for Javadoc.
@@ -51,6 +71,7 @@ pub fn javadoc() -> Convention {
       ],
       link: html_link(html),
     },
+    blocks: BlockStyle { lists: html_lists("<p>") },
     examples: ExampleStyle {
       caption: Wrapper { open: "<p>" },
       blocks: [CodeBlock { open: ["<pre>"], close: ["</pre>"], escapes: html }],
@@ -60,7 +81,14 @@ pub fn javadoc() -> Convention {
     name_escapes: names,
     sections: Map.of_pairs([
       (Part.summary, Section { paragraph: Wrapper { open: "\n<p>" } }),
-      (:details, Section { item: Wrapper { open: "<p>" }, paragraph: Wrapper { open: "\n<p>" } }),
+      (
+        :details,
+        Section {
+          item: Wrapper { open: "<p>" },
+          block_item: Wrapper {},  // Javadoc warns of an empty paragraph.
+          paragraph: Wrapper { open: "\n<p>" },
+        },
+      ),
       (:examples, Section { paragraph: Wrapper { open: "\n<p>" } }),
       (:type_parameters, tagged("@param <$name> ", "<p>")),
       (:parameters, tagged("@param $name ", "<p>")),
@@ -121,6 +149,7 @@ pub fn rustdoc() -> Convention {
       code: markdown_code([]),
       link: markdown_link(),
     },
+    blocks: BlockStyle { lists: hanging_lists() },
     examples: ExampleStyle { blocks: [CodeBlock { open: ["$fence$language"], close: ["$fence"] }] },
     // With ]: in it, the line would define a link, and wouldn't be shown.
     symbol_link: Quoting { open: "[`$target`] ", escapes: names + refusing(["]:"]) },
@@ -169,6 +198,7 @@ pub fn jsdoc() -> Convention {
       ),
       link: markdown_link(),
     },
+    blocks: BlockStyle { lists: hanging_lists() },
     examples: ExampleStyle {
       caption: Wrapper { open: "<caption>", close: "</caption>" },
       blocks: [CodeBlock { escapes: code + caption_starts, is_lossy: true }],
@@ -227,6 +257,7 @@ pub fn doxygen() -> Convention {
       // A backslash is no escape in an attribute.
       link: html_link(replacing([("&", "&amp;"), ("@", "&#64;")])),
     },
+    blocks: BlockStyle { lists: html_lists("<br>") },
     examples: ExampleStyle {
       blocks: [
         CodeBlock {
@@ -259,12 +290,17 @@ pub fn doxygen() -> Convention {
   }
 }
 
+const para = Wrapper { open: "<para>", close: "</para>" }
+
 // A section whose items are XML elements.
 fn element(open: Str, close: Str) -> Section {
-  Section {
-    item: Wrapper { open, close },
-    paragraph: Wrapper { open: "<para>", close: "</para>" },
-    is_compact: true,
+  Section { item: Wrapper { open, close }, paragraph: para, is_compact: true }
+}
+
+fn xml_list(kind: Str) -> ListMarkup {
+  ListMarkup {
+    around: Wrapper { open: "<list type=\"{kind}\">", close: "</list>" },
+    item: Wrapper { open: "<item><description>", close: "</description></item>" },
   }
 }
 
@@ -281,6 +317,13 @@ pub fn csharp() -> Convention {
       type_parameter: Quoting { open: `<typeparamref name="`, close: `"/>`, escapes: attribute },
       link: LinkStyle {
         around: Quoting { open: `<see href="$target">`, close: "</see>", escapes: attribute },
+      },
+    },
+    blocks: BlockStyle {
+      lists: ListStyle {
+        bullets: xml_list("bullet"),
+        numbers: xml_list("number"),
+        paragraph: para,
       },
     },
     examples: ExampleStyle {
@@ -302,6 +345,9 @@ pub fn csharp() -> Convention {
     ]),
   }
 }
+
+// In a field, it's the indent that keeps text under its tag.
+fn field(open: Str) -> Section { Section { ..tagged(open), block_indent: none } }
 
 // Python docstrings, in reStructuredText for Sphinx. These go inside the declaration.
 pub fn sphinx() -> Convention {
@@ -342,6 +388,7 @@ pub fn sphinx() -> Convention {
       },
       code_gap: `\ `,
     },
+    blocks: BlockStyle { lists: hanging_lists(), is_spaced: true },
     examples: ExampleStyle {
       caption: Wrapper { close: "\n" },
       blocks: [CodeBlock { open: [".. code-block:: $language", ""], indent: "    " }],
@@ -356,10 +403,10 @@ pub fn sphinx() -> Convention {
         :deprecation,
         Section { item: Wrapper { open: ".. warning:: Deprecated: " }, indent: "   " },
       ),
-      (:type_parameters, tagged(":Type parameter $name: ")),
-      (:parameters, tagged(":param $name: ")),
-      (:returns, tagged(":returns: ")),
-      (:errors, tagged(":raises $name: ")),
+      (:type_parameters, field(":Type parameter $name: ")),
+      (:parameters, field(":param $name: ")),
+      (:returns, field(":returns: ")),
+      (:errors, field(":raises $name: ")),
       (:examples, Section {}),
       (:references, Section { item: Wrapper { open: ".. seealso:: " }, indent: "   " }),
     ]),

@@ -14,9 +14,8 @@ import ./outline { Entry }
 import ./prose { Syntax }
 import ./reports { Problem, Warning }
 import ./runs { has_run }
-import ./structure { Element }
+import ./texts { TextWriter }
 import ./urls
-import ./wrapping { Paragraph, Word }
 
 part proofs/sections
 
@@ -294,7 +293,7 @@ fn ItemWriter.example(self, wrapper: Wrapper, caption: Str, code: [Text]) -> Lis
   heading = if not caption.is_blank() {
     try @prose_in(opening.around(@convention.examples.caption), caption, :simple)
   } else if not opening.open.is_blank() {
-    surround([], opening)
+    texts.surround([], opening)
   } else {
     List<Block>()
   }
@@ -314,6 +313,9 @@ fn ItemWriter.wrapper(self, entry: Entry, text: Str) -> Wrapper? {
 
   if @section.typed_item is some(typed) and @type_to_write(entry, text) is some(type_name) {
     typed.fill([("name", name), ("type", try @escape_type(type_name))])
+  } else if @section.block_item is some(item)
+      and texts.starts_with_block(texts.elements_of(text, entry.topic.syntax(), @convention)) {
+    item.fill([("name", name)])
   } else {
     @section.item.fill([("name", name)])
   }
@@ -353,75 +355,8 @@ fn escape_name(name: Str, escapes: [Escape]) -> Text? {
   markup.escape_content(unicode.words(name).join(" "), escapes, starts_line: true)
 }
 
-spec fn words_in(blocks: [Block]) -> [Word] { blocks.flat_map(block => words_of(block)) }
-
-spec fn words_of(block: Block) -> List<Word> {
-  if block is :paragraph(paragraph) { paragraph.words } else { [] }
-}
-
-// This only speaks of an opening that's within one line, as each preset's tags are.
-spec fn opens_with(blocks: [Block], open: Str) -> Bool {
-  blocks.size > 0
-    and (open.bytes.has('\n') or (blocks[0] is :paragraph(first) and first.open == open))
-}
-
-// Writes prose with the wrapper's opening on its first line, and the closing on its last.
 fn ItemWriter.prose_in(self, wrapper: Wrapper, text: Str, syntax: Syntax) -> List<Block>? {
-  claim if result is some(item) {
-    opens_with(item, wrapper.open)
-      and words_in(item) == structure.without_lists(structure.read(text, syntax))
-        .flat_map(each => @words(each) else [])
-  }
-
-  paragraphs = structure.without_lists(structure.read(text, syntax))
-  var blocks = if paragraphs.is_empty() { surround([], wrapper) } else { List<Block>() }
-  for index, paragraph in paragraphs {
-    invariant if index == 0 and paragraphs.size > 0 {
-      blocks.is_empty()
-    } else {
-      opens_with(blocks, wrapper.open)
-    }
-
-    var around = if index == 0 { Wrapper { open: wrapper.open } } else { copy @section.paragraph }
-    if index == paragraphs.size - 1 { around.close.add(wrapper.close) }
-    blocks.append(surround(try @words(paragraph), around))
-  }
-
-  hang(edit blocks, @section.indent)
-  blocks
-}
-
-fn ItemWriter.words(self, element: Element) -> List<Word>? {
-  :paragraph(text, syntax) = element else return []
-  @convention.prose.words(text, @signature, syntax)
-}
-
-// If the wrapper has line breaks, only its innermost lines share a line with the words.
-fn surround(take words: List<Word>, wrapper: Wrapper) -> List<Block> {
-  claim opens_with(result, wrapper.open) and words_in(result) == old words
-
-  before = wrapper.open.split('\n').list()
-  after = wrapper.close.split('\n').list()
-  paragraph = Paragraph { open: before[before.size - 1], words, close: after[0] }
-  before[..before.size - 1].map(line => Block.line(line))
-    + [Block.paragraph(paragraph)]
-    + after[1..].map(line => Block.line(line))
-}
-
-// Indents every line but the first.
-fn hang(edit blocks: List<Block>, indent: Str) {
-  claim words_in(blocks) == words_in(old blocks)
-  claim every open: Text {
-    if opens_with(old blocks, open) { opens_with(blocks, open) }
-  }
-
-  for index, edit block in blocks {
-    match edit block {
-      :line(line) => if index > 0 and not line.is_empty() { line.insert(0, indent) }
-      :paragraph(paragraph) => {
-        if index > 0 { paragraph.open.insert(0, indent) }
-        paragraph.indent = indent
-      }
-    }
-  }
+  TextWriter { convention: @convention, section: @section, signature: @signature }.write(
+    wrapper, text, syntax,
+  )
 }

@@ -51,3 +51,11 @@ pub fn inheriting(docs: Docs) -> Declaration {
     implements: [ancestor],
   }
 }
+
+// Each pair is a parameter's name and its text.
+pub fn with_parameters(texts: [(Text, Text)]) -> Declaration {
+  Declaration {
+    signature: Signature { parameters: texts.map(((name, _)) => Parameter { name }) },
+    docs: Docs { summary: "Does it.", parameters: Map.of_pairs(texts) },
+  }
+}

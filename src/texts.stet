@@ -1,0 +1,185 @@
+// Writes one text's paragraphs and lists in the convention's markup, ready to be wrapped.
+
+import unicode
+import ../conventions { Convention, ListStyle, Section }
+import ./declarations { Signature }
+import ./layouts { Block }
+import ./markup { Wrapper }
+import ./prose { Syntax }
+import ./structure { Element, ListKind }
+import ./wrapping { Paragraph, Word }
+
+// Its methods return none for content that the convention has no way to write.
+pub data TextWriter {
+  convention: read Convention,
+  section: read Section,
+  signature: read Signature,
+}
+
+spec fn words_in(blocks: [Block]) -> [Word] { blocks.flat_map(block => words_of(block)) }
+
+spec fn words_of(block: Block) -> List<Word> {
+  if block is :paragraph(paragraph) { paragraph.words } else { [] }
+}
+
+// This only speaks of an opening that's within one line, as each preset's tags are.
+spec fn opens_with(blocks: [Block], open: Str) -> Bool {
+  blocks.size > 0
+    and (open.bytes.has('\n') or (blocks[0] is :paragraph(first) and first.open == open))
+}
+
+// Writes a text between the wrapper's ends, which share a line with a paragraph and nothing else.
+pub fn TextWriter.write(self, wrapper: Wrapper, text: Str, syntax: Syntax) -> List<Block>? {
+  spec all = elements_of(text, syntax, @convention)
+
+  claim if result is some(item) {
+    (opens_with(item, wrapper.open) or (wrapper.open.is_blank() and starts_with_block(all)))
+      and words_in(item) == all.flat_map(each => @words(each) else [])
+  }
+
+  elements = elements_of(text, syntax, @convention)
+  if elements.is_empty() { return indented(surround([], wrapper), "", @section.indent) }
+
+  has_blocks = elements.any(element => element is not :paragraph(_, _))
+  margin = if has_blocks { @section.block_indent else @section.indent } else { @section.indent }
+  var blocks = List<Block>()
+  if starts_with_block(elements) and not wrapper.open.is_blank() {
+    blocks = indented(surround([], Wrapper { open: wrapper.open.trim_suffix("\n") }), "", margin)
+  }
+
+  // The indent of the text, and then that of each open item.
+  var margins: List<Text> = [margin]
+  for index, element in elements {
+    if @convention.blocks.is_spaced and element is :list_start(_) and not blocks.is_empty() {
+      blocks.push(:line(""))
+    }
+
+    match element {
+      :item_start(kind, number) => margins.push(margins[margins.size - 1] + @hanging(kind, number))
+      :item_end(_) => _ = margins.pop()
+      else => {}
+    }
+
+    blocks.append(try @element(elements, index, wrapper, margins))
+  }
+
+  if elements.last() is not some(:paragraph(_, _)) {
+    blocks.append(own_lines(wrapper.close, margin))
+  }
+
+  blocks
+}
+
+// Returns a text's elements, with paragraphs in place of those that the convention lacks.
+pub fn elements_of(text: Str, syntax: Syntax, convention: Convention) -> List<Element> {
+  elements = structure.read(text, syntax)
+  if convention.blocks.lists is none { structure.without_lists(elements) } else { elements }
+}
+
+pub fn starts_with_block(elements: [Element]) -> Bool {
+  elements.first() is some(first) and first is not :paragraph(_, _)
+}
+
+fn TextWriter.element(
+  self,
+  elements: [Element],
+  index: Size,
+  wrapper: Wrapper,
+  margins: [Text],
+) -> List<Block>? {
+  margin = margins[margins.size - 1]
+  match elements[index] {
+    :paragraph(_, _) => @paragraph(elements, index, wrapper, margins)
+    :list_start(kind) => own_lines(@list(kind).around.open, margin)
+    :list_end(kind) => own_lines(@list(kind).around.close, margin)
+    :item_end(kind) if elements[index - 1] is not :paragraph(_, _) =>
+      own_lines(@list(kind).item.close, margin)
+
+    // A paragraph has the markup of an item that it starts or ends.
+    :item_start(_, _) | :item_end(_) => List<Block>()
+  }
+}
+
+fn TextWriter.paragraph(
+  self,
+  elements: [Element],
+  index: Size,
+  wrapper: Wrapper,
+  margins: [Text],
+) -> List<Block>? {
+  margin = margins[margins.size - 1]
+  var (around, first_margin) = match elements.get(index - 1) {
+    none => (Wrapper { open: wrapper.open }, "")
+    some(:item_start(kind, number)) =>
+      (Wrapper { open: @marker(kind, number) }, margins[margins.size - 2])
+    else =>
+      (if margins.size > 1 { copy @lists().paragraph } else { copy @section.paragraph }, margin)
+  }
+
+  match elements.get(index + 1) {
+    none => around.close.add(wrapper.close)
+    some(:item_end(kind)) => around.close.add(@list(kind).item.close)
+    else => {}
+  }
+
+  indented(surround(try @words(elements[index]), around), first_margin, margin)
+}
+
+fn TextWriter.words(self, element: Element) -> List<Word>? {
+  :paragraph(text, syntax) = element else return []
+  @convention.prose.words(text, @signature, syntax)
+}
+
+fn TextWriter.lists(self) -> read ListStyle {
+  @convention.blocks.lists else panic("a text only has lists if the convention does")
+}
+
+fn TextWriter.list(self, kind: ListKind) -> read conventions.ListMarkup {
+  if kind is :bullets { @lists().bullets } else { @lists().numbers }
+}
+
+fn TextWriter.marker(self, kind: ListKind, number: Int) -> Text {
+  markup.fill(@list(kind).item.open, [("number", "{number}")])
+}
+
+// Returns what an item adds to the indent of its later lines.
+fn TextWriter.hanging(self, kind: ListKind, number: Int) -> Text {
+  if @lists().is_hanging { " ".repeat(unicode.display_width(@marker(kind, number))) } else { "" }
+}
+
+fn own_lines(text: Str, margin: Str) -> List<Block> {
+  indented(text.lines().map(line => Block.line(line)), margin, margin)
+}
+
+// If the wrapper has line breaks, only its innermost lines share a line with the words.
+pub fn surround(take words: List<Word>, wrapper: Wrapper) -> List<Block> {
+  claim opens_with(result, wrapper.open) and words_in(result) == old words
+
+  before = wrapper.open.split('\n').list()
+  after = wrapper.close.split('\n').list()
+  paragraph = Paragraph { open: before[before.size - 1], words, close: after[0] }
+  before[..before.size - 1].map(line => Block.line(line))
+    + [Block.paragraph(paragraph)]
+    + after[1..].map(line => Block.line(line))
+}
+
+// Starts the first line with one margin, and the rest with another.
+fn indented(take blocks: List<Block>, first_margin: Str, margin: Str) -> List<Block> {
+  claim words_in(result) == words_in(old blocks)
+  claim every open: Text {
+    if first_margin == "" and opens_with(old blocks, open) { opens_with(result, open) }
+  }
+
+  for index, edit block in blocks {
+    start = if index == 0 { first_margin } else { margin }
+    match edit block {
+      :line(line) => if not line.is_empty() { line.insert(0, start) }
+      :paragraph(paragraph) => {
+        paragraph.open.insert(0, start)
+        paragraph.indent = margin
+      }
+    }
+  }
+
+  blocks
+}
