@@ -61,7 +61,7 @@ pub fn write(example: Example, blocks: [CodeBlock]) -> Written? {
 }
 
 // The language goes in the markup, where there's no escaping.
-fn is_language(word: Str) -> Bool {
+pub fn is_language(word: Str) -> Bool {
   word.bytes.all(byte => byte.is_letter() or byte.is_digit() or "+-#_.,".has(byte))
 }
 

@@ -1,6 +1,7 @@
 // Rewrites prose about one signature so that it speaks of another.
 
 import unicode
+import ./characters
 import ./declarations { Signature }
 import ./prose { Syntax }
 import ./structure
@@ -249,6 +250,13 @@ fn Renaming.pieces(self, text: Str, syntax: Syntax) -> List<Piece> {
         }
 
         @add_spans(edit pieces, words, syntax)
+      }
+      :code(example) => {
+        fence = margin + prose.fence_for(example.code)
+        lines = characters.split_lines(example.code).map(line => "{margin}{line}\n")
+        pieces.push(:kept("\n{fence}{example.language}\n"))
+        pieces.push(:other(lines.join("")))
+        pieces.push(:kept(fence))
       }
       :item_start(kind, _) => marker = kind.first_marker
       :item_end(_) => _ = margin.pop()

@@ -6,8 +6,9 @@ import ./urls
 
 // How much of a text is read as markup.
 pub type Syntax =
-  | simple  // A blank line ends a paragraph, and code goes between backticks.
-  | full    // It may also have links, and what structure.stet reads.
+  | literal  // It's all plain words.
+  | simple   // A blank line ends a paragraph, and code goes between backticks.
+  | full     // It may also have links, and what structure.stet reads.
 
 pub type Span =
   | plain(Str)
@@ -60,7 +61,7 @@ fn Scanner.new(text: Str) -> Scanner {
 // Returns the code or the link that starts here, and where it ends.
 fn Scanner.span_at(self, start: Int, syntax: Syntax) -> (Span, Int)? {
   match @text[start] {
-    '`' => {
+    '`' if syntax is not :literal => {
       end = try @code_ends.get(start)
       fence = @text[start..@text.skip(start, "`")]
       (:code(fence, @text[start + fence.size..end - fence.size]), end)

@@ -1,6 +1,8 @@
-// Reads how a text is built from paragraphs and lists.
+// Reads how a text is built from paragraphs, lists and code blocks.
 
 import ./characters
+import ./declarations { Example }
+import ./examples
 import ./prose { Syntax }
 
 pub table ListKind | first_marker: Str {
@@ -12,6 +14,7 @@ pub table ListKind | first_marker: Str {
 // and each item begins with a paragraph.
 pub type Element =
   | paragraph(text: Text, syntax: Syntax)  // The text is one line.
+  | code(Example)                          // It isn't blank, and has no caption.
   | list_start(ListKind)
   | item_start(kind: ListKind, number: Int)
   | item_end(ListKind)
@@ -22,10 +25,44 @@ pub fn read(text: Str, syntax: Syntax = :full) -> List<Element> {
     return prose.paragraphs(text).map(paragraph => Element.paragraph(paragraph, syntax))
   }
 
-  var reader = Reader {}
-  for line in characters.split_lines(text) { reader.add_line(line) }
+  lines = characters.split_lines(text)
+  longest = longest_closing_fences(lines)
+  var reader = Reader {}, at = 0
+  while at < lines.size {
+    if fence_in(lines[at]) is some(fence) and fence.size <= longest[at + 1] {
+      inside = lines[at + 1..].find_where(line => closing_size(line) >= fence.size)
+        else panic("a later fence is long enough")
+      reader.add_fenced(lines[at..at + inside + 2], fence.language)
+      at += inside + 2
+    } else {
+      reader.add_line(lines[at])
+      at += 1
+    }
+  }
+
   reader.close_lists(0)
   reader.elements
+}
+
+type Fence { size: Int, language: Str }
+
+fn fence_in(line: Str) -> Fence? {
+  text = line.trim()
+  size = text.skip(0, "`")
+  language = text[size..].trim()
+  if size >= 3 and examples.is_language(language) { Fence { size, language } } else { none }
+}
+
+// Returns the size of the longest fence that this line can close, which is 0 for most lines.
+fn closing_size(line: Str) -> Int {
+  if fence_in(line) is some(fence) and fence.language.is_empty() { fence.size } else { 0 }
+}
+
+// Lists the longest closing fence from each line on, so that an unclosed one needs no search.
+fn longest_closing_fences(lines: [Text]) -> List<Int> {
+  var longest = List.filled(lines.size + 1, 0)
+  for at, line in reverse lines { longest[at] = max(closing_size(line), longest[at + 1]) }
+  longest
 }
 
 // An item that later lines may still belong to.
@@ -46,6 +83,18 @@ fn Reader.add_line(edit self, line: Str) {
   } else {
     if @paragraph.is_empty() { @close_lists(depth) } else { @paragraph.push(' ') }
     @paragraph.add(text)
+  }
+}
+
+// The first and last of these lines are fences.
+fn Reader.add_fenced(edit self, lines: [Text], language: Str) {
+  indent = indent_of(lines[0])
+  code = lines[1..lines.size - 1].map(line => without_indent(line, indent) + "\n").join("")
+  if code.is_blank() {
+    for line in lines { @add_line(line) }
+  } else {
+    @close_lists(@depth_at(indent))
+    @elements.push(:code(Example { code, language }))
   }
 }
 
@@ -89,8 +138,21 @@ const tab_size = 4
 const indent_characters = ascii_set(" \t")
 const digits = ascii_set("0123456789")
 
-fn indent_of(line: Str) -> Int {
-  line.bytes[..line.skip(0, indent_characters)].sum(byte => if byte == '\t' { tab_size } else { 1 })
+fn width_of(space: u8) -> Int {
+  if space == '\t' { tab_size } else { 1 }
+}
+
+fn indent_of(line: Str) -> Int { line.bytes[..line.skip(0, indent_characters)].sum(width_of) }
+
+// Takes off up to this much indent. What's left of a tab becomes spaces.
+fn without_indent(line: Str, indent: Int) -> Text {
+  var at = 0, removed = 0
+  while removed < indent and line.get(at) is some(' ' | '\t') {
+    removed += width_of(line[at])
+    at += 1
+  }
+
+  " ".repeat(max(removed - indent, 0)) + line[at..]
 }
 
 // Returns the kind of item that a trimmed line is, and its text.
@@ -110,6 +172,7 @@ pub fn without_lists(elements: [Element]) -> List<Element> {
   for element in elements {
     match element {
       :paragraph(text, syntax) => flat.push(:paragraph(replace(edit marker, "") + text, syntax))
+      :code(_) => flat.push(element)
       :item_start(:bullets, _) => marker = "- "
       :item_start(:numbers, number) => marker = "{number}. "
       :list_start(_) | :item_end(_) | :list_end(_) => {}
@@ -119,8 +182,16 @@ pub fn without_lists(elements: [Element]) -> List<Element> {
   flat
 }
 
-// Once its lines are joined, a paragraph may look like an item, as "-" and "a" do. This goes before
-// it, so that it's read as a paragraph again. A word that's only a wide space is never written.
+// Makes paragraphs of each code block's words.
+pub fn without_code(elements: [Element]) -> List<Element> {
+  elements.flat_map(element => {
+    if element is :code(example) { read(example.code, :literal) } else { [element] }
+  })
+}
+
+// Once its lines are joined, a paragraph may look like an item or a fence, as "-" and "a" do. This
+// goes before it so that it's still read as a paragraph. A word that's a wide space isn't written.
 pub fn shield(paragraph: Str) -> Str {
-  if item_in(paragraph, is_numbering: true) is none { "" } else { "\u{a0} " }
+  is_plain = item_in(paragraph, is_numbering: true) is none and fence_in(paragraph) is none
+  if is_plain { "" } else { "\u{a0} " }
 }

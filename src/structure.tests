@@ -1,8 +1,9 @@
-// Shows a list between square brackets, an item between round ones, and a paragraph in quotes.
+// Shows a list as [], an item as (), a code block as <>, and a paragraph in quotes.
 fn sketch(text: Str) -> Text {
   read(text)
     .map(element => match element {
       :paragraph(words, _) => "'{words}'"
+      :code(example) => "<{example.language}:{example.code}>"
       :list_start(_) => "["
       :item_start(:bullets, _) => "("
       :item_start(:numbers, number) => "({number}"
@@ -39,7 +40,32 @@ test "blank lines don't end a list, but a change of kind does" {
   expect sketch("- a\n\n\n* b\n1. c\n- d") == "[('a')('b')][(1'c')][('d')]"
 }
 
-test "a text with no items has the paragraphs that it has in the simple syntax" (text: Text) {
-  plain = text.replace("-", "").replace("*", "").replace(".", "")
+test "a fence is closed by the next line of as many backticks alone, at any indent" {
+  expect sketch("a\n````c++ \n```\n````c\n- b\n\n  `````\nc") == "'a'<c++:```\n````c\n- b\n\n>'c'"
+  expect sketch("``` json\na\n```") == "<json:a\n>"
+}
+
+test "a fence that's unclosed, blank or malformed is words" {
+  text = each("```\nx", "````\nx\n```", "``\nx\n``", "```a b\nx\n```", "```a`\nx\n```", "```\n```")
+  expect sketch(text) == "'{text.replace("\n", " ")}'"
+  expect sketch("```\n \n```\na\n```\nb\n```") == "'```''``` a'<:b\n>"
+  expect sketch("````\n- a\n```\nb\n```") == "'````'[('a')]<:b\n>"
+}
+
+test "code loses the indent of its opening line, and no more" {
+  expect sketch("  ```\n   a\n b\n\tc\n  \td\n   \n```") == "<: a\nb\n  c\n\td\n \n>"
+  expect sketch("\t```\n     a\n```") == "<: a\n>"
+}
+
+test "a code block is in an item if its opening line is, and no plain line continues it" {
+  expect sketch("- a\n ```\nb\n```\n c\n- d") == "[('a'<:b\n>'c')('d')]"
+  expect sketch("- a\n ```\nb\n```\nc") == "[('a'<:b\n>)]'c'"
+  expect sketch("- a\n```\nb\n```\n- c") == "[('a')]<:b\n>[('c')]"
+}
+
+test "a text with no items or fences has the paragraphs that it has in the simple syntax" (
+  text: Text,
+) {
+  plain = text.replace("-", "").replace("*", "").replace(".", "").replace("```", "")
   expect read(plain) == prose.paragraphs(plain).map(each => Element.paragraph(each, :full))
 }

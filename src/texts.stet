@@ -72,7 +72,7 @@ pub fn TextWriter.write(self, wrapper: Wrapper, text: Str, syntax: Syntax) -> Li
 
 // Returns a text's elements, with paragraphs in place of those that the convention lacks.
 pub fn elements_of(text: Str, syntax: Syntax, convention: Convention) -> List<Element> {
-  elements = structure.read(text, syntax)
+  elements = structure.without_code(structure.read(text, syntax))
   if convention.blocks.lists is none { structure.without_lists(elements) } else { elements }
 }
 
@@ -90,6 +90,7 @@ fn TextWriter.element(
   margin = margins[margins.size - 1]
   match elements[index] {
     :paragraph(_, _) => @paragraph(elements, index, wrapper, margins)
+    :code(_) => panic("code is written as paragraphs")
     :list_start(kind) => own_lines(@list(kind).around.open, margin)
     :list_end(kind) => own_lines(@list(kind).around.close, margin)
     :item_end(kind) if elements[index - 1] is not :paragraph(_, _) =>
