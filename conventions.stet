@@ -58,12 +58,15 @@ pub data Section {
   is_compact: Bool = false,
 }
 
-// How the lists in prose are written.
+// How the lists and code blocks in prose are written.
 pub data BlockStyle {
   // Without this, each item is written as a paragraph of plain words.
   lists: ListStyle? = none,
 
-  // Whether a blank line comes before each one.
+  // Code is written in the first of these that can hold it, or as plain words if there are none.
+  code: List<CodeBlock> = [],
+
+  // Whether a blank line comes before each list and each code block.
   is_spaced: Bool = false,
 }
 
@@ -102,6 +105,9 @@ pub data CodeBlock {
   close: List<Text> = [],
   indent: Text = "",
   escapes: List<Escape> = [],
+
+  // This is the $language of code that has none.
+  default_language: Text = "",
 
   // Whether a reader sees the escapes, and not the text that they stand for.
   is_lossy: Bool = false,

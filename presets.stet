@@ -54,6 +54,7 @@ pub fn javadoc() -> Convention {
   ])
 
   names = refusing(["<", "&", `"`, "@", `{`, "}", "*/", `\u`])
+  pre = CodeBlock { open: ["<pre>"], close: ["</pre>"], escapes: html }
   Convention {
     forms: [
       Form {
@@ -71,11 +72,8 @@ pub fn javadoc() -> Convention {
       ],
       link: html_link(html),
     },
-    blocks: BlockStyle { lists: html_lists("<p>") },
-    examples: ExampleStyle {
-      caption: Wrapper { open: "<p>" },
-      blocks: [CodeBlock { open: ["<pre>"], close: ["</pre>"], escapes: html }],
-    },
+    blocks: BlockStyle { lists: html_lists("<p>"), code: [pre] },
+    examples: ExampleStyle { caption: Wrapper { open: "<p>" }, blocks: [pre] },
     symbol_link: Quoting { open: "$target ", escapes: names },
     url_link: Quoting { open: `<a href="$target">$target</a> `, escapes: html },
     name_escapes: names,
@@ -121,6 +119,8 @@ fn markdown_code(refused: [Escape]) -> List<Quoting> {
   ]
 }
 
+fn fenced() -> CodeBlock { CodeBlock { open: ["$fence$language"], close: ["$fence"] } }
+
 fn markdown_link() -> LinkStyle {
   LinkStyle {
     // Without its semicolon, nothing in the URL is an entity.
@@ -149,8 +149,12 @@ pub fn rustdoc() -> Convention {
       code: markdown_code([]),
       link: markdown_link(),
     },
-    blocks: BlockStyle { lists: hanging_lists() },
-    examples: ExampleStyle { blocks: [CodeBlock { open: ["$fence$language"], close: ["$fence"] }] },
+    // With no language, a block would be run as a test.
+    blocks: BlockStyle {
+      lists: hanging_lists(),
+      code: [CodeBlock { ..fenced(), default_language: "text" }],
+    },
+    examples: ExampleStyle { blocks: [fenced()] },
     // With ]: in it, the line would define a link, and wouldn't be shown.
     symbol_link: Quoting { open: "[`$target`] ", escapes: names + refusing(["]:"]) },
     url_link: Quoting { open: "<$target> " },
@@ -198,7 +202,10 @@ pub fn jsdoc() -> Convention {
       ),
       link: markdown_link(),
     },
-    blocks: BlockStyle { lists: hanging_lists() },
+    blocks: BlockStyle {
+      lists: hanging_lists(),
+      code: [CodeBlock { ..fenced(), escapes: code + caption_starts, is_lossy: true }],
+    },
     examples: ExampleStyle {
       caption: Wrapper { open: "<caption>", close: "</caption>" },
       blocks: [CodeBlock { escapes: code + caption_starts, is_lossy: true }],
@@ -242,6 +249,11 @@ pub fn doxygen() -> Convention {
     + backslashed("_", at: :word_end)
     + backslashed(".", at: :number_end)
     + line_starts
+  code: List<CodeBlock> = [
+    CodeBlock { open: ["@code"], close: ["@endcode"], escapes: refusing(["@endcode", `\endcode`]) },
+    CodeBlock { open: ["<pre>"], close: ["</pre>"], escapes: commands },
+  ]
+
   Convention {
     forms: [
       // Compilers warn of both of these in a block comment. ??/ is the trigraph for a backslash.
@@ -257,17 +269,8 @@ pub fn doxygen() -> Convention {
       // A backslash is no escape in an attribute.
       link: html_link(replacing([("&", "&amp;"), ("@", "&#64;")])),
     },
-    blocks: BlockStyle { lists: html_lists("<br>") },
-    examples: ExampleStyle {
-      blocks: [
-        CodeBlock {
-          open: ["@code"],
-          close: ["@endcode"],
-          escapes: refusing(["@endcode", `\endcode`]),
-        },
-        CodeBlock { open: ["<pre>"], close: ["</pre>"], escapes: commands },
-      ],
-    },
+    blocks: BlockStyle { lists: html_lists("<br>"), code },
+    examples: ExampleStyle { blocks: code },
     // The & in f(T&) can't start an entity, and has to stay as it is for the link to be found.
     symbol_link: Quoting {
       open: "$target ",
@@ -308,6 +311,7 @@ fn xml_list(kind: Str) -> ListMarkup {
 pub fn csharp() -> Convention {
   text = replacing([("&", "&amp;"), ("<", "&lt;"), (">", "&gt;")])
   attribute = text + replacing([(`"`, "&quot;")])
+  code = CodeBlock { open: ["<code>"], close: ["</code>"], escapes: text }
   Convention {
     forms: [Form { shape: :lines("/// ") }],
     prose: ProseStyle {
@@ -325,10 +329,9 @@ pub fn csharp() -> Convention {
         numbers: xml_list("number"),
         paragraph: para,
       },
+      code: [code],
     },
-    examples: ExampleStyle {
-      blocks: [CodeBlock { open: ["<code>"], close: ["</code>"], escapes: text }],
-    },
+    examples: ExampleStyle { blocks: [code] },
     symbol_link: Quoting { open: `cref="$target">`, escapes: attribute },
     url_link: Quoting { open: `href="$target">`, escapes: attribute },
     name_escapes: attribute,
@@ -354,6 +357,7 @@ pub fn sphinx() -> Convention {
   quotes = `"""`
   inline_markup = backslashed("\\`*|") + backslashed("_", at: :word_end)
   url_escapes = backslashed("_", at: :word_end)
+  code = CodeBlock { open: [".. code-block:: $language", ""], indent: "    " }
   Convention {
     forms: [
       Form { shape: :one_line(quotes, quotes), forbidden: [`\`] },
@@ -388,11 +392,8 @@ pub fn sphinx() -> Convention {
       },
       code_gap: `\ `,
     },
-    blocks: BlockStyle { lists: hanging_lists(), is_spaced: true },
-    examples: ExampleStyle {
-      caption: Wrapper { close: "\n" },
-      blocks: [CodeBlock { open: [".. code-block:: $language", ""], indent: "    " }],
-    },
+    blocks: BlockStyle { lists: hanging_lists(), code: [code], is_spaced: true },
+    examples: ExampleStyle { caption: Wrapper { close: "\n" }, blocks: [code] },
     symbol_link: Quoting { open: ":py:obj:`$target` ", escapes: refusing(["`", `\`]) },
     url_link: Quoting { open: "`<$target>`__ ", escapes: url_escapes },
     name_escapes: inline_markup + backslashed(":"),

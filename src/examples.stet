@@ -1,4 +1,4 @@
-// Writes an example's code, line for line.
+// Writes the code of an example or a code block, line for line.
 
 import ../conventions { CodeBlock }
 import ./characters
@@ -42,13 +42,17 @@ pub fn write(example: Example, blocks: [CodeBlock]) -> Written? {
   if not is_language(example.language) { return none }
   if example.code.is_blank() { return Written { lines: [], is_altered: false } }
   code = characters.split_lines(example.code)
-  values: List<(Text, Text)> = [
-    ("language", example.language),
-    ("fence", prose.fence_for(example.code)),
-  ]
   has_controls = characters.spell_out_controls(example.code) != example.code
   for block in blocks {
     escaped = escape_lines(code, block) else continue
+    values: List<(Text, Text)> = [
+      (
+        "language",
+        if example.language.is_empty() { block.default_language } else { example.language },
+      ),
+      ("fence", prose.fence_for(example.code)),
+    ]
+
     return Written {
       lines: block.open.map(line => "{markup.fill(line, values).trim_end()}")
         + escaped.map(line => indented(line, block.indent))

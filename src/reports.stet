@@ -15,7 +15,8 @@ pub type Warning =
   // Inherited text has a name that wasn't renamed, and may be taken for the wrong parameter. Or it
   // was renamed, but may not have been a parameter, as in size(). This is the ancestor's name.
   | doubtful_name(topic: Topic, name: Text)
-  // An example couldn't be written exactly, so a reader will see an escape in its code.
+  // An example, or a code block in this text, couldn't be written exactly, so a reader will see an
+  // escape in its code.
   | altered(Topic)
 
 Warning is Shown {

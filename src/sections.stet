@@ -11,7 +11,6 @@ import ./inheritance
 import ./layouts { Block }
 import ./markup { Quoting, Wrapper }
 import ./outline { Entry }
-import ./prose { Syntax }
 import ./reports { Problem, Warning }
 import ./runs { has_run }
 import ./texts { TextWriter }
@@ -213,7 +212,7 @@ spec fn ItemWriter.blocks_for(self, entry: Entry, docs: Docs) -> List<Block>? {
       )
     }
     :reference(index) => @reference(wrapper, try docs.references.get(index))
-    else => @prose_in(wrapper, docs.prose(entry.topic), :full)
+    else => @text_writer().write(wrapper, docs.prose(entry.topic), :full)?.blocks
   }
 }
 
@@ -268,12 +267,16 @@ fn ItemWriter.item(self, entry: Entry, docs: Docs, edit warnings: List<Warning>)
       @example(wrapper, text, code.lines)
     }
     :reference(index) => @reference(wrapper, docs.references[index])
-    else => @prose_in(wrapper, text, :full)
+    else => {
+      written = try @text_writer().write(wrapper, text, :full)
+      if written.is_altered { warnings.push(:altered(entry.topic)) }
+      written.blocks
+    }
   }
 }
 
 fn ItemWriter.reference(self, wrapper: Wrapper, reference: Reference) -> List<Block>? {
-  @prose_in(wrapper.around(try @link(reference.target)), reference.note, :simple)
+  @simple_prose(wrapper.around(try @link(reference.target)), reference.note)
 }
 
 spec fn is_indented(lines: [Text], code: [Text], indent: Str) -> Bool {
@@ -291,7 +294,7 @@ fn ItemWriter.example(self, wrapper: Wrapper, caption: Str, code: [Text]) -> Lis
 
   opening = Wrapper { open: wrapper.open }
   heading = if not caption.is_blank() {
-    try @prose_in(opening.around(@convention.examples.caption), caption, :simple)
+    try @simple_prose(opening.around(@convention.examples.caption), caption)
   } else if not opening.open.is_blank() {
     texts.surround([], opening)
   } else {
@@ -355,8 +358,11 @@ fn escape_name(name: Str, escapes: [Escape]) -> Text? {
   markup.escape_content(unicode.words(name).join(" "), escapes, starts_line: true)
 }
 
-fn ItemWriter.prose_in(self, wrapper: Wrapper, text: Str, syntax: Syntax) -> List<Block>? {
-  TextWriter { convention: @convention, section: @section, signature: @signature }.write(
-    wrapper, text, syntax,
-  )
+// A caption and a note have no lists, code blocks or links.
+fn ItemWriter.simple_prose(self, wrapper: Wrapper, text: Str) -> List<Block>? {
+  @text_writer().write(wrapper, text, :simple)?.blocks
+}
+
+fn ItemWriter.text_writer(self) -> TextWriter {
+  TextWriter { convention: @convention, section: @section, signature: @signature }
 }

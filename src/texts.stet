@@ -1,13 +1,16 @@
-// Writes one text's paragraphs and lists in the convention's markup, ready to be wrapped.
+// Writes one text's paragraphs, lists and code blocks in the convention's markup.
 
 import unicode
 import ../conventions { Convention, ListStyle, Section }
-import ./declarations { Signature }
+import ./declarations { Example, Signature }
+import ./examples
 import ./layouts { Block }
 import ./markup { Wrapper }
 import ./prose { Syntax }
 import ./structure { Element, ListKind }
 import ./wrapping { Paragraph, Word }
+
+pub data Written { blocks: List<Block>, is_altered: Bool = false }
 
 // Its methods return none for content that the convention has no way to write.
 pub data TextWriter {
@@ -29,16 +32,18 @@ spec fn opens_with(blocks: [Block], open: Str) -> Bool {
 }
 
 // Writes a text between the wrapper's ends, which share a line with a paragraph and nothing else.
-pub fn TextWriter.write(self, wrapper: Wrapper, text: Str, syntax: Syntax) -> List<Block>? {
+pub fn TextWriter.write(self, wrapper: Wrapper, text: Str, syntax: Syntax) -> Written? {
   spec all = elements_of(text, syntax, @convention)
 
-  claim if result is some(item) {
+  claim if result?.blocks is some(item) {
     (opens_with(item, wrapper.open) or (wrapper.open.is_blank() and starts_with_block(all)))
       and words_in(item) == all.flat_map(each => @words(each) else [])
   }
 
   elements = elements_of(text, syntax, @convention)
-  if elements.is_empty() { return indented(surround([], wrapper), "", @section.indent) }
+  if elements.is_empty() {
+    return Written { blocks: indented(surround([], wrapper), "", @section.indent) }
+  }
 
   has_blocks = elements.any(element => element is not :paragraph(_, _))
   margin = if has_blocks { @section.block_indent else @section.indent } else { @section.indent }
@@ -48,9 +53,11 @@ pub fn TextWriter.write(self, wrapper: Wrapper, text: Str, syntax: Syntax) -> Li
   }
 
   // The indent of the text, and then that of each open item.
-  var margins: List<Text> = [margin]
+  var margins: List<Text> = [margin], is_altered = false
   for index, element in elements {
-    if @convention.blocks.is_spaced and element is :list_start(_) and not blocks.is_empty() {
+    if @convention.blocks.is_spaced
+        and element is :list_start(_) | :code(_)
+        and not blocks.is_empty() {
       blocks.push(:line(""))
     }
 
@@ -60,20 +67,24 @@ pub fn TextWriter.write(self, wrapper: Wrapper, text: Str, syntax: Syntax) -> Li
       else => {}
     }
 
-    blocks.append(try @element(elements, index, wrapper, margins))
+    written = try @element(elements, index, wrapper, margins)
+    blocks.append(written.blocks)
+    is_altered = is_altered or written.is_altered
   }
 
   if elements.last() is not some(:paragraph(_, _)) {
     blocks.append(own_lines(wrapper.close, margin))
   }
 
-  blocks
+  Written { blocks, is_altered }
 }
 
 // Returns a text's elements, with paragraphs in place of those that the convention lacks.
 pub fn elements_of(text: Str, syntax: Syntax, convention: Convention) -> List<Element> {
-  elements = structure.without_code(structure.read(text, syntax))
-  if convention.blocks.lists is none { structure.without_lists(elements) } else { elements }
+  var elements = structure.read(text, syntax)
+  if convention.blocks.lists is none { elements = structure.without_lists(elements) }
+  if convention.blocks.code.is_empty() { elements = structure.without_code(elements) }
+  elements
 }
 
 pub fn starts_with_block(elements: [Element]) -> Bool {
@@ -86,11 +97,11 @@ fn TextWriter.element(
   index: Size,
   wrapper: Wrapper,
   margins: [Text],
-) -> List<Block>? {
+) -> Written? {
   margin = margins[margins.size - 1]
-  match elements[index] {
-    :paragraph(_, _) => @paragraph(elements, index, wrapper, margins)
-    :code(_) => panic("code is written as paragraphs")
+  blocks = match elements[index] {
+    :paragraph(_, _) => try @paragraph(elements, index, wrapper, margins)
+    :code(example) => return @code(example, margin)
     :list_start(kind) => own_lines(@list(kind).around.open, margin)
     :list_end(kind) => own_lines(@list(kind).around.close, margin)
     :item_end(kind) if elements[index - 1] is not :paragraph(_, _) =>
@@ -99,6 +110,14 @@ fn TextWriter.element(
     // A paragraph has the markup of an item that it starts or ends.
     :item_start(_, _) | :item_end(_) => List<Block>()
   }
+
+  Written { blocks }
+}
+
+fn TextWriter.code(self, example: Example, margin: Str) -> Written? {
+  code = try examples.write(example, @convention.blocks.code)
+  blocks = code.lines.map(line => Block.line(examples.indented(line, margin)))
+  Written { blocks, is_altered: code.is_altered }
 }
 
 fn TextWriter.paragraph(
