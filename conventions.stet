@@ -79,6 +79,10 @@ pub data ListStyle {
 
   // This goes around each of an item's paragraphs after the first. The default is a blank line.
   paragraph: Wrapper = Wrapper { open: "\n" },
+
+  // These lines part two lists of the same kind, where one ends a section and the other starts the
+  // next, and there's no heading or tag between them.
+  separator: List<Text> = [],
 }
 
 pub data ListMarkup {

@@ -32,12 +32,14 @@ fn html_lists(paragraph: Str) -> ListStyle {
   }
 }
 
-// Markdown and reStructuredText write these alike.
-fn hanging_lists() -> ListStyle {
+// Markdown and reStructuredText write these alike. Both carry a list on past blank lines, but end
+// it at an empty comment.
+fn hanging_lists(comment: Str) -> ListStyle {
   ListStyle {
     bullets: ListMarkup { item: Wrapper { open: "- " } },
     numbers: ListMarkup { item: Wrapper { open: "$number. " } },
     is_hanging: true,
+    separator: [comment, ""],
   }
 }
 
@@ -151,7 +153,7 @@ pub fn rustdoc() -> Convention {
     },
     // With no language, a block would be run as a test.
     blocks: BlockStyle {
-      lists: hanging_lists(),
+      lists: hanging_lists("<!-- -->"),
       code: [CodeBlock { ..fenced(), default_language: "text" }],
     },
     examples: ExampleStyle { blocks: [fenced()] },
@@ -203,7 +205,7 @@ pub fn jsdoc() -> Convention {
       link: markdown_link(),
     },
     blocks: BlockStyle {
-      lists: hanging_lists(),
+      lists: hanging_lists("<!-- -->"),
       code: [CodeBlock { ..fenced(), escapes: code + caption_starts, is_lossy: true }],
     },
     examples: ExampleStyle {
@@ -392,7 +394,7 @@ pub fn sphinx() -> Convention {
       },
       code_gap: `\ `,
     },
-    blocks: BlockStyle { lists: hanging_lists(), code: [code], is_spaced: true },
+    blocks: BlockStyle { lists: hanging_lists(".."), code: [code], is_spaced: true },
     examples: ExampleStyle { caption: Wrapper { close: "\n" }, blocks: [code] },
     symbol_link: Quoting { open: ":py:obj:`$target` ", escapes: refusing(["`", `\`]) },
     url_link: Quoting { open: "`<$target>`__ ", escapes: url_escapes },

@@ -13,6 +13,7 @@ import ./markup { Quoting, Wrapper }
 import ./outline { Entry }
 import ./reports { Problem, Warning }
 import ./runs { has_run }
+import ./structure
 import ./texts { TextWriter }
 import ./urls
 
@@ -155,7 +156,7 @@ pub fn write(signature: Signature, docs: Docs, convention: Convention) -> Body {
     warns_of_altered(result.warnings, docs, convention)
   }
 
-  var body = Body {}, follows_compact = false
+  var body = Body {}, follows_compact = false, last_topic: Topic? = none
   for part, section in convention.sections {
     invariant if convention.sections.has(:examples) and not _rest.has(:examples) {
       warns_of_altered(body.warnings, docs, convention)
@@ -181,6 +182,11 @@ pub fn write(signature: Signature, docs: Docs, convention: Convention) -> Body {
 
     follows_compact = section.is_compact
     body.blocks.append(section.heading.map(line => Block.line(line)))
+    if last_topic is some(earlier) and is_bare(section) {
+      body.blocks.append(list_separator(earlier, entries[0].topic, docs, convention))
+    }
+
+    last_topic = entries[entries.size - 1].topic
 
     writer = ItemWriter { convention, section, signature }
     writer.add_items(
@@ -193,6 +199,22 @@ pub fn write(signature: Signature, docs: Docs, convention: Convention) -> Body {
   }
 
   body
+}
+
+// Whether nothing would come before a list that starts this section.
+fn is_bare(section: Section) -> Bool {
+  section.heading.is_empty() and (section.block_item else section.item).open.is_blank()
+}
+
+// Keeps a list that ends one text from drawing in one that starts the next.
+fn list_separator(earlier: Topic, later: Topic, docs: Docs, convention: Convention) -> List<Block> {
+  lists = convention.blocks.lists else return []
+  if structure.read(docs.prose(later), later.syntax()).first() is some(:list_start(kind))
+      and structure.read(docs.prose(earlier), earlier.syntax()).last() == :list_end(kind) {
+    lists.separator.map(line => Block.line(line))
+  } else {
+    []
+  }
 }
 
 // Its methods return none for content that the convention has no way to write.

@@ -60,6 +60,19 @@ test "each preset can start a tag's text with a list, and nest another in it" {
   expect lines.join("|").ends_with("|{wanted}")
 }
 
+test "a list in the summary doesn't draw in one that starts the details" {
+  (convention, comment) = each((rustdoc(), "<!-- -->"), (jsdoc(), "<!-- -->"), (sphinx(), ".."))
+  summary = each("- a", "1. a")
+  expect content(Declaration { docs: Docs { summary, details: summary } }, convention)
+    == [summary, "", comment, "", summary]
+
+  other = if summary == "- a" { "1. b" } else { "- b" }
+  expect content(Declaration { docs: Docs { summary, details: other } }, convention)
+    == [summary, "", other]
+  expect not content(Declaration { docs: Docs { summary, deprecation: summary } }, convention)
+    .has(comment)
+}
+
 test "a convention of my own can describe lists" {
   var convention = lua()
   convention.blocks = BlockStyle {
