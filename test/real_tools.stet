@@ -78,6 +78,13 @@ const fragments: List<Text> = [
   "$name",
 ]
 
+// A structured text is made of lines that start with these, and have links and addresses in them.
+const line_indents: List<Text> = ["", "", "", " ", "  ", "  ", "   ", "    ", "\t", "      "]
+const markers: List<Text> = ["- ", "- ", "* ", "1. ", "1. ", "17. ", "", ""]
+const fences: List<Text> = ["```", "```", "````", "```json"]
+const url_fragments: List<Text> = ["a_", "(", "(b)", ")", "@c", "&d=", "&lt;", "*/", "!", "[", "`"]
+const label_fragments: List<Text> = ["", "", "", "^", ")", "`]: a`", "`[`", "\u{a0}", "http://y"]
+
 // One thing that a reader should find in the comment.
 data Item is Json {
   topic: Text,
@@ -92,6 +99,7 @@ data Item is Json {
 data Case is Json {
   preset: Text,
   indent: Text,
+  is_structured: Bool,
   items: List<Item>,
   comment: Text = "",
   refused: Text = "",
@@ -100,13 +108,16 @@ data Case is Json {
 // Builds a declaration that inherits about half of its text, and lists what its comment should say.
 type Sample {
   rng: random.Rng,
+
+  // Whether its texts are full of lists, code blocks and links. Its names are then harmless.
+  is_structured: Bool = false,
   heir: Declaration = Declaration {},
   parent: Declaration = Declaration {},
   items: List<Item> = [],
 }
 
-fn Sample.new(seed: Int) -> Sample {
-  var sample = Sample { rng: random.new(seed) }
+fn Sample.new(seed: Int, is_structured: Bool = false) -> Sample {
+  var sample = Sample { rng: random.new(seed), is_structured }
 
   // With only a summary, it can take a one-line form.
   if not sample.one_in(4) {
@@ -131,9 +142,40 @@ fn Sample.hostile(edit self, word: Str = "word", limit: Int = 24) -> Text {
   pieces.join("")
 }
 
+fn Sample.pick(edit self, choices: [Text]) -> Text { choices[@rng.below(choices.size)] }
+
+fn Sample.link(edit self) -> Text {
+  var url = "https://x.org/"
+  for _ in 0..@rng.below(4) {
+    url.add(@pick(if @one_in(4) { fragments } else { url_fragments }))
+  }
+
+  if @one_in(3) { return url }
+  "[{@pick(label_fragments)}{@hostile(limit: 4)}{@pick(label_fragments)}]({url})"
+}
+
+fn Sample.structured(edit self) -> Text {
+  var text = ""
+  for _ in 0..=@rng.below(7) {
+    indent = @pick(line_indents)
+    if @one_in(5) {
+      text.add("{indent}{@pick(fences)}\n{indent}{@hostile(limit: 9)}\n{indent}````\n")
+    } else {
+      text.add(indent + @pick(markers) + @hostile(limit: 4))
+      while @one_in(3) {
+        text.add(@pick(["", " ", "!", "(", "["]) + @link() + @hostile("", 2))
+      }
+
+      text.add(if @one_in(3) { "\n\n" } else { "\n" })
+    }
+  }
+
+  text
+}
+
 // Most are harmless, since one name that's refused leaves nothing to read back.
 fn Sample.name(edit self, word: Str) -> Text {
-  @hostile(word, if @one_in(3) { 5 } else { 1 })
+  @hostile(word, if @one_in(3) and not @is_structured { 5 } else { 1 })
 }
 
 // Every convention refuses a parameter's name that has whitespace or a backtick.
@@ -177,8 +219,8 @@ fn Sample.add_signature(edit self) {
 }
 
 // Returns prose as it's given and as it should be read, which differ if a mention is renamed.
-fn Sample.prose(edit self, is_inherited: Bool) -> (Text, Text) {
-  text = @hostile()
+fn Sample.prose(edit self, is_inherited: Bool, is_structured: Bool = false) -> (Text, Text) {
+  text = if is_structured { @structured() } else { @hostile() }
   if @heir.signature.parameters.is_empty() or @one_in(2) { return (text, text) }
   mention = if @one_in(2) { "`old_second` " } else { "`f(old_second)`." }
   renamed = mention.replace("old_second", @heir.signature.parameters[0].name)
@@ -194,7 +236,7 @@ fn Sample.describe(
   old_name: Str = "",
 ) {
   is_inherited = topic is not :deprecation and @one_in(2)
-  (given, prose) = @prose(is_inherited)
+  (given, prose) = @prose(is_inherited, @is_structured)
   @items.push(Item { topic: "{topic}", kind, prose, name, type_name })
 
   key = if is_inherited { old_name } else { name }
@@ -243,7 +285,16 @@ const punctuation = `!"#$%&'()*+,-./:;<=>?@[\]^_{|}~`
 
 // A summary in which this character touches both ends of code that's each kind of punctuation.
 fn Sample.touching(outside: Char) -> Sample {
-  prose = punctuation.char_list().map(code => "{outside}`{code}`{outside}").join(" ")
+  Sample.saying(punctuation.char_list().map(code => "{outside}`{code}`{outside}").join(" "))
+}
+
+// The same for links, whose labels and URLs start or end with each kind.
+fn Sample.touching_links(outside: Char) -> Sample {
+  links = punctuation.char_list().map(char => "{outside}[{char}a{char}](ab:/{char}){outside}")
+  Sample.saying(links.join(" "))
+}
+
+fn Sample.saying(prose: Str) -> Sample {
   Sample {
     rng: random.new(0),
     heir: Declaration { docs: Docs { summary: prose } },
@@ -274,7 +325,14 @@ fn main() {
   ]
 
   var samples = List.filled_by(2400, seed => Sample(seed))
+    + List.filled_by(1200, seed => Sample(seed, is_structured: true))
     + punctuation.char_list().map(outside => Sample.touching(outside))
+    + punctuation.char_list().map(outside => Sample.touching_links(outside))
+    + [
+      Sample.saying(
+        "Read it (at https://x.org/a_b_?x=1&y=2#top). See https://x.org/f(a), then go."
+      ),
+    ]
     + List.filled_by(65, size => Sample.linking("a".repeat(size)))
     + "1é {punctuation}".char_list().map(char => Sample.linking("a{char}a"))
     + "1é{punctuation}".char_list().map(char => Sample.linking("{char}a"))
@@ -283,7 +341,13 @@ fn main() {
   for index, edit sample in samples {
     layout = Layout { width: sample.rng.below(100), indent: indents[index % indents.size] }
     for (preset, convention) in conventions {
-      var case = Case { preset, indent: layout.indent, items: sample.items }
+      var case = Case {
+        preset,
+        indent: layout.indent,
+        is_structured: sample.is_structured,
+        items: sample.items,
+      }
+
       case.comment = doccomment.render(
         sample.heir, convention, layout,
       ).text catch :unwritable(topic) {

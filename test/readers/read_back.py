@@ -12,15 +12,24 @@ import shutil
 import subprocess
 import sys
 import tempfile
+from html import unescape
 from html.parser import HTMLParser
-from itertools import groupby
 from pathlib import Path
 from urllib.parse import quote
 from xml.etree import ElementTree
 
-LINE_BREAK = re.compile("\r\n|[\n\r\x85\u2028]")
-INLINE_CODE = re.compile("(?<!`)(`+)(?!`)(.+?)(?<!`)\\1(?!`)")
-MARKDOWN_SCHEME = re.compile("[A-Za-z][A-Za-z0-9+.-]{1,31}:")
+import model
+from model import LINE_BREAK, letters
+
+# The marks for each part of prose, as Page makes them. Other readers have their own.
+HTML = {
+    "gap": "¶",
+    "ul": "⟦ul⟧{}⟦/list⟧",
+    "ol": "⟦ol⟧{}⟦/list⟧",
+    "item": "⟦li⟧{text}",
+    "code": "⟦pre⟧",
+    "link": "⟦a {url}⟧{label}⟦/a⟧",
+}
 
 # A preset may refuse a name or a symbol that has one of these. check_refusal has the other cases.
 REFUSED = {"javadoc": r'[<&"@{}]|\*/|\\u', "jsdoc": "}", "rustdoc": "`|]:", "sphinx": r"[`\\]"}
@@ -39,51 +48,78 @@ def spelled(text):
     return text.replace("\0", "U+0000").replace("\u202e", "U+202E")
 
 
-def letters(text):
-    return re.sub(r"[\s\u200b]", "", text)
-
-
 def tidy(transcript):
     """Keeps one ¶ between two paragraphs, and none where a mark or an end already parts them."""
     return re.sub("(^|(?<=⟧))¶+|¶+(?=[⟦¶]|$)", "", letters(transcript))
 
 
-def shown(prose, gap):
-    """Returns prose without the backticks that mark its code. A reader should see any others."""
-
-    def unmarked(span):
-        return span[2] if letters(span[2]) else span[0]
-
-    groups = groupby(LINE_BREAK.split(prose), lambda line: bool(letters(line)))
-    paragraphs = [" ".join(lines) for has_text, lines in groups if has_text]
-    return gap.join(INLINE_CODE.sub(unmarked, paragraph) for paragraph in paragraphs)
+def encoded(url):
+    return quote(url, safe="!#$%&'()+,/:;=?@[]")
 
 
-def examples(case):
-    """Returns the lines of each example that has code."""
-    codes = [item["code"] for item in case["items"] if item["kind"] == "example"]
-    return [LINE_BREAK.sub("\n", spelled(code)).removesuffix("\n").split("\n") for code in codes if letters(code)]
+def is_simple(item):
+    return item["kind"] in ("example", "symbol", "url")
 
 
-def wanted_transcript(case, templates, headings={}, gap="¶", block="⟦pre⟧"):
+def tree_of(item):
+    return model.paragraphs(item["prose"]) if is_simple(item) else model.blocks(item["prose"])
+
+
+def shown(tree, marks, has_links):
+    """Returns the transcript of some prose."""
+
+    def link(label, url):
+        return marks["link"].format(label=label, url=encoded(url))
+
+    def block(kind, first, second=None):
+        if kind == "paragraph":
+            return model.inline(first, has_links and link)
+        if kind == "code":
+            return marks["code"].format("\n".join(second), language=first)
+        items = [
+            marks["item"].format(text=shown(item, marks, has_links), marker="-" if kind == "ul" else f"{number}.")
+            for number, item in enumerate(first, 1)
+        ]
+        return marks[kind].format("".join(items))
+
+    return marks["gap"].join(block(*each) for each in tree)
+
+
+def in_order(case, templates):
+    return [item for kind in templates for item in case["items"] if item["kind"] == kind]
+
+
+def codes(case, templates):
+    """Returns the lines of each code block, and of each example that has code, in the tool's order."""
+    found = []
+    for item in in_order(case, templates):
+        found += [[spelled(line) for line in lines] for lines in model.code_blocks(tree_of(item))]
+        if letters(item["code"]):
+            found.append(LINE_BREAK.sub("\n", spelled(item["code"])).removesuffix("\n").split("\n"))
+    return found
+
+
+def wanted_transcript(case, templates, marks=HTML, headings={}):
     """Fills in a template for each item. They're in the tool's order, and a heading comes once."""
     transcript, last_heading = "", ""
-    for kind, template in templates.items():
-        for item in case["items"]:
-            if item["kind"] != kind or (kind == "example" and not letters(item["prose"] + item["code"])):
-                continue
-            heading = headings.get(kind, "")
-            transcript += heading * (heading != last_heading) + template.format(
-                **{key: spelled(text) for key, text in (item | {"prose": shown(item["prose"], gap)}).items()},
-                url=quote(item["name"].strip(" \t\r\n"), safe="!#$%&'()+,/:;=?@[]"),
-                block=block.format(spelled(item["code"])) if letters(item["code"]) else "",
-            )
-            last_heading = heading
-    return tidy(transcript)
+    for item in in_order(case, templates):
+        if item["kind"] == "example" and not letters(item["prose"] + item["code"]):
+            continue
+        heading = headings.get(item["kind"], "")
+        if heading != last_heading:
+            transcript += "⟦/list⟧" * last_heading.endswith("⟦ul⟧") + heading
+        prose = shown(tree_of(item), marks, not is_simple(item))
+        transcript += templates[item["kind"]].format(
+            **{key: spelled(text) for key, text in (item | {"prose": prose}).items()},
+            url=encoded(item["name"].strip(" \t\r\n")),
+            block=marks["code"].format(spelled(item["code"]), language="") if letters(item["code"]) else "",
+        )
+        last_heading = heading
+    return tidy(transcript + "⟦/list⟧" * last_heading.endswith("⟦ul⟧"))
 
 
 class Page(HTMLParser):
-    """Makes the transcript of some HTML, and keeps the examples apart."""
+    """Makes the transcript of some HTML, and keeps the code apart."""
 
     def __init__(self, html, unmarked):
         super().__init__()
@@ -92,9 +128,11 @@ class Page(HTMLParser):
         self.feed(html)
         self.close()
 
-    def handle_starttag(self, tag, _attributes):
+    def handle_starttag(self, tag, attributes):
         if tag in ("p", "br"):
             self.transcript += "¶"
+        elif tag == "a":
+            self.transcript += f"⟦a {dict(attributes)['href']}⟧"
         elif tag not in self.unmarked:
             self.transcript += f"⟦{tag}⟧"
         if tag == "pre":
@@ -103,6 +141,7 @@ class Page(HTMLParser):
 
     def handle_endtag(self, tag):
         self.in_code &= tag != "pre"
+        self.transcript += {"ul": "⟦/list⟧", "ol": "⟦/list⟧", "a": "⟦/a⟧"}.get(tag, "")
 
     def handle_data(self, text):
         if self.in_code:
@@ -121,7 +160,7 @@ def javadoc(cases, folder):
         "returns": "⟦@return⟧{prose}",
         "error": "⟦@throws⟧{name}{prose}",
         "symbol": "⟦@see⟧{name}{prose}",
-        "url": "⟦@see⟧⟦a⟧{url}{prose}",
+        "url": "⟦@see⟧⟦a {url}⟧{url}⟦/a⟧{prose}",
         "deprecation": "⟦@deprecated⟧{prose}",
     }
     source = "class A {\n" + "".join(case["comment"] + "void f() {}\n" for case in cases) + "}"
@@ -131,12 +170,22 @@ def javadoc(cases, folder):
         found = tidy(page.transcript).split("⟦@")
         wanted = wanted_transcript(case, templates).split("⟦@")
         # If a tag's name isn't valid Java, the JDK finds where the tag ends but doesn't read it.
-        tagged = [item for kind in templates for item in case["items"] if item["kind"] == kind and "@" in templates[kind]]
+        tagged = [item for item in in_order(case, templates) if "@" in templates[item["kind"]]]
         for at, (item, text) in enumerate(zip(tagged, found[1:]), 1):
             if text.endswith("⟦unread⟧") and item["kind"] != "url" and re.search(r"\W|^\d", item["name"]):
                 wanted[at] = wanted[at].partition("⟧")[0] + "⟧⟦unread⟧"
         expect(found, wanted, case)
-        expect([[line.removeprefix(" ") for line in code.split("\n")[1:-1]] for code in page.codes], examples(case), case)
+        expect([[line.removeprefix(" ") for line in code.split("\n")[1:-1]] for code in page.codes], codes(case, templates), case)
+    check_html([case for case in cases if case["is_structured"]], folder)
+
+
+def check_html(cases, folder):
+    """Runs Javadoc's own checker, which may only complain of a URL that was malformed as it was given."""
+    source = "class B {\n" + "".join(f"{case['comment']}void f{n}() {{}}\n" for n, case in enumerate(cases)) + "}"
+    (folder / "B.java").write_text(source, encoding="utf-8")
+    command = ["javac", "-encoding", "UTF-8", "-Xdoclint:html,syntax", "-Xlint:none", "-Xmaxerrs", "99999", "B.java"]
+    report = subprocess.run(command, cwd=folder, capture_output=True).stderr.decode()
+    expect(re.findall(r"(?m)^B.java:\d+: (?!error: invalid uri).*", report), [], {"comment": "javac's report"})
 
 
 def rustdoc(cases, folder):
@@ -151,7 +200,7 @@ def rustdoc(cases, folder):
         "error": named,
         "example": "¶{prose}{block}",
         "symbol": "⟦li⟧[{name}]{prose}",
-        "url": "⟦li⟧⟦a⟧{url}{prose}",
+        "url": "⟦li⟧⟦a {url}⟧{url}⟦/a⟧{prose}",
     }
     titles = {
         "deprecation": "Deprecated",
@@ -163,17 +212,20 @@ def rustdoc(cases, folder):
         "symbol": "See also⟦ul⟧",
         "url": "See also⟦ul⟧",
     }
-    headings = {kind: f"⟦h2⟧⟦a⟧§{title}" for kind, title in titles.items()}
+    headings = {kind: f"⟦h2⟧{title}" for kind, title in titles.items()}
     source = "".join(f"{case['comment']}pub fn f{n}() {{}}\n" for n, case in enumerate(cases))
     # None of the symbols is declared, so each is shown in its brackets.
     run(folder, "a.rs", source, "rustdoc", "-Dwarnings", "-Arustdoc::broken_intra_doc_links")
     for n, case in enumerate(cases):
         html = (folder / f"doc/a/fn.f{n}.html").read_text(encoding="utf-8")
-        page = Page(html.split('<div class="docblock">')[1].split("</details>")[0], unmarked=("code", "div"))
-        expect(tidy(plain_punctuation(page.transcript)), wanted_transcript(case, templates, headings), case)
+        html = re.sub('<a class="doc-anchor".*?</a>', "", html.split('<div class="docblock">')[1].split("</details>")[0])
+        page = Page(html, unmarked=("code", "div"))
+        # It percent-encodes the square brackets in a link's URL.
+        found = tidy(plain_punctuation(page.transcript)).replace("%5B", "[").replace("%5D", "]")
+        expect(found, wanted_transcript(case, templates, headings=headings), case)
         # rustdoc doesn't take the marker's space off a line that has only whitespace.
-        codes = ["\n".join(" " + line if line.isspace() else line for line in lines) for lines in examples(case)]
-        expect([code.strip("\n") for code in page.codes], [code.strip("\n") for code in codes], case)
+        wanted = ["\n".join(" " + line if line.isspace() else line for line in lines) for lines in codes(case, templates)]
+        expect([code.strip("\n") for code in page.codes], [code.strip("\n") for code in wanted], case)
 
 
 def plain_punctuation(text):
@@ -193,19 +245,28 @@ def csharp(cases, _folder):
         "symbol": "⟦seealso {name}⟧{prose}",
         "url": "⟦seealso {url}⟧{prose}",
     }
+    marks = {
+        "gap": "¶",
+        "ul": "⟦list bullet⟧{}⟦end⟧",
+        "ol": "⟦list number⟧{}⟦end⟧",
+        "item": "⟦item⟧⟦description⟧{text}",
+        "code": "⟦code⟧{}",
+        "link": "⟦see {url}⟧{label}⟦end⟧",
+    }
 
     def transcript(element):
         values = "".join(element.attrib.values())
         is_inline = element.tag in ("doc", "c", "paramref", "typeparamref")
         start = "¶" if element.tag == "para" else values if is_inline else f"⟦{element.tag} {values}⟧"
-        return start + (element.text or "") + "".join(transcript(child) + (child.tail or "") for child in element)
+        inside = (element.text or "") + "".join(transcript(child) + (child.tail or "") for child in element)
+        return start + inside + "⟦end⟧" * (element.tag in ("list", "see"))
 
     for case in cases:
         lines = [line.removeprefix(case["indent"]) for line in case["comment"].splitlines()]
         expect({line[:3] for line in lines}, {"///"}, case)
         root = ElementTree.fromstring("<doc>" + "\n".join(line[4:] for line in lines) + "</doc>")
-        expect(tidy(transcript(root)), wanted_transcript(case, templates, block="⟦code⟧{}"), case)
-        expect([code.text.split("\n")[1:-1] for code in root.iter("code")], examples(case), case)
+        expect(tidy(transcript(root)), wanted_transcript(case, templates, marks), case)
+        expect([code.text.split("\n")[1:-1] for code in root.iter("code")], codes(case, templates), case)
 
 
 def sphinx(cases, _folder):
@@ -221,9 +282,15 @@ def sphinx(cases, _folder):
         "parameter": "⟦field_name⟧param {name}⟦end⟧⟦field_body⟧{prose}⟦end⟧",
         "returns": "⟦field_name⟧returns⟦end⟧⟦field_body⟧{prose}⟦end⟧",
         "error": "⟦field_name⟧raises {name}⟦end⟧⟦field_body⟧{prose}⟦end⟧",
-        "example": "¶{prose}{block}{code}",
+        "example": "¶{prose}{block}",
         "symbol": "⟦note⟧⟦inline⟧{name}⟦end⟧{prose}⟦end⟧",
-        "url": "⟦note⟧{url}{prose}⟦end⟧",
+        "url": "⟦note⟧⟦a {url}⟧{url}⟦/a⟧{prose}⟦end⟧",
+    }
+    marks = HTML | {
+        "ul": "⟦bullet_list⟧{}⟦end⟧",
+        "ol": "⟦enumerated_list⟧{}⟦end⟧",
+        "item": "⟦list_item⟧{text}⟦end⟧",
+        "code": "⟦pre⟧{}",
     }
 
     def transcript(node):
@@ -234,7 +301,11 @@ def sphinx(cases, _folder):
             return f"⟦pre⟧{inside}"
         if node.tagname == "paragraph":
             return f"¶{inside}"
-        # An address becomes a link to itself, even in prose, and its text stays the same.
+        if node.tagname == "reference" and "name" in node:
+            return marks["link"].format(url=node.get("refuri"), label=inside)
+        if node.tagname == "comment" and not inside:
+            return "¶"
+        # An address becomes a link to itself even with no markup, and its text stays the same.
         is_address = node.tagname == "reference" and node.get("refuri", "").removeprefix("mailto:") == inside
         if is_address or node.tagname in ("document", "literal", "field_list", "field"):
             return inside
@@ -254,13 +325,14 @@ def sphinx(cases, _folder):
         docstring = statement.value.value
         tree = utils.new_document("docstring", settings)
         rst.Parser().parse(inspect.cleandoc(docstring), tree)
-        expect(tidy(transcript(tree)), wanted_transcript(case, templates), case)
+        expect(tidy(transcript(tree)), wanted_transcript(case, templates, marks), case)
 
         # docutils tidies the whitespace in a block, so the exact lines are read from the docstring.
-        sources = docstring.split(f"\n{case['indent']}.. code-block:: text\n\n")[1:]
-        for block, source, lines in zip(tree.findall(nodes.literal_block), sources, examples(case), strict=True):
+        rest = docstring
+        for block, lines in zip(tree.findall(nodes.literal_block), codes(case, templates), strict=True):
+            _, indent, rest = re.split(r"(?m)^([ \t]*)\.\. code-block::.*\n\n", rest, maxsplit=1)
             expect(tidied(block.astext().split("\n")), tidied(lines), case)
-            expect([line[len(case["indent"]) + 4 :] for line in source.split("\n")[: len(lines)]], lines, case)
+            expect([line[len(indent) + 4 :] for line in rest.split("\n")[: len(lines)]], lines, case)
 
 
 def tidied(lines):
@@ -301,6 +373,7 @@ def jsdoc(cases, folder):
         "url": "⟦see⟧{{⟦link⟧{url}}} {prose}",
         "example": "⟦example⟧{prose}⟦code⟧{code}",
     }
+    marks = {"gap": "", "ul": "{}", "ol": "{}", "item": "{marker}{text}", "code": "{language}{}", "link": "[{label}]({url})"}
 
     def unescaped(text):
         return re.sub("&(amp;)*", "&", re.sub(r"[\\`]", "", letters(text))).replace("&lt;", "<")
@@ -311,9 +384,11 @@ def jsdoc(cases, folder):
         expect([item for item in case["items"] if has_unpaired_braces(item)], [], case)
         text = re.sub(r"(?<![^\s{])@(\w*)", r"⟦\1⟧", content(case))
         text = re.sub(r"(?si)⟦example⟧(?:\s*<caption>(.*?)</caption>)?\n?", r"⟦example⟧\1⟦code⟧", text)
-        expect(unescaped(text), unescaped(wanted_transcript(case, templates, gap="")), case)
-        codes = [code.replace("\\", "").split("\n")[:-1] for code in re.findall("⟦code⟧([^⟦]+)", text)]
-        expect(codes, [[line.replace("\\", "") for line in lines] for lines in examples(case)], case)
+        expect(unescaped(text.replace("\n<!-- -->\n", "")), unescaped(wanted_transcript(case, templates, marks)), case)
+        fences = re.findall(r"(?ms)^( *)(`{3,})[^`\n]*\n(.*?)^\1\2$", text.partition("⟦example⟧")[0])
+        found = [re.sub(f"(?m)^{indent}", "", code) for indent, _, code in fences] + re.findall("⟦code⟧([^⟦]+)", text)
+        wanted = [[line.replace("\\", "") for line in lines] for lines in codes(case, templates)]
+        expect([code.replace("\\", "").split("\n")[:-1] for code in found], wanted, case)
 
 
 def doxygen(cases, folder):
@@ -329,8 +404,17 @@ def doxygen(cases, folder):
         "symbol": "⟦@see⟧{name}{prose}",
         "url": "⟦@see⟧{url}{prose}",
     }
+    marks = {
+        "gap": "",
+        "ul": "⟦<ul>⟧{}⟦</ul>⟧",
+        "ol": "⟦<ol>⟧{}⟦</ol>⟧",
+        "item": "⟦<li>⟧{text}⟦</li>⟧",
+        "code": "⟦code⟧{}⟦end⟧",
+        "link": "⟦a {url}⟧{label}⟦</a>⟧",
+    }
     token = (
         r"(?s)@code\n(?P<block>.*?)[@\\]endcode|<pre>(?P<pre>.*?)</pre>"
+        r'|<a href="(?P<url>[^"@\\]*)">'
         r"|`(?P<code>[^`@\\]*)`|\\(?P<escaped>[\W_])|[@\\]\w*|</?\w*>?|&\w+;|[`\"]"
     )
 
@@ -339,6 +423,8 @@ def doxygen(cases, folder):
             return f"⟦code⟧\n{found['block']}⟦end⟧"
         if found.lastgroup == "pre":  # It can hold commands, but not Markdown.
             return "⟦code⟧" + re.sub(token, read, found["pre"].replace("`", r"\`")) + "⟦end⟧"
+        if found.lastgroup == "url":
+            return f"⟦a {unescape(found['url'])}⟧"
         if found.lastgroup:
             return found[found.lastgroup]
         return "" if found[0] in ("<tt>", "</tt>", "<br>", "&zwj;") else f"⟦{found[0]}⟧"
@@ -350,15 +436,18 @@ def doxygen(cases, folder):
         # Doxygen looks for no entities in a URL, where an escape would only break the link.
         text = re.sub(r"(?m)^@see http:\S*", lambda url: url[0].replace("&", r"\&"), content(case))
         text = re.sub(token, read, text)
-        expect(letters(text), wanted_transcript(case, templates, gap="", block="⟦code⟧{}⟦end⟧"), case)
-        expect([code.split("\n")[1:-1] for code in re.findall("⟦code⟧([^⟦]*)", text)], examples(case), case)
+        expect(letters(text), wanted_transcript(case, templates, marks), case)
+        expect([code.split("\n")[1:-1] for code in re.findall("⟦code⟧([^⟦]*)", text)], codes(case, templates), case)
+        # A blank line would end a tag's text.
+        tags = re.sub("⟦code⟧[^⟦]*", "", text).partition("⟦@param⟧")[2]
+        expect(tags.count("\n\n", 0, -1), 0, case)
 
 
 def check_refusal(case):
     [item] = [item for item in case["items"] if item["topic"] == case["refused"]]
     if case["preset"] == "jsdoc" and has_unpaired_braces(item):
         return
-    if item["kind"] == "url" and not MARKDOWN_SCHEME.match(item["name"]):
+    if item["kind"] == "url" and not model.SCHEME.match(item["name"]):
         return
     pattern = REFUSED.get(case["preset"])
     assert pattern and re.search(pattern, item["name"]), f"{case['preset']} refused {item!r}"
