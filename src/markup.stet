@@ -79,6 +79,7 @@ pub fn escape_content(text: Str, escapes: [Escape], starts_line: Bool = false) -
 type Piece = plain(Text) | quoted(Text) | linked(Word)
 
 // Returns a paragraph's words in this style, or none if one of them can't be written.
+// allow(may-not-terminate): It only recurses for a label, which has no links.
 internal fn ProseStyle.words(
   self,
   paragraph: Str,
@@ -232,7 +233,7 @@ fn ProseStyle.spell(self, pieces: [Piece], starts_line: Bool) -> Text? {
       :plain(text) => {
         if index > 0 and not closing_punctuation.has(text[0]) { word.add(@code_gap) }
         if pieces.get(index + 1) is some(:linked(_)) and @link is some(link) {
-          word.add(try escape_content(text, link.escapes_before + @escapes, is_first))
+          word.add(try escape_content(text, copy link.escapes_before + copy @escapes, is_first))
         } else {
           word.add(try escape_content(text, @escapes, is_first))
         }

@@ -267,6 +267,7 @@ fn Renaming.pieces(self, text: Str, syntax: Syntax) -> List<Piece> {
   pieces
 }
 
+// allow(may-not-terminate): It only recurses for a label, which has no links.
 fn Renaming.add_spans(self, edit pieces: List<Piece>, text: Str, syntax: Syntax) {
   for span in prose.spans(text, syntax) {
     match span {

@@ -5,13 +5,21 @@ import doccomment/presets
 const count = 20_000
 
 fn numbered(prefix: Str) -> Signature {
-  Signature { parameters: List.filled_by(count, index => Parameter { name: "{prefix}{index}" }) }
+  parameters = List.filled_by(count, index => Parameter { name: "{prefix}{index}" })
+  Signature { parameters, returns: "" }
+}
+
+const depth = 1_000
+
+fn nested_lists() -> Text {
+  List.filled_by(depth, at => " ".repeat(at) + "- deep\n").join("")
 }
 
 fn main() {
   docs = Docs {
     summary: "Some `old7` words. ".repeat(count),
     details: "x".repeat(10 * count) + "a`b`".repeat(count),
+    returns: nested_lists() + "1. [a `old7`](ab:c)\n   ```\n   line();\n   ```\n".repeat(count),
     parameters: Map.of(numbered("old").parameters, each => (each.name, "Is `{each.name}`.")),
     examples: [Example { code: "line(); /* a */\n".repeat(count) }],
   }
@@ -30,8 +38,11 @@ fn main() {
   ] {
     start = Clock.monotonic()
     comment = doccomment.render(heir, convention)
-    if comment.text.count("new") != 3 * count or comment.text.count("line()") != count {
-      panic("a parameter, a mention or a line was lost")
+    if comment.text.count("new") != 4 * count
+        or comment.text.count("line()") != 2 * count
+        or comment.text.count("ab:c") != count
+        or comment.text.count("deep") != depth {
+      panic("a parameter, a mention, a line, a link or an item was lost")
     }
 
     Console.print("{comment.text.size} bytes in {Clock.monotonic() - start}")

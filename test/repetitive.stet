@@ -6,10 +6,10 @@ import doccomment/presets
 const repeats = 200_000
 const limit = 5s
 
-fn inherit_run_of(unit: Str) {
+fn inherit_run_of(unit: Str, before: Str = "", after: Str = "") {
   ancestor = Declaration {
     signature: Signature { parameters: [Parameter { name: "n" }] },
-    docs: Docs { summary: "`` {unit.repeat(repeats)} ``" },
+    docs: Docs { summary: before + unit.repeat(repeats) + after },
   }
 
   heir = Declaration {
@@ -29,6 +29,14 @@ const special = "n\\\"'%#.`=("
 
 fn main() {
   for first in special.chars {
-    for second in special.chars { inherit_run_of("{first}{second}") }
+    for second in special.chars { inherit_run_of("{first}{second}", "`` ", " ``") }
   }
+
+  // These start a link, an item or a code block, and most never end it.
+  for unit in ["[", "[`a`", "[a](", "[a](ab:", "[a](ab:c)", "http://. ", "- a\n", "```a\n"] {
+    inherit_run_of(unit)
+  }
+
+  inherit_run_of("[a](", after: ")".repeat(repeats))
+  inherit_run_of(".)", before: "http://a")
 }
