@@ -104,7 +104,8 @@ internal fn ProseStyle.words(
 // Plain text in a word is kept in one piece, so that an escape sees all of it.
 fn split_words(take pieces: List<Piece>) -> List<List<Piece>> {
   var words = List<List<Piece>>(), word = List<Piece>(), plain = ""
-  for piece in pieces + [Piece.plain(" ")] {
+  pieces.push(:plain(" "))
+  for piece in take pieces {
     match piece {
       :quoted(_) | :linked(_) => {
         if not plain.is_empty() { word.push(:plain(replace(edit plain, ""))) }

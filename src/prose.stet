@@ -31,6 +31,8 @@ pub fn paragraphs(prose: Str) -> List<Text> {
   found
 }
 
+const starts_no_span = ascii_set_where(c => c is not '`' | '[' | 'h')
+
 // Where two spans would overlap, the one that starts first wins.
 pub fn spans(paragraph: Str, syntax: Syntax = :full) -> List<Span> {
   scanner = Scanner(paragraph)
@@ -42,7 +44,7 @@ pub fn spans(paragraph: Str, syntax: Syntax = :full) -> List<Span> {
       done = end
       at = end
     } else {
-      at += 1
+      at = paragraph.skip(at + 1, starts_no_span)
     }
   }
 
@@ -55,7 +57,8 @@ pub fn spans(paragraph: Str, syntax: Syntax = :full) -> List<Span> {
 type Scanner { text: Str, code_ends: Map<Int, Int>, closing_parentheses: Map<Int, Int> }
 
 fn Scanner.new(text: Str) -> Scanner {
-  Scanner { text, code_ends: code_ends(text), closing_parentheses: closing_parentheses(text) }
+  partners = if text.contains("](") { closing_parentheses(text) } else { Map<Int, Int>() }
+  Scanner { text, code_ends: code_ends(text), closing_parentheses: partners }
 }
 
 // Returns the code or the link that starts here, and where it ends.
