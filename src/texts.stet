@@ -7,6 +7,7 @@ import ./examples
 import ./layouts { Block }
 import ./markup { Wrapper }
 import ./prose { Syntax }
+import ./runs { has_run }
 import ./structure { Element, ListKind }
 import ./wrapping { Paragraph, Word }
 
@@ -31,6 +32,18 @@ spec fn opens_with(blocks: [Block], open: Str) -> Bool {
     and (open.bytes.has('\n') or (blocks[0] is :paragraph(first) and first.open == open))
 }
 
+// The blocks have all that's written for this code, whole and behind one margin.
+pub spec fn has_code(blocks: [Block], example: Example, convention: Convention) -> Bool {
+  examples.write(example, convention.blocks.code) is some(code)
+    and any margin: Text { has_run(blocks, lines_behind(margin, code.lines)) }
+}
+
+pub spec fn is_altered(element: Element, convention: Convention) -> Bool {
+  element is :code(example)
+    and examples.write(example, convention.blocks.code) is some(code)
+    and code.is_altered
+}
+
 // Writes a text between the wrapper's ends, which share a line with a paragraph and nothing else.
 pub fn TextWriter.write(self, wrapper: Wrapper, text: Str, syntax: Syntax) -> Written? {
   spec all = elements_of(text, syntax, @convention)
@@ -38,6 +51,16 @@ pub fn TextWriter.write(self, wrapper: Wrapper, text: Str, syntax: Syntax) -> Wr
   claim if result?.blocks is some(item) {
     (opens_with(item, wrapper.open) or (wrapper.open.is_blank() and starts_with_block(all)))
       and words_in(item) == all.flat_map(each => @words(each) else [])
+  }
+
+  claim if result is some(written) {
+    written.is_altered == all.any(each => is_altered(each, @convention))
+  }
+
+  claim if result?.blocks is some(item) {
+    every each in all {
+      if each is :code(example) { has_code(item, example, @convention) }
+    }
   }
 
   elements = elements_of(text, syntax, @convention)
@@ -53,8 +76,23 @@ pub fn TextWriter.write(self, wrapper: Wrapper, text: Str, syntax: Syntax) -> Wr
   }
 
   // The indent of the text, and then that of each open item.
-  var margins: List<Text> = [margin], is_altered = false
+  var margins: List<Text> = [margin], is_any_altered = false
   for index, element in elements {
+    invariant words_in(blocks) == elements[..index].flat_map(each => @words(each) else [])
+    invariant is_any_altered == elements[..index].any(each => is_altered(each, @convention))
+    invariant if starts_with_block(elements) {
+      wrapper.open.is_blank() or opens_with(blocks, wrapper.open)
+    } else if index == 0 {
+      blocks.is_empty()
+    } else {
+      opens_with(blocks, wrapper.open)
+    }
+
+    invariant every each in elements[..index] {
+      if each is :code(example) { has_code(blocks, example, @convention) }
+    }
+
+    spec before = blocks
     if @convention.blocks.is_spaced
         and element is :list_start(_) | :code(_)
         and not blocks.is_empty() {
@@ -68,15 +106,19 @@ pub fn TextWriter.write(self, wrapper: Wrapper, text: Str, syntax: Syntax) -> Wr
     }
 
     written = try @element(elements, index, wrapper, margins)
+    proof runs.in_middle(blocks, written.blocks, [])
     blocks.append(written.blocks)
-    is_altered = is_altered or written.is_altered
+    is_any_altered = is_any_altered or written.is_altered
+    proof code_remains(before, blocks, @convention)
   }
 
+  spec unclosed = blocks
   if elements.last() is not some(:paragraph(_, _)) {
     blocks.append(own_lines(wrapper.close, margin))
   }
 
-  Written { blocks, is_altered }
+  proof code_remains(unclosed, blocks, @convention)
+  Written { blocks, is_altered: is_any_altered }
 }
 
 // Returns a text's elements, with paragraphs in place of those that the convention lacks.
@@ -98,6 +140,20 @@ fn TextWriter.element(
   wrapper: Wrapper,
   margins: [Text],
 ) -> Written? {
+  claim if result is some(written) {
+    words_in(written.blocks) == (@words(elements[index]) else [])
+      and written.is_altered == is_altered(elements[index], @convention)
+  }
+
+  claim if result is some(written) and index == 0 and elements[0] is :paragraph(_, _) {
+    opens_with(written.blocks, wrapper.open)
+  }
+
+  claim if result is some(written) and elements[index] is :code(example) {
+    examples.write(example, @convention.blocks.code) is some(code)
+      and written.blocks == lines_behind(margins[margins.size - 1], code.lines)
+  }
+
   margin = margins[margins.size - 1]
   blocks = match elements[index] {
     :paragraph(_, _) => try @paragraph(elements, index, wrapper, margins)
@@ -116,8 +172,13 @@ fn TextWriter.element(
 
 fn TextWriter.code(self, example: Example, margin: Str) -> Written? {
   code = try examples.write(example, @convention.blocks.code)
-  blocks = code.lines.map(line => Block.line(examples.indented(line, margin)))
-  Written { blocks, is_altered: code.is_altered }
+  Written { blocks: lines_behind(margin, code.lines), is_altered: code.is_altered }
+}
+
+pub fn lines_behind(margin: Str, lines: [Text]) -> List<Block> {
+  claim words_in(result) == []
+
+  lines.map(line => Block.line(examples.indented(line, margin)))
 }
 
 fn TextWriter.paragraph(
@@ -127,6 +188,11 @@ fn TextWriter.paragraph(
   wrapper: Wrapper,
   margins: [Text],
 ) -> List<Block>? {
+  claim if result is some(blocks) {
+    words_in(blocks) == (@words(elements[index]) else [])
+      and (index > 0 or opens_with(blocks, wrapper.open))
+  }
+
   margin = margins[margins.size - 1]
   var (around, first_margin) = match elements.get(index - 1) {
     none => (Wrapper { open: wrapper.open }, "")
@@ -168,7 +234,7 @@ fn TextWriter.hanging(self, kind: ListKind, number: Int) -> Text {
 }
 
 fn own_lines(text: Str, margin: Str) -> List<Block> {
-  indented(text.lines().map(line => Block.line(line)), margin, margin)
+  lines_behind(margin, text.lines().map(line => "{line}"))
 }
 
 // If the wrapper has line breaks, only its innermost lines share a line with the words.
@@ -202,4 +268,15 @@ fn indented(take blocks: List<Block>, first_margin: Str, margin: Str) -> List<Bl
   }
 
   blocks
+}
+
+proof fn code_remains(before: [Block], after: [Block], convention: Convention) {
+  require before.is_prefix_of(after)
+  claim every example: Example {
+    if has_code(before, example, convention) { has_code(after, example, convention) }
+  }
+
+  prove every run: List<Block> {
+    if has_run(before, run) { has_run(after, run) }
+  }
 }
