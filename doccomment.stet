@@ -72,6 +72,11 @@ pub fn render(
     sections.shows_examples(result.text, docs.examples, convention, layout.indent)
   }
 
+  // Rule 11: so does each code block, if the convention describes them.
+  claim if succeeds {
+    sections.shows_code_blocks(result.text, declaration.signature, docs, convention, layout.indent)
+  }
+
   // Rule 7: there's a warning for each part that's undocumented, and for any text that's left out.
   claim if succeeds {
     outline.warns_of_missing(result.warnings, declaration.signature, docs)
@@ -81,13 +86,13 @@ pub fn render(
     warns_of_omitted(result.warnings, declaration.signature, declaration.docs, convention)
   }
 
-  // No warning about inherited text or an altered example is lost.
+  // No warning about inherited text or altered code is lost.
   claim if succeeds {
     every warning in inheritance.complete(declaration).warnings { result.warnings.has(warning) }
   }
 
-  claim if succeeds and convention.sections.has(:examples) {
-    sections.warns_of_altered(result.warnings, docs, convention)
+  claim if succeeds {
+    sections.warns_of_altered(result.warnings, declaration.signature, docs, convention)
   }
 
   if not layout.indent.bytes.all(byte => byte is ' ' | '\t') { fail :bad_indent }

@@ -20,6 +20,11 @@ pub spec fn moved_in(line: [u8], indent: Str) -> [u8] {
   if line.size == 0 { [] } else { indent.bytes + line }
 }
 
+pub spec fn is_indented(lines: [Text], code: [Text], indent: Str) -> Bool {
+  lines.size == code.size
+    and every index, line in code { lines[index].bytes == moved_in(line, indent) }
+}
+
 // Between the block's own lines are the lines of the code, in order, and nothing else.
 pub spec fn holds(lines: [Text], code: [Text], block: CodeBlock) -> Bool {
   lines.size == block.open.size + code.size + block.close.size and every index, line in code {

@@ -98,15 +98,56 @@ spec fn shows_code(comment: Str, code: [Text], convention: Convention, indent: S
   section = convention.sections.get(:examples) else return false
   any block in convention.examples.blocks {
     any lines: List<Text> {
-      is_code(lines, code, block, section)
+      is_code(lines, code, block, section.indent)
         and layouts.shows_lines(comment, lines, convention.forms, indent)
     }
   }
 }
 
-spec fn is_code(lines: [Text], code: [Text], block: CodeBlock, section: Section) -> Bool {
+spec fn is_code(lines: [Text], code: [Text], block: CodeBlock, margin: Str) -> Bool {
   lines.size == code.size and every index, line in code {
-    lines[index].bytes == examples.moved_in(examples.in_block(line, block), section.indent)
+    lines[index].bytes == examples.moved_in(examples.in_block(line, block), margin)
+  }
+}
+
+// The same goes for each code block that's found in a text that has a place in the comment.
+pub spec fn shows_code_blocks(
+  comment: Str,
+  signature: Signature,
+  docs: Docs,
+  convention: Convention,
+  indent: Str,
+) -> Bool {
+  opaque
+
+  every topic: Topic {
+    if outline.is_written(topic, docs)
+        and has_section(topic, signature, convention)
+        and topic is not :example(_) | :reference(_) {
+      shows_code_in(comment, docs.prose(topic), convention, indent)
+    }
+  }
+}
+
+spec fn shows_code_in(comment: Str, text: Str, convention: Convention, indent: Str) -> Bool {
+  opaque
+
+  if not (texts.elements_of(text, :full, convention) returns _) { return true }
+  every element in texts.elements_of(text, :full, convention) {
+    if element is :code(example) and not example.code.is_blank() {
+      shows_code_block(comment, characters.split_lines(example.code), convention, indent)
+    }
+  }
+}
+
+spec fn shows_code_block(comment: Str, code: [Text], convention: Convention, indent: Str) -> Bool {
+  opaque
+
+  any block in convention.blocks.code {
+    any lines: List<Text>, margin: Text {
+      is_code(lines, code, block, margin)
+        and layouts.shows_lines(comment, lines, convention.forms, indent)
+    }
   }
 }
 
@@ -129,21 +170,32 @@ spec fn has_every_item(
   }
 }
 
-pub spec fn warns_of_altered(warnings: [Warning], docs: Docs, convention: Convention) -> Bool {
+pub spec fn warns_of_altered(
+  warnings: [Warning],
+  signature: Signature,
+  docs: Docs,
+  convention: Convention,
+) -> Bool {
   every topic: Topic {
-    if is_altered(topic, docs, convention) { warnings.has(:altered(topic)) }
+    if outline.is_written(topic, docs)
+        and has_section(topic, signature, convention)
+        and is_altered(topic, docs, convention) {
+      warnings.has(:altered(topic))
+    }
   }
 }
 
 spec fn is_altered(topic: Topic, docs: Docs, convention: Convention) -> Bool {
   opaque
 
-  claim if result { topic is :example(_) and outline.is_written(topic, docs) }
-
-  topic is :example(index)
-    and docs.examples.get(index) is some(example)
-    and examples.write(example, convention.examples.blocks) is some(code)
-    and code.is_altered
+  match topic {
+    :example(index) => docs.examples.get(index) is some(example)
+      and examples.write(example, convention.examples.blocks) is some(code)
+      and code.is_altered
+    :reference(_) => false
+    else => texts.elements_of(docs.prose(topic), :full, convention)
+      .any(each => texts.is_altered(each, convention))
+  }
 }
 
 pub fn write(signature: Signature, docs: Docs, convention: Convention) -> Body {
@@ -152,16 +204,12 @@ pub fn write(signature: Signature, docs: Docs, convention: Convention) -> Body {
   }
 
   claim if succeeds { has_every_item(result.blocks, signature, docs, convention) }
-  claim if succeeds and convention.sections.has(:examples) {
-    warns_of_altered(result.warnings, docs, convention)
+  claim if succeeds {
+    warns_of_altered(result.warnings, signature, docs, convention)
   }
 
   var body = Body {}, follows_compact = false, last_topic: Topic? = none
   for part, section in convention.sections {
-    invariant if convention.sections.has(:examples) and not _rest.has(:examples) {
-      warns_of_altered(body.warnings, docs, convention)
-    }
-
     invariant _rest.has(:parameters)
       or has_run(body.blocks, parameter_items(signature, docs, convention))
     invariant every topic: Topic {
@@ -170,6 +218,7 @@ pub fn write(signature: Signature, docs: Docs, convention: Convention) -> Body {
           and convention.sections.has(home)
           and not _rest.has(home) {
         has_item(body.blocks, item_about(topic, signature, docs, convention))
+          and (not is_altered(topic, docs, convention) or body.warnings.has(:altered(topic)))
       }
     }
 
@@ -301,15 +350,10 @@ fn ItemWriter.reference(self, wrapper: Wrapper, reference: Reference) -> List<Bl
   @simple_prose(wrapper.around(try @link(reference.target)), reference.note)
 }
 
-spec fn is_indented(lines: [Text], code: [Text], indent: Str) -> Bool {
-  lines.size == code.size
-    and every index, line in code { lines[index].bytes == examples.moved_in(line, indent) }
-}
-
 fn ItemWriter.example(self, wrapper: Wrapper, caption: Str, code: [Text]) -> List<Block>? {
   claim if result is some(item) {
     any lines: List<Text> {
-      is_indented(lines, code, @section.indent)
+      examples.is_indented(lines, code, @section.indent)
         and has_run(item, lines.map(line => Block.line(line)))
     }
   }

@@ -168,6 +168,10 @@ fn item_in(line: Str, is_numbering: Bool) -> (ListKind, Str)? {
 
 // Makes each item a paragraph that starts with its marker.
 pub fn without_lists(elements: [Element]) -> List<Element> {
+  claim every element in elements {
+    if element is :code(_) { result.has(element) }
+  }
+
   var flat = List<Element>(), marker = ""
   for element in elements {
     match element {

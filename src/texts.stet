@@ -35,7 +35,10 @@ spec fn opens_with(blocks: [Block], open: Str) -> Bool {
 // The blocks have all that's written for this code, whole and behind one margin.
 pub spec fn has_code(blocks: [Block], example: Example, convention: Convention) -> Bool {
   examples.write(example, convention.blocks.code) is some(code)
-    and any margin: Text { has_run(blocks, lines_behind(margin, code.lines)) }
+    and any lines: List<Text>, margin: Text {
+      examples.is_indented(lines, code.lines, margin)
+        and has_run(blocks, lines.map(line => Block.line(line)))
+    }
 }
 
 pub spec fn is_altered(element: Element, convention: Convention) -> Bool {
@@ -106,10 +109,13 @@ pub fn TextWriter.write(self, wrapper: Wrapper, text: Str, syntax: Syntax) -> Wr
     }
 
     written = try @element(elements, index, wrapper, margins)
-    proof runs.in_middle(blocks, written.blocks, [])
+    spec added = written.blocks
+    proof runs.in_middle(blocks, added, [])
     blocks.append(written.blocks)
     is_any_altered = is_any_altered or written.is_altered
+    proof runs.found_at(blocks, before, 0)
     proof code_remains(before, blocks, @convention)
+    proof code_remains(added, blocks, @convention)
   }
 
   spec unclosed = blocks
@@ -117,12 +123,17 @@ pub fn TextWriter.write(self, wrapper: Wrapper, text: Str, syntax: Syntax) -> Wr
     blocks.append(own_lines(wrapper.close, margin))
   }
 
+  proof runs.found_at(blocks, unclosed, 0)
   proof code_remains(unclosed, blocks, @convention)
   Written { blocks, is_altered: is_any_altered }
 }
 
 // Returns a text's elements, with paragraphs in place of those that the convention lacks.
 pub fn elements_of(text: Str, syntax: Syntax, convention: Convention) -> List<Element> {
+  claim every element in structure.read(text, syntax) {
+    if element is :code(_) and convention.blocks.code.size > 0 { result.has(element) }
+  }
+
   var elements = structure.read(text, syntax)
   if convention.blocks.lists is none { elements = structure.without_lists(elements) }
   if convention.blocks.code.is_empty() { elements = structure.without_code(elements) }
@@ -150,8 +161,7 @@ fn TextWriter.element(
   }
 
   claim if result is some(written) and elements[index] is :code(example) {
-    examples.write(example, @convention.blocks.code) is some(code)
-      and written.blocks == lines_behind(margins[margins.size - 1], code.lines)
+    has_code(written.blocks, example, @convention)
   }
 
   margin = margins[margins.size - 1]
@@ -171,14 +181,13 @@ fn TextWriter.element(
 }
 
 fn TextWriter.code(self, example: Example, margin: Str) -> Written? {
+  claim if result is some(written) { has_code(written.blocks, example, @convention) }
+
   code = try examples.write(example, @convention.blocks.code)
-  Written { blocks: lines_behind(margin, code.lines), is_altered: code.is_altered }
-}
-
-pub fn lines_behind(margin: Str, lines: [Text]) -> List<Block> {
-  claim words_in(result) == []
-
-  lines.map(line => Block.line(examples.indented(line, margin)))
+  lines = code.lines.map(line => examples.indented(line, margin))
+  proof runs.in_middle([], lines.map(line => Block.line(line)), [])
+  prove examples.is_indented(lines, code.lines, margin)
+  Written { blocks: lines.map(line => Block.line(line)), is_altered: code.is_altered }
 }
 
 fn TextWriter.paragraph(
@@ -234,7 +243,9 @@ fn TextWriter.hanging(self, kind: ListKind, number: Int) -> Text {
 }
 
 fn own_lines(text: Str, margin: Str) -> List<Block> {
-  lines_behind(margin, text.lines().map(line => "{line}"))
+  claim words_in(result) == []
+
+  text.lines().map(line => Block.line(examples.indented(line, margin)))
 }
 
 // If the wrapper has line breaks, only its innermost lines share a line with the words.
@@ -270,13 +281,15 @@ fn indented(take blocks: List<Block>, first_margin: Str, margin: Str) -> List<Bl
   blocks
 }
 
-proof fn code_remains(before: [Block], after: [Block], convention: Convention) {
-  require before.is_prefix_of(after)
+proof fn code_remains(some_blocks: [Block], all: [Block], convention: Convention) {
+  require has_run(all, some_blocks)
   claim every example: Example {
-    if has_code(before, example, convention) { has_code(after, example, convention) }
+    if has_code(some_blocks, example, convention) { has_code(all, example, convention) }
   }
 
   prove every run: List<Block> {
-    if has_run(before, run) { has_run(after, run) }
+    if has_run(some_blocks, run) { has_run(all, run) }
+  } by {
+    runs.nested(all, some_blocks, run)
   }
 }

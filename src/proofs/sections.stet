@@ -33,6 +33,8 @@ pub proof fn shows_body(
     shows_examples(comment, docs.examples, convention, indent)
   }
 
+  claim shows_code_blocks(comment, signature, docs, convention, indent)
+
   layouts.shows_run(
     comment,
     blocks,
@@ -69,6 +71,16 @@ pub proof fn shows_body(
     }
   } by {
     shows_example(comment, index, signature, docs, convention, indent)
+  }
+
+  prove every topic: Topic {
+    if outline.is_written(topic, docs)
+        and has_section(topic, signature, convention)
+        and topic is not :example(_) | :reference(_) {
+      shows_code_in(comment, docs.prose(topic), convention, indent)
+    }
+  } by {
+    shows_code_of(comment, topic, signature, docs, convention, indent)
   }
 }
 
@@ -112,7 +124,7 @@ proof fn shows_example(
   block = convention.examples.blocks.first_where(each => examples.holds(written.lines, code, each))
     else return
   prove every lines: List<Text> {
-    if is_indented(lines, written.lines, section.indent)
+    if examples.is_indented(lines, written.lines, section.indent)
         and has_run(item, lines.map(line => Block.line(line))) {
       shows_code(comment, code, convention, indent)
     }
@@ -122,6 +134,58 @@ proof fn shows_example(
     own = lines[block.open.size..block.open.size + code.size]
     runs.found_at(lines, own, block.open.size)
     layouts.shows_some_lines(comment, lines, own, convention.forms, indent)
-    prove is_code(own, code, block, section)
+    prove is_code(own, code, block, section.indent)
+  }
+}
+
+proof fn shows_code_of(
+  comment: Str,
+  topic: Topic,
+  signature: Signature,
+  docs: Docs,
+  convention: Convention,
+  indent: Str,
+) {
+  require topic is not :example(_) | :reference(_)
+  require shows_item(comment, topic, signature, docs, convention, indent)
+  claim shows_code_in(comment, docs.prose(topic), convention, indent)
+
+  item = item_about(topic, signature, docs, convention) else return
+  prove every element in texts.elements_of(docs.prose(topic), :full, convention) {
+    if element is :code(example) and not example.code.is_blank() {
+      shows_code_block(comment, characters.split_lines(example.code), convention, indent)
+    }
+  } by {
+    if element is :code(example) { shows_block(comment, item, example, convention, indent) }
+  }
+}
+
+proof fn shows_block(
+  comment: Str,
+  item: [Block],
+  example: Example,
+  convention: Convention,
+  indent: Str,
+) {
+  require layouts.shows(comment, item, convention.forms, indent)
+  require texts.has_code(item, example, convention), not example.code.is_blank()
+  claim shows_code_block(comment, characters.split_lines(example.code), convention, indent)
+
+  code = characters.split_lines(example.code)
+  written = examples.write(example, convention.blocks.code) else return
+  block = convention.blocks.code.first_where(each => examples.holds(written.lines, code, each))
+    else return
+  prove every lines: List<Text>, margin: Text {
+    if examples.is_indented(lines, written.lines, margin)
+        and has_run(item, lines.map(line => Block.line(line))) {
+      shows_code_block(comment, code, convention, indent)
+    }
+  } by {
+    layouts.shows_run(comment, item, lines.map(line => Block.line(line)), convention.forms, indent)
+    layouts.lines_stay_whole(comment, lines, convention.forms, indent)
+    own = lines[block.open.size..block.open.size + code.size]
+    runs.found_at(lines, own, block.open.size)
+    layouts.shows_some_lines(comment, lines, own, convention.forms, indent)
+    prove is_code(own, code, block, margin)
   }
 }
