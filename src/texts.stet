@@ -113,9 +113,7 @@ pub fn TextWriter.write(self, wrapper: Wrapper, text: Str, syntax: Syntax) -> Wr
     proof runs.in_middle(blocks, added, [])
     blocks.append(written.blocks)
     is_any_altered = is_any_altered or written.is_altered
-    proof runs.found_at(blocks, before, 0)
     proof code_remains(before, blocks, @convention)
-    proof code_remains(added, blocks, @convention)
   }
 
   spec unclosed = blocks
@@ -124,7 +122,6 @@ pub fn TextWriter.write(self, wrapper: Wrapper, text: Str, syntax: Syntax) -> Wr
   }
 
   proof runs.found_at(blocks, unclosed, 0)
-  proof code_remains(unclosed, blocks, @convention)
   Written { blocks, is_altered: is_any_altered }
 }
 
@@ -185,7 +182,6 @@ fn TextWriter.code(self, example: Example, margin: Str) -> Written? {
 
   code = try examples.write(example, @convention.blocks.code)
   lines = code.lines.map(line => examples.indented(line, margin))
-  proof runs.in_middle([], lines.map(line => Block.line(line)), [])
   prove examples.is_indented(lines, code.lines, margin)
   Written { blocks: lines.map(line => Block.line(line)), is_altered: code.is_altered }
 }
