@@ -3,6 +3,9 @@
 ## Open questions
 - **Does "any number will do" reach a list inside a numbered one?** It doesn't. Each list has to
   start with `1. `, so that a wrapped line such as "2020. It works." stays part of its item's text.
+- **May Doxygen show a summary's list or code block outside `@brief`?** It's written straight after
+  the summary's text, but Doxygen may end a brief there and show the rest with the details. That's
+  untried, as Doxygen hasn't been run.
 
 ## Rules that must always hold
 1. Nothing that I write can end the comment early, or swallow the code after it.
@@ -68,3 +71,5 @@
   blank block are words, so its second one opens nothing.
 - A label loses the whitespace at its ends. A bare address needs no space before it, and its scheme
   has to be in lower case.
+- A link whose URL or label a convention refuses is written as escaped words. A code block that it
+  refuses is `unwritable`, as an example is.

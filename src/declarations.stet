@@ -32,7 +32,8 @@ pub data Signature {
 internal fn Signature.parameter_names(self) -> List<Text> { @parameters.map(each => each.name) }
 
 // Each text here is prose: plain words, with `code` between backticks and a blank line between
-// paragraphs. A blank one counts as missing.
+// paragraphs. All but a caption or a note can have the lists, code blocks and links that README.md
+// describes. A blank one counts as missing.
 pub data Docs {
   summary: Text = "",
   details: Text = "",
