@@ -183,7 +183,7 @@ def check_html(cases, folder):
     """Runs Javadoc's own checker, which may only complain of a URL that was malformed as it was given."""
     source = "class B {\n" + "".join(f"{case['comment']}void f{n}() {{}}\n" for n, case in enumerate(cases)) + "}"
     (folder / "B.java").write_text(source, encoding="utf-8")
-    command = ["javac", "-encoding", "UTF-8", "-Xdoclint:html,syntax", "-Xlint:none", "-Xmaxerrs", "99999", "B.java"]
+    command = ["javac", "-encoding", "UTF-8", "-Xdoclint:html,syntax", "-Xlint:-dep-ann", "-Xmaxerrs", "99999", "B.java"]
     report = subprocess.run(command, cwd=folder, capture_output=True).stderr.decode()
     expect(re.findall(r"(?m)^B.java:\d+: (?!error: invalid uri).*", report), [], {"comment": "javac's report"})
 
