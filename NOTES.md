@@ -1,11 +1,10 @@
 # Notes
 
 ## Open questions
-- **Does "any number will do" reach a list inside a numbered one?** It doesn't. Each list has to
-  start with `1. `, so that a wrapped line such as "2020. It works." stays part of its item's text.
-- **May Doxygen show a summary's list or code block outside `@brief`?** It's written straight after
-  the summary's text, but Doxygen may end a brief there and show the rest with the details. That's
-  untried, as Doxygen hasn't been run.
+- **Is `object` a term if I have a parameter called `object`?** It isn't. An inherited mention has
+  to keep my parameter's name (rule 5), and the same code in my own text is taken for the parameter
+  too, as C#'s `<paramref>` already takes it. So it isn't spelled even where it means the type. If
+  an ancestor with no such parameter wrote it, it gets `doubtful_name`, as it does with no table.
 
 ## Rules that must always hold
 1. Nothing that I write can end the comment early, or swallow the code after it.
@@ -19,11 +18,13 @@
    README.md lists those places.
 9. No type or error name of mine can end JSDoc's braces early, or leave them open.
 10. A list or a code block is shown inside the text that has it, under that text's tag, and draws in
-    nothing that follows.
+    nothing that follows. README.md has the one limit, which is Doxygen's summary.
 11. Every preset keeps all of a code block's lines, blank ones too.
 12. Nothing in an item, a code block, a label or a URL can end the comment, or start a tag or markup
     that I didn't ask for.
 13. A URL is never split across lines, renamed, or the cause of a `doubtful_name`.
+14. A convention with no spellings gives the comments and warnings that it gave before they existed.
+15. A spelling never changes plain words, a code block, an example's code or a URL.
 
 ## Other rules
 - Between ancestors that are equally near, the first one listed wins.
@@ -65,6 +66,8 @@
 - A word of prose that has only invisible characters counts as a space.
 - An item's marker needs a space after it, and not a tab. The rest of its line is always text, so
   `- - a` is one item.
+- A list inside a numbered one has to start with `1. ` too, so that a wrapped line such as
+  "2020. It works." stays part of its item's text.
 - Only spaces and tabs make an indent. A line of code that has less than its opening line loses what
   it has, and a tab that's only partly lost leaves spaces.
 - A fence's language is a word that an example could have, and may follow a space. Both fences of a
@@ -73,3 +76,6 @@
   has to be in lower case.
 - A link whose URL or label a convention refuses is written as escaped words. A code block that it
   refuses is `unwritable`, as an example is.
+- A spelling is read as it would be between backticks: it loses the whitespace at its ends, its
+  lines are joined by spaces, and if it's a parameter's name, it's marked as one.
+- Terms are looked up after inherited mentions are renamed.
