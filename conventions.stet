@@ -16,6 +16,9 @@ pub data Convention {
   blocks: BlockStyle = BlockStyle {},
   examples: ExampleStyle = ExampleStyle {},
 
+  // Inline code that's just one of these terms is written as its spelling, unless that's blank.
+  spellings: Map<Text, Text> = Map(),
+
   // These go around a reference's note. The escapes apply to its $target.
   symbol_link: Quoting = Quoting { open: "$target " },
   url_link: Quoting = Quoting { open: "$target " },

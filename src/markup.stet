@@ -5,6 +5,7 @@ import ./characters
 import ./declarations { Signature }
 import ./escaping { Escape }
 import ./prose { Syntax }
+import ./terms { Vocabulary }
 import ./urls
 import ./wrapping { Word }
 
@@ -83,11 +84,11 @@ type Piece = plain(Text) | quoted(Text) | linked(Word)
 internal fn ProseStyle.words(
   self,
   paragraph: Str,
-  signature: Signature,
+  vocabulary: Vocabulary,
   syntax: Syntax = :full,
 ) -> List<Word>? {
   var words = List<Word>()
-  for pieces in split_words(@pieces(paragraph, signature, syntax)) {
+  for pieces in split_words(@pieces(paragraph, vocabulary, syntax)) {
     text = try @spell(pieces, starts_line: false)
     if @spell(pieces, starts_line: true) is some(leading) {
       words.push(Word { text, leading })
@@ -127,19 +128,19 @@ fn split_words(take pieces: List<Piece>) -> List<List<Piece>> {
   words
 }
 
-fn ProseStyle.pieces(self, text: Str, signature: Signature, syntax: Syntax) -> List<Piece> {
+fn ProseStyle.pieces(self, text: Str, vocabulary: Vocabulary, syntax: Syntax) -> List<Piece> {
   var pieces = List<Piece>()
   for span in prose.spans(text, syntax) {
     match span {
       :plain(words) => pieces.push(:plain(words))
       :code(fence, code) if code.is_blank() => pieces.push(:plain("{fence}{code}{fence}"))
-      :code(_, code) => pieces.push(@code_piece(unicode.trim(code), signature))
-      :address(url) => pieces.append(@link_pieces(url, url, signature) else [Piece.plain(url)])
-      :link(label, url) => if @link_pieces(label, url, signature) is some(linked) {
+      :code(_, code) => pieces.push(@code_piece(vocabulary.spelled(code), vocabulary.signature))
+      :address(url) => pieces.append(@link_pieces(url, url, vocabulary) else [Piece.plain(url)])
+      :link(label, url) => if @link_pieces(label, url, vocabulary) is some(linked) {
         pieces.append(linked)
       } else {
         pieces.push(:plain("["))
-        pieces.append(@pieces(label, signature, :simple))
+        pieces.append(@pieces(label, vocabulary, :simple))
         pieces.push(:plain("]({url})"))
       }
     }
@@ -149,12 +150,12 @@ fn ProseStyle.pieces(self, text: Str, signature: Signature, syntax: Syntax) -> L
 }
 
 // Returns none if this style has no links, or can't write this one.
-fn ProseStyle.link_pieces(self, label: Str, url: Str, signature: Signature) -> List<Piece>? {
+fn ProseStyle.link_pieces(self, label: Str, url: Str, vocabulary: Vocabulary) -> List<Piece>? {
   link = try @link
   around = try link.wrapper(url)
 
   // A wide space just inside either mark could keep the tool from seeing it.
-  var words = (try @for_label(link).words(label, signature, :simple)).map(trimmed)
+  var words = (try @for_label(link).words(label, vocabulary, :simple)).map(trimmed)
   words[words.size - 1].add(around.close)
 
   edit first = words[0]

@@ -11,9 +11,11 @@ const html = ProseStyle {
   type_parameter: Quoting { open: "<t ", close: ">" },
 }
 
+const no_spellings = Map<Text, Text>()
+
 fn ProseStyle.texts(self, paragraph: Str) -> List<Text>? {
   signature = Signature { ..taking(["n"]), type_parameters: ["T"] }
-  (try @words(paragraph, signature)).map(word => word.text)
+  (try @words(paragraph, Vocabulary { signature, spellings: no_spellings })).map(word => word.text)
 }
 
 test "code is one word with whatever touches it" {
@@ -52,6 +54,7 @@ test "a value that looks like a placeholder is left alone" {
 test "code with no opening mark is escaped for the start of a line" {
   escapes = replacing([("@", `\@`)], at: :line_start)
   style = ProseStyle { escapes, code: [Quoting { escapes }] }
-  words = style.words("`@param x`", Signature {}) else []
+  signature = Signature {}
+  words = style.words("`@param x`", Vocabulary { signature, spellings: no_spellings }) else []
   expect words.map(word => word.leading) == [`\@param x`]
 }

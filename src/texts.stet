@@ -9,6 +9,7 @@ import ./markup { Wrapper }
 import ./prose { Syntax }
 import ./runs { has_run }
 import ./structure { Element, ListKind }
+import ./terms { Vocabulary }
 import ./wrapping { Paragraph, Word }
 
 pub data Written { blocks: List<Block>, is_altered: Bool = false }
@@ -218,7 +219,11 @@ fn TextWriter.paragraph(
 
 fn TextWriter.words(self, element: Element) -> List<Word>? {
   :paragraph(text, syntax) = element else return []
-  @convention.prose.words(text, @signature, syntax)
+  @convention.prose.words(text, @vocabulary(), syntax)
+}
+
+fn TextWriter.vocabulary(self) -> Vocabulary {
+  Vocabulary { signature: @signature, spellings: @convention.spellings }
 }
 
 fn TextWriter.lists(self) -> read ListStyle {

@@ -1,0 +1,117 @@
+import doccomment { Comment, Declaration, Docs, Example, Layout, Parameter, Reference, Signature }
+import doccomment/conventions { Convention }
+import doccomment/presets { csharp, javadoc, jsdoc, rustdoc, sphinx }
+import ./helpers { content, detailed, each_preset, lua, summarized }
+
+fn spelling(convention: Convention, pairs: [(Text, Text)]) -> Convention {
+  Convention { ..convention, spellings: Map.of_pairs(pairs) }
+}
+
+fn pythonic(convention: Convention) -> Convention {
+  spelling(convention, [("null", "None"), ("true", "True")])
+}
+
+test "a term is spelled, whatever spaces are just inside its backticks" {
+  expect doccomment.render(
+    summarized("Returns `true`, or ` null ` if it's unknown."),
+    pythonic(sphinx()),
+  )
+    == Comment {
+      text: "\"\"\"Returns ``True``, or ``None`` if it's unknown.\"\"\"\n",
+      warnings: [],
+    }
+}
+
+test "plain words, other capitals and longer code aren't terms" {
+  declaration = summarized("Not null, `NULL`, `nullable` or `x == null`.")
+  convention = each_preset()
+  expect doccomment.render(declaration, pythonic(convention))
+    == doccomment.render(declaration, convention)
+}
+
+test "items, labels and captions are spelled, and URLs, code blocks and examples aren't" {
+  details = "- `null` clears it\n- see [the `null` rule](https://x.org/null)\n\n```\nf(`null`)\n```"
+  heir = Declaration {
+    docs: Docs {
+      summary: "Does it.",
+      examples: [Example { caption: "With `null`:", code: "f(null)" }],
+    },
+    implements: [Declaration { docs: Docs { details } }],
+  }
+
+  comment = doccomment.render(heir, pythonic(rustdoc()))
+  expect comment.warnings.is_empty()
+  expect comment.text == """
+    /// Does it.
+    ///
+    /// - `None` clears it
+    /// - see [the `None` rule](https://x.org/null)
+    /// ```text
+    /// f(`null`)
+    /// ```
+    ///
+    /// # Examples
+    ///
+    /// With `None`:
+    /// ```
+    /// f(null)
+    /// ```
+
+    """
+}
+
+test "a spelling isn't looked up again" {
+  convention = spelling(javadoc(), [("integer", "long"), ("long", "BigInteger")])
+  expect doccomment.render(summarized("Takes `integer` or `long`."), convention).text
+    == `/** Takes {@code long} or {@code BigInteger}. */` + "\n"
+}
+
+test "a spelling is escaped" {
+  convention = spelling(csharp(), [("array", "List<T>")])
+  expect doccomment.render(summarized("Takes one `array`."), convention).text
+    == "/// <summary>Takes one <c>List&lt;T&gt;</c>.</summary>\n"
+}
+
+test "lines are wrapped to fit the spelling" {
+  declaration = summarized("Takes one `object` or none.")
+  layout = Layout { width: 32 }
+  convention = spelling(rustdoc(), [("object", "serde_json::Value")])
+  expect doccomment.render(declaration, rustdoc(), layout).text
+    == "/// Takes one `object` or none.\n"
+  expect doccomment.render(declaration, convention, layout).text
+    == "/// Takes one\n/// `serde_json::Value` or none.\n"
+}
+
+test "a tag's type is left alone, and so is a term whose spelling is blank" {
+  declaration = Declaration {
+    signature: Signature { parameters: [Parameter { name: "flag", type_name: "boolean" }] },
+    docs: Docs {
+      summary: "Does it.",
+      parameters: Map.of_pairs([("flag", "A `boolean`, never `null`.")]),
+    },
+  }
+
+  convention = spelling(jsdoc(), [("boolean", "bool"), ("null", each(" ", "", "\n\u{200b}"))])
+  expect content(declaration, convention).last()
+    == "@param \{boolean} flag - A `bool`, never `null`."
+}
+
+test "a note is spelled, and a reference's target and an error's name aren't" {
+  docs = Docs {
+    errors: Map.of_pairs([("null", "If `null`.")]),
+    references: [Reference { target: :symbol("null"), note: "For `null`." }],
+  }
+
+  expect content(Declaration { docs }, pythonic(rustdoc())).filter(line => line.starts_with("*"))
+    == ["* `null` - If `None`.", "* [`null`] For `None`."]
+}
+
+test "a spelling is trimmed, and its lines are joined" {
+  convention = spelling(rustdoc(), [("null", "\u{a0} a\r\n  b\u{2028}\nc\n")])
+  expect content(summarized("Is `null`."), convention) == ["Is `a b c`."]
+}
+
+test "a convention with no markup has its terms spelled, but not in a code block or a URL" {
+  details = "- [`null`](ab:`null`) null\n```\n`null`\n```"
+  expect content(summarized(details), pythonic(lua())) == ["- [None](ab:`null`) null", "", "`null`"]
+}
