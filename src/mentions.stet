@@ -283,6 +283,14 @@ fn Renaming.add_spans(self, edit pieces: List<Piece>, text: Str, syntax: Syntax)
   }
 }
 
+// Returns those of the names that this inline code mentions.
+pub fn in_code(source: Str, names: [Text]) -> Set<Text> {
+  signature = Signature { type_parameters: names }
+  var pieces = List<Piece>()
+  Renaming(signature, signature).add_code(edit pieces, "", source)
+  Set.of(pieces.filter_map(piece => if piece is :mention(name, _) { name } else { none }))
+}
+
 fn Renaming.add_code(self, edit pieces: List<Piece>, fence: Str, source: Str) {
   first_parenthesis = source.find_or_end('(')
   var other: Text = fence, rest = source

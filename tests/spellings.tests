@@ -1,7 +1,7 @@
 import doccomment { Comment, Declaration, Docs, Example, Layout, Parameter, Reference, Signature }
 import doccomment/conventions { Convention }
 import doccomment/presets { csharp, javadoc, jsdoc, rustdoc, sphinx }
-import ./helpers { content, detailed, each_preset, lua, summarized }
+import ./helpers { content, detailed, each_preset, lua, summarized, with_parameters }
 
 fn spelling(convention: Convention, pairs: [(Text, Text)]) -> Convention {
   Convention { ..convention, spellings: Map.of_pairs(pairs) }
@@ -114,4 +114,58 @@ test "a spelling is trimmed, and its lines are joined" {
 test "a convention with no markup has its terms spelled, but not in a code block or a URL" {
   details = "- [`null`](ab:`null`) null\n```\n`null`\n```"
   expect content(summarized(details), pythonic(lua())) == ["- [None](ab:`null`) null", "", "`null`"]
+}
+
+// The ancestor has this summary and one parameter, which the heir may call something else.
+fn renaming(summary: Str, old_name: Str, name: Str, is_generic: Bool = false) -> Declaration {
+  signatures = [old_name, name].map(each => if is_generic {
+    Signature { type_parameters: [each] }
+  } else {
+    Signature { parameters: [Parameter { name: each }] }
+  })
+
+  ancestor = Declaration { signature: signatures[0], docs: Docs { summary } }
+  Declaration { signature: signatures[1], implements: [ancestor] }
+}
+
+test "an inherited mention names my parameter, even if that's also a term" {
+  old_name = each("value", "object")
+  summary = each("Copies `{old_name}`.", "[` {old_name} `](ab:c)", "Copies `{old_name}[]`.")
+  heir = renaming(summary, old_name, "object", is_generic: each(false, true))
+  convention = each_preset()
+  pairs: List<(Text, Text)> = [("object", each("dict", "object?")), ("object[]", "list[dict]")]
+  expect doccomment.render(heir, spelling(convention, pairs)) == doccomment.render(heir, convention)
+}
+
+test "an ancestor's parameter that's called by a term is renamed, and not spelled" {
+  heir = renaming("Copies `null`, if `true`.", "null", "value")
+  expect content(heir, pythonic(rustdoc())) == ["Copies `value`, if `True`."]
+}
+
+test "a spelling is never taken for an ancestor's parameter" {
+  heir = renaming("Is `null`.", "None", "value")
+  expect doccomment.render(heir, pythonic(rustdoc()))
+    == Comment { text: "/// Is `None`.\n", warnings: [:undocumented(:parameter("value"))] }
+}
+
+test "a term that's my parameter's name is taken for the parameter, whoever wrote it" {
+  mine = with_parameters([("null", "Sets `null` to `true`.")])
+  expect content(mine, pythonic(csharp())).last()
+    == `<param name="null">Sets <paramref name="null"/> to <c>True</c>.</param>`
+
+  comment = doccomment.render(renaming("Is `null`.", "value", "null"), pythonic(rustdoc()))
+  expect comment.text == "/// Is `null`.\n"
+  expect comment.warnings.has(:doubtful_name(:summary, "null"))
+}
+
+test "a term is spelled if it loses no mention by that" {
+  convention = spelling(rustdoc(), [("array<T>", "Vec<T>"), ("null", "None")])
+  name = each("T", "n", "")
+  expect content(renaming("`array<T>` or `null`", name, name), convention) == ["`Vec<T>` or `None`"]
+}
+
+test "a spelling that's my parameter's name is marked as that name always is" {
+  declaration = with_parameters([("None", "Not `null`.")])
+  expect content(declaration, pythonic(csharp())).last()
+    == `<param name="None">Not <paramref name="None"/>.</param>`
 }
