@@ -393,7 +393,8 @@ fn ItemWriter.wrapper(self, entry: Entry, text: Str) -> Wrapper? {
 fn ItemWriter.type_to_write(self, entry: Entry, text: Str) -> Str? {
   if not entry.type_name.is_blank() { return entry.type_name }
   pair = try @convention.type_brackets
-  if entry.topic is :parameter(_) | :returns and text.has(pair.open) { pair.any_type } else { none }
+  if entry.topic is not :parameter(_) | :returns { return none }
+  if @text_writer().has_once_spelled(text, pair.open) { pair.any_type } else { none }
 }
 
 fn ItemWriter.escape_type(self, type_name: Str) -> Text? {

@@ -222,6 +222,22 @@ fn TextWriter.words(self, element: Element) -> List<Word>? {
   @convention.prose.words(text, @vocabulary(), syntax)
 }
 
+// Whether a text has this character, which a spelling may bring in or take away.
+pub fn TextWriter.has_once_spelled(self, text: Str, char: Ascii) -> Bool {
+  if @convention.spellings.is_empty() { return text.has(char) }
+
+  var count = text.bytes.count(byte => byte == char)
+  for element in elements_of(text, :full, @convention) {
+    :paragraph(words, syntax) = element else continue
+    for code in prose.inline_code(words, syntax) {
+      count += @vocabulary().spelled(code).bytes.count(byte => byte == char)
+        - code.bytes.count(byte => byte == char)
+    }
+  }
+
+  count > 0
+}
+
 fn TextWriter.vocabulary(self) -> Vocabulary {
   Vocabulary { signature: @signature, spellings: @convention.spellings }
 }

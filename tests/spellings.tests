@@ -169,3 +169,18 @@ test "a spelling that's my parameter's name is marked as that name always is" {
   expect content(declaration, pythonic(csharp())).last()
     == `<param name="None">Not <paramref name="None"/>.</param>`
 }
+
+test "JSDoc's type is * just if the text has a brace once it's spelled" {
+  (text, wanted) = each(
+    ("An `object`.", "@param \{*} p - An `\{}`."),
+    ("[`object`](ab:c)", "@param \{*} p - [`\{}`](ab:c)"),
+    ("- `object`", "@param \{*} p -"),
+    ("An `\{}`.", "@param p - An `Object`."),
+    ("An `\{}` or \{.", "@param \{*} p - An `Object` or \{."),
+    ("An object.", "@param p - An object."),
+    ("```\n`object`\n```", "@param p -"),
+  )
+
+  convention = spelling(jsdoc(), [("object", `{}`), (`{}`, "Object")])
+  expect content(with_parameters([("p", text)]), convention)[2] == wanted
+}
