@@ -184,3 +184,98 @@ test "JSDoc's type is * just if the text has a brace once it's spelled" {
   convention = spelling(jsdoc(), [("object", `{}`), (`{}`, "Object")])
   expect content(with_parameters([("p", text)]), convention)[2] == wanted
 }
+
+table Piece   | written: Str {
+  word        | "a"
+  other_term  | "true"
+  mention     | "n"
+  space       | " "
+  wide_space  | "\u{a0}"
+  line_break  | "a\n a"
+  control     | "\u{1b}"
+  backtick    | "`"
+  comment_end | "*/"
+  quotes      | `"""`
+  tag         | "@param"
+  inline_tag  | `{@link`
+  brace       | "}"
+  element     | "</caption>&"
+  backslash   | `\u`
+  link        | "[a](ab:c)"
+  definition  | "]:"
+  parenthesis | ")"
+}
+
+// What's on each side of inline code, and whether a term there is spelled.
+table Place   | before: Str | after: Str | is_spelled: Bool {
+  alone       | " "         | " "        | true
+  touching    | " a"        | "s "       | true
+  bracketed   | " ("        | ") "       | true
+  paragraph   | "\n\n"      | " a "      | true
+  item        | "\n- "      | " "        | true
+  nested_item | "\n  1. "   | " "        | true
+  label       | " ["        | "](ab:c) " | true
+  url         | " [a](ab:"  | ") "       | false
+  code_block  | "\n```\n"   | "\n```\n"  | false
+  longer_code | " `` x "    | " `` "     | false
+}
+
+// Each text is this prose, apart from a caption and a note, which can't have all of its places.
+fn saying(prose: Str, note: Str) -> Declaration {
+  Declaration {
+    signature: Signature {
+      type_parameters: ["T"],
+      parameters: [Parameter { name: "n" }],
+      returns: "",
+      errors: ["null"],
+    },
+    docs: Docs {
+      summary: prose,
+      details: prose,
+      type_parameters: Map.of_pairs([("T", prose)]),
+      parameters: Map.of_pairs([("n", prose)]),
+      returns: prose,
+      errors: Map.of_pairs([("null", prose)]),
+      deprecation: prose,
+      examples: [Example { code: "`null`", caption: note }],
+      references: [
+        Reference { target: :symbol("null"), note },
+        Reference { target: :url("ab:`null`"), note },
+      ],
+    },
+  }
+}
+
+test "the table gives the comment and the warnings that editing each text by hand would" (
+  pieces: List<Piece>,
+  places: List<Place>,
+  is_inherited: Bool,
+  width: u8,
+) {
+  written = pieces.map(piece => piece.written).join("")
+  fence = "`".repeat(written.count("`") + 1)
+  code = if written.is_blank() { "`null`" } else { "{fence} {written} {fence}" }
+  var given = "null", edited = "null"
+  for place in places {
+    given.add("{place.before}`null`{place.after}")
+    edited.add("{place.before}{if place.is_spelled { code[..] } else { "`null`" }}{place.after}")
+  }
+
+  var declarations = [saying(given, "null `null`"), saying(edited, "null {code}")]
+  if is_inherited {
+    for edit each in declarations {
+      each = Declaration { signature: each.signature, implements: [each] }
+    }
+  }
+
+  convention = if each(false, true) { each_preset() } else { lua() }
+  table_of_terms = spelling(convention, [("null", written), ("true", "True")])
+  expect doccomment.render(declarations[0], table_of_terms, Layout { width })
+    == doccomment.render(declarations[1], convention, Layout { width })
+}
+
+test "a preset never refuses a spelling, or warns of one" (written: Text) {
+  declaration = saying("`null` [`null`](ab:c)\n- `null`", "`null`")
+  expect doccomment.render(declaration, spelling(each_preset(), [("null", written)])).warnings
+    .is_empty()
+}
