@@ -10,6 +10,15 @@ pub data Vocabulary { signature: read Signature, spellings: read Map<Text, Text>
 
 // Returns what to write for this inline code, which is its spelling if it's a term.
 pub fn Vocabulary.spelled(self, source: Str) -> Text {
+  spec term = unicode.trim(source)
+  spec names = @signature.type_parameters + @signature.parameter_names()
+
+  // Rule 14: code that has no spelling stays as it is.
+  claim if (@spellings.get(term) else "").is_blank() { result == term }
+
+  // Rule 5: so does the name of a parameter or a type parameter.
+  claim if names.has(term) { result == term }
+
   code = unicode.trim(source)
   spelling = @spellings.get(code) else return code
   if spelling.is_blank() or @would_lose_mention(code, spelling) { return code }
