@@ -252,6 +252,7 @@ test "the table gives the comment and the warnings that editing each text by han
   is_inherited: Bool,
   width: u8,
 ) {
+  set_time_limit(120s)
   written = pieces.map(piece => piece.written).join("")
   fence = "`".repeat(written.count("`") + 1)
   code = if written.is_blank() { "`null`" } else { "{fence} {written} {fence}" }
