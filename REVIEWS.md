@@ -59,3 +59,63 @@ Each of these follows a stated rule or looks deliberate, but can mislead a reade
    `…/b'` and `…/c]`. In `详见https://x.org/a。然后调用它。` the link takes the next sentence too.
 9. **In Javadoc, a reference's note replaces its symbol.** `String#length()` with the note
    `for the size` is shown as just "for the size", which links to it.
+
+## 2027-01-08, a second review of the same code
+This looked where the review above didn't, again from a caller that isn't committed. Its two bugs
+and nine gaps are still open.
+- 100,000 random conventions, with odd wrappers, escapes and missing parts, never caused a panic or
+  lost a word. About 4% of the calls were refused, and I didn't check why.
+- 10,000 random trees of ancestors, three deep, gave the same text as a separate model of
+  inheritance. The model had no examples, references or warnings.
+- 3,000 summaries in which punctuation, code and links touch kept their spaces, and their marks for
+  code and links, which test/readers doesn't fully compare. They were read from the pages of Javadoc
+  17 and 25 and of rustdoc, by docutils, and from C#'s XML. Curly quotes were taken for straight.
+- Hand-written cases tried Chinese, Japanese and Korean text, generic errors, Markdown that isn't
+  supported, references that resolve, odd languages in `rustdoc --test`, and `gcc -Wall`.
+- 8,000 parameters with hyphens in their names, 40,000 links with no space between them, and 40,000
+  items that each hold a list took about a second each, or less.
+
+JSDoc, Doxygen, Sphinx itself and the C# compiler weren't run.
+
+### Bugs
+1. **In Chinese, Japanese or Korean text, an old name gets no warning.** In `rustdoc`, let
+   `f(dst, src)` implement `f(src, dst)`, whose summary is `把src复制到dst。` ("Copies src to dst.").
+   - Right: `doubtful_name` for `src` and for `dst`, as the English sentence gets. README.md says
+     that bare words are left alone "with a warning if they have an old name", and NOTES.md says so
+     of an old name that's left anywhere. These languages need no space next to a name.
+   - Got: the same sentence and no warning, so the comment says that the copy goes the wrong way.
+   - `最大count個の要素を返す。` gets none when the heir has no parameters, and nor does
+     `count가 0이면 실패한다.` when `count` is now `limit`. An example's `// 返回n个` gets none either.
+2. **An error that's a type parameter can inherit another error's text, with no warning.** In
+   `javadoc`, let `<X, E> f() throws X, E` implement `<E, X> f() throws E, X`. The ancestor says
+   that the type `E` is "What reading throws." and `X` "What writing throws.", and that the error
+   `E` is thrown "If reading fails." and `X` "If writing fails."
+   - Right: `@throws X If reading fails.`, or at least a warning. Type parameters are matched by
+     position, so the heir's `X` is the ancestor's `E`.
+   - Got: a comment that contradicts itself, with `@param <X> What reading throws.` and
+     `@throws X If writing fails.`
+   - A plain rename is more likely, and less harmful. If `<E> f() throws E` implements
+     `<X> f() throws X`, the error's text isn't inherited, and it's called `undocumented`.
+
+### For the owner to decide
+None of these gives a warning.
+1. **A name after a digit or `$` is passed over.** With `f(n, m)` implemented by `f(m, n)`, the
+   inherited `` `2n + m` `` becomes `2n + n`. With `name` to `who`, `` `$name` `` stays while
+   `` `${name}` `` is renamed. `2n` may be a JavaScript number, but a warning would suit both.
+2. **A link may run a script.** `[x](javascript:alert(1))` is a link in every preset, which matters
+   if the schema is someone else's. Code that's outside backticks can become a link too:
+   `handlers[i](std::move(x))` is written as "handlers" and a link "i", and the rest isn't shown.
+3. **Indented code, `~~~` blocks and tables are run into one paragraph.** The indented lines
+   `rm -r build  # old files⏎make` become `rm -r build # old files make`.
+4. **A fence on an item's own line puts the next step in a code block.** After ```` 1. ```sh ````,
+   the code is prose, and its closing fence opens a block that holds step 2 and that step's code.
+5. **A wrapped sum loses its sign.** `At most the length⏎- 1 of it, times width⏎* height.` becomes
+   two bullets, "1 of it, times width" and "height." README.md does warn of this.
+6. **Chinese and Japanese aren't wrapped,** since a run with no spaces is one word. A paragraph of
+   136 characters is one line of 276 columns, at a width of 80.
+7. **A `doxygen` comment can stop a build that uses `gcc -Wall -Werror`.** The code
+   `make \⏎  src/*.c` has `/*`, so it's written with `///`. GCC then reports a "multi-line comment"
+   at the backslash. No code is swallowed.
+8. **`sphinx` code is shown without its tabs.** docutils reads `all:⏎⇥cc a.c` with spaces, which
+   `make` refuses. Their number depends on where the block stands, so a tab and eight spaces needn't
+   line up.
