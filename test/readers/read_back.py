@@ -342,6 +342,13 @@ def tidied(lines):
 # For these two a compiler finds the comment's end, but the tags are only found by a pattern.
 
 
+def check_ends(cases, folder, option):
+    """Has GCC take the comments out, which should leave just the code between them."""
+    source = "".join(case["comment"] + "x\n" for case in cases)
+    output = run(folder, "a.c", source, "gcc", "-E", "-P", "-w", option)
+    expect(output.split(), ["x"] * len(cases), {"comment": "gcc's output"})
+
+
 def content(case):
     """Returns what's inside a comment's markers."""
     if one_line := re.fullmatch(r"[ \t]*/\*\* (.*) \*/\n", case["comment"]):
@@ -378,8 +385,8 @@ def jsdoc(cases, folder):
     def unescaped(text):
         return re.sub("&(amp;)*", "&", re.sub(r"[\\`]", "", letters(text))).replace("&lt;", "<")
 
-    source = "console.log([\n" + "".join(case["comment"] + "1,\n" for case in cases) + "].join(''))"
-    expect(run(folder, "a.js", source, "node").strip(), "1" * len(cases), {"comment": "node's output"})
+    # With no trigraphs and no joined lines, C ends a block comment just where JavaScript does.
+    check_ends(cases, folder, "-fpreprocessed")
     for case in cases:
         expect([item for item in case["items"] if has_unpaired_braces(item)], [], case)
         text = re.sub(r"(?<![^\s{])@(\w*)", r"⟦\1⟧", content(case))
@@ -429,9 +436,7 @@ def doxygen(cases, folder):
             return found[found.lastgroup]
         return "" if found[0] in ("<tt>", "</tt>", "<br>", "&zwj;") else f"⟦{found[0]}⟧"
 
-    source = "".join(case["comment"] + "x\n" for case in cases)
-    output = run(folder, "a.c", source, "gcc", "-E", "-P", "-w", "-trigraphs")
-    expect(output.split(), ["x"] * len(cases), {"comment": "gcc's output"})
+    check_ends(cases, folder, "-trigraphs")
     for case in cases:
         # Doxygen looks for no entities in a URL, where an escape would only break the link.
         text = re.sub(r"(?m)^@see http:\S*", lambda url: url[0].replace("&", r"\&"), content(case))
@@ -455,7 +460,7 @@ def check_refusal(case):
 
 def main():
     cases = json.load(sys.stdin.buffer)
-    tools = {javadoc: "javac", rustdoc: "rustdoc", csharp: None, sphinx: "docutils", jsdoc: "node", doxygen: "gcc"}
+    tools = {javadoc: "javac", rustdoc: "rustdoc", csharp: None, sphinx: "docutils", jsdoc: "gcc", doxygen: "gcc"}
     for case in cases:
         if case["refused"]:
             check_refusal(case)
