@@ -1,0 +1,50 @@
+import doccomment { Comment, Declaration, Docs, Parameter, Reference, Signature }
+import doccomment/presets { doxygen, javadoc, jsdoc, sphinx }
+import ./helpers { content, each_preset, summarized }
+
+test "a link that would run a script is written as words, with no warning" {
+  declaration = summarized("See [x](JavaScript:alert(1)) or [me](mailto:a@x.org).")
+  expect doccomment.render(declaration, javadoc()) == Comment {
+    text: "/** See [x](JavaScript:alert(1)) or <a href=\"mailto:a&#64;x.org\">me</a>. */\n",
+    warnings: [],
+  }
+}
+
+test "a reference that would run a script is refused, like one with no scheme" {
+  docs = Docs { references: [Reference { target: :url(each("DATA:text/html,x", "x.org/a")) }] }
+  expect doccomment.render(Declaration { docs }, each_preset()) fails :unwritable(:reference(0))
+}
+
+test "Sphinx finds no script to link in plain words" {
+  expect content(summarized("See [x](javascript:alert(1)) or data:text/html,x."), sphinx())
+    == [`See [x](javascript\:alert(1)) or data\:text/html,x.`]
+}
+
+test "Sphinx's other colons need no escape" {
+  text = "The data: metadata:x, database:y or Default:z."
+  expect content(summarized(text), sphinx()) == [text]
+}
+
+fn referring_to(symbol: Str) -> Declaration {
+  Declaration { docs: Docs { references: [Reference { target: :symbol(symbol) }] } }
+}
+
+test "a symbol can't be a Markdown link to a script" {
+  symbol = each("[x](javascript:alert(1))", "[x] ( VBScript:a.b)")
+  expect doccomment.render(referring_to(symbol), each(jsdoc(), doxygen())) fails :unwritable(
+    :reference(0)
+  )
+}
+
+test "a name or a type that only has one of those schemes in it is written as it is" {
+  symbol = each("data::Frame", "Map::operator[](data::Key)", "Feed#event:data:loaded")
+  expect content(referring_to(symbol), each(jsdoc(), doxygen()))[0].contains(symbol)
+
+  type_name = `Promise<{data:string, url:'data:a'}>`
+  declaration = Declaration {
+    signature: Signature { parameters: [Parameter { name: "data", type_name }] },
+    docs: Docs { parameters: Map.of_pairs([("data", "D.")]) },
+  }
+
+  expect content(declaration, jsdoc()) == ["@param \{{type_name}} data - D."]
+}
