@@ -76,6 +76,8 @@ const fragments: List<Text> = [
   "<caption>a</caption>\n",
   "<CapTion>a</cAption>\n",
   "$name",
+  "javascript:a",
+  "Data:",
 ]
 
 // A structured text is made of lines that start with these, and have links and addresses in them.
@@ -84,6 +86,7 @@ const markers: List<Text> = ["- ", "- ", "* ", "1. ", "1. ", "17. ", "", ""]
 const fences: List<Text> = ["```", "```", "````", "```json"]
 const url_fragments: List<Text> = ["a_", "(", "(b)", ")", "@c", "&d=", "&lt;", "*/", "!", "[", "`"]
 const label_fragments: List<Text> = ["", "", "", "^", ")", "`]: a`", "`[`", "\u{a0}", "http://y"]
+const scripts: List<Text> = ["javascript:alert(1)", "VBScript:a", "dAtA:text/html,x"]
 
 // One thing that a reader should find in the comment.
 data Item is Json {
@@ -145,7 +148,7 @@ fn Sample.hostile(edit self, word: Str = "word", limit: Int = 24) -> Text {
 fn Sample.pick(edit self, choices: [Text]) -> Text { choices[@rng.below(choices.size)] }
 
 fn Sample.link(edit self) -> Text {
-  var url = "https://x.org/"
+  var url = if @one_in(6) { @pick(scripts) } else { "https://x.org/" }
   for _ in 0..@rng.below(4) {
     url.add(@pick(if @one_in(4) { fragments } else { url_fragments }))
   }
@@ -294,6 +297,12 @@ fn Sample.touching_links(outside: Char) -> Sample {
   Sample.saying(links.join(" "))
 }
 
+// The same for URLs that run a script, as words, as code that may be written as words, and as links.
+fn Sample.touching_scripts(outside: Char) -> Sample {
+  forms = scripts.flat_map(url => [copy url, "`` `{url} ``", "[x]({url})", "[{url}](ab:c)"])
+  Sample.saying(forms.map(form => "{outside}{form}{outside}").join(" "))
+}
+
 fn Sample.saying(prose: Str) -> Sample {
   Sample {
     rng: random.new(0),
@@ -328,7 +337,10 @@ fn main() {
     + List.filled_by(1200, seed => Sample(seed, is_structured: true))
     + punctuation.char_list().map(outside => Sample.touching(outside))
     + punctuation.char_list().map(outside => Sample.touching_links(outside))
+    + "1é {punctuation}".char_list().map(outside => Sample.touching_scripts(outside))
+    + scripts.map(url => Sample.linking(url.cut(':').0))
     + [
+      Sample.saying("See [x](javascript:alert(1)) or data:text/html,x."),
       Sample.saying(
         "Read it (at https://x.org/a_b_?x=1&y=2#top). See https://x.org/f(a), then go."
       ),

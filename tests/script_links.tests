@@ -48,3 +48,78 @@ test "a name or a type that only has one of those schemes in it is written as it
 
   expect content(declaration, jsdoc()) == ["@param \{{type_name}} data - D."]
 }
+
+table Scheme | written: Str | runs_script: Bool {
+  javascript | "javascript" | true
+  vbscript   | "vbscript"   | true
+  inline     | "data"       | true
+  longer     | "database"   | false
+  ending     | "metadata"   | false
+  mail       | "mailto"     | false
+}
+
+// Each bit makes one letter a capital.
+fn Scheme.in_capitals(self, bits: u16) -> Text {
+  var scheme = ""
+  for at, letter in @written.bytes {
+    scheme.push_char(Char(if (bits >> at) & 1 == 1 { letter.upper_ascii() } else { letter }))
+  }
+
+  scheme
+}
+
+test "a URL is a link just if it runs no script, and is otherwise words or a refused reference" (
+  scheme: Scheme,
+  bits: u16,
+  is_inherited: Bool,
+) {
+  url = "{scheme.in_capitals(bits)}:a(1)"
+  docs = Docs { summary: "See [the `x` @y]({url}).", details: "- [x]({url})" }
+  written = Declaration { docs }
+  declaration = if is_inherited { Declaration { implements: [written] } } else { written }
+  convention = each_preset()
+  var unlinked = copy convention
+  unlinked.prose.link = none
+  is_words = doccomment.render(declaration, convention) == doccomment.render(declaration, unlinked)
+  expect is_words == scheme.runs_script
+
+  references = [Reference { target: :url(" {url}") }]
+  _ = doccomment.render(Declaration { docs: Docs { references } }, convention) catch problem {
+    expect scheme.runs_script and problem == :unwritable(:reference(0))
+    return
+  }
+
+  expect not scheme.runs_script
+}
+
+test "JSDoc and Doxygen refuse any name, type or symbol that would link to a script" (
+  scheme: Scheme,
+  bits: u16,
+) {
+  url = "{scheme.in_capitals(bits)}:a.b"
+  (convention, name) = each(
+    (doxygen(), "[x]({url})"),
+    (jsdoc(), "[x]({url})"),
+    (jsdoc(), "<{url}>"),
+    (jsdoc(), "<a/href={url}>"),
+    (jsdoc(), "<a/href='{url}'>"),
+    (jsdoc(), "<a/href=\"{url}\">"),
+  )
+
+  texts: Map<Text, Text> = Map.of_pairs([(name, "Text.")])
+  declaration = each(
+    referring_to(name),
+    Declaration { docs: Docs { errors: texts } },
+    Declaration {
+      signature: Signature { parameters: [Parameter { name }] },
+      docs: Docs { parameters: texts },
+    },
+  )
+
+  _ = doccomment.render(declaration, convention) catch :unwritable(_) {
+    expect scheme.runs_script
+    return
+  }
+
+  expect not scheme.runs_script
+}

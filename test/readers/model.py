@@ -5,6 +5,7 @@ from itertools import groupby
 LINE_BREAK = re.compile("\r\n|[\n\r\x85\u2028]")
 INLINE_CODE = re.compile("(?<!`)(`+)(?!`)(.+?)(?<!`)\\1(?!`)")
 SCHEME = re.compile("[A-Za-z][A-Za-z0-9+.-]{1,31}:")
+SCRIPT = re.compile("(?i)(javascript|vbscript|data):")
 ADDRESS = re.compile(r'https?://[^\s`"<>]*')
 FENCE = re.compile(r"[ \t]*(`{3,})[ \t]*([A-Za-z0-9+#_.,-]*)[ \t]*")
 ITEM = re.compile(r"[ \t]*([-*]|[0-9]+\.) (.*)")
@@ -109,7 +110,8 @@ def inline(text, write_link=None):
         if code := INLINE_CODE.match(text, at):
             shown, at = shown + (code[2] if letters(code[2]) else code[0]), code.end()
         elif write_link and (link := link_at(text, at)):
-            shown, at = shown + write_link(inline(link[0]), link[1]), link[2]
+            label, url, at = inline(link[0]), link[1], link[2]
+            shown += f"[{label}]({url})" if SCRIPT.match(url) else write_link(label, url)
         else:
             shown, at = shown + text[at], at + 1
     return shown

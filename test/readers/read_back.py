@@ -307,6 +307,7 @@ def sphinx(cases, _folder):
             return "¶"
         # An address becomes a link to itself even with no markup, and its text stays the same.
         is_address = node.tagname == "reference" and node.get("refuri", "").removeprefix("mailto:") == inside
+        is_address = is_address and not model.SCRIPT.match(node["refuri"])
         if is_address or node.tagname in ("document", "literal", "field_list", "field"):
             return inside
         return f"⟦{node.tagname}⟧{inside}⟦end⟧"
@@ -448,11 +449,15 @@ def doxygen(cases, folder):
         expect(tags.count("\n\n", 0, -1), 0, case)
 
 
+def is_bad_reference(item):
+    return item["kind"] == "url" and (not model.SCHEME.match(item["name"]) or model.SCRIPT.match(item["name"]))
+
+
 def check_refusal(case):
     [item] = [item for item in case["items"] if item["topic"] == case["refused"]]
     if case["preset"] == "jsdoc" and has_unpaired_braces(item):
         return
-    if item["kind"] == "url" and not model.SCHEME.match(item["name"]):
+    if is_bad_reference(item):
         return
     pattern = REFUSED.get(case["preset"])
     assert pattern and re.search(pattern, item["name"]), f"{case['preset']} refused {item!r}"
@@ -464,6 +469,8 @@ def main():
     for case in cases:
         if case["refused"]:
             check_refusal(case)
+        else:
+            expect(list(filter(is_bad_reference, case["items"])), [], case)
     for reader, tool in tools.items():
         if tool and not (shutil.which(tool) or importlib.util.find_spec(tool)):
             print(f"{reader.__name__}: skipped, since {tool} isn't installed")
