@@ -1,10 +1,9 @@
 # Notes
 
 ## Open questions
-- **Is `object` a term if I have a parameter called `object`?** It isn't. An inherited mention has
-  to keep my parameter's name (rule 5), and the same code in my own text is taken for the parameter
-  too, as C#'s `<paramref>` already takes it. So it isn't spelled even where it means the type. If
-  an ancestor with no such parameter wrote it, it gets `doubtful_name`, as it does with no table.
+- **Should `jsdoc` refuse all HTML in a name, a type or a symbol?** Today it only refuses one that's
+  plainly a link to a script. Types need `<`, `&` and quotes, so they aren't escaped, and a JSDoc
+  template that doesn't escape them would show any other HTML, or a scheme hidden by entities.
 
 ## Rules that must always hold
 1. Nothing that I write can end the comment early, or swallow the code after it.
@@ -25,6 +24,7 @@
 13. A URL is never split across lines, renamed, or the cause of a `doubtful_name`.
 14. A convention with no spellings gives the comments and warnings that it gave before they existed.
 15. A spelling never changes plain words, a code block, an example's code or a URL.
+16. Nothing that I write becomes a link that runs a script.
 
 ## Other rules
 - Between ancestors that are equally near, the first one listed wins.
@@ -78,4 +78,5 @@
   refuses is `unwritable`, as an example is.
 - A spelling is read as it would be between backticks: it loses the whitespace at its ends, its
   lines are joined by spaces, and if it's a parameter's name, it's marked as one.
+- Inline code that's exactly a parameter's name is a mention, in my own text too, and not a term.
 - Terms are looked up after inherited mentions are renamed.

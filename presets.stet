@@ -195,6 +195,9 @@ pub fn jsdoc() -> Convention {
   caption_starts = in_any_case("<caption>")
     .map(tag => Escape { text: tag, replacement: "\\{tag}", at: :line_start })
   caption_ends = refusing(in_any_case("</ca"))
+
+  // Names, types and symbols have no escapes for Markdown or HTML, either of which can make a link.
+  names = code + refusing(["](", "] (", "<", "=", "='", `="`], at: :before_script)
   Convention {
     forms: [Form { shape: :one_line("/** ", " */") }, Form { shape: :block("/**", " * ", " */") }],
     prose: ProseStyle {
@@ -212,9 +215,9 @@ pub fn jsdoc() -> Convention {
       caption: Wrapper { open: "<caption>", close: "</caption>" },
       blocks: [CodeBlock { escapes: code + caption_starts, is_lossy: true }],
     },
-    symbol_link: Quoting { open: `{@link $target} `, escapes: code + refusing(["}"]) },
+    symbol_link: Quoting { open: `{@link $target} `, escapes: names + refusing(["}"]) },
     url_link: Quoting { open: `{@link $target} ` },
-    name_escapes: code,
+    name_escapes: names,
     type_brackets: TypeBrackets { open: '{', close: '}', any_type: "*", escape: '\\' },
     sections: Map.of_pairs([
       (Part.summary, Section {}),
@@ -256,6 +259,8 @@ pub fn doxygen() -> Convention {
     CodeBlock { open: ["<pre>"], close: ["</pre>"], escapes: commands },
   ]
 
+  // A name or a symbol could be a Markdown link.
+  script_links = refusing(["](", "] ("], at: :before_script)
   Convention {
     forms: [
       // Compilers warn of both of these in a block comment. ??/ is the trigraph for a backslash.
@@ -276,10 +281,10 @@ pub fn doxygen() -> Convention {
     // The & in f(T&) can't start an entity, and has to stay as it is for the link to be found.
     symbol_link: Quoting {
       open: "$target ",
-      escapes: replacing([("&", "&")], at: :word_end) + backslashed("\\@<>&\"`"),
+      escapes: replacing([("&", "&")], at: :word_end) + backslashed("\\@<>&\"`") + script_links,
     },
     url_link: Quoting { open: "$target ", escapes: backslashed("@") },
-    name_escapes: commands + backslashed("`"),
+    name_escapes: commands + backslashed("`") + script_links,
     // A blank line would end a tag's text, so its paragraphs have a line break instead.
     sections: Map.of_pairs([
       (Part.summary, Section { item: Wrapper { open: "@brief " } }),
@@ -373,6 +378,8 @@ pub fn sphinx() -> Convention {
         + replacing([(":", `\:`), ("..", `\..`)], at: :word_start)
         + backslashed(".)", at: :number_end)
         + backslashed(".)", at: :letter_end)
+        // A URL is a link even with no markup.
+        + backslashed(":", at: :script_colon)
         // A line of doubled backslashes would underline a heading. An escaped space isn't shown.
         + replacing([(`\`, `\ \\`)], at: :line_start)
         + inline_markup

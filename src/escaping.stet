@@ -1,13 +1,18 @@
 // Rewrites content so that a documentation tool reads it as plain text.
 
+import unicode
+import ./urls
+
 // Where a piece of text has a special meaning.
 pub type Position =
   | anywhere
-  | line_start  // Only whitespace comes before it on its line.
-  | word_start  // It's at the start of the text, or follows whitespace.
-  | word_end    // No ASCII letter or digit follows it.
-  | number_end  // It ends a number that starts its line, as the dot does in a numbered list.
-  | letter_end  // The same, for a list that's labeled with single letters or Roman numerals.
+  | line_start     // Only whitespace comes before it on its line.
+  | word_start     // It's at the start of the text, or follows whitespace.
+  | word_end       // No ASCII letter or digit follows it.
+  | number_end     // It ends a number that starts its line, as the dot does in a numbered list.
+  | letter_end     // The same, for a list that's labeled with single letters or Roman numerals.
+  | script_colon   // It follows a scheme that runs a script, and its word goes on, as in data:x.
+  | before_script  // A URL that runs a script follows it, after any spaces.
 
 // Text that has a special meaning, and what to write in its place. If there's no replacement, then
 // content that has the text can't be written where this escape applies.
@@ -32,7 +37,7 @@ fn Place.after(self, char: Char) -> Place {
   }
 }
 
-fn Escape.applies(self, rest: Str, place: Place) -> Bool {
+fn Escape.applies(self, before: Str, rest: Str, place: Place) -> Bool {
   after = rest.strip_prefix(@text) else return false
   ends_word = not (after.get(0) is some(next) and (next.is_letter() or next.is_digit()))
   match @at {
@@ -42,7 +47,19 @@ fn Escape.applies(self, rest: Str, place: Place) -> Bool {
     :word_end => ends_word
     :number_end => place is :first_number and ends_word
     :letter_end => place is :first_letter | :first_numeral and ends_word
+    :script_colon =>
+      urls.is_script_scheme(last_letters(before)) and not after.first_chars(1).is_blank()
+    :before_script => starts_with_script(after.trim_start())
   }
+}
+
+// A second colon leaves no script to run, and operator[](data::Key) is a real name.
+fn starts_with_script(text: Str) -> Bool {
+  urls.runs_script(text) and text.get(text.find_or_end(':') + 1) != ':'
+}
+
+fn last_letters(text: Str) -> Str {
+  unicode.split_suffix_where(text, char => char is 'a'..='z' | 'A'..='Z').1
 }
 
 // Escapes part of a line in one pass, so a replacement is never escaped again. At each position the
@@ -63,7 +80,8 @@ pub fn escape(text: Str, escapes: [Escape], starts_line: Bool) -> Text? {
   while not rest.is_empty() {
     invariant if is_ordinary(text, escapes) { escaped.bytes + rest.bytes == text.bytes }
 
-    if escapes.first_where(each => each.applies(rest, place)) is some(found) {
+    before = text[..text.size - rest.size]
+    if escapes.first_where(each => each.applies(before, rest, place)) is some(found) {
       prove if escaped.bytes + rest.bytes == text.bytes {
         appears_at(text, found.text, escaped.size)
       }

@@ -46,8 +46,8 @@ pub type Problem =
   | bad_indent
   // This has text that the convention says is special, and gives no way to write. Or it's an
   // example whose language isn't one word, or a reference to a blank symbol or to a URL without a
-  // scheme of 2 to 32 characters. Or its type, or an error's name, has some of the convention's
-  // type_brackets that don't pair up, or would escape one.
+  // scheme of 2 to 32 characters, or to one that runs a script. Or its type, or an error's name,
+  // has some of the convention's type_brackets that don't pair up, or would escape one.
   | unwritable(Topic)
   // None of the convention's forms can hold the content.
   | no_safe_form

@@ -12,8 +12,22 @@ pub fn has_scheme(url: Str) -> Bool {
   size is 2..=32 and url[0].is_letter() and url.get(size) == ':'
 }
 
+const script_schemes: List<Text> = ["javascript", "vbscript", "data"]
+
+pub fn is_script_scheme(word: Str) -> Bool {
+  script_schemes.any(scheme => word.equals_no_case_ascii(scheme))
+}
+
+// Whether the text starts with a URL that a browser may run as a script.
+pub fn runs_script(text: Str) -> Bool {
+  script_schemes.any(
+    scheme => text.get(scheme.size) == ':' and text[..scheme.size].equals_no_case_ascii(scheme)
+  )
+}
+
+// Every link's destination comes from here. Returns none for a URL that mustn't be one.
 pub fn encode(url: Str) -> Text? {
-  if has_scheme(url) { url.percent_encode(url_characters) } else { none }
+  if has_scheme(url) and not runs_script(url) { url.percent_encode(url_characters) } else { none }
 }
 
 // Whether each parenthesis is in a pair, and no pair is inside another.

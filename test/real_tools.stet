@@ -297,7 +297,8 @@ fn Sample.touching_links(outside: Char) -> Sample {
   Sample.saying(links.join(" "))
 }
 
-// The same for URLs that run a script, as words, as code that may be written as words, and as links.
+// The same for URLs that run a script, as words, as code that may be written as words, and as
+// links.
 fn Sample.touching_scripts(outside: Char) -> Sample {
   forms = scripts.flat_map(url => [copy url, "`` `{url} ``", "[x]({url})", "[{url}](ab:c)"])
   Sample.saying(forms.map(form => "{outside}{form}{outside}").join(" "))

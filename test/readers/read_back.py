@@ -213,7 +213,7 @@ def rustdoc(cases, folder):
         "url": "See also⟦ul⟧",
     }
     headings = {kind: f"⟦h2⟧{title}" for kind, title in titles.items()}
-    source = "".join(f"{case['comment']}pub fn f{n}() {{}}\n" for n, case in enumerate(cases))
+    source = "".join(f"{case['comment']}{allowed(case)}pub fn f{n}() {{}}\n" for n, case in enumerate(cases))
     # None of the symbols is declared, so each is shown in its brackets.
     run(folder, "a.rs", source, "rustdoc", "-Dwarnings", "-Arustdoc::broken_intra_doc_links")
     for n, case in enumerate(cases):
@@ -226,6 +226,12 @@ def rustdoc(cases, folder):
         # rustdoc doesn't take the marker's space off a line that has only whitespace.
         wanted = ["\n".join(" " + line if line.isspace() else line for line in lines) for lines in codes(case, templates)]
         expect([code.strip("\n") for code in page.codes], [code.strip("\n") for code in wanted], case)
+
+
+def allowed(case):
+    """rustdoc warns of an address that isn't a link, as one in a refused link's label mustn't be."""
+    is_words = any(re.search(r"(?s)https?://.*\]\((?i:javascript|vbscript|data):", item["prose"]) for item in case["items"])
+    return "#[allow(rustdoc::bare_urls)] " * is_words
 
 
 def plain_punctuation(text):
