@@ -59,3 +59,16 @@ pub fn with_parameters(texts: [(Text, Text)]) -> Declaration {
     docs: Docs { summary: "Does it.", parameters: Map.of_pairs(texts) },
   }
 }
+
+pub fn taking(names: [Text]) -> Signature {
+  Signature { parameters: names.map(name => Parameter { name }) }
+}
+
+// The ancestor has these docs, and each of the heir's parameters has a text of its own.
+pub fn implementing(names: [Text], old_names: [Text], docs: Docs) -> Declaration {
+  Declaration {
+    signature: taking(names),
+    docs: Docs { parameters: Map.of(names, name => (name, "Text.")) },
+    implements: [Declaration { signature: taking(old_names), docs }],
+  }
+}
