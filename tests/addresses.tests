@@ -1,5 +1,5 @@
 // Tries addresses in inherited text, wherever they aren't links.
-import doccomment { Declaration, Docs, Example, Reference, Warning }
+import doccomment { Declaration, Docs, Example, Reference }
 import doccomment/presets { rustdoc }
 import ./helpers { content, each_preset, implementing }
 
@@ -55,4 +55,73 @@ test "a quote on an earlier line of code doesn't change where an address ends" {
 test "a parameter whose name is an address is still mentioned by it" {
   heir = implementing(["role"], ["http://x.org/role"], Docs { summary: "`http://x.org/role`" })
   expect content(heir, rustdoc())[0] == "`role`"
+}
+
+// The heir renames `id` and `max-size`, drops `gone`, and has `key` as a new name.
+table Segment | written: Str {
+  renamed     | "/id"
+  dropped     | "/gone"
+  captured    | "/key"
+  compound    | "/max-size"
+  query       | "?id=7"
+  template    | `/{id}`
+  call        | "/id(id=1)"
+  option      | "--id"
+  field       | "@id"
+  wide        | "/é/id"
+}
+
+// What's on each side of an address. An `id` there is a mention in inline code, and is otherwise
+// left with a warning.
+table Frame     | before: Str | after: Str | is_code: Bool {
+  alone         | ""          | ""         | false
+  sentence      | "at ("      | ")."       | false
+  touching      | "id"        | ""         | false
+  spaced        | "id "       | " id"      | false
+  double_quoted | `get("`     | `",id)`    | true
+  single_quoted | "get('"     | "',id)"    | true
+  in_a_string   | "'see "     | "'+id"     | true
+  quoted_alone  | "'"         | "'"        | true
+}
+
+type Home = inline_code | label_code | caption_code | label | caption | note | code_block | example
+
+fn Home.holding(self, text: Str) -> Docs {
+  summary = "S."
+  match self {
+    :inline_code => Docs { summary: "- `{text}`" }
+    :label_code => Docs { summary: "[`{text}`](ab:c)" }
+    :caption_code => Docs { summary, examples: [Example { caption: "`{text}`", code: "f()" }] }
+    :label => Docs { summary: "[{text}](ab:c)" }
+    :caption => Docs { summary, examples: [Example { caption: text, code: "f()" }] }
+    :note => Docs { summary, references: [Reference { target: :symbol("F"), note: text }] }
+    :code_block => Docs { summary: "```\nf()\n{text}\n```" }
+    :example => Docs { summary, examples: [Example { code: "f()\n{text}" }] }
+  }
+}
+
+test "an address is inherited as it was written, and the names around it are treated as ever" (
+  segments: List<Segment>,
+  frame: Frame,
+  home: Home,
+  is_secure: Bool,
+) {
+  if frame.is_code and home is :label | :caption | :note { return }
+  path = segments.map(segment => segment.written).join("")
+  address = "{if is_secure { "https" } else { "http" }}://id.org{path}"
+  is_renamed = home is :inline_code | :label_code | :caption_code
+  new_name = if is_renamed and frame is not :touching { "key" } else { "id" }
+  wanted = frame.before.replace("id", new_name) + address + frame.after.replace("id", new_name)
+
+  names: List<Text> = ["key", "cap", "url"]
+  given = home.holding(frame.before + address + frame.after)
+  heir = implementing(names, ["id", "max-size", "https", "gone"], given)
+  docs = Docs { ..home.holding(wanted), parameters: heir.docs.parameters }
+  comment = doccomment.render(heir, rustdoc())
+  expect comment.text
+    == doccomment.render(Declaration { signature: heir.signature, docs }, rustdoc()).text
+
+  doubtful =
+    comment.warnings.map(warning => if warning is :doubtful_name(_, name) { name } else { "" })
+  expect doubtful.join(" ") == if frame.after.contains("id") and not is_renamed { "id" } else { "" }
 }
