@@ -4,6 +4,8 @@
 - **Should `jsdoc` refuse all HTML in a name, a type or a symbol?** Today it only refuses one that's
   plainly a link to a script. Types need `<`, `&` and quotes, so they aren't escaped, and a JSDoc
   template that doesn't escape them would show any other HTML, or a scheme hidden by entities.
+- **Is an address that's exactly a parameter's name a mention?** In inline code it is, as with a
+  parameter called `http://x.org/role`. Rules 5 and 13 clash there, and the parameter wins.
 
 ## Rules that must always hold
 1. Nothing that I write can end the comment early, or swallow the code after it.
@@ -21,7 +23,8 @@
 11. Every preset keeps all of a code block's lines, blank ones too.
 12. Nothing in an item, a code block, a label or a URL can end the comment, or start a tag or markup
     that I didn't ask for.
-13. A URL is never split across lines, renamed, or the cause of a `doubtful_name`.
+13. A URL is never split across lines, renamed, or the cause of a `doubtful_name`. An `http://` or
+    `https://` address is inherited exactly as it was written, wherever it stands.
 14. A convention with no spellings gives the comments and warnings that it gave before they existed.
 15. A spelling never changes plain words, a code block, an example's code or a URL.
 16. Nothing that I write becomes a link that runs a script.
@@ -34,6 +37,8 @@
   called `a` or `to`. An old name that's left anywhere else in inherited text gets a warning.
 - An inherited example's code isn't renamed, since a name there is usually the example's own
   variable. An old name in it gets the same warning.
+- A quoted string that ends an address has to open and close on one line. A quote inside an address
+  opens no string, and one directly before an address always does.
 - In inline code the longest name wins, so `max-size` isn't a mention of `size` if both are
   parameters. An old name without its punctuation, as `kwargs` is of `**kwargs`, only gets a
   warning.

@@ -200,7 +200,7 @@ fn inherit_examples(
   for index, example in offered {
     if example.is_missing() { continue }
     var caption = renaming.apply(example.caption, :simple)
-    caption.doubtful.add_all(renaming.old_names_in(example.code))
+    caption.doubtful.add_all(renaming.old_names_in_code(example.code))
     if accept(caption, :example(inherited.size), :example(index), edit warnings) {
       inherited.push(Example { ..example, caption: caption.text })
     }

@@ -110,11 +110,11 @@ test "an example that isn't inherited is reported by its number in the ancestor"
     == [:not_inherited(:example(0), "gone"), :not_inherited(:example(2), "gone")]
 }
 
-test "a caption and a note have no links, so an old name in an address there is reported" {
+test "a caption and a note have no links, so an old name in a URL there is reported" {
   docs = Docs {
-    summary: "http://n",
-    examples: [Example { code: "f()", caption: "http://n" }],
-    references: [Reference { target: :symbol("F"), note: "http://n" }],
+    summary: "[a](ab:n)",
+    examples: [Example { code: "f()", caption: "[a](ab:n)" }],
+    references: [Reference { target: :symbol("F"), note: "[a](ab:n)" }],
   }
 
   expect heir_of([Declaration { signature: taking(["n"]), docs }], ["k"]).warnings

@@ -5,6 +5,7 @@ import ./characters
 import ./declarations { Signature }
 import ./prose { Syntax }
 import ./structure
+import ./urls
 
 part proofs/mentions
 
@@ -137,7 +138,7 @@ pub data Renamed {
 spec fn Renaming.rewritten(self, piece: Piece) -> Text? {
   match piece {
     :mention(name, _) => @new_name(name)
-    :other(words) | :kept(words) => words
+    :other(words, _) | :kept(words) => words
   }
 }
 
@@ -161,7 +162,7 @@ pub spec fn is_renamed(
 spec fn current_text(piece: Piece, ancestor: Signature, heir: Signature) -> Text? {
   match piece {
     :mention(name, _) => current_name(name, ancestor, heir)
-    :other(words) | :kept(words) => words
+    :other(words, _) | :kept(words) => words
   }
 }
 
@@ -190,9 +191,9 @@ pub fn Renaming.apply(self, text: Str, syntax: Syntax = :full) -> Renamed {
 
     match piece {
       :mention(name, is_ambiguous) => @add_mention(edit renamed, name, is_ambiguous)
-      :other(words) => {
+      :other(words, masked) => {
         renamed.text.add(words)
-        renamed.doubtful.add_all(@old_names_in(words))
+        renamed.doubtful.add_all(@old_names_in(masked))
       }
       :kept(words) => renamed.text.add(words)
     }
@@ -215,8 +216,11 @@ fn Renaming.add_mention(self, edit renamed: Renamed, name: Str, is_ambiguous: Bo
   renamed.text.add(name)
 }
 
+// Returns the old names in an example's code, apart from those in its addresses.
+pub fn Renaming.old_names_in_code(self, code: Str) -> Set<Text> { @old_names_in(mask_lines(code)) }
+
 // Returns the names in the text that were those of parameters, and no longer are theirs.
-pub fn Renaming.old_names_in(self, text: Str) -> Set<Text> {
+fn Renaming.old_names_in(self, text: Str) -> Set<Text> {
   var names = Set<Text>(), rest = text
   while not rest.is_empty() {
     decreases rest.size  // A token is never empty.
@@ -231,8 +235,8 @@ pub fn Renaming.old_names_in(self, text: Str) -> Set<Text> {
 
 type Piece =
   | mention(name: Text, is_ambiguous: Bool)
-  | other(Text)
-  | kept(Text)  // A URL or some markup, in which nothing is a name.
+  | other(words: Text, masked: Text)  // Old names are looked for with its addresses masked.
+  | kept(Text)                        // A URL or some markup, in which nothing is a name.
 
 // Cuts prose into its mentions and the text between them. Each paragraph is put on one line, and
 // indented by a space for each item that it's in.
@@ -255,7 +259,7 @@ fn Renaming.pieces(self, text: Str, syntax: Syntax) -> List<Piece> {
         fence = margin + prose.fence_for(example.code)
         lines = characters.split_lines(example.code).map(line => "{margin}{line}\n")
         pieces.push(:kept("\n{fence}{example.language}\n"))
-        pieces.push(:other(lines.join("")))
+        pieces.push(:other(lines.join(""), mask_lines(example.code)))
         pieces.push(:kept(fence))
       }
       :item_start(kind, _) => marker = kind.first_marker
@@ -271,7 +275,7 @@ fn Renaming.pieces(self, text: Str, syntax: Syntax) -> List<Piece> {
 fn Renaming.add_spans(self, edit pieces: List<Piece>, text: Str, syntax: Syntax) {
   for span in prose.spans(text, syntax) {
     match span {
-      :plain(words) => pieces.push(:other(words))
+      :plain(words) => pieces.push(:other(words, mask_addresses(words, is_code: false)))
       :code(fence, source) => @add_code(edit pieces, fence, source)
       :link(label, url) => {
         pieces.push(:kept("["))
@@ -292,24 +296,55 @@ pub fn in_code(source: Str, names: [Text]) -> Set<Text> {
 }
 
 fn Renaming.add_code(self, edit pieces: List<Piece>, fence: Str, source: Str) {
-  first_parenthesis = source.find_or_end('(')
-  var other: Text = fence, rest = source
-  while not rest.is_empty() {
-    decreases rest.size  // A token is never empty.
+  masked = mask_addresses(source, is_code: true)
+  first_parenthesis = masked.find_or_end('(')
+  pieces.push(:kept(fence))
+  var done = 0, at = 0
+  while at < source.size {
+    decreases source.size - at  // A token is never empty.
 
-    before = source[..source.size - rest.size]
-    token = @first_compound(before, rest) else first_token(rest)
-    rest = rest[token.size..]
-    if @fates.has(token) and stands_alone(before, rest) {
-      pieces.push(:other(replace(edit other, "")))
-      follows_parenthesis = first_parenthesis < before.size
-      pieces.push(:mention(token, may_be_another(before, rest, follows_parenthesis)))
-    } else {
-      other.add(token)
+    start = at
+    at += (@first_compound(masked[..at], masked[at..]) else first_token(masked[at..])).size
+    (before, token, after) = (source[..start], source[start..at], source[at..])
+    if @fates.has(token) and stands_alone(before, after) {
+      pieces.push(:other(source[done..start], masked[done..start]))
+      pieces.push(:mention(token, may_be_another(before, after, first_parenthesis < start)))
+      done = at
     }
   }
 
-  pieces.push(:other(other + fence))
+  pieces.push(:other(source[done..], masked[done..]))
+  pieces.push(:kept(fence))
+}
+
+// Puts a digit in place of each byte of each address, which makes it one word with no names in it.
+// allow(may-not-terminate): It only recurses for what's inside a string, which isn't code.
+fn mask_addresses(line: Str, is_code: Bool) -> Text {
+  if not line.contains("://") { return line }
+
+  var masked = ""
+  while masked.size < line.size {
+    rest = line[masked.size..]
+    if urls.address_at_start(rest) is some(address) {
+      // A final backslash may escape the quote after it.
+      masked.add("0".repeat(unicode.split_suffix_where(address, char => char == '\\').0.size))
+    } else if is_code and string_size(rest) is some(size) and not opens_address(rest[size - 1..]) {
+      masked.add(mask_addresses(rest[..size - 1], is_code: false) + rest[size - 1..size])
+    } else {
+      masked.add(if rest[0] == '\\' { first_token(rest) } else { rest.first_chars(1) })
+    }
+  }
+
+  masked
+}
+
+// Such a quote opens a string, even if an apostrophe or a lifetime comes earlier on its line.
+fn opens_address(code: Str) -> Bool {
+  code.starts_with("'http://") or code.starts_with("'https://")
+}
+
+fn mask_lines(code: Str) -> Text {
+  characters.split_lines(code).map(line => mask_addresses(line, is_code: true)).join("\n")
 }
 
 // Returns the longest name that isn't one word and that the text starts with. It can't touch

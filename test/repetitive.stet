@@ -37,6 +37,11 @@ fn main() {
     inherit_run_of(unit)
   }
 
+  // In code, a quote decides where an address ends.
+  for unit in ["http://. ", "'http://a", "'http://a'b", `http://a\" `, `\'http://a `] {
+    inherit_run_of(unit, "`` ", " ``")
+  }
+
   inherit_run_of("[a](", after: ")".repeat(repeats))
   inherit_run_of(".)", before: "http://a")
 }
