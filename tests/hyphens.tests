@@ -1,0 +1,54 @@
+// Tries inline code that's words joined by hyphens, which is one name or else a subtraction.
+import doccomment { Declaration, Docs }
+import doccomment/conventions { Convention }
+import doccomment/presets { rustdoc, sphinx }
+import ./helpers { content, implementing, taking, with_parameters }
+
+test "half of a header's name isn't renamed, but a subtraction is" {
+  summary = "Sets `content-type` from `content`, `end-start` and `end-1`."
+  heir = implementing(["body", "hi", "lo"], ["content", "end", "start"], Docs { summary })
+  comment = doccomment.render(heir, rustdoc())
+  expect comment.text.lines()[0] == "/// Sets `content-type` from `body`, `hi-lo` and `hi-1`."
+  expect comment.warnings
+    == [:doubtful_name(:summary, "content"), :doubtful_name(:summary, "start")]
+}
+
+fn with_datetime(convention: Convention) -> Convention {
+  Convention { ..convention, spellings: Map.of_pairs([("date-time", "datetime")]) }
+}
+
+test "a term with a hyphen is spelled, though one of its words is a parameter" {
+  parent = with_parameters([("date", "A `date-time`.")])
+  own = doccomment.render(parent, with_datetime(sphinx()))
+  expect own.text.lines().has(":param date: A ``datetime``.") and own.warnings.is_empty()
+
+  heir = Declaration { signature: taking(["day"]), implements: [parent] }
+  inherited = doccomment.render(heir, with_datetime(sphinx()))
+  expect inherited.text.lines().has(":param day: A ``datetime``.")
+  expect inherited.warnings == [:doubtful_name(:parameter("day"), "date")]
+}
+
+test "it's the parameters where the text was written that make it a term or a subtraction" {
+  (names, old_names, given, wanted) = each<(List<Text>, List<Text>, Text, Text)>(
+    (["date", "time"], ["a", "b"], "`date-time` `a-b`", "`datetime` `date-time`"),
+    (["date"], ["_date"], "`date-time` `_date-time`", "`datetime` `date-time`"),
+  )
+
+  heir = implementing(names, old_names, Docs { summary: given })
+  expect content(heir, with_datetime(rustdoc()))[0] == wanted
+}
+
+test "any other code has its mentions renamed" {
+  (given, wanted) = each(
+    ("size - offset", "n - offset"),
+    ("size--offset", "n--offset"),
+    ("size-_offset", "n-_offset"),
+    ("f(size-offset)", "f(n-offset)"),
+    ("size-", "n-"),
+    ("size.json", "n.json"),
+    ("max-size", "cap"),
+  )
+
+  heir = implementing(["n", "cap"], ["size", "max-size"], Docs { summary: "`{given}`" })
+  expect content(heir, rustdoc())[0] == "`{wanted}`"
+}
