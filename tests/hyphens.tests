@@ -1,5 +1,5 @@
 // Tries inline code that's words joined by hyphens, which is one name or else a subtraction.
-import doccomment { Declaration, Docs }
+import doccomment { Declaration, Docs, Warning }
 import doccomment/conventions { Convention }
 import doccomment/presets { rustdoc, sphinx }
 import ./helpers { content, implementing, taking, with_parameters }
@@ -51,4 +51,53 @@ test "any other code has its mentions renamed" {
 
   heir = implementing(["n", "cap"], ["size", "max-size"], Docs { summary: "`{given}`" })
   expect content(heir, rustdoc())[0] == "`{wanted}`"
+}
+
+table Word | written: Str {
+  plain    | "a"
+  numbered | "b2"
+  snake    | "c_c"
+  accented | "é"
+}
+
+fn names_of(words: [Word]) -> List<Text> { Set.of(words).map(word => "{word.written}") }
+
+test "hyphenated words are one name that's spelled, or else all are mentions that are renamed" (
+  first: Word,
+  second: Word,
+  third: Word?,
+  theirs: List<Word>,
+  ours: List<Word>,
+) {
+  words = [some(first), some(second), third].filter_map(word => word.map(it => "{it.written}"))
+  old_names = names_of(theirs)
+  names = names_of(ours) + ["x-y"]
+  new_names = words.map(word => "{names.get(old_names.find(word) else -1) else ""}")
+  (code, renamed) = (words.join("-"), new_names.join("-"))
+
+  is_subtraction = words.all(word => old_names.has(word))
+  is_lost = is_subtraction and new_names.has("")
+  var wanted = Set<Warning>()
+  for at, word in words {
+    if not old_names.has(word) or new_names[at] == word { continue }
+    if is_lost {
+      if new_names[at] == "" { wanted.add(:not_inherited(:summary, word)) }
+    } else if at > 0 or not is_subtraction {
+      wanted.add(:doubtful_name(:summary, word))
+    }
+  }
+
+  padding = each("", " ")
+  docs = Docs { summary: "`{padding}{code}{padding}`" }
+  var convention = rustdoc()
+  for term in [code, renamed] { convention.spellings[term] = "Z" }
+
+  own = Declaration { signature: taking(old_names), docs }
+  expect content(own, convention) == [if is_subtraction { "`{code}`" } else { "`Z`" }]
+
+  heir = implementing(names, old_names, docs)
+  warnings = doccomment.render(heir, convention).warnings
+  expect Set.of(warnings.filter(warning => warning is not :undocumented(_))) == wanted
+  expect content(heir, convention)[0]
+    == if is_lost { "# Arguments" } else if is_subtraction { "`{renamed}`" } else { "`Z`" }
 }
