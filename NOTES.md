@@ -6,6 +6,8 @@
   template that doesn't escape them would show any other HTML, or a scheme hidden by entities.
 - **Is an address that's exactly a parameter's name a mention?** In inline code it is, as with a
   parameter called `http://x.org/role`. Rules 5 and 13 clash there, and the parameter wins.
+- **Is `max-size-size` a subtraction if `max-size` and `size` are parameters?** It isn't, since `max`
+  is no parameter. It's one name, and is left alone with a warning for each old name.
 
 ## Rules that must always hold
 1. Nothing that I write can end the comment early, or swallow the code after it.
@@ -84,4 +86,6 @@
 - A spelling is read as it would be between backticks: it loses the whitespace at its ends, its
   lines are joined by spaces, and if it's a parameter's name, it's marked as one.
 - Inline code that's exactly a parameter's name is a mention, in my own text too, and not a term.
-- Terms are looked up after inherited mentions are renamed.
+- Terms are looked up after inherited mentions are renamed. The ancestor's parameters still decide
+  whether hyphenated code is one name, so an inherited `date-time` is spelled for `f(date, time)`
+  unless it was a subtraction there too.

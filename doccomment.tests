@@ -212,7 +212,7 @@ test "a name that may be a keyword, an option or a field is renamed, with one wa
     ("open(mode=mode)", `{@code open(flags=flags)}`),
     ("--mode", `{@code --flags}`),
     ("@mode", "<code>&#64;flags</code>"),
-    ("x-mode", `{@code x-flags}`),
+    ("1+x-mode", `{@code 1+x-flags}`),
   )
 
   comment = renaming("`{code}`", "mode", "flags")

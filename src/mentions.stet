@@ -19,6 +19,10 @@ type Fate =
 pub type Renaming {
   fates: Map<Text, Fate>,
 
+  // The parameters and type parameters of the ancestor, and those of the heir.
+  old_names: Set<Text>,
+  new_names: Set<Text>,
+
   // The sizes of the names that aren't one word, such as max-size and *args, largest first.
   compound_sizes: List<Int>,
 }
@@ -65,7 +69,9 @@ pub fn Renaming.new(ancestor: Signature, heir: Signature) -> Renaming {
   match_positions(edit fates, ancestor.parameter_names(), heir.parameter_names())
   add_stems(edit fates, ancestor.type_parameters + ancestor.parameter_names())
   compound_sizes = sizes_of_compounds(fates)
-  Renaming { fates, compound_sizes }
+  old_names = Set.of(ancestor.type_parameters + ancestor.parameter_names())
+  new_names = Set.of(heir.type_parameters + heir.parameter_names())
+  Renaming { fates, old_names, new_names, compound_sizes }
 }
 
 spec fn fate_by_position(name: Str, old_names: [Text], new_names: [Text]) -> Fate? {
@@ -189,17 +195,21 @@ pub fn Renaming.apply(self, text: Str, syntax: Syntax = :full) -> Renamed {
       renamed.text.bytes == pieces[..index].flat_map(each => (@rewritten(each) else "").bytes)
     }
 
-    match piece {
-      :mention(name, is_ambiguous) => @add_mention(edit renamed, name, is_ambiguous)
-      :other(words, masked) => {
-        renamed.text.add(words)
-        renamed.doubtful.add_all(@old_names_in(masked))
-      }
-      :kept(words) => renamed.text.add(words)
-    }
+    @add_piece(edit renamed, piece)
   }
 
   renamed
+}
+
+fn Renaming.add_piece(self, edit renamed: Renamed, piece: Piece) {
+  match piece {
+    :mention(name, is_ambiguous) => @add_mention(edit renamed, name, is_ambiguous)
+    :other(words, masked) => {
+      renamed.text.add(words)
+      renamed.doubtful.add_all(@old_names_in(masked))
+    }
+    :kept(words) => renamed.text.add(words)
+  }
 }
 
 fn Renaming.add_mention(self, edit renamed: Renamed, name: Str, is_ambiguous: Bool) {
@@ -287,19 +297,53 @@ fn Renaming.add_spans(self, edit pieces: List<Piece>, text: Str, syntax: Syntax)
   }
 }
 
+fn Renaming.add_code(self, edit pieces: List<Piece>, fence: Str, source: Str) {
+  // If it's the whole name of one of the heir's parameters, that needs its warning.
+  was_one_name = is_one_name(source, @old_names)
+  inside: List<Piece> = if was_one_name and not @new_names.has(unicode.trim(source)) {
+    [:other(source, source)]
+  } else {
+    @code_pieces(source)
+  }
+
+  is_misread = source.has('-') and is_one_name(@as_renamed(inside), @new_names) != was_one_name
+  pieces.push(:kept(if is_misread { fence + shield } else { fence }))
+  pieces.append(inside)
+  pieces.push(:kept(fence))
+}
+
+// Whether inline code is one name like content-type, and not parameters with a minus between them.
+fn is_one_name(source: Str, parameters: Set<Text>) -> Bool {
+  code = unicode.trim(source)
+  code.has('-')
+    and code.split('-').all(word => word.chars.all(is_name_char) and starts_with_letter(word))
+    and not code.split('-').all(word => parameters.has(word))
+    and not parameters.has(code)
+}
+
+// It's the ancestor's parameters that decide whether inherited code is one name. Where the heir's
+// would decide otherwise, the code starts with these two rare spaces, which are never written.
+const shield = "\u{1680}\u{205f}"
+
+fn Renaming.as_renamed(self, pieces: [Piece]) -> Text {
+  var renamed = Renamed {}
+  for piece in pieces { @add_piece(edit renamed, piece) }
+  renamed.text
+}
+
 // Returns those of the names that this inline code mentions.
 pub fn in_code(source: Str, names: [Text]) -> Set<Text> {
+  if is_one_name(source, Set.of(names)) != source.starts_with(shield) { return Set() }
+
   signature = Signature { type_parameters: names }
-  var pieces = List<Piece>()
-  Renaming(signature, signature).add_code(edit pieces, "", source)
+  pieces = Renaming(signature, signature).code_pieces(source)
   Set.of(pieces.filter_map(piece => if piece is :mention(name, _) { name } else { none }))
 }
 
-fn Renaming.add_code(self, edit pieces: List<Piece>, fence: Str, source: Str) {
+fn Renaming.code_pieces(self, source: Str) -> List<Piece> {
   masked = mask_addresses(source, is_code: true)
   first_parenthesis = masked.find_or_end('(')
-  pieces.push(:kept(fence))
-  var done = 0, at = 0
+  var pieces = List<Piece>(), done = 0, at = 0
   while at < source.size {
     decreases source.size - at  // A token is never empty.
 
@@ -314,7 +358,7 @@ fn Renaming.add_code(self, edit pieces: List<Piece>, fence: Str, source: Str) {
   }
 
   pieces.push(:other(source[done..], masked[done..]))
-  pieces.push(:kept(fence))
+  pieces
 }
 
 // Puts a digit in place of each byte of each address, which makes it one word with no names in it.
@@ -434,4 +478,9 @@ fn is_format(before: Str) -> Bool {
 fn ends_in_word(text: Str) -> Bool {
   var left = text
   left.next_back() is some(char) and is_name_char(char)
+}
+
+fn starts_with_letter(text: Str) -> Bool {
+  var rest = text
+  rest.next_char() is some(char) and unicode.is_letter(char)
 }

@@ -59,8 +59,19 @@ test "a name that isn't one word is renamed inside other code" {
 }
 
 test "the longest name wins, even if it hasn't changed" {
-  expect rename("`max-size` `max-size-size`", ["size", "max-size"], ["n", "max-size"])
-    == Renamed { text: "`max-size` `max-size-n`", doubtful: Set.of(["size"]) }
+  expect rename("`max-size` `f(max-size-size)`", ["size", "max-size"], ["n", "max-size"])
+    == Renamed { text: "`max-size` `f(max-size-n)`", doubtful: Set.of(["size"]) }
+}
+
+test "hyphenated words are one name, even if some of them make up a parameter's" {
+  text = "`max-size-size`"
+  expect rename(text, ["size", "max-size"], ["n", "cap"])
+    == Renamed { text, doubtful: Set.of(["max-size", "size"]) }
+}
+
+test "hyphenated words that only now are a parameter's whole name are reported" {
+  text = "`max-size`"
+  expect rename(text, ["n"], ["max-size"]).doubtful == Set.of(["max-size"])
 }
 
 test "a name that isn't one word is reported where it's left, even without its punctuation" {

@@ -21,15 +21,17 @@ pub fn Vocabulary.spelled(self, source: Str) -> Text {
 
   code = unicode.trim(source)
   spelling = @spellings.get(code) else return code
-  if spelling.is_blank() or @would_lose_mention(code, spelling) { return code }
+  if spelling.is_blank() or @would_lose_mention(source, spelling) { return code }
 
   // Inline code is within one line.
   unicode.trim(prose.paragraphs(spelling).join(" "))
 }
 
 // Rule 5: a mention has to name its parameter, even if that's called `object` or `string`.
-fn Vocabulary.would_lose_mention(self, term: Str, spelling: Str) -> Bool {
-  names = @signature.type_parameters.filter(name => term.contains(name))
-    + @signature.parameters.filter(each => term.contains(each.name)).map(each => each.name)
-  names.has(term) or not mentions.in_code(spelling, names).has_all(mentions.in_code(term, names))
+fn Vocabulary.would_lose_mention(self, source: Str, spelling: Str) -> Bool {
+  both = source + spelling
+  names = @signature.type_parameters.filter(name => both.contains(name))
+    + @signature.parameters.filter(each => both.contains(each.name)).map(each => each.name)
+  names.has(unicode.trim(source))
+    or not mentions.in_code(spelling, names).has_all(mentions.in_code(source, names))
 }
