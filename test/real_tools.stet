@@ -78,6 +78,8 @@ const fragments: List<Text> = [
   "$name",
   "javascript:a",
   "Data:",
+  "--",
+  "...",
 ]
 
 // A structured text is made of lines that start with these, and have links and addresses in them.
@@ -304,6 +306,29 @@ fn Sample.touching_scripts(outside: Char) -> Sample {
   Sample.saying(forms.map(form => "{outside}{form}{outside}").join(" "))
 }
 
+// Each kind of text has this run, alone and next to each kind of punctuation, and so does a URL.
+fn Sample.with_run(run: Str) -> Sample {
+  words = "1a{punctuation}".char_list().map(char => "{char}{run}{char} {run}{char}").join(" ")
+  url = "https://x{run}y.org/{run}a{run}"
+  simple = "{run} a{words} `{run}` {url}"
+  summary = "{simple} [{run} a `{run}`]({url})"
+  docs = Docs {
+    summary,
+    examples: [Example { caption: simple, code: run, language: "text" }],
+    references: [Reference { target: :url(url), note: simple }],
+  }
+
+  Sample {
+    rng: random.new(run.size),
+    heir: Declaration { docs },
+    items: [
+      Item { topic: "{Topic.summary}", kind: "summary", prose: summary },
+      Item { topic: "{Topic.example(0)}", kind: "example", prose: simple, code: run },
+      Item { topic: "{Topic.reference(0)}", kind: "url", prose: simple, name: url },
+    ],
+  }
+}
+
 fn Sample.saying(prose: Str) -> Sample {
   Sample {
     rng: random.new(0),
@@ -340,7 +365,11 @@ fn main() {
     + punctuation.char_list().map(outside => Sample.touching_links(outside))
     + "1é {punctuation}".char_list().map(outside => Sample.touching_scripts(outside))
     + scripts.map(url => Sample.linking(url.cut(':').0))
+    + ["-", "."].flat_map(char => List.filled_by(7, at => Sample.with_run(char.repeat(at + 2))))
     + [
+      Sample.saying(
+        "Pass --force, a---b or `--dry...`, then wait... See https://xn--mnchen-3ya.de/v1...v2"
+      ),
       Sample.saying("See [x](javascript:alert(1)) or data:text/html,x."),
       Sample.saying(
         "Read it (at https://x.org/a_b_?x=1&y=2#top). See https://x.org/f(a), then go."

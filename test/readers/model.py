@@ -5,7 +5,7 @@ from itertools import groupby
 LINE_BREAK = re.compile("\r\n|[\n\r\x85\u2028]")
 INLINE_CODE = re.compile("(?<!`)(`+)(?!`)(.+?)(?<!`)\\1(?!`)")
 SCHEME = re.compile("[A-Za-z][A-Za-z0-9+.-]{1,31}:")
-SCRIPT = re.compile("(?i)(javascript|vbscript|data):")
+SCRIPT = re.compile("(javascript|vbscript|data):", re.IGNORECASE)
 ADDRESS = re.compile(r'https?://[^\s`"<>]*')
 FENCE = re.compile(r"[ \t]*(`{3,})[ \t]*([A-Za-z0-9+#_.,-]*)[ \t]*")
 ITEM = re.compile(r"[ \t]*([-*]|[0-9]+\.) (.*)")

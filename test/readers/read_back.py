@@ -221,7 +221,7 @@ def rustdoc(cases, folder):
         html = re.sub('<a class="doc-anchor".*?</a>', "", html.split('<div class="docblock">')[1].split("</details>")[0])
         page = Page(html, unmarked=("code", "div"))
         # It percent-encodes the square brackets in a link's URL.
-        found = tidy(plain_punctuation(page.transcript)).replace("%5B", "[").replace("%5D", "]")
+        found = tidy(straight_quotes(page.transcript)).replace("%5B", "[").replace("%5D", "]")
         expect(found, wanted_transcript(case, templates, headings=headings), case)
         # rustdoc doesn't take the marker's space off a line that has only whitespace.
         wanted = ["\n".join(" " + line if line.isspace() else line for line in lines) for lines in codes(case, templates)]
@@ -229,13 +229,17 @@ def rustdoc(cases, folder):
 
 
 def allowed(case):
-    """rustdoc warns of an address that isn't a link, as one in a refused link's label mustn't be."""
-    is_words = any(re.search(r"(?s)https?://.*\]\((?i:javascript|vbscript|data):", item["prose"]) for item in case["items"])
-    return "#[allow(rustdoc::bare_urls)] " * is_words
+    """rustdoc warns of an address that isn't a link, as none is in a caption, a note or a refused link."""
+
+    def has_plain_address(item):
+        refusal = "" if is_simple(item) else r".*\]\(" + model.SCRIPT.pattern
+        return re.search("(?is)https?://" + refusal, item["prose"])
+
+    return "#[allow(rustdoc::bare_urls)] " * any(map(has_plain_address, case["items"]))
 
 
-def plain_punctuation(text):
-    return text.translate(str.maketrans({"“": '"', "”": '"', "‘": "'", "’": "'", "–": "--", "—": "---", "…": "..."}))
+def straight_quotes(text):
+    return text.translate(str.maketrans("“”‘’", "\"\"''"))
 
 
 def csharp(cases, _folder):
@@ -279,6 +283,7 @@ def sphinx(cases, _folder):
     from docutils import frontend, nodes, utils
     from docutils.parsers import rst
     from docutils.parsers.rst.directives import admonitions
+    from docutils.transforms.universal import SmartQuotes
 
     templates = {
         "summary": "{prose}",
@@ -318,12 +323,18 @@ def sphinx(cases, _folder):
             return inside
         return f"⟦{node.tagname}⟧{inside}⟦end⟧"
 
+    def hyphens_and_stops(tree):
+        """Leaves out the names in fields, which aren't prose."""
+        texts = [text.astext() for text in tree.findall(nodes.Text) if text.parent.tagname != "field_name"]
+        return re.sub("[^-.–—…]", "", "".join(texts))
+
     # Sphinx adds these two to docutils, so two of docutils' own stand in for them.
     rst.directives.register_directive("seealso", admonitions.Note)
     rst.roles.register_local_role("py:obj", rst.roles.GenericRole("py:obj", nodes.inline))
     settings = frontend.get_default_settings(rst.Parser)
     settings.report_level = settings.halt_level = 5  # Its complaints are found in the tree instead.
     settings.syntax_highlight = "none"
+    settings.smart_quotes = True
     for case in cases:
         module = ast.parse("def f():\n" * bool(case["indent"]) + case["comment"])
         [statement] = module.body
@@ -340,6 +351,10 @@ def sphinx(cases, _folder):
             _, indent, rest = re.split(r"(?m)^([ \t]*)\.\. code-block::.*\n\n", rest, maxsplit=1)
             expect(tidied(block.astext().split("\n")), tidied(lines), case)
             expect([line[len(indent) + 4 :] for line in rest.split("\n")[: len(lines)]], lines, case)
+
+        written = hyphens_and_stops(tree)
+        SmartQuotes(tree, None).apply()
+        expect(hyphens_and_stops(tree), written, case)
 
 
 def tidied(lines):
@@ -453,6 +468,10 @@ def doxygen(cases, folder):
         # A blank line would end a tag's text.
         tags = re.sub("⟦code⟧[^⟦]*", "", text).partition("⟦@param⟧")[2]
         expect(tags.count("\n\n", 0, -1), 0, case)
+        # Two or three hyphens make a dash, unless a backslash comes first. Code and names aren't prose.
+        if not any("--" in item["name"] for item in case["items"] if item["kind"] != "url"):
+            skipped = r'(?s)\\---?|\\.|@code\n.*?[@\\]endcode|<pre>.*?</pre>|<tt>.*?</tt>|`[^`]*`|<a href="[^"]*">'
+            expect(re.findall("--+", re.sub(skipped, " ", content(case))), [], case)
 
 
 def is_bad_reference(item):
