@@ -60,6 +60,8 @@
   as U+001B. In an example or a code block, that gets the `altered` warning.
 - Inline code that the convention can't mark safely is written as plain, escaped words.
 - An address in a caption or a note is escaped like any word, but a tool may still link it.
+- In `sphinx`, a reference whose URL has `--` or `...` is written with that URL as its label too,
+  since only a label can be escaped.
 - A URL needs a scheme of 2 to 32 characters, in every convention. Characters that aren't safe in
   markup are percent-encoded.
 - Javadoc's names and references can't have `<`, so give them without type arguments. Nor can they

@@ -23,6 +23,9 @@ pub data Convention {
   symbol_link: Quoting = Quoting { open: "$target " },
   url_link: Quoting = Quoting { open: "$target " },
 
+  // This is used instead for a URL that url_link refuses. Its $label is the URL, escaped as prose.
+  labeled_url_link: Quoting? = none,
+
   // These apply to each $name and $type in a section's markup.
   name_escapes: List<Escape> = [],
 

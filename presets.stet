@@ -114,6 +114,9 @@ fn backslashed(characters: Str, at: Position = :anywhere) -> List<Escape> {
   characters.char_list().map(char => Escape { text: "{char}", replacement: "\\{char}", at })
 }
 
+// Keeps a tool's smart punctuation from showing these as a dash or an ellipsis.
+fn run_escapes() -> List<Escape> { replacing([("--", `\-\-`), ("...", `\.\.\.`)]) }
+
 fn markdown_code(refused: [Escape]) -> List<Quoting> {
   [
     Quoting { open: "`", close: "`", escapes: refusing(["`"]) + refused },
@@ -147,7 +150,7 @@ pub fn rustdoc() -> Convention {
   Convention {
     forms: [Form { shape: :lines("/// ") }],
     prose: ProseStyle {
-      escapes: markdown_escapes(),
+      escapes: run_escapes() + markdown_escapes(),
       code: markdown_code([]),
       link: markdown_link(),
     },
@@ -246,6 +249,9 @@ pub fn jsdoc() -> Convention {
 pub fn doxygen() -> Convention {
   commands = backslashed(`\@<>&#%$"`)
 
+  // With no backslash, these are shown as dashes.
+  dashes = replacing([("---", `\---`), ("--", `\--`)])
+
   // A backslash makes some of these into commands, so an invisible character comes first instead.
   line_starts = "-+=~|".char_list()
     .map(char => Escape { text: "{char}", replacement: "&zwj;{char}", at: :line_start })
@@ -268,7 +274,7 @@ pub fn doxygen() -> Convention {
       Form { shape: :lines("/// "), line_joiners: [`\`, "??/"] },
     ],
     prose: ProseStyle {
-      escapes,
+      escapes: dashes + escapes,
       code: [
         Quoting { open: "`", close: "`", escapes: refusing(["`", "'", `\`, "@"]) },
         Quoting { open: "<tt>", close: "</tt>", escapes },
@@ -283,7 +289,7 @@ pub fn doxygen() -> Convention {
       open: "$target ",
       escapes: replacing([("&", "&")], at: :word_end) + backslashed("\\@<>&\"`") + script_links,
     },
-    url_link: Quoting { open: "$target ", escapes: backslashed("@") },
+    url_link: Quoting { open: "$target ", escapes: dashes + backslashed("@") },
     name_escapes: commands + backslashed("`") + script_links,
     // A blank line would end a tag's text, so its paragraphs have a line break instead.
     sections: Map.of_pairs([
@@ -373,8 +379,9 @@ pub fn sphinx() -> Convention {
       Form { shape: :block(quotes, "", quotes), escapes: replacing([(`\`, `\\`), (`""`, `\"\"`)]) },
     ],
     prose: ProseStyle {
-      // Punctuation that starts a line can make a field, a directive, a list or a heading.
-      escapes: replacing([("::", `\:\:`)])
+      escapes: run_escapes()
+        // Punctuation that starts a line can make a field, a directive, a list or a heading.
+        + replacing([("::", `\:\:`)])
         + replacing([(":", `\:`), ("..", `\..`)], at: :word_start)
         + backslashed(".)", at: :number_end)
         + backslashed(".)", at: :letter_end)
@@ -404,7 +411,9 @@ pub fn sphinx() -> Convention {
     blocks: BlockStyle { lists: hanging_lists(".."), code: [code], is_spaced: true },
     examples: ExampleStyle { caption: Wrapper { close: "\n" }, blocks: [code] },
     symbol_link: Quoting { open: ":py:obj:`$target` ", escapes: refusing(["`", `\`]) },
-    url_link: Quoting { open: "`<$target>`__ ", escapes: url_escapes },
+    // A link with no label shows its URL without the escapes, so a run needs a label.
+    url_link: Quoting { open: "`<$target>`__ ", escapes: url_escapes + refusing(["--", "..."]) },
+    labeled_url_link: Quoting { open: "`$label <$target>`__ ", escapes: url_escapes },
     name_escapes: inline_markup + backslashed(":"),
     sections: Map.of_pairs([
       (Part.summary, Section {}),

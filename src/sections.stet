@@ -410,14 +410,19 @@ fn ItemWriter.escape_type(self, type_name: Str) -> Text? {
 fn ItemWriter.link(self, target: Target) -> Wrapper? {
   match target {
     :symbol(name) => if name.is_blank() { none } else { fill_link(@convention.symbol_link, name) }
-    :url(url) => fill_link(@convention.url_link, try urls.encode(url.trim()))
+    :url(url) => @url_link(try urls.encode(url.trim()))
   }
 }
 
-fn fill_link(link: Quoting, target: Str) -> Wrapper? {
-  Wrapper { open: link.open, close: link.close }.fill([
-    ("target", try escape_name(target, link.escapes)),
-  ])
+fn ItemWriter.url_link(self, url: Str) -> Wrapper? {
+  if fill_link(@convention.url_link, url) is some(link) { return link }
+  label = try markup.escape_content(url, @convention.prose.escapes)
+  fill_link(try @convention.labeled_url_link, url, [("label", label)])
+}
+
+fn fill_link(link: Quoting, target: Str, others: [(Text, Text)] = []) -> Wrapper? {
+  escaped = try escape_name(target, link.escapes)
+  Wrapper { open: link.open, close: link.close }.fill([("target", escaped)] + others)
 }
 
 // A type or a symbol may have been written over several lines.

@@ -323,10 +323,11 @@ def sphinx(cases, _folder):
             return inside
         return f"⟦{node.tagname}⟧{inside}⟦end⟧"
 
-    def hyphens_and_stops(tree):
-        """Leaves out the names in fields, which aren't prose."""
-        texts = [text.astext() for text in tree.findall(nodes.Text) if text.parent.tagname != "field_name"]
-        return re.sub("[^-.–—…]", "", "".join(texts))
+    def hyphens_and_stops(node):
+        """Leaves out the names in fields, and symbols, which Sphinx makes literal. Neither is prose."""
+        if isinstance(node, nodes.Text):
+            return re.sub("[^-.–—…]", "", node)
+        return "" if node.tagname in ("field_name", "inline") else "".join(map(hyphens_and_stops, node.children))
 
     # Sphinx adds these two to docutils, so two of docutils' own stand in for them.
     rst.directives.register_directive("seealso", admonitions.Note)
