@@ -30,6 +30,7 @@
 14. A convention with no spellings gives the comments and warnings that it gave before they existed.
 15. A spelling never changes plain words, a code block, an example's code or a URL.
 16. Nothing that I write becomes a link that runs a script.
+17. An old name gets its warning in Chinese, Japanese and Korean text, as in English.
 
 ## Other rules
 - Between ancestors that are equally near, the first one listed wins.
@@ -44,6 +45,9 @@
 - In inline code the longest name wins, so `max-size` isn't a mention of `size` if both are
   parameters. An old name without its punctuation, as `kwargs` is of `**kwargs`, only gets a
   warning.
+- In Chinese, Japanese or Korean text, every old name that could be a word gets its warning, so
+  `最大数量` gets one for `数量` even if it's a parameter's name too. The marks that those scripts share,
+  such as `ー`, count as theirs.
 - A warning that an example or a reference isn't inherited gives its number in the ancestor, where
   blank examples count. One about an inherited example gives its number in the comment.
 - If an ancestor has a parameter and a type parameter of the same name, a mention means the

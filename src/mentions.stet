@@ -25,6 +25,9 @@ pub type Renaming {
 
   // The sizes of the names that aren't one word, such as max-size and *args, largest first.
   compound_sizes: List<Int>,
+
+  // The sizes of those that have Han, kana or Hangul, and so may be several narrow words.
+  unspaced_sizes: List<Int>,
 }
 
 // What the heir calls the thing that has this name in the ancestor, or none if it has no such
@@ -68,10 +71,11 @@ pub fn Renaming.new(ancestor: Signature, heir: Signature) -> Renaming {
   match_positions(edit fates, ancestor.type_parameters, heir.type_parameters)
   match_positions(edit fates, ancestor.parameter_names(), heir.parameter_names())
   add_stems(edit fates, ancestor.type_parameters + ancestor.parameter_names())
-  compound_sizes = sizes_of_compounds(fates)
+  compound_sizes = sizes_of_names(fates, name => not name.chars.all(is_name_char))
+  unspaced_sizes = sizes_of_names(fates, name => name.chars.any(is_unspaced))
   old_names = Set.of(ancestor.type_parameters + ancestor.parameter_names())
   new_names = Set.of(heir.type_parameters + heir.parameter_names())
-  Renaming { fates, old_names, new_names, compound_sizes }
+  Renaming { fates, old_names, new_names, compound_sizes, unspaced_sizes }
 }
 
 spec fn fate_by_position(name: Str, old_names: [Text], new_names: [Text]) -> Fate? {
@@ -114,10 +118,10 @@ fn add_stems(edit fates: Map<Text, Fate>, old_names: [Text]) {
   }
 }
 
-fn sizes_of_compounds(fates: Map<Text, Fate>) -> List<Int> {
+fn sizes_of_names(fates: Map<Text, Fate>, is_wanted: fn(Str) -> Bool) -> List<Int> {
   var sizes = Set<Int>()
   for name, _ in fates {
-    if not name.chars.all(is_name_char) { sizes.add(name.size) }
+    if is_wanted(name) { sizes.add(name.size) }
   }
 
   sizes.keys().sorted().reversed()
@@ -231,13 +235,29 @@ pub fn Renaming.old_names_in_code(self, code: Str) -> Set<Text> { @old_names_in(
 
 // Returns the names in the text that were those of parameters, and no longer are theirs.
 fn Renaming.old_names_in(self, text: Str) -> Set<Text> {
-  var names = Set<Text>(), rest = text
+  // A name that's wholly inside a compound doesn't count.
+  var names = Set<Text>(), rest = text, compound_end = 0
   while not rest.is_empty() {
-    decreases rest.size  // A token is never empty.
+    decreases rest.size  // A word is never empty.
 
-    token = @first_compound(text[..text.size - rest.size], rest) else first_word(rest)
-    if is_outdated(@fates, token) { names.add(token) }
-    rest = rest[token.size..]
+    before = text[..text.size - rest.size]
+    if before.size >= compound_end and @first_compound(before, rest, :narrow) is some(compound) {
+      if is_outdated(@fates, compound) { names.add(compound) }
+      compound_end = before.size + compound.size
+    }
+
+    word = first_word(rest, :narrow)
+    if before.size + word.size > compound_end and is_outdated(@fates, word) { names.add(word) }
+    for size in @unspaced_sizes {
+      name = rest.slice(0, size) else continue
+      if before.size + size > compound_end
+          and is_outdated(@fates, name)
+          and is_apart(before, name, rest[size..], :narrow) {
+        names.add(name)
+      }
+    }
+
+    rest = rest[word.size..]
   }
 
   names
@@ -393,19 +413,49 @@ fn mask_lines(code: Str) -> Text {
 
 // Returns the longest name that isn't one word and that the text starts with. It can't touch
 // another word, or be all of a quoted string, as the lifetime 'a would in 'a'.
-fn Renaming.first_compound(self, before: Str, text: Str) -> Str? {
+fn Renaming.first_compound(self, before: Str, text: Str, words: Words = :wide) -> Str? {
   for size in @compound_sizes {
     name = text.slice(0, size) else continue
     if name.is_empty() or not @fates.has(name) { continue }
 
-    var right = text[size..]
-    if name[0] is '"' | '\'' and right.get(0) == name[0] { continue }
-    if ends_in_word(before) { continue }
-    if right.next_char() is some(char) and is_name_char(char) { continue }
-    return name
+    after = text[size..]
+    if name[0] is '"' | '\'' and after.get(0) == name[0] { continue }
+    if is_apart(before, name, after, words) { return name }
   }
 
   none
+}
+
+// Whether a name touches no other word.
+fn is_apart(before: Str, name: Str, after: Str, words: Words) -> Bool {
+  var left = before, start = name, end = name, right = after
+  not words.joins(left.next_back(), start.next_char())
+    and not words.joins(right.next_char(), end.next_back())
+}
+
+// How a run of letters is cut into words.
+type Words =
+  | wide    // It's one word, which is all that's safe to rename.
+  | narrow  // A word may also start or end at any Han, kana or Hangul character.
+
+fn Words.goes_on_at(self, char: Char) -> Bool {
+  is_name_char(char) and (self is :wide or not is_unspaced(char))
+}
+
+// Whether the character that's outside one end of a name carries its word on.
+fn Words.joins(self, outside: Char?, inside: Char?) -> Bool {
+  if self is :narrow and inside is some(char) and is_unspaced(char) { return false }
+  outside is some(char) and @goes_on_at(char)
+}
+
+// Unicode gives no script to the marks that these share, such as the long vowel in ユーザー, or to
+// the selectors of a Han character's variants.
+fn is_unspaced(char: Char) -> Bool {
+  char > '\u{7f}'
+    and (unicode.script(char) is :han | :hiragana | :katakana | :hangul
+      or char is '\u{3006}' | '\u{3031}'..='\u{303c}' | '\u{3099}'..='\u{30ff}'
+        | '\u{ff70}'..='\u{ff9f}'
+      or char is '\u{fe00}'..='\u{fe02}' | '\u{e0100}'..='\u{e01ef}')
 }
 
 // Returns the quoted string, the word or else the one character that the code starts with. A
@@ -415,8 +465,8 @@ fn first_token(code: Str) -> Str {
   if string_size(code) is some(size) { code[..size] } else { first_word(code) }
 }
 
-fn first_word(text: Str) -> Str {
-  (word, _) = unicode.split_prefix_where(text, is_name_char)
+fn first_word(text: Str, words: Words = :wide) -> Str {
+  (word, _) = unicode.split_prefix_where(text, char => words.goes_on_at(char))
   if word.is_empty() { text.first_chars(1) } else { word }
 }
 

@@ -42,6 +42,8 @@ fn main() {
     inherit_run_of(unit, "`` ", " ``")
   }
 
+  // Each of these letters may start a word.
+  inherit_run_of("数n")
   inherit_run_of("[a](", after: ")".repeat(repeats))
   inherit_run_of(".)", before: "http://a")
 }
