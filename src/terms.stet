@@ -29,9 +29,16 @@ pub fn Vocabulary.spelled(self, source: Str) -> Text {
 
 // Rule 5: a mention has to name its parameter, even if that's called `object` or `string`.
 fn Vocabulary.would_lose_mention(self, source: Str, spelling: Str) -> Bool {
-  both = source + spelling
-  names = @signature.type_parameters.filter(name => both.contains(name))
-    + @signature.parameters.filter(each => both.contains(each.name)).map(each => each.name)
-  names.has(unicode.trim(source))
-    or not mentions.in_code(spelling, names).has_all(mentions.in_code(source, names))
+  term = unicode.trim(source)
+  names = @names_in(term)
+  if names.has(term) { return true }
+
+  mentioned = mentions.in_code(source, names)
+  not mentioned.is_empty()
+    and not mentions.in_code(spelling, @names_in(spelling)).has_all(mentioned)
+}
+
+fn Vocabulary.names_in(self, code: Str) -> List<Text> {
+  @signature.type_parameters.filter(name => code.contains(name))
+    + @signature.parameters.filter(each => code.contains(each.name)).map(each => each.name)
 }

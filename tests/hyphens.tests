@@ -101,3 +101,14 @@ test "hyphenated words are one name that's spelled, or else all are mentions tha
   expect content(heir, convention)[0]
     == if is_lost { "# Arguments" } else if is_subtraction { "`{renamed}`" } else { "`Z`" }
 }
+
+test "a spelling keeps a term's mention if it's a subtraction, but not if it's one name" {
+  (spelling, wanted) = each(("end-start", "`end-start`"), ("end-list", "`end[]`"))
+  declaration = Declaration {
+    signature: taking(["end", "start"]),
+    docs: Docs { summary: "`end[]`" },
+  }
+
+  convention = Convention { ..rustdoc(), spellings: Map.of_pairs([("end[]", spelling)]) }
+  expect content(declaration, convention) == [wanted]
+}
