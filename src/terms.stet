@@ -39,6 +39,9 @@ fn Vocabulary.would_lose_mention(self, source: Str, spelling: Str) -> Bool {
 }
 
 fn Vocabulary.names_in(self, code: Str) -> List<Text> {
+  claim if @signature.type_parameters.has(code) { result.has(code) }
+  claim if @signature.parameter_names().has(code) { result.has(code) }
+
   @signature.type_parameters.filter(name => code.contains(name))
     + @signature.parameters.filter(each => code.contains(each.name)).map(each => each.name)
 }
