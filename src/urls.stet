@@ -20,9 +20,8 @@ pub fn is_script_scheme(word: Str) -> Bool {
 
 // Whether the text starts with a URL that a browser may run as a script.
 pub fn runs_script(text: Str) -> Bool {
-  script_schemes.any(
-    scheme => text.get(scheme.size) == ':' and text[..scheme.size].equals_no_case_ascii(scheme)
-  )
+  size = text.skip(0, scheme_characters)
+  text.get(size) == ':' and is_script_scheme(text[..size])
 }
 
 // Every link's destination comes from here. Returns none for a URL that mustn't be one.
