@@ -6,8 +6,8 @@
   template that doesn't escape them would show any other HTML, or a scheme hidden by entities.
 - **Is an address that's exactly a parameter's name a mention?** In inline code it is, as with a
   parameter called `http://x.org/role`. Rules 5 and 13 clash there, and the parameter wins.
-- **Is `max-size-size` a subtraction if `max-size` and `size` are parameters?** It isn't, since `max`
-  is no parameter. It's one name, and is left alone with a warning for each old name.
+- **Is `max-size-size` a subtraction if `max-size` and `size` are parameters?** It isn't, since
+  `max` is no parameter. It's one name, and is left alone with a warning for each old name.
 
 ## Rules that must always hold
 1. Nothing that I write can end the comment early, or swallow the code after it.
@@ -27,7 +27,7 @@
     that I didn't ask for.
 13. A URL is never split across lines, renamed, or the cause of a `doubtful_name`. An `http://` or
     `https://` address is inherited exactly as it was written, wherever it stands.
-14. A convention with no spellings gives the comments and warnings that it gave before they existed.
+14. A convention with no spellings spells nothing. All of the other rules apply to it too.
 15. A spelling never changes plain words, a code block, an example's code or a URL.
 16. Nothing that I write becomes a link that runs a script.
 17. An old name gets its warning in Chinese, Japanese and Korean text, as in English.
@@ -41,7 +41,7 @@
 - An inherited example's code isn't renamed, since a name there is usually the example's own
   variable. An old name in it gets the same warning.
 - A quoted string that ends an address has to open and close on one line. A quote inside an address
-  opens no string, and one directly before an address always does.
+  opens no string. One directly before an address does, unless it's inside another string.
 - In inline code the longest name wins, so `max-size` isn't a mention of `size` if both are
   parameters. An old name without its punctuation, as `kwargs` is of `**kwargs`, only gets a
   warning.
