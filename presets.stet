@@ -200,7 +200,10 @@ pub fn jsdoc() -> Convention {
   caption_ends = refusing(in_any_case("</ca"))
 
   // Names, types and symbols have no escapes for Markdown or HTML, either of which can make a link.
-  names = code + refusing(["](", "] (", "<", "=", "='", `="`], at: :before_script)
+  attributes = ["href=", "href='", `href="`].flat_map(start => in_any_case(start))
+  names = code
+    + refusing(["](", "] (", "<"], at: :before_script)
+    + refusing(attributes, at: :before_script)
   Convention {
     forms: [Form { shape: :one_line("/** ", " */") }, Form { shape: :block("/**", " * ", " */") }],
     prose: ProseStyle {

@@ -40,7 +40,7 @@ test "a name or a type that only has one of those schemes in it is written as it
   symbol = each("data::Frame", "Map::operator[](data::Key)", "Feed#event:data:loaded")
   expect content(referring_to(symbol), each(jsdoc(), doxygen()))[0].contains(symbol)
 
-  type_name = `Promise<{data:string, url:'data:a'}>`
+  type_name = each(`Promise<{data:string, url:'data:a'}>`, "===Data:(1)Type", `<U='data:a'>() => U`)
   declaration = Declaration {
     signature: Signature { parameters: [Parameter { name: "data", type_name }] },
     docs: Docs { parameters: Map.of_pairs([("data", "D.")]) },
@@ -102,7 +102,7 @@ test "JSDoc and Doxygen refuse any name, type or symbol that would link to a scr
     (jsdoc(), "[x]({url})"),
     (jsdoc(), "<{url}>"),
     (jsdoc(), "<a/href={url}>"),
-    (jsdoc(), "<a/href='{url}'>"),
+    (jsdoc(), "<a/HREF='{url}'>"),
     (jsdoc(), "<a/href=\"{url}\">"),
   )
 
