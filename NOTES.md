@@ -1,45 +1,35 @@
 # Notes
 
-## Open questions
-- **Should `jsdoc` refuse all HTML in a name, a type or a symbol?** Today it only refuses one that's
-  plainly a link to a script. Types need `<`, `&` and quotes, so they aren't escaped, and a JSDoc
-  template that doesn't escape them would show any other HTML, or a scheme hidden by entities.
-- **Is an address that's exactly a parameter's name a mention?** In inline code it is, as with a
-  parameter called `http://x.org/role`. Rules 5 and 13 clash there, and the parameter wins.
-- **Is `max-size-size` a subtraction if `max-size` and `size` are parameters?** It isn't, since
-  `max` is no parameter. It's one name, and is left alone with a warning for each old name.
-
 ## Rules that must always hold
-1. Nothing that I write can end the comment early, or swallow the code after it.
-2. Nothing that I write can start a tag that I didn't ask for.
-3. My parameters are documented in the signature's order, under the names that they have now.
-4. Inherited text never replaces what I wrote for this declaration.
-5. An inherited mention of a parameter names my parameter at the same position.
-6. An example of mine that has any code keeps all of its lines, blank ones too.
-7. I'm warned of each part that's undocumented, and of any text of mine that's left out.
-8. I'm warned when a name is changed where it may be a method, a field, an option or a keyword.
-   README.md lists those places.
-9. No type or error name of mine can end JSDoc's braces early, or leave them open.
-10. A list or a code block is shown inside the text that has it, under that text's tag, and draws in
-    nothing that follows. README.md has the one limit, which is Doxygen's summary.
-11. Every preset keeps all of a code block's lines, blank ones too.
-12. Nothing in an item, a code block, a label or a URL can end the comment, or start a tag or markup
-    that I didn't ask for.
-13. A URL is never split across lines, renamed, or the cause of a `doubtful_name`. An `http://` or
-    `https://` address is inherited exactly as it was written, wherever it stands.
-14. A convention with no spellings spells nothing. All of the other rules apply to it too.
-15. A spelling never changes plain words, a code block, an example's code or a URL.
-16. Nothing that I write becomes a link that runs a script.
-17. An old name gets its warning in Chinese, Japanese and Korean text, as in English.
+1. Nothing that I write can end the comment early, swallow the code after it, or start a tag that I
+   didn't ask for. Nor can anything in an item, a code block, a label or a URL start other markup.
+2. My parameters are documented in the signature's order, under the names that they have now.
+3. Inherited text never replaces what I wrote for this declaration.
+4. An inherited mention of a parameter names my parameter at the same position. `max-size-size` has
+   no mention, even if `max-size` and `size` are parameters. It's one name, since `max` is no
+   parameter, and is left alone with a warning for each old name.
+5. An example that has any code keeps all of its lines, blank ones too. In every preset, so does a
+   code block.
+6. I'm warned of each part that's undocumented, and of any text of mine that's left out.
+7. I'm warned when a name is changed where it may be a method, a field, an option or a keyword.
+   README.md lists those places. An old name gets its warning in Chinese, Japanese and Korean text,
+   as in English.
+8. No type or error name of mine can end JSDoc's braces early, or leave them open.
+9. A list or a code block is shown inside the text that has it, under that text's tag, and draws in
+   nothing that follows. README.md has the one limit, which is Doxygen's summary.
+10. A URL is never split across lines, renamed, or the cause of a `doubtful_name`. An `http://` or
+    `https://` address is inherited exactly as it was written, wherever it stands. But inline code
+    that's exactly a parameter's name is a mention, even if it's an address such as
+    `http://x.org/role`, so there rule 4 wins.
+11. A spelling never changes plain words, a code block, an example's code or a URL.
+12. Nothing that I write becomes a link that runs a script. But `jsdoc` doesn't escape HTML in a
+    name, a type or a symbol, since types need `<`, `&` and quotes. It only refuses one that's
+    plainly such a link, so a template may show other HTML there, or a scheme hidden by entities.
 
 ## Other rules
 - Between ancestors that are equally near, the first one listed wins.
 - Text is inherited past an ancestor that has fewer parameters. If `f(a, b)` is implemented by
   `f(a)`, and that by `f(x, y)`, then `y` gets the text of `b`.
-- Only backticks make a mention, since renaming bare words would wreck a sentence about a parameter
-  called `a` or `to`. An old name that's left anywhere else in inherited text gets a warning.
-- An inherited example's code isn't renamed, since a name there is usually the example's own
-  variable. An old name in it gets the same warning.
 - A quoted string that ends an address has to open and close on one line. A quote inside an address
   opens no string. One directly before an address does, unless it's inside another string.
 - In inline code the longest name wins, so `max-size` isn't a mention of `size` if both are
@@ -66,8 +56,8 @@
 - An address in a caption or a note is escaped like any word, but a tool may still link it.
 - In `sphinx`, a reference whose URL has `--` or `...` is written with that URL as its label too,
   since only a label can be escaped.
-- A URL needs a scheme of 2 to 32 characters, in every convention. Characters that aren't safe in
-  markup are percent-encoded.
+- A reference's URL needs a scheme of 2 to 32 characters, in every convention, as a link's does.
+  Characters that aren't safe in markup are percent-encoded.
 - Javadoc's names and references can't have `<`, so give them without type arguments. Nor can they
   have `&`, `"`, `@`, a brace, `*/` or `\u`.
 - A rustdoc name can't have a backtick. A symbol can't have a backtick or `]:` in rustdoc, `}` in
@@ -91,7 +81,6 @@
   refuses is `unwritable`, as an example is.
 - A spelling is read as it would be between backticks: it loses the whitespace at its ends, its
   lines are joined by spaces, and if it's a parameter's name, it's marked as one.
-- Inline code that's exactly a parameter's name is a mention, in my own text too, and not a term.
 - Terms are looked up after inherited mentions are renamed. The ancestor's parameters still decide
   whether hyphenated code is one name, so an inherited `date-time` is spelled for `f(date, time)`
   unless it was a subtraction there too.

@@ -44,7 +44,7 @@ pub fn render(
   // What was written for this declaration, with what it inherits.
   spec docs = inheritance.complete(declaration).docs
 
-  // Rule 3: the parameters' items follow one another in the signature's order, under its names.
+  // Rule 2: the parameters' items follow one another in the signature's order, under its names.
   claim if succeeds {
     layouts.shows(
       result.text,
@@ -54,30 +54,30 @@ pub fn render(
     )
   }
 
-  // Rule 4: all that was written for this declaration is shown as if it had no ancestors.
+  // Rule 3: all that was written for this declaration is shown as if it had no ancestors.
   claim if succeeds {
     sections.shows_all(
       result.text, declaration.signature, declaration.docs, convention, layout.indent,
     )
   }
 
-  // Rule 5: what's inherited is shown too, and is an ancestor's text, renamed by position.
+  // Rule 4: what's inherited is shown too, and is an ancestor's text, renamed by position.
   claim if succeeds {
     sections.shows_all(result.text, declaration.signature, docs, convention, layout.indent)
       and inheritance.is_own_or_inherited(docs, declaration, inheritance.ancestors(declaration))
   }
 
-  // Rule 6: each example that has code keeps its lines.
+  // Rule 5: each example that has code keeps its lines.
   claim if succeeds and convention.sections.has(:examples) {
     sections.shows_examples(result.text, docs.examples, convention, layout.indent)
   }
 
-  // Rule 11: so does each code block, if the convention describes them.
+  // So does each code block, if the convention describes them.
   claim if succeeds {
     sections.shows_code_blocks(result.text, declaration.signature, docs, convention, layout.indent)
   }
 
-  // Rule 7: there's a warning for each part that's undocumented, and for any text that's left out.
+  // Rule 6: there's a warning for each part that's undocumented, and for any text that's left out.
   claim if succeeds {
     outline.warns_of_missing(result.warnings, declaration.signature, docs)
   }

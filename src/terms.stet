@@ -13,10 +13,10 @@ pub fn Vocabulary.spelled(self, source: Str) -> Text {
   spec term = unicode.trim(source)
   spec names = @signature.type_parameters + @signature.parameter_names()
 
-  // Rule 14: code that has no spelling stays as it is.
+  // Code that has no spelling stays as it is.
   claim if (@spellings.get(term) else "").is_blank() { result == term }
 
-  // Rule 5: so does the name of a parameter or a type parameter.
+  // Rule 4: so does the name of a parameter or a type parameter.
   claim if names.has(term) { result == term }
 
   code = unicode.trim(source)
@@ -27,7 +27,7 @@ pub fn Vocabulary.spelled(self, source: Str) -> Text {
   unicode.trim(prose.paragraphs(spelling).join(" "))
 }
 
-// Rule 5: a mention has to name its parameter, even if that's called `object` or `string`.
+// Rule 4: a mention has to name its parameter, even if that's called `object` or `string`.
 fn Vocabulary.would_lose_mention(self, source: Str, spelling: Str) -> Bool {
   term = unicode.trim(source)
   names = @names_in(term)
