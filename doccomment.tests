@@ -1,4 +1,4 @@
-import ./conventions { Form, ProseStyle, Section, Wrapper, refusing }
+import ./conventions { Form, ProseStyle, Quoting, Section, Wrapper, refusing }
 import ./presets
 import ./src/helpers { describing, taking }
 
@@ -64,6 +64,30 @@ test "an override gets a wrapped comment under its own names" {
   ]
 }
 
+test "warnings come in order: what's missing, left out, inherited, and then altered" {
+  ancestor = Declaration {
+    signature: taking(["n", "flags"]),
+    docs: Docs { summary: "Reads n bytes.", details: "Uses `flags`." },
+  }
+
+  heir = Declaration {
+    signature: Signature { ..taking(["k"]), returns: "" },
+    docs: Docs {
+      ..describing([("k", "K."), ("old", "Old.")]),
+      examples: [Example { code: "a */ b" }],
+    },
+    implements: [ancestor],
+  }
+
+  expect render(heir, presets.jsdoc()).warnings.map(warning => "{warning}") == [
+    "the result is undocumented",
+    "parameter old is left out, since it isn't in the signature",
+    `the inherited text of the summary has "n", which may now be the wrong name`,
+    "the detailed description isn't inherited, since it mentions flags, which is gone",
+    "example 1 had to be altered to be safe in the comment",
+  ]
+}
+
 test "the first safe form is picked" {
   expect render(summarized("a[b]"), lua()).text == "--[[\na[b]\n]]\n"
   expect render(summarized("a[b[c]]"), lua()).text == "-- a[b[c]]\n"
@@ -83,6 +107,14 @@ test "one line is used only if it fits" {
 test "width is measured in columns" {
   expect render(summarized("日本 語 é ]]"), lua(), Layout { width: 14, indent: "\t" }).text
     == "\t-- 日本 語\n\t-- é ]]\n"
+}
+
+test "a tab in the indent counts as tab_width columns" {
+  declaration = summarized("One two three four.")
+  layout = Layout { width: 24, indent: "\t" }
+  expect render(declaration, presets.rustdoc(), layout).text == "\t/// One two three\n\t/// four.\n"
+  expect render(declaration, presets.rustdoc(), Layout { ..layout, tab_width: 8 }).text
+    == "\t/// One two\n\t/// three four.\n"
 }
 
 test "a section can have a heading, types, and line breaks in its markup" {
@@ -174,6 +206,19 @@ test "references link to symbols and URLs" {
     " *   by &#64;ann",
     " */",
   ]
+}
+
+test "a URL that url_link refuses is written with a label, if the convention has a way" {
+  urls: List<Text> = ["https://x.org/a", "https://x.org/b[0]"]
+  references = urls.map(url => Reference { target: :url(url) })
+  declaration = Declaration { docs: Docs { references } }
+  var convention = presets.rustdoc()
+  convention.url_link.escapes = refusing(["["])
+  expect render(declaration, convention) fails :unwritable(:reference(1))
+
+  convention.labeled_url_link = Quoting { open: "[$label]($target) " }
+  expect render(declaration, convention).text.lines()[2..]
+    == ["/// * <https://x.org/a>", `/// * [https://x.org/b\[0]](https://x.org/b[0])`]
 }
 
 test "a reference that leads nowhere is refused" {

@@ -1,7 +1,7 @@
 // Tries inline code that's words joined by hyphens, which is one name or else a subtraction.
-import doccomment { Declaration, Docs, Warning }
+import doccomment { Declaration, Docs, Example, Warning }
 import doccomment/conventions { Convention }
-import doccomment/presets { rustdoc, sphinx }
+import doccomment/presets { jsdoc, rustdoc, sphinx }
 import ./helpers { content, implementing, taking, with_parameters }
 
 test "half of a header's name isn't renamed, but a subtraction is" {
@@ -36,6 +36,34 @@ test "it's the parameters where the text was written that make it a term or a su
 
   heir = implementing(names, old_names, Docs { summary: given })
   expect content(heir, with_datetime(rustdoc()))[0] == wanted
+}
+
+test "JSDoc's type is * for an inherited term with a brace, and not for a subtraction like it" {
+  heir = Declaration {
+    signature: taking(["date", "time"]),
+    docs: Docs { summary: "Does it." },
+    implements: [with_parameters([("x", "One `date-time`."), ("y", "At most `x-y`.")])],
+  }
+
+  spellings: Map<Text, Text> = Map.of_pairs([("date-time", `{iso: string}`)])
+  comment = doccomment.render(heir, Convention { ..jsdoc(), spellings })
+  expect comment.warnings == [:doubtful_name(:parameter("time"), "y")]
+  expect comment.text.lines()[3..5]
+    == [" * @param \{*} date - One `\{iso: string}`.", " * @param time - At most `date-time`."]
+}
+
+test "the ancestor's parameters decide in a label and a caption too, and no mark of it is shown" {
+  docs = Docs {
+    summary: "See [one `date-time`](https://x.org/a) or [`x-y`](https://x.org/b).",
+    examples: [Example { code: "f()", caption: "One `date-time`, not `x-y`:" }],
+  }
+
+  heir = implementing(["date", "time"], ["x", "y"], docs)
+  comment = doccomment.render(heir, with_datetime(rustdoc()))
+  expect comment.warnings == [:doubtful_name(:summary, "y"), :doubtful_name(:example(0), "y")]
+  expect comment.text.lines()[0]
+    == "/// See [one `datetime`](https://x.org/a) or [`date-time`](https://x.org/b)."
+  expect comment.text.lines().has("/// One `datetime`, not `date-time`:")
 }
 
 test "any other code has its mentions renamed" {
