@@ -3,9 +3,13 @@
 import unicode
 import ./characters
 import ./declarations { Signature }
+import ./masking { mask_addresses, mask_lines }
 import ./prose { Syntax }
 import ./structure
-import ./urls
+import ./tokens { first_token, string_size }
+import ./word_edges {
+  Words, ends_in_word, first_word, is_apart, is_name_char, is_unspaced, starts_with_letter,
+}
 
 part proofs/mentions
 
@@ -381,36 +385,6 @@ fn Renaming.code_pieces(self, source: Str) -> List<Piece> {
   pieces
 }
 
-// Puts a digit in place of each byte of each address, which makes it one word with no names in it.
-// allow(may-not-terminate): It only recurses for what's inside a string, which isn't code.
-fn mask_addresses(line: Str, is_code: Bool) -> Text {
-  if not line.contains("://") { return line }
-
-  var masked = ""
-  while masked.size < line.size {
-    rest = line[masked.size..]
-    if urls.address_at_start(rest) is some(address) {
-      // A final backslash may escape the quote after it.
-      masked.add("0".repeat(unicode.split_suffix_where(address, char => char == '\\').0.size))
-    } else if is_code and string_size(rest) is some(size) and not opens_address(rest[size - 1..]) {
-      masked.add(mask_addresses(rest[..size - 1], is_code: false) + rest[size - 1..size])
-    } else {
-      masked.add(if rest[0] == '\\' { first_token(rest) } else { rest.first_chars(1) })
-    }
-  }
-
-  masked
-}
-
-// Such a quote opens a string, even if an apostrophe or a lifetime comes earlier on its line.
-fn opens_address(code: Str) -> Bool {
-  code.starts_with("'http://") or code.starts_with("'https://")
-}
-
-fn mask_lines(code: Str) -> Text {
-  characters.split_lines(code).map(line => mask_addresses(line, is_code: true)).join("\n")
-}
-
 // Returns the longest name that isn't one word and that the text starts with. It can't touch
 // another word, or be all of a quoted string, as the lifetime 'a would in 'a'.
 fn Renaming.first_compound(self, before: Str, text: Str, words: Words = :wide) -> Str? {
@@ -424,69 +398,6 @@ fn Renaming.first_compound(self, before: Str, text: Str, words: Words = :wide) -
   }
 
   none
-}
-
-// Whether a name touches no other word.
-fn is_apart(before: Str, name: Str, after: Str, words: Words) -> Bool {
-  var left = before, start = name, end = name, right = after
-  not words.joins(left.next_back(), start.next_char())
-    and not words.joins(right.next_char(), end.next_back())
-}
-
-// How a run of letters is cut into words.
-type Words =
-  | wide    // It's one word, which is all that's safe to rename.
-  | narrow  // A word may also start or end at any Han, kana or Hangul character.
-
-fn Words.goes_on_at(self, char: Char) -> Bool {
-  is_name_char(char) and (self is :wide or not is_unspaced(char))
-}
-
-// Whether the character that's outside one end of a name carries its word on.
-fn Words.joins(self, outside: Char?, inside: Char?) -> Bool {
-  if self is :narrow and inside is some(char) and is_unspaced(char) { return false }
-  outside is some(char) and @goes_on_at(char)
-}
-
-// Unicode gives no script to the marks that these share, such as the long vowel in ユーザー, or to
-// the selectors of a Han character's variants.
-fn is_unspaced(char: Char) -> Bool {
-  char > '\u{7f}'
-    and (unicode.script(char) is :han | :hiragana | :katakana | :hangul
-      or char is '\u{3006}' | '\u{3031}'..='\u{303c}' | '\u{3099}'..='\u{30ff}'
-        | '\u{ff70}'..='\u{ff9f}'
-      or char is '\u{fe00}'..='\u{fe02}' | '\u{e0100}'..='\u{e01ef}')
-}
-
-// Returns the quoted string, the word or else the one character that the code starts with. A
-// character may be escaped, and then a quote opens no string.
-fn first_token(code: Str) -> Str {
-  if code[0] == '\\' and code.get(1) is some('\\' | '"' | '\'') { return code[..2] }
-  if string_size(code) is some(size) { code[..size] } else { first_word(code) }
-}
-
-fn first_word(text: Str, words: Words = :wide) -> Str {
-  (word, _) = unicode.split_prefix_where(text, char => words.goes_on_at(char))
-  if word.is_empty() { text.first_chars(1) } else { word }
-}
-
-// Returns the size of the string that the code starts with, or none if there's no closed one.
-fn string_size(code: Str) -> Int? {
-  if code.get(0) is not some('"' | '\'') { return none }
-  var is_escaped = false
-  for at in 1..code.size {
-    if code[at] == code[0] and not is_escaped { return at + 1 }
-    is_escaped = code[at] == '\\' and not is_escaped
-  }
-
-  none
-}
-
-fn is_name_char(char: Char) -> Bool {
-  char is '_' | '$'
-    or unicode.is_letter(char)
-    or unicode.is_digit(char)
-    or unicode.category(char) is :nonspacing_mark | :spacing_mark
 }
 
 // Whether a name between these two pieces of code is a variable. It isn't in list.n, \n, %n or n"".
@@ -523,14 +434,4 @@ fn is_format(before: Str) -> Bool {
   } else {
     rest.ends_with("%")
   }
-}
-
-fn ends_in_word(text: Str) -> Bool {
-  var left = text
-  left.next_back() is some(char) and is_name_char(char)
-}
-
-fn starts_with_letter(text: Str) -> Bool {
-  var rest = text
-  rest.next_char() is some(char) and unicode.is_letter(char)
 }
