@@ -1,9 +1,9 @@
 // Fills the gaps in a declaration's documentation from the declarations that it implements.
 
 import ./declarations { Declaration, Docs, Example, Reference, Signature, Topic }
-import ./mentions { Renamed, Renaming }
 import ./outline
 import ./reports { Warning }
+import ./rewriting { Renamed, Renaming }
 
 pub data Completed { docs: Docs, warnings: List<Warning> = [] }
 
@@ -34,7 +34,7 @@ spec fn is_inherited(
 ) -> Bool {
   any theirs: Topic {
     corresponds(theirs, ours, ancestor, heir)
-      and mentions.is_renamed(text, offered.prose(theirs), ours.syntax(), ancestor, heir)
+      and rewriting.is_renamed(text, offered.prose(theirs), ours.syntax(), ancestor, heir)
   }
 }
 
@@ -127,7 +127,7 @@ fn Completed.inherit(edit self, ancestor: Signature, offered: Docs, heir: Signat
 
     if @docs.covers(ours) or not offered.covers(theirs) { continue }
     renamed = renaming.apply(offered.prose(theirs), ours.syntax())
-    proof mentions.renames_by_position(
+    proof rewriting.renames_by_position(
       renaming,
       renamed.text,
       offered.prose(theirs),
@@ -148,7 +148,7 @@ fn Completed.inherit(edit self, ancestor: Signature, offered: Docs, heir: Signat
           is_inherited(example.caption, :example(index), ancestor, offered, heir)
         }
       } by {
-        mentions.renames_by_position(
+        rewriting.renames_by_position(
           renaming,
           example.caption,
           offered.prose(:example(at)),
@@ -170,7 +170,7 @@ fn Completed.inherit(edit self, ancestor: Signature, offered: Docs, heir: Signat
           is_inherited(reference.note, :reference(index), ancestor, offered, heir)
         }
       } by {
-        mentions.renames_by_position(
+        rewriting.renames_by_position(
           renaming,
           reference.note,
           offered.prose(:reference(at)),

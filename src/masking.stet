@@ -5,9 +5,23 @@ import ./characters
 import ./tokens { first_token, string_size }
 import ./urls
 
+// A line of code, with a copy of the same size in which its addresses are masked.
+pub type MaskedCode { pub readonly source: Str, pub readonly masked: Text }
+
+pub fn MaskedCode.new(source: Str) -> MaskedCode {
+  MaskedCode { source, masked: mask_addresses(source, is_code: true) }
+}
+
+pub fn mask_lines(code: Str) -> Text {
+  characters.split_lines(code).map(line => mask_addresses(line, is_code: true)).join("\n")
+}
+
+// In words, unlike code, a quote opens no string that could end an address.
+pub fn mask_words(words: Str) -> Text { mask_addresses(words, is_code: false) }
+
 // Puts a digit in place of each byte of each address, which makes it one word with no names in it.
 // allow(may-not-terminate): It only recurses for what's inside a string, which isn't code.
-pub fn mask_addresses(line: Str, is_code: Bool) -> Text {
+fn mask_addresses(line: Str, is_code: Bool) -> Text {
   if not line.contains("://") { return line }
 
   var masked = ""
@@ -29,8 +43,4 @@ pub fn mask_addresses(line: Str, is_code: Bool) -> Text {
 // Such a quote opens a string, even if an apostrophe or a lifetime comes earlier on its line.
 fn opens_address(code: Str) -> Bool {
   code.starts_with("'http://") or code.starts_with("'https://")
-}
-
-pub fn mask_lines(code: Str) -> Text {
-  characters.split_lines(code).map(line => mask_addresses(line, is_code: true)).join("\n")
 }

@@ -1,4 +1,4 @@
-part of mentions
+part of rewriting
 
 pub proof fn renames_by_position(
   renaming: Renaming,
