@@ -2,8 +2,9 @@
 
 import ./declarations { Declaration, Docs, Example, Reference, Signature, Topic }
 import ./outline
+import ./renamings { Renaming }
 import ./reports { Warning }
-import ./rewriting { Renamed, Renaming }
+import ./rewriting { Renamed }
 
 pub data Completed { docs: Docs, warnings: List<Warning> = [] }
 
@@ -126,7 +127,7 @@ fn Completed.inherit(edit self, ancestor: Signature, offered: Docs, heir: Signat
     }
 
     if @docs.covers(ours) or not offered.covers(theirs) { continue }
-    renamed = renaming.apply(offered.prose(theirs), ours.syntax())
+    renamed = rewriting.apply(renaming, offered.prose(theirs), ours.syntax())
     proof rewriting.renames_by_position(
       renaming,
       renamed.text,
@@ -144,7 +145,7 @@ fn Completed.inherit(edit self, ancestor: Signature, offered: Docs, heir: Signat
       is_inherited(example.caption, :example(index), ancestor, offered, heir)
     } by {
       prove every at, original in offered.examples {
-        if renaming.rewrites(original.caption, example.caption, :simple) {
+        if rewriting.rewrites(renaming, original.caption, example.caption, :simple) {
           is_inherited(example.caption, :example(index), ancestor, offered, heir)
         }
       } by {
@@ -166,7 +167,7 @@ fn Completed.inherit(edit self, ancestor: Signature, offered: Docs, heir: Signat
       is_inherited(reference.note, :reference(index), ancestor, offered, heir)
     } by {
       prove every at, original in offered.references {
-        if renaming.rewrites(original.note, reference.note, :simple) {
+        if rewriting.rewrites(renaming, original.note, reference.note, :simple) {
           is_inherited(reference.note, :reference(index), ancestor, offered, heir)
         }
       } by {
@@ -191,7 +192,7 @@ fn inherit_examples(
 ) -> List<Example> {
   claim every example in result {
     any original in offered {
-      renaming.rewrites(original.caption, example.caption, :simple)
+      rewriting.rewrites(renaming, original.caption, example.caption, :simple)
         and example.code == original.code
     }
   }
@@ -199,7 +200,7 @@ fn inherit_examples(
   var inherited = List<Example>()
   for index, example in offered {
     if example.is_missing() { continue }
-    var caption = renaming.apply(example.caption, :simple)
+    var caption = rewriting.apply(renaming, example.caption, :simple)
     caption.doubtful.add_all(renaming.old_names_in_code(example.code))
     if accept(caption, :example(inherited.size), :example(index), edit warnings) {
       inherited.push(Example { ..example, caption: caption.text })
@@ -216,14 +217,14 @@ fn inherit_references(
 ) -> List<Reference> {
   claim every reference in result {
     any original in offered {
-      renaming.rewrites(original.note, reference.note, :simple)
+      rewriting.rewrites(renaming, original.note, reference.note, :simple)
         and reference.target == original.target
     }
   }
 
   var inherited = List<Reference>()
   for index, reference in offered {
-    note = renaming.apply(reference.note, :simple)
+    note = rewriting.apply(renaming, reference.note, :simple)
     if accept(note, :reference(inherited.size), :reference(index), edit warnings) {
       inherited.push(Reference { ..reference, note: note.text })
     }

@@ -1,7 +1,7 @@
 import ./helpers { taking }
 
 fn rename(text: Str, old_names: [Text], new_names: [Text]) -> Renamed {
-  Renaming(taking(old_names), taking(new_names)).apply(text)
+  apply(Renaming(taking(old_names), taking(new_names)), text)
 }
 
 test "two parameters can swap names" {
@@ -49,7 +49,7 @@ test "a mention of a parameter that's gone or unnamed is reported" {
 test "type parameters are matched by their own positions" {
   ancestor = Signature { ..taking(["item"]), type_parameters: ["T"] }
   heir = Signature { ..taking(["value"]), type_parameters: ["V"] }
-  expect Renaming(ancestor, heir).apply("`item: List<T>`").text == "`value: List<V>`"
+  expect apply(Renaming(ancestor, heir), "`item: List<T>`").text == "`value: List<V>`"
 }
 
 test "a name that isn't one word is renamed inside other code" {

@@ -9,7 +9,7 @@ pub proof fn renames_by_position(
   heir: Signature,
 ) {
   require Renaming.new(ancestor, heir) returns _, identical(renaming, Renaming.new(ancestor, heir))
-  claim if renaming.rewrites(original, renamed, syntax) {
+  claim if rewrites(renaming, original, renamed, syntax) {
     is_renamed(renamed, original, syntax, ancestor, heir)
   }
 }
