@@ -107,20 +107,6 @@ pub fn is_one_name(source: Str, is_parameter: fn(Str) -> Bool) -> Bool {
     and not is_parameter(code)
 }
 
-// It's the ancestor's parameters that decide whether inherited code is one name. Where the heir's
-// would decide otherwise, the code starts with these two rare spaces, which are never written.
-pub const shield = "\u{1680}\u{205f}"
-
-// Returns those of the names that this inline code mentions.
-pub fn in_code(source: Str, names: [Text]) -> Set<Text> {
-  wanted = Names<()>.new(Map.of(names, name => (name, ())))
-  if is_one_name(source, word => wanted.meanings.has(word)) != source.starts_with(shield) {
-    return Set()
-  }
-
-  Set.of(wanted.mentions_in(MaskedCode(source)).map(each => "{source[each.start..each.end]}"))
-}
-
 // Whether a name between these two pieces of code is a variable. It isn't in list.n, \n, %n or n"".
 fn stands_alone(before: Str, after: Str) -> Bool {
   not is_member(before)

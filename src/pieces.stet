@@ -2,6 +2,7 @@
 
 import unicode
 import ./characters
+import ./marks
 import ./masking { MaskedCode }
 import ./mentions
 import ./prose { Syntax }
@@ -24,7 +25,7 @@ pub fn cut(text: Str, syntax: Syntax, renaming: Renaming) -> List<Piece> {
           pieces.push(:kept(margin + replace(edit marker, "")))
           margin.push(' ')
         } else if syntax is :full {
-          pieces.push(:kept(margin + structure.shield(words)))
+          pieces.push(:kept(margin + marks.for_paragraph(words)))
         }
 
         add_spans(edit pieces, words, syntax, renaming)
@@ -70,10 +71,12 @@ fn add_code(edit pieces: List<Piece>, fence: Str, source: Str, renaming: Renamin
     cut_at_mentions(source, renaming)
   }
 
-  is_misread = source.has('-')
-    and mentions.is_one_name(as_renamed(inside, renaming), word => renaming.is_heirs(word))
-      != was_one_name
-  pieces.push(:kept(if is_misread { fence + mentions.shield } else { fence }))
+  pieces.push(:kept(fence))
+  if source.has('-') {
+    renamed = as_renamed(inside, renaming)
+    pieces.push(:kept(marks.for_code(renamed, was_one_name, word => renaming.is_heirs(word))))
+  }
+
   pieces.append(inside)
   pieces.push(:kept(fence))
 }

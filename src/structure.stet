@@ -166,6 +166,11 @@ fn item_in(line: Str, is_numbering: Bool) -> (ListKind, Str)? {
   if number == "1" or (is_numbering and is_number) { (:numbers, text.trim()) } else { none }
 }
 
+// Whether a trimmed line could be read as an item or a fence, in some text or other.
+pub fn may_open_block(line: Str) -> Bool {
+  item_in(line, is_numbering: true) is not none or fence_in(line) is not none
+}
+
 // Makes each item a paragraph that starts with its marker.
 pub fn without_lists(elements: [Element]) -> List<Element> {
   claim every element in elements {
@@ -191,11 +196,4 @@ pub fn without_code(elements: [Element]) -> List<Element> {
   elements.flat_map(element => {
     if element is :code(example) { read(example.code, :literal) } else { [element] }
   })
-}
-
-// Once its lines are joined, a paragraph may look like an item or a fence, as "-" and "a" do. This
-// goes before it so that it's still read as a paragraph. A word that's a wide space isn't written.
-pub fn shield(paragraph: Str) -> Str {
-  is_plain = item_in(paragraph, is_numbering: true) is none and fence_in(paragraph) is none
-  if is_plain { "" } else { "\u{a0} " }
 }

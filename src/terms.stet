@@ -2,7 +2,9 @@
 
 import unicode
 import ./declarations { Signature }
-import ./mentions
+import ./marks { InlineCode }
+import ./masking { MaskedCode }
+import ./mentions { Names }
 import ./prose
 
 // The words that have a meaning of their own in inline code.
@@ -19,23 +21,29 @@ pub fn Vocabulary.spelled(self, source: Str) -> Text {
   // Rule 4: so does the name of a parameter or a type parameter.
   claim if names.has(term) { result == term }
 
-  code = unicode.trim(source)
-  spelling = @spellings.get(code) else return code
-  if spelling.is_blank() or @would_lose_mention(source, spelling) { return code }
+  code = InlineCode(source)
+  spelling = @spellings.get(code.text) else return code.text
+  if spelling.is_blank() or @would_lose_mention(code, spelling) { return code.text }
 
   // Inline code is within one line.
   unicode.trim(prose.paragraphs(spelling).join(" "))
 }
 
 // Rule 4: a mention has to name its parameter, even if that's called `object` or `string`.
-fn Vocabulary.would_lose_mention(self, source: Str, spelling: Str) -> Bool {
-  term = unicode.trim(source)
-  names = @names_in(term)
-  if names.has(term) { return true }
+fn Vocabulary.would_lose_mention(self, term: InlineCode, spelling: Str) -> Bool {
+  names = @names_in(term.text)
+  if names.has(term.text) { return true }
 
-  mentioned = mentions.in_code(source, names)
+  mentioned = mentioned_by(term, names)
   not mentioned.is_empty()
-    and not mentions.in_code(spelling, @names_in(spelling)).has_all(mentioned)
+    and not mentioned_by(InlineCode(spelling), @names_in(spelling)).has_all(mentioned)
+}
+
+// Returns those of the names that the code mentions.
+fn mentioned_by(code: InlineCode, candidates: [Text]) -> Set<Text> {
+  names = Names<()>.new(Map.of(candidates, name => (name, ())))
+  if code.was_one_name(word => names.meanings.has(word)) { return Set() }
+  Set.of(names.mentions_in(MaskedCode(code.text)).map(each => "{code.text[each.start..each.end]}"))
 }
 
 fn Vocabulary.names_in(self, code: Str) -> List<Text> {

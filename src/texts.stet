@@ -5,6 +5,7 @@ import ../conventions { Convention, ListStyle, Section }
 import ./declarations { Example, Signature }
 import ./examples
 import ./layouts { Block }
+import ./marks
 import ./markup { Wrapper }
 import ./prose { Syntax }
 import ./runs { has_run }
@@ -219,7 +220,7 @@ fn TextWriter.paragraph(
 
 fn TextWriter.words(self, element: Element) -> List<Word>? {
   :paragraph(text, syntax) = element else return []
-  @convention.prose.words(text, @vocabulary(), syntax)
+  @convention.prose.words(marks.unmarked_paragraph(text), @vocabulary(), syntax)
 }
 
 // Whether a text has this character, which a spelling may bring in or take away.
