@@ -180,13 +180,13 @@ pub fn rustdoc() -> Convention {
 
 // Returns each way to write the text in a mix of capitals.
 fn in_any_case(text: Str) -> List<Pattern> {
-  var spellings: List<Text> = [""]
+  var variants: List<Text> = [""]
   for char in text.chars {
     cases = Set.of(["{char}".lower_ascii(), "{char}".upper_ascii()]).keys()
-    spellings = spellings.flat_map(start => cases.map(next => start + next))
+    variants = variants.flat_map(start => cases.map(next => start + next))
   }
 
-  spellings.filter_map(spelling => Pattern.of(spelling))
+  variants.filter_map(variant => Pattern.of(variant))
 }
 
 // JavaScript and TypeScript, for JSDoc. Editors show its text as Markdown.

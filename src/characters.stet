@@ -57,21 +57,21 @@ fn is_unwritable(char: Char) -> Bool {
 }
 
 // Writes each character that source code can't hold as its number, such as U+001B.
-pub fn spell_out_controls(text: Str) -> Text {
+pub fn controls_as_numbers(text: Str) -> Text {
   claim if every char in text.chars { not is_unwritable(char) } { result == text }
 
-  var spelled = ""
+  var written = ""
   for char in text.chars {
     invariant if every each in text.chars { not is_unwritable(each) } {
-      spelled.bytes + _rest.bytes == text.bytes
+      written.bytes + _rest.bytes == text.bytes
     }
 
     if is_unwritable(char) {
-      spelled.add("U+{Int(char).hex(4).upper_ascii()}")
+      written.add("U+{Int(char).hex(4).upper_ascii()}")
     } else {
-      spelled.push_char(char)
+      written.push_char(char)
     }
   }
 
-  spelled
+  written
 }

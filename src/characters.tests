@@ -6,9 +6,9 @@ test "every kind of line break splits a line, and CR LF is one break" {
 expect split_lines("").is_empty()
 expect split_lines("a\n\rb") == ["a", "", "b"]
 
-expect spell_out_controls("a\u{0}\u{1a}\u{202e}\u{feff}") == "aU+0000U+001AU+202EU+FEFF"
+expect controls_as_numbers("a\u{0}\u{1a}\u{202e}\u{feff}") == "aU+0000U+001AU+202EU+FEFF"
 
 test "tabs, line breaks and the marks that right-to-left text needs are kept" {
   text = "\tש\u{200f}\r\n"
-  expect spell_out_controls(text) == text
+  expect controls_as_numbers(text) == text
 }

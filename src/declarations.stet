@@ -59,7 +59,7 @@ internal fn Example.is_missing(self) -> Bool { @code.is_blank() and @caption.is_
 
 pub data Reference { target: Target, note: Text = "" }
 
-// A symbol is spelled as the documentation tool expects, such as List#add. A URL has to be
+// A symbol is written as the documentation tool expects, such as List#add. A URL has to be
 // absolute.
 pub type Target = symbol(Text) | url(Text)
 

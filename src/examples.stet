@@ -47,7 +47,7 @@ pub fn write(example: Example, blocks: [CodeBlock]) -> Written? {
   if not is_language(example.language) { return none }
   if example.code.is_blank() { return Written { lines: [], is_altered: false } }
   code = characters.split_lines(example.code)
-  has_controls = characters.spell_out_controls(example.code) != example.code
+  has_controls = characters.controls_as_numbers(example.code) != example.code
   for block in blocks {
     escaped = escape_lines(code, block) else continue
     values: List<(Text, Text)> = [

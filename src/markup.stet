@@ -73,7 +73,7 @@ pub data LinkStyle {
 
 // Escapes content, which has to be within one line. Returns none if it can't be written.
 pub fn escape_content(text: Str, escapes: [Escape], starts_line: Bool = false) -> Text? {
-  escaping.escape(characters.spell_out_controls(text), escapes, starts_line)
+  escaping.escape(characters.controls_as_numbers(text), escapes, starts_line)
 }
 
 // Text that has yet to be escaped, or else code or a word of a link that's ready to write.
@@ -89,8 +89,8 @@ internal fn ProseStyle.words(
 ) -> List<Word>? {
   var words = List<Word>()
   for pieces in split_words(@pieces(paragraph, vocabulary, syntax)) {
-    text = try @spell(pieces, starts_line: false)
-    if @spell(pieces, starts_line: true) is some(leading) {
+    text = try @write_word(pieces, starts_line: false)
+    if @write_word(pieces, starts_line: true) is some(leading) {
       words.push(Word { text, leading })
     } else {
       // A word that mustn't start a line stays with the one before it.
@@ -221,7 +221,7 @@ fn ProseStyle.quotings_for(self, source: Str, signature: Signature) -> List<Quot
 const opening_punctuation = ascii_set("([-/")
 const closing_punctuation = ascii_set(")]-/.,:;!?'")
 
-fn ProseStyle.spell(self, pieces: [Piece], starts_line: Bool) -> Text? {
+fn ProseStyle.write_word(self, pieces: [Piece], starts_line: Bool) -> Text? {
   var word = ""
   for index, piece in pieces {
     is_first = starts_line and index == 0

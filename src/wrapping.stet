@@ -1,7 +1,7 @@
 // Fills lines with words.
 
 // A word is never split. Some need more escaping when nothing comes before them, so each has a
-// second spelling for that.
+// second form for that.
 pub data Word { text: Text, leading: Text }
 
 pub fn Word.add(edit self, text: Str) {
@@ -15,17 +15,18 @@ pub data Paragraph { open: Text = "", words: List<Word>, close: Text = "", inden
 // What's left of a text without its whitespace, which is all that wrapping may change.
 spec fn ink(text: [u8]) -> [u8] { text.filter(byte => not byte.is_space()) }
 
-// The ink is that of the opening and then of each word in turn. A word has its leading spelling if
+// The ink is that of the opening and then of each word in turn. A word has its leading form if
 // it's the first, or comes after an indent.
-spec fn Paragraph.spells(self, written: [u8], count: Int) -> Bool {
+spec fn Paragraph.has_ink(self, written: [u8], count: Int) -> Bool {
   decreases max(count, 0)
 
   if count <= 0 or count > @words.size { return written == ink(@open) }
   word = @words[count - 1]
   same_line = ink(if count == 1 { word.leading } else { word.text })
   new_line = ink(@indent) + ink(word.leading)
-  (written.ends_with(same_line) and @spells(written[..written.size - same_line.size], count - 1))
-    or (written.ends_with(new_line) and @spells(written[..written.size - new_line.size], count - 1))
+  (written.ends_with(same_line) and @has_ink(written[..written.size - same_line.size], count - 1))
+    or (written.ends_with(new_line)
+      and @has_ink(written[..written.size - new_line.size], count - 1))
 }
 
 // No word is lost, repeated or moved.
@@ -34,7 +35,7 @@ pub spec fn Paragraph.is_written_in(self, lines: [Text]) -> Bool {
 
   written = lines.flat_map(each => ink(each))
   written.ends_with(ink(@close))
-    and @spells(written[..written.size - ink(@close).size], @words.size)
+    and @has_ink(written[..written.size - ink(@close).size], @words.size)
 }
 
 // Puts as many words on each line as fit in the width. A word that fits nowhere overflows.
@@ -49,7 +50,7 @@ pub fn Paragraph.wrap(self, width: Int, measure: fn(Str) -> Int) -> List<Text> {
     @open.ends_with(" ") and not @open.is_blank() and measure(@open) > measure(@indent)
   var lines = List<Text>(), line = @open, used = measure(@open)
   for index, word in @words {
-    invariant @spells(lines.flat_map(each => ink(each)) + ink(line), index)
+    invariant @has_ink(lines.flat_map(each => ink(each)) + ink(line), index)
 
     spec before = lines.flat_map(each => ink(each)) + ink(line)
     addition = if index == 0 { word.leading } else { " {word.text}" }

@@ -9,7 +9,7 @@ test "the opening, the closing and the indent all count toward the width" {
   expect paragraph.wrap_bytes(7) == ["<p>aa", "  bb cc", "  dd</p>"]
 }
 
-test "a word has its leading spelling wherever it comes first" {
+test "a word has its leading form wherever it comes first" {
   word = Word { text: "#", leading: `\#` }
   expect Paragraph { words: [word, word, word] }.wrap_bytes(4) == [`\# #`, `\#`]
 }

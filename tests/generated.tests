@@ -65,7 +65,7 @@ test "parameters match a plain model of inheritance" (own: List<Slot>, above: Li
 }
 
 // Some of these are parts of others, and most aren't one word.
-table Spelling   | written: Str {
+table OddName    | written: Str {
   short          | "n"
   word           | "size"
   hyphenated     | "max-size"
@@ -99,8 +99,8 @@ table Setting   | before: Str | after: Str | is_mention: Bool {
 
 data Use { position: u8, setting: Setting }
 
-fn named(spellings: [Spelling]) -> Signature {
-  Signature { parameters: Set.of(spellings).map(each => Parameter { name: each.written }) }
+fn named(names: [OddName]) -> Signature {
+  Signature { parameters: Set.of(names).map(each => Parameter { name: each.written }) }
 }
 
 const unwrapped = Layout { width: 1 << 40 }
@@ -117,9 +117,9 @@ fn inherit_summary(summary: Str, above: Signature, signature: Signature) -> docc
 }
 
 test "an inherited name is renamed by position, or else there's a warning" (
-  first: Spelling,
-  others: List<Spelling>,
-  ours: List<Spelling>,
+  first: OddName,
+  others: List<OddName>,
+  ours: List<OddName>,
   uses: List<Use>,
 ) {
   above = named([first] + others)
@@ -482,7 +482,7 @@ test "blank code has no block and no lines, and any other code has all of its li
 // The claims trust the step that cuts inherited text into pieces, so this checks that it loses
 // none.
 test "under the same names, inherited text gives the comment that it would if it were written" (
-  pieces: List<(Text, Fragment, Spelling, Setting)>,
+  pieces: List<(Text, Fragment, OddName, Setting)>,
 ) {
   text = "S"
     + pieces
@@ -495,7 +495,7 @@ test "under the same names, inherited text gives the comment that it would if it
         )) => "{words}{fragment.written}{setting.before}{name.written}{setting.after}"
       )
       .join("")
-  signature = Signature { ..named(Spelling.all), returns: "", errors: ["E"] }
+  signature = Signature { ..named(OddName.all), returns: "", errors: ["E"] }
   docs = Docs {
     summary: text,
     details: text,

@@ -44,7 +44,7 @@ def expect(found, wanted, case):
     assert found == wanted, f"\n{case['comment']}\n found {found!r}\nwanted {wanted!r}"
 
 
-def spelled(text):
+def controls_as_numbers(text):
     return text.replace("\0", "U+0000").replace("\u202e", "U+202E")
 
 
@@ -93,9 +93,9 @@ def codes(case, templates):
     """Returns the lines of each code block, and of each example that has code, in the tool's order."""
     found = []
     for item in in_order(case, templates):
-        found += [[spelled(line) for line in lines] for lines in model.code_blocks(tree_of(item))]
+        found += [[controls_as_numbers(line) for line in lines] for lines in model.code_blocks(tree_of(item))]
         if letters(item["code"]):
-            found.append(LINE_BREAK.sub("\n", spelled(item["code"])).removesuffix("\n").split("\n"))
+            found.append(LINE_BREAK.sub("\n", controls_as_numbers(item["code"])).removesuffix("\n").split("\n"))
     return found
 
 
@@ -110,9 +110,9 @@ def wanted_transcript(case, templates, marks=HTML, headings={}):
             transcript += "⟦/list⟧" * last_heading.endswith("⟦ul⟧") + heading
         prose = shown(tree_of(item), marks, not is_simple(item))
         transcript += templates[item["kind"]].format(
-            **{key: spelled(text) for key, text in (item | {"prose": prose}).items()},
+            **{key: controls_as_numbers(text) for key, text in (item | {"prose": prose}).items()},
             url=encoded(item["name"].strip(" \t\r\n")),
-            block=marks["code"].format(spelled(item["code"]), language="") if letters(item["code"]) else "",
+            block=marks["code"].format(controls_as_numbers(item["code"]), language="") if letters(item["code"]) else "",
         )
         last_heading = heading
     return tidy(transcript + "⟦/list⟧" * last_heading.endswith("⟦ul⟧"))
