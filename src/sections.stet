@@ -4,7 +4,7 @@ import unicode
 import ../conventions { CodeBlock, Convention, Section }
 import ./brackets
 import ./characters
-import ./declarations { Docs, Example, Reference, Signature, Target, Topic }
+import ./declarations { Docs, Example, Signature, Target, Topic }
 import ./escaping { Escape }
 import ./examples
 import ./inheritance
@@ -13,7 +13,7 @@ import ./markup { Quoting, Wrapper }
 import ./outline { Entry }
 import ./reports { Problem, Warning }
 import ./runs { has_run }
-import ./structure
+import ./structure { Element, ListKind }
 import ./texts { TextWriter }
 import ./urls
 
@@ -208,7 +208,7 @@ pub fn write(signature: Signature, docs: Docs, convention: Convention) -> Body {
     warns_of_altered(result.warnings, signature, docs, convention)
   }
 
-  var body = Body {}, follows_compact = false, last_topic: Topic? = none
+  var body = Body {}, follows_compact = false, last_list: ListKind? = none
   for part, section in convention.sections {
     invariant _rest.has(:parameters)
       or has_run(body.blocks, parameter_items(signature, docs, convention))
@@ -224,6 +224,9 @@ pub fn write(signature: Signature, docs: Docs, convention: Convention) -> Body {
 
     entries = outline.entries(part, signature, docs)
     if entries.is_empty() { continue }
+    writer = ItemWriter { convention, section, signature }
+    items = writer.items(entries, docs, is_spaced: part is :examples and not section.is_compact)
+
     spec before = body.blocks
     if not body.blocks.is_empty() and not (follows_compact and section.is_compact) {
       body.blocks.push(:line(""))
@@ -231,59 +234,55 @@ pub fn write(signature: Signature, docs: Docs, convention: Convention) -> Body {
 
     follows_compact = section.is_compact
     body.blocks.append(section.heading.map(line => Block.line(line)))
-    if last_topic is some(earlier) and is_bare(section) {
-      body.blocks.append(list_separator(earlier, entries[0].topic, docs, convention))
+    if last_list is not none and items.first_list == last_list {
+      body.blocks.append(list_separator(section, convention))
     }
 
-    last_topic = entries[entries.size - 1].topic
-
-    writer = ItemWriter { convention, section, signature }
-    writer.add_items(
-      edit body,
-      entries,
-      docs,
-      is_spaced: part is :examples and not section.is_compact,
-    )
+    last_list = items.last_list
+    spec added = items.blocks
+    proof runs.in_middle(body.blocks, added, [])
+    body.blocks.append(take items.blocks)
+    body.warnings.append(take items.warnings)
+    proof runs_inside(added, body.blocks)
     proof runs_remain(before, body.blocks)
   }
 
   body
 }
 
-// Whether nothing would come before a list that starts this section.
-fn is_bare(section: Section) -> Bool {
-  section.heading.is_empty() and (section.block_item else section.item).open.is_blank()
-}
-
-// Keeps a list that ends one text from drawing in one that starts the next.
-fn list_separator(earlier: Topic, later: Topic, docs: Docs, convention: Convention) -> List<Block> {
+// Keeps a list that starts this section from being drawn into one that ends the last. A heading or
+// a tag would part them anyway.
+fn list_separator(section: Section, convention: Convention) -> List<Block> {
   lists = convention.blocks.lists else return []
-  if structure.read(docs.prose(later), later.syntax()).first() is some(:list_start(kind))
-      and structure.read(docs.prose(earlier), earlier.syntax()).last() == :list_end(kind) {
-    lists.separator.map(line => Block.line(line))
-  } else {
-    []
-  }
+  is_bare = section.heading.is_empty() and (section.block_item else section.item).open.is_blank()
+  if is_bare { lists.separator.map(line => Block.line(line)) } else { [] }
 }
 
 // Its methods return none for content that the convention has no way to write.
 type ItemWriter { convention: read Convention, section: read Section, signature: read Signature }
 
+// An item's text once it's been read, and the markup that goes around it.
+type Draft { wrapper: Wrapper, elements: List<Element> }
+
+// All of a section's items, and the kinds of list that their texts start and end with.
+type Items {
+  blocks: List<Block> = [],
+  warnings: List<Warning> = [],
+  first_list: ListKind? = none,
+  last_list: ListKind? = none,
+}
+
 spec fn ItemWriter.blocks_for(self, entry: Entry, docs: Docs) -> List<Block>? {
   opaque
 
-  wrapper = try @wrapper(entry, docs.prose(entry.topic))
+  draft = try @draft(entry, docs.prose(entry.topic))
   match entry.topic {
     :example(index) => {
       example = try docs.examples.get(index)
-      @example(
-        wrapper,
-        example.caption,
-        (try examples.write(example, @convention.examples.blocks)).lines,
-      )
+      @example(draft, (try examples.write(example, @convention.examples.blocks)).lines)
     }
-    :reference(index) => @reference(wrapper, try docs.references.get(index))
-    else => @text_writer().write(wrapper, docs.prose(entry.topic), :full)?.blocks
+    :reference(index) => @reference(draft, (try docs.references.get(index)).target)
+    else => @text_writer().write(draft.wrapper, draft.elements)?.blocks
   }
 }
 
@@ -297,60 +296,77 @@ spec fn ItemWriter.warns_of(self, entries: [Entry], docs: Docs, warnings: [Warni
   }
 }
 
-fn ItemWriter.add_items(self, edit body: Body, entries: [Entry], docs: Docs, is_spaced: Bool) {
-  claim (old body.warnings).is_prefix_of(body.warnings)
-  claim if succeeds { @warns_of(entries, docs, body.warnings) }
-  claim (old body.blocks).is_prefix_of(body.blocks)
-  claim if succeeds and not is_spaced {
-    identical(body.blocks, old body.blocks + @blocks_for_all(entries, docs))
-  }
-
+fn ItemWriter.items(self, entries: [Entry], docs: Docs, is_spaced: Bool) -> Items {
+  claim if succeeds { @warns_of(entries, docs, result.warnings) }
+  claim if succeeds and not is_spaced { identical(result.blocks, @blocks_for_all(entries, docs)) }
   claim if succeeds {
-    every entry in entries { has_item(body.blocks, @blocks_for(entry, docs)) }
+    every entry in entries { has_item(result.blocks, @blocks_for(entry, docs)) }
   }
 
+  var items = Items {}
   for index, entry in entries {
     // Each item stays whole, since blocks are only ever added after it.
-    invariant every done in entries[..index] { has_item(body.blocks, @blocks_for(done, docs)) }
+    invariant every done in entries[..index] { has_item(items.blocks, @blocks_for(done, docs)) }
 
-    spec before = body.blocks
-    if index > 0 and is_spaced { body.blocks.push(:line("")) }
-    item = @item(entry, docs, edit body.warnings) else fail Problem.unwritable(entry.topic)
-    proof runs.in_middle(body.blocks, item, [])
-    body.blocks.append(item)
-    proof runs_remain(before, body.blocks)
+    draft = @draft(entry, docs.prose(entry.topic)) else fail Problem.unwritable(entry.topic)
+    if index == 0 { items.first_list = structure.first_list(draft.elements) }
+    items.last_list = structure.last_list(draft.elements)
+
+    spec before = items.blocks
+    if index > 0 and is_spaced { items.blocks.push(:line("")) }
+    item = @item(entry, draft, docs, edit items.warnings) else fail Problem.unwritable(entry.topic)
+    proof runs.in_middle(items.blocks, item, [])
+    items.blocks.append(item)
+    proof runs_remain(before, items.blocks)
   }
+
+  items
 }
 
-fn ItemWriter.item(self, entry: Entry, docs: Docs, edit warnings: List<Warning>) -> List<Block>? {
+// This is the only place where a text is read.
+fn ItemWriter.draft(self, entry: Entry, text: Str) -> Draft? {
+  claim if result is some(draft) {
+    draft.elements == texts.elements_of(text, entry.topic.syntax(), @convention)
+  }
+
+  elements = texts.elements_of(text, entry.topic.syntax(), @convention)
+  Draft { wrapper: try @wrapper(entry, text, elements), elements }
+}
+
+fn ItemWriter.item(
+  self,
+  entry: Entry,
+  draft: Draft,
+  docs: Docs,
+  edit warnings: List<Warning>,
+) -> List<Block>? {
+  proved require identical(@draft(entry, docs.prose(entry.topic)), draft)
   claim if result is not none { identical(result, @blocks_for(entry, docs)) }
   claim (old warnings).is_prefix_of(warnings)
   claim if result is not none and is_altered(entry.topic, docs, @convention) {
     warnings.has(:altered(entry.topic))
   }
 
-  text = docs.prose(entry.topic)
-  wrapper = try @wrapper(entry, text)
   match entry.topic {
     :example(index) => {
       code = try examples.write(docs.examples[index], @convention.examples.blocks)
       if code.is_altered { warnings.push(:altered(entry.topic)) }
-      @example(wrapper, text, code.lines)
+      @example(draft, code.lines)
     }
-    :reference(index) => @reference(wrapper, docs.references[index])
+    :reference(index) => @reference(draft, docs.references[index].target)
     else => {
-      written = try @text_writer().write(wrapper, text, :full)
+      written = try @text_writer().write(draft.wrapper, draft.elements)
       if written.is_altered { warnings.push(:altered(entry.topic)) }
       written.blocks
     }
   }
 }
 
-fn ItemWriter.reference(self, wrapper: Wrapper, reference: Reference) -> List<Block>? {
-  @simple_prose(wrapper.around(try @link(reference.target)), reference.note)
+fn ItemWriter.reference(self, note: Draft, target: Target) -> List<Block>? {
+  @text_writer().write(note.wrapper.around(try @link(target)), note.elements)?.blocks
 }
 
-fn ItemWriter.example(self, wrapper: Wrapper, caption: Str, code: [Text]) -> List<Block>? {
+fn ItemWriter.example(self, caption: Draft, code: [Text]) -> List<Block>? {
   claim if result is some(item) {
     any lines: List<Text> {
       examples.is_indented(lines, code, @section.indent)
@@ -358,9 +374,10 @@ fn ItemWriter.example(self, wrapper: Wrapper, caption: Str, code: [Text]) -> Lis
     }
   }
 
-  opening = Wrapper { open: wrapper.open }
-  heading = if not caption.is_blank() {
-    try @simple_prose(opening.around(@convention.examples.caption), caption)
+  opening = Wrapper { open: caption.wrapper.open }
+  heading = if not caption.elements.is_empty() {
+    (try @text_writer()
+      .write(opening.around(@convention.examples.caption), caption.elements)).blocks
   } else if not opening.open.is_blank() {
     texts.surround([], opening)
   } else {
@@ -368,33 +385,33 @@ fn ItemWriter.example(self, wrapper: Wrapper, caption: Str, code: [Text]) -> Lis
   }
 
   indented = code.map(line => examples.indented(line, @section.indent))
-  closing = wrapper.close.lines().map(line => Block.line(line))
+  closing = caption.wrapper.close.lines().map(line => Block.line(line))
   proof runs.in_middle(heading, indented.map(line => Block.line(line)), closing)
   heading + indented.map(line => Block.line(line)) + closing
 }
 
-fn ItemWriter.wrapper(self, entry: Entry, text: Str) -> Wrapper? {
+fn ItemWriter.wrapper(self, entry: Entry, text: Str, elements: [Element]) -> Wrapper? {
   name = if entry.topic is :error(_) {
     try @escape_type(entry.name)
   } else {
     try escape_name(entry.name, @convention.name_escapes)
   }
 
-  if @section.typed_item is some(typed) and @type_to_write(entry, text) is some(type_name) {
+  if @section.typed_item is some(typed)
+      and @type_to_write(entry, text, elements) is some(type_name) {
     typed.fill([("name", name), ("type", try @escape_type(type_name))])
-  } else if @section.block_item is some(item)
-      and texts.starts_with_block(texts.elements_of(text, entry.topic.syntax(), @convention)) {
+  } else if @section.block_item is some(item) and texts.starts_with_block(elements) {
     item.fill([("name", name)])
   } else {
     @section.item.fill([("name", name)])
   }
 }
 
-fn ItemWriter.type_to_write(self, entry: Entry, text: Str) -> Str? {
+fn ItemWriter.type_to_write(self, entry: Entry, text: Str, elements: [Element]) -> Str? {
   if not entry.type_name.is_blank() { return entry.type_name }
   pair = try @convention.type_brackets
   if entry.topic is not :parameter(_) | :returns { return none }
-  if @text_writer().has_once_spelled(text, pair.open) { pair.any_type } else { none }
+  if @text_writer().has_once_spelled(text, elements, pair.open) { pair.any_type } else { none }
 }
 
 fn ItemWriter.escape_type(self, type_name: Str) -> Text? {
@@ -428,11 +445,6 @@ fn fill_link(link: Quoting, target: Str, others: [(Text, Text)] = []) -> Wrapper
 // A type or a symbol may have been written over several lines.
 fn escape_name(name: Str, escapes: [Escape]) -> Text? {
   markup.escape_content(unicode.words(name).join(" "), escapes, starts_line: true)
-}
-
-// A caption and a note have no lists, code blocks or links.
-fn ItemWriter.simple_prose(self, wrapper: Wrapper, text: Str) -> List<Block>? {
-  @text_writer().write(wrapper, text, :simple)?.blocks
 }
 
 fn ItemWriter.text_writer(self) -> TextWriter {

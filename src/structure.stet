@@ -166,6 +166,16 @@ fn item_in(line: Str, is_numbering: Bool) -> (ListKind, Str)? {
   if number == "1" or (is_numbering and is_number) { (:numbers, text.trim()) } else { none }
 }
 
+// Returns the kind of list that a text starts with, if it does.
+pub fn first_list(elements: [Element]) -> ListKind? {
+  if elements.first() is some(:list_start(kind)) { kind } else { none }
+}
+
+// The same for its end.
+pub fn last_list(elements: [Element]) -> ListKind? {
+  if elements.last() is some(:list_end(kind)) { kind } else { none }
+}
+
 // Whether a trimmed line could be read as an item or a fence, in some text or other.
 pub fn may_open_block(line: Str) -> Bool {
   item_in(line, is_numbering: true) is not none or fence_in(line) is not none

@@ -50,25 +50,22 @@ pub spec fn is_altered(element: Element, convention: Convention) -> Bool {
 }
 
 // Writes a text between the wrapper's ends, which share a line with a paragraph and nothing else.
-pub fn TextWriter.write(self, wrapper: Wrapper, text: Str, syntax: Syntax) -> Written? {
-  spec all = elements_of(text, syntax, @convention)
-
+pub fn TextWriter.write(self, wrapper: Wrapper, elements: [Element]) -> Written? {
   claim if result?.blocks is some(item) {
-    (opens_with(item, wrapper.open) or (wrapper.open.is_blank() and starts_with_block(all)))
-      and words_in(item) == all.flat_map(each => @words(each) else [])
+    (opens_with(item, wrapper.open) or (wrapper.open.is_blank() and starts_with_block(elements)))
+      and words_in(item) == elements.flat_map(each => @words(each) else [])
   }
 
   claim if result is some(written) {
-    written.is_altered == all.any(each => is_altered(each, @convention))
+    written.is_altered == elements.any(each => is_altered(each, @convention))
   }
 
   claim if result?.blocks is some(item) {
-    every each in all {
+    every each in elements {
       if each is :code(example) { has_code(item, example, @convention) }
     }
   }
 
-  elements = elements_of(text, syntax, @convention)
   if elements.is_empty() {
     return Written { blocks: indented(surround([], wrapper), "", @section.indent) }
   }
@@ -224,11 +221,11 @@ fn TextWriter.words(self, element: Element) -> List<Word>? {
 }
 
 // Whether a text has this character, which a spelling may bring in or take away.
-pub fn TextWriter.has_once_spelled(self, text: Str, char: Ascii) -> Bool {
+pub fn TextWriter.has_once_spelled(self, text: Str, elements: [Element], char: Ascii) -> Bool {
   if @convention.spellings.is_empty() { return text.has(char) }
 
   var count = text.bytes.count(byte => byte == char)
-  for element in elements_of(text, :full, @convention) {
+  for element in elements {
     :paragraph(words, syntax) = element else continue
     for code in prose.inline_code(words, syntax) {
       count += @vocabulary().spelled(code).bytes.count(byte => byte == char)

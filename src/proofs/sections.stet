@@ -7,6 +7,15 @@ proof fn runs_remain(before: [Block], after: [Block]) {
   }
 }
 
+proof fn runs_inside(some_blocks: [Block], all: [Block]) {
+  require has_run(all, some_blocks)
+  claim every run: List<Block> {
+    if has_run(some_blocks, run) { has_run(all, run) }
+  } by {
+    runs.nested(all, some_blocks, run)
+  }
+}
+
 // What's true of the blocks is true of a comment that shows them.
 pub proof fn shows_body(
   comment: Str,
@@ -117,9 +126,9 @@ proof fn shows_example(
   code = characters.split_lines(example.code)
   section = convention.sections.get(:examples) else return
   writer = ItemWriter { convention, section, signature }
-  wrapper = writer.wrapper(Entry { topic: :example(index) }, example.caption) else return
+  draft = writer.draft(Entry { topic: :example(index) }, example.caption) else return
   written = examples.write(example, convention.examples.blocks) else return
-  item = writer.example(wrapper, example.caption, written.lines) else return
+  item = writer.example(draft, written.lines) else return
   prove layouts.shows(comment, item, convention.forms, indent)
   block = convention.examples.blocks.first_where(each => examples.holds(written.lines, code, each))
     else return
