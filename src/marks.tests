@@ -1,7 +1,7 @@
 test "a marked paragraph is read as a paragraph, and gives back its words" {
   words = each("- a", "1. a", "7. a", "```", "```c", "a")
   line = for_paragraph(words) + words
-  expect structure.read("1. b\n\n{line}\n\n```").has(:paragraph(line, :full))
+  expect structure.read("1. b\n\n{line}\n\n```").elements.has(:paragraph(line, :full))
   expect unmarked_paragraph(line) == words
 }
 

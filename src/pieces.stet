@@ -17,7 +17,7 @@ pub type Piece =
 // Each paragraph is put on one line, and indented by a space for each item that it's in.
 pub fn cut(text: Str, syntax: Syntax, renaming: Renaming) -> List<Piece> {
   var pieces = List<Piece>(), margin = "", marker = ""
-  for element in structure.read(text, syntax) {
+  for element in structure.read(text, syntax).elements {
     match element {
       :paragraph(words, _) => {
         if not pieces.is_empty() { pieces.push(:kept("\n\n")) }

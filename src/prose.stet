@@ -52,21 +52,6 @@ pub fn spans(paragraph: Str, syntax: Syntax = :full) -> List<Span> {
   found
 }
 
-// Returns what's between each pair of backticks, those in labels too.
-// allow(may-not-terminate): It only recurses for a label, which has no links.
-pub fn inline_code(paragraph: Str, syntax: Syntax) -> List<Text> {
-  var found = List<Text>()
-  for span in spans(paragraph, syntax) {
-    match span {
-      :code(_, source) => found.push(source)
-      :link(label, _) => found.append(inline_code(label, :simple))
-      :plain(_) | :address(_) => {}
-    }
-  }
-
-  found
-}
-
 // The closing marks are found beforehand, since a search from each opening one could take a pass
 // over the whole text.
 type Scanner { text: Str, code_ends: Map<Int, Int>, closing_parentheses: Map<Int, Int> }

@@ -13,7 +13,7 @@ import ./markup { Quoting, Wrapper }
 import ./outline { Entry }
 import ./reports { Problem, Warning }
 import ./runs { has_run }
-import ./structure { Element, ListKind }
+import ./structure { Element, ListKind, Passage }
 import ./texts { TextWriter }
 import ./urls
 
@@ -132,7 +132,7 @@ pub spec fn shows_code_blocks(
 spec fn shows_code_in(comment: Str, text: Str, convention: Convention, indent: Str) -> Bool {
   opaque
 
-  if not (texts.elements_of(text, :full, convention) returns _) { return true }
+  if not (texts.supported(structure.read(text).elements, convention) returns _) { return true }
   every element in texts.elements_of(text, :full, convention) {
     if element is :code(example) and not example.code.is_blank() {
       shows_code_block(comment, characters.split_lines(example.code), convention, indent)
@@ -329,8 +329,10 @@ fn ItemWriter.draft(self, entry: Entry, text: Str) -> Draft? {
     draft.elements == texts.elements_of(text, entry.topic.syntax(), @convention)
   }
 
-  elements = texts.elements_of(text, entry.topic.syntax(), @convention)
-  Draft { wrapper: try @wrapper(entry, text, elements), elements }
+  passage = structure.read(text, entry.topic.syntax())
+  type_name = @type_to_write(entry, passage)
+  elements = texts.supported(take passage.elements, @convention)
+  Draft { wrapper: try @wrapper(entry, type_name, elements), elements }
 }
 
 fn ItemWriter.item(
@@ -390,16 +392,15 @@ fn ItemWriter.example(self, caption: Draft, code: [Text]) -> List<Block>? {
   heading + indented.map(line => Block.line(line)) + closing
 }
 
-fn ItemWriter.wrapper(self, entry: Entry, text: Str, elements: [Element]) -> Wrapper? {
+fn ItemWriter.wrapper(self, entry: Entry, type_name: Text?, elements: [Element]) -> Wrapper? {
   name = if entry.topic is :error(_) {
     try @escape_type(entry.name)
   } else {
     try escape_name(entry.name, @convention.name_escapes)
   }
 
-  if @section.typed_item is some(typed)
-      and @type_to_write(entry, text, elements) is some(type_name) {
-    typed.fill([("name", name), ("type", try @escape_type(type_name))])
+  if @section.typed_item is some(typed) and type_name is some(known) {
+    typed.fill([("name", name), ("type", try @escape_type(known))])
   } else if @section.block_item is some(item) and texts.starts_with_block(elements) {
     item.fill([("name", name)])
   } else {
@@ -407,11 +408,16 @@ fn ItemWriter.wrapper(self, entry: Entry, text: Str, elements: [Element]) -> Wra
   }
 }
 
-fn ItemWriter.type_to_write(self, entry: Entry, text: Str, elements: [Element]) -> Str? {
+fn ItemWriter.type_to_write(self, entry: Entry, passage: Passage) -> Text? {
+  if @section.typed_item is none { return none }
   if not entry.type_name.is_blank() { return entry.type_name }
   pair = try @convention.type_brackets
   if entry.topic is not :parameter(_) | :returns { return none }
-  if @text_writer().has_once_spelled(text, elements, pair.open) { pair.any_type } else { none }
+  if @text_writer().vocabulary().has_once_spelled(passage, pair.open) {
+    pair.any_type
+  } else {
+    none
+  }
 }
 
 fn ItemWriter.escape_type(self, type_name: Str) -> Text? {

@@ -20,9 +20,19 @@ pub type Element =
   | item_end(ListKind)
   | list_end(ListKind)
 
-pub fn read(text: Str, syntax: Syntax = :full) -> List<Element> {
+// A text that's been read. Apart from whitespace, all of it is in its elements or its markers.
+pub data Passage {
+  source: Str,
+  elements: List<Element>,
+
+  // The markers of its items and the fences of its code blocks, as they were written.
+  markers: Text = "",
+}
+
+pub fn read(text: Str, syntax: Syntax = :full) -> Passage {
   if syntax is not :full {
-    return prose.paragraphs(text).map(paragraph => Element.paragraph(paragraph, syntax))
+    elements = prose.paragraphs(text).map(paragraph => Element.paragraph(paragraph, syntax))
+    return Passage { source: text, elements }
   }
 
   lines = characters.split_lines(text)
@@ -41,7 +51,7 @@ pub fn read(text: Str, syntax: Syntax = :full) -> List<Element> {
   }
 
   reader.close_lists(0)
-  reader.elements
+  Passage { source: text, elements: take reader.elements, markers: take reader.markers }
 }
 
 type Fence { size: Int, language: Str }
@@ -69,7 +79,12 @@ fn longest_closing_fences(lines: [Text]) -> List<Int> {
 type OpenItem { indent: Int, kind: ListKind, number: Int }
 
 // The open items are listed from the outermost, so their indents rise.
-type Reader { elements: List<Element> = [], paragraph: Text = "", items: List<OpenItem> = [] }
+type Reader {
+  elements: List<Element> = [],
+  markers: Text = "",
+  paragraph: Text = "",
+  items: List<OpenItem> = [],
+}
 
 fn Reader.add_line(edit self, line: Str) {
   if line.is_blank() { return @end_paragraph() }
@@ -79,6 +94,7 @@ fn Reader.add_line(edit self, line: Str) {
   text = line.trim()
   if item_in(text, is_numbering: @items.get(depth)?.kind == :numbers) is some((kind, rest)) {
     @start_item(depth, indent, kind)
+    @markers.add(text[..text.size - rest.size])
     @paragraph.add(rest)
   } else {
     if @paragraph.is_empty() { @close_lists(depth) } else { @paragraph.push(' ') }
@@ -94,6 +110,7 @@ fn Reader.add_fenced(edit self, lines: [Text], language: Str) {
     for line in lines { @add_line(line) }
   } else {
     @close_lists(@depth_at(indent))
+    @markers.add(lines[0])
     @elements.push(:code(Example { code, language }))
   }
 }
@@ -204,6 +221,6 @@ pub fn without_lists(elements: [Element]) -> List<Element> {
 // Makes paragraphs of each code block's words.
 pub fn without_code(elements: [Element]) -> List<Element> {
   elements.flat_map(element => {
-    if element is :code(example) { read(example.code, :literal) } else { [element] }
+    if element is :code(example) { read(example.code, :literal).elements } else { [element] }
   })
 }

@@ -1,6 +1,6 @@
 // Shows a list as [], an item as (), a code block as <>, and a paragraph in quotes.
 fn sketch(text: Str) -> Text {
-  read(text)
+  read(text).elements
     .map(element => match element {
       :paragraph(words, _) => "'{words}'"
       :code(example) => "<{example.language}:{example.code}>"
@@ -67,5 +67,5 @@ test "a text with no items or fences has the paragraphs that it has in the simpl
   text: Text,
 ) {
   plain = text.replace("-", "").replace("*", "").replace(".", "").replace("```", "")
-  expect read(plain) == prose.paragraphs(plain).map(each => Element.paragraph(each, :full))
+  expect read(plain).elements == prose.paragraphs(plain).map(each => Element.paragraph(each, :full))
 }

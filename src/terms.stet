@@ -5,7 +5,8 @@ import ./declarations { Signature }
 import ./marks { InlineCode }
 import ./masking { MaskedCode }
 import ./mentions { Names }
-import ./prose
+import ./prose { Syntax }
+import ./structure { Passage }
 
 // The words that have a meaning of their own in inline code.
 pub data Vocabulary { signature: read Signature, spellings: read Map<Text, Text> }
@@ -27,6 +28,26 @@ pub fn Vocabulary.spelled(self, source: Str) -> Text {
 
   // Inline code is within one line.
   unicode.trim(prose.paragraphs(spelling).join(" "))
+}
+
+// Whether a text has this bracket, which a spelling may bring in or take away.
+pub fn Vocabulary.has_once_spelled(self, passage: Passage, bracket: Ascii) -> Bool {
+  if @spellings.is_empty() { return passage.source.has(bracket) }
+
+  passage.markers.has(bracket) or passage.elements.any(element => match element {
+    :paragraph(words, syntax) => @words_have(words, syntax, bracket)
+    :code(example) => example.code.has(bracket)
+    :list_start(_) | :item_start(_, _) | :item_end(_) | :list_end(_) => false
+  })
+}
+
+// allow(may-not-terminate): It only recurses for a label, which has no links.
+fn Vocabulary.words_have(self, words: Str, syntax: Syntax, bracket: Ascii) -> Bool {
+  prose.spans(words, syntax).any(span => match span {
+    :plain(text) | :address(text) => text.has(bracket)
+    :code(fence, source) => fence.has(bracket) or @spelled(source).has(bracket)
+    :link(label, url) => "[]({url})".has(bracket) or @words_have(label, :simple, bracket)
+  })
 }
 
 // Rule 4: a mention has to name its parameter, even if that's called `object` or `string`.

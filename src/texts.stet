@@ -124,13 +124,17 @@ pub fn TextWriter.write(self, wrapper: Wrapper, elements: [Element]) -> Written?
   Written { blocks, is_altered: is_any_altered }
 }
 
-// Returns a text's elements, with paragraphs in place of those that the convention lacks.
-pub fn elements_of(text: Str, syntax: Syntax, convention: Convention) -> List<Element> {
-  claim every element in structure.read(text, syntax) {
+// The elements that are written for a text.
+pub spec fn elements_of(text: Str, syntax: Syntax, convention: Convention) -> List<Element> {
+  supported(structure.read(text, syntax).elements, convention)
+}
+
+// Puts paragraphs in place of the elements that the convention lacks.
+pub fn supported(take elements: List<Element>, convention: Convention) -> List<Element> {
+  claim every element in old elements {
     if element is :code(_) and convention.blocks.code.size > 0 { result.has(element) }
   }
 
-  var elements = structure.read(text, syntax)
   if convention.blocks.lists is none { elements = structure.without_lists(elements) }
   if convention.blocks.code.is_empty() { elements = structure.without_code(elements) }
   elements
@@ -220,23 +224,7 @@ fn TextWriter.words(self, element: Element) -> List<Word>? {
   @convention.prose.words(marks.unmarked_paragraph(text), @vocabulary(), syntax)
 }
 
-// Whether a text has this character, which a spelling may bring in or take away.
-pub fn TextWriter.has_once_spelled(self, text: Str, elements: [Element], char: Ascii) -> Bool {
-  if @convention.spellings.is_empty() { return text.has(char) }
-
-  var count = text.bytes.count(byte => byte == char)
-  for element in elements {
-    :paragraph(words, syntax) = element else continue
-    for code in prose.inline_code(words, syntax) {
-      count += @vocabulary().spelled(code).bytes.count(byte => byte == char)
-        - code.bytes.count(byte => byte == char)
-    }
-  }
-
-  count > 0
-}
-
-fn TextWriter.vocabulary(self) -> Vocabulary {
+pub fn TextWriter.vocabulary(self) -> Vocabulary {
   Vocabulary { signature: @signature, spellings: @convention.spellings }
 }
 

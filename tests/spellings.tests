@@ -1,5 +1,5 @@
 import doccomment { Comment, Declaration, Docs, Example, Layout, Parameter, Reference, Signature }
-import doccomment/conventions { Convention }
+import doccomment/conventions { Convention, TypeBrackets }
 import doccomment/presets { csharp, javadoc, jsdoc, rustdoc, sphinx }
 import ./helpers { content, detailed, each_preset, lua, summarized, with_parameters }
 
@@ -183,6 +183,26 @@ test "JSDoc's type is * just if the text has a brace once it's spelled" {
 
   convention = spelling(jsdoc(), [("object", `{}`), (`{}`, "Object")])
   expect content(with_parameters([("p", text)]), convention)[2] == wanted
+}
+
+test "a type's bracket is found wherever a spelling leaves it, whichever character it is" {
+  (open, rest) = each<(Ascii, Text)>(
+    ('{', "[a](ab:\{)"),
+    ('{', "[\{](ab:c)"),
+    ('{', "http://a/\{"),
+    ('{', "```\n`\{`\n```"),
+    ('[', "[a](ab:c)"),
+    ('(', "[a](ab:c)"),
+    ('*', "* a"),
+    ('+', "```c++\na\n```"),
+  )
+
+  term = "a{Char(open)}"
+  var convention = spelling(jsdoc(), [(term, "b")])
+  convention.type_brackets = TypeBrackets { open, close: '>', any_type: "?" }
+  expect content(with_parameters([("p", "`{term}`")]), convention)[2] == "@param p - `b`"
+  expect content(with_parameters([("p", "`{term}`\n{rest}")]), convention)[2]
+    .starts_with("@param \{?} p - `b`")
 }
 
 table Piece   | written: Str {
