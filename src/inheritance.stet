@@ -6,6 +6,8 @@ import ./renamings { Renaming }
 import ./reports { Warning }
 import ./rewriting { Renamed }
 
+part proofs/inheritance
+
 pub data Completed { docs: Docs, warnings: List<Warning> = [] }
 
 // Whatever was written is still there, word for word.
@@ -33,6 +35,8 @@ spec fn is_inherited(
   offered: Docs,
   heir: Signature,
 ) -> Bool {
+  opaque
+
   any theirs: Topic {
     corresponds(theirs, ours, ancestor, heir)
       and rewriting.is_renamed(text, offered.prose(theirs), ours.syntax(), ancestor, heir)
@@ -119,6 +123,7 @@ fn Completed.inherit(edit self, ancestor: Signature, offered: Docs, heir: Signat
   if offered == Docs {} { return }
 
   renaming = Renaming(ancestor, heir)
+  proof rewritten_is_inherited(renaming, ancestor, offered, heir)
   for (theirs, ours) in matching_topics(ancestor, heir) {
     invariant keeps_what_was_written(old @docs, @docs)
     invariant every topic: Topic {
@@ -128,59 +133,19 @@ fn Completed.inherit(edit self, ancestor: Signature, offered: Docs, heir: Signat
 
     if @docs.covers(ours) or not offered.covers(theirs) { continue }
     renamed = rewriting.apply(renaming, offered.prose(theirs), ours.syntax())
-    proof rewriting.renames_by_position(
-      renaming,
-      renamed.text,
-      offered.prose(theirs),
-      ours.syntax(),
-      ancestor,
-      heir,
-    )
+    prove if renamed.dropped.is_empty() {
+      is_inherited(renamed.text, ours, ancestor, offered, heir)
+    }
+
     if accept(renamed, ours, ours, edit @warnings) { @docs.write(ours, renamed.text) }
   }
 
   if @docs.examples.all(example => example.is_missing()) {
     @docs.examples = inherit_examples(offered.examples, renaming, edit @warnings)
-    prove every index, example in @docs.examples {
-      is_inherited(example.caption, :example(index), ancestor, offered, heir)
-    } by {
-      prove every at, original in offered.examples {
-        if rewriting.rewrites(renaming, original.caption, example.caption, :simple) {
-          is_inherited(example.caption, :example(index), ancestor, offered, heir)
-        }
-      } by {
-        rewriting.renames_by_position(
-          renaming,
-          example.caption,
-          offered.prose(:example(at)),
-          :simple,
-          ancestor,
-          heir,
-        )
-      }
-    }
   }
 
   if @docs.references.is_empty() {
     @docs.references = inherit_references(offered.references, renaming, edit @warnings)
-    prove every index, reference in @docs.references {
-      is_inherited(reference.note, :reference(index), ancestor, offered, heir)
-    } by {
-      prove every at, original in offered.references {
-        if rewriting.rewrites(renaming, original.note, reference.note, :simple) {
-          is_inherited(reference.note, :reference(index), ancestor, offered, heir)
-        }
-      } by {
-        rewriting.renames_by_position(
-          renaming,
-          reference.note,
-          offered.prose(:reference(at)),
-          :simple,
-          ancestor,
-          heir,
-        )
-      }
-    }
   }
 }
 
@@ -201,7 +166,7 @@ fn inherit_examples(
   for index, example in offered {
     if example.is_missing() { continue }
     var caption = rewriting.apply(renaming, example.caption, :simple)
-    caption.doubtful.add_all(renaming.old_names_in_code(example.code))
+    caption.doubtful.extend(renaming.old_names_in_code(example.code))
     if accept(caption, :example(inherited.size), :example(index), edit warnings) {
       inherited.push(Example { ..example, caption: caption.text })
     }
@@ -266,13 +231,4 @@ fn matching_topics(ancestor: Signature, heir: Signature) -> List<(Topic, Topic)>
   if ancestor.returns is not none and heir.returns is not none { pairs.push((:returns, :returns)) }
   for name in heir.errors { pairs.push((:error(name), :error(name))) }
   pairs
-}
-
-pub proof fn still_written(before: Docs, after: Docs) {
-  require keeps_what_was_written(before, after)
-  claim every topic: Topic {
-    if outline.is_written(topic, before) {
-      outline.is_written(topic, after) and after.prose(topic) == before.prose(topic)
-    }
-  }
 }

@@ -11,8 +11,8 @@ import ./structure
 
 pub type Piece =
   | mention(name: Text, is_ambiguous: Bool)
-  | other(words: Text, old_names: Set<Text>)  // It's never renamed, though it may have old names.
-  | kept(Text)                                // A URL or some markup, in which nothing is a name.
+  | other(words: Text, old_names: List<Text>)  // It's never renamed, though it may have old names.
+  | kept(Text)                                 // A URL or some markup, in which nothing is a name.
 
 // Each paragraph is put on one line, and indented by a space for each item that it's in.
 pub fn cut(text: Str, syntax: Syntax, renaming: Renaming) -> List<Piece> {

@@ -126,11 +126,11 @@ pub fn Renaming.mentions_in(self, code: MaskedCode) -> List<Mention> { @names.me
 
 // Returns the names in the text that were those of parameters, and no longer are theirs. Its
 // addresses have to be masked already.
-pub fn Renaming.old_names_in(self, masked: Str) -> Set<Text> {
-  @names.appearing_in(masked, name => is_outdated(@names.meanings, name))
+pub fn Renaming.old_names_in(self, masked: Str) -> List<Text> {
+  @names.appearing_in(masked, name => is_outdated(@names.meanings, name)).keys()
 }
 
 // The same for an example's code or a code block's, which this masks.
-pub fn Renaming.old_names_in_code(self, code: Str) -> Set<Text> {
+pub fn Renaming.old_names_in_code(self, code: Str) -> List<Text> {
   @old_names_in(masking.mask_lines(code))
 }

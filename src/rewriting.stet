@@ -81,7 +81,7 @@ fn Renamed.add(edit self, piece: Piece, renaming: Renaming) {
     :mention(name, is_ambiguous) => @add_mention(name, is_ambiguous, renaming)
     :other(words, old_names) => {
       @text.add(words)
-      @doubtful.add_all(old_names)
+      @doubtful.extend(old_names)
     }
     :kept(words) => @text.add(words)
   }

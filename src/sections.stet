@@ -132,7 +132,7 @@ pub spec fn shows_code_blocks(
 spec fn shows_code_in(comment: Str, text: Str, convention: Convention, indent: Str) -> Bool {
   opaque
 
-  if not (texts.supported(structure.read(text).elements, convention) returns _) { return true }
+  if not (texts.elements_of(text, :full, convention) returns _) { return true }
   every element in texts.elements_of(text, :full, convention) {
     if element is :code(example) and not example.code.is_blank() {
       shows_code_block(comment, characters.split_lines(example.code), convention, indent)

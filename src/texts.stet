@@ -124,8 +124,9 @@ pub fn TextWriter.write(self, wrapper: Wrapper, elements: [Element]) -> Written?
   Written { blocks, is_altered: is_any_altered }
 }
 
-// The elements that are written for a text.
-pub spec fn elements_of(text: Str, syntax: Syntax, convention: Convention) -> List<Element> {
+// The elements that are written for a text. Only claims call this, and they ask whether it returns,
+// which they can't of a spec function.
+pub fn elements_of(text: Str, syntax: Syntax, convention: Convention) -> List<Element> {
   supported(structure.read(text, syntax).elements, convention)
 }
 
