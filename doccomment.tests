@@ -1,11 +1,9 @@
 import ./conventions { Form, ProseStyle, Quoting, Section, Wrapper, refusing }
 import ./presets
-import ./src/helpers { describing, taking }
-
-fn summarized(summary: Str) -> Declaration { Declaration { docs: Docs { summary } } }
+import /tests/helpers { describing, implementing, summarized, taking }
 
 // A convention in the manner of NumPy's, in Lua's comments.
-fn lua() -> Convention {
+fn numpy() -> Convention {
   Convention {
     forms: [Form { shape: :block("--[[", "", "]]") }, Form { shape: :lines("-- ") }],
     sections: Map.of_pairs([
@@ -89,11 +87,11 @@ test "warnings come in order: what's missing, left out, inherited, and then alte
 }
 
 test "the first safe form is picked" {
-  expect render(summarized("a[b]"), lua()).text == "--[[\na[b]\n]]\n"
-  expect render(summarized("a[b[c]]"), lua()).text == "-- a[b[c]]\n"
+  expect render(summarized("a[b]"), numpy()).text == "--[[\na[b]\n]]\n"
+  expect render(summarized("a[b[c]]"), numpy()).text == "-- a[b[c]]\n"
   expect render(summarized("]]"), Convention {
-    ..lua(),
-    forms: lua().forms[..1],
+    ..numpy(),
+    forms: numpy().forms[..1],
   }) fails :no_safe_form
 }
 
@@ -105,7 +103,7 @@ test "one line is used only if it fits" {
 }
 
 test "width is measured in columns" {
-  expect render(summarized("日本 語 é ]]"), lua(), Layout { width: 14, indent: "\t" }).text
+  expect render(summarized("日本 語 é ]]"), numpy(), Layout { width: 14, indent: "\t" }).text
     == "\t-- 日本 語\n\t-- é ]]\n"
 }
 
@@ -123,39 +121,39 @@ test "a section can have a heading, types, and line breaks in its markup" {
   }
 
   docs = describing([("a", "One.\n\nTwo."), ("b", "B.")])
-  expect render(Declaration { signature, docs }, lua()).text
+  expect render(Declaration { signature, docs }, numpy()).text
     == "--[[\nParameters\na : int | nil\n    One.\n\n    Two.\nb\n    B.\n]]\n"
 }
 
 test "with nothing to say there's no comment, and text with no section gets a warning" {
-  expect render(Declaration { docs: Docs { deprecation: "Old." } }, lua())
+  expect render(Declaration { docs: Docs { deprecation: "Old." } }, numpy())
     == Comment { text: "", warnings: [:undocumented(:summary), :no_section(:deprecation)] }
 }
 
 test "names that would be misread are refused" {
   name = each("a b", "a\n@return", "`a`")
-  expect render(Declaration { signature: taking([name]) }, lua()) fails :bad_name(_)
-  expect render(Declaration { signature: Signature { errors: [""] } }, lua()) fails :bad_name("")
-  expect render(Declaration { signature: taking(["", "", "a", "a"]) }, lua()) fails :duplicate_name(
-    "a"
-  )
+  expect render(Declaration { signature: taking([name]) }, numpy()) fails :bad_name(_)
+  expect render(Declaration { signature: Signature { errors: [""] } }, numpy()) fails :bad_name("")
+
+  repeated = Declaration { signature: taking(["", "", "a", "a"]) }
+  expect render(repeated, numpy()) fails :duplicate_name("a")
 }
 
 test "an ancestor's duplicate name is refused, since a mention of it has no one position" {
   parent = Declaration { signature: taking(["a", "a"]), docs: Docs { summary: "`a`" } }
   heir = Declaration { signature: taking(["x", "y"]), implements: [parent] }
-  expect render(heir, lua()) fails :duplicate_name("a")
+  expect render(heir, numpy()) fails :duplicate_name("a")
 }
 
 test "text that can't be escaped is refused" {
-  strict = Convention { ..lua(), prose: ProseStyle { escapes: refusing(["@"]) } }
+  strict = Convention { ..numpy(), prose: ProseStyle { escapes: refusing(["@"]) } }
   expect render(summarized("a@b"), strict) fails :unwritable(:summary)
 
   odd = Declaration { signature: taking(["a*/"]), docs: describing([("a*/", "A.")]) }
   expect render(odd, presets.javadoc()) fails :unwritable(:parameter("a*/"))
 }
 
-expect render(summarized("A."), lua(), Layout { indent: "x" }) fails :bad_indent
+expect render(summarized("A."), numpy(), Layout { indent: "x" }) fails :bad_indent
 
 test "examples are escaped, and never wrapped" {
   examples = [
@@ -184,7 +182,7 @@ test "examples are escaped, and never wrapped" {
 }
 
 test "a section's indent moves all of an example's lines alike" {
-  var convention = lua()
+  var convention = numpy()
   convention.sections[:examples] = Section { heading: ["Usage:"], indent: "  " }
   comment =
     render(Declaration { docs: Docs { examples: [Example { code: "a\n b\u{7}" }] } }, convention)
@@ -233,23 +231,14 @@ test "blank text about an error that isn't declared counts as missing" {
     == Comment { text: "/** A. */\n", warnings: [] }
 }
 
-// Renders a declaration that inherits its summary, and has its own name for the one parameter.
-fn renaming(summary: Str, old_name: Str, new_name: Str) -> Comment {
-  heir = Declaration {
-    signature: taking([new_name]),
-    docs: describing([(new_name, "Mine.")]),
-    implements: [Declaration { signature: taking([old_name]), docs: Docs { summary } }],
-  }
-
-  render(heir, presets.javadoc())
-}
-
 test "a name that may be a method's gets a warning if it's changed" {
   summary = "Pads if `length` is more than `length()`."
-  comment = renaming(summary, "length", "size")
+  comment = render(implementing(["size"], ["length"], Docs { summary }), presets.javadoc())
   expect comment.text.lines()[1] == ` * Pads if {@code size} is more than {@code size()}.`
   expect comment.warnings == [:doubtful_name(:summary, "length")]
-  expect renaming(summary, "length", "length").warnings.is_empty()
+
+  unchanged = implementing(["length"], ["length"], Docs { summary })
+  expect render(unchanged, presets.javadoc()).warnings.is_empty()
 }
 
 test "a name that may be a keyword, an option or a field is renamed, with one warning" {
@@ -260,14 +249,16 @@ test "a name that may be a keyword, an option or a field is renamed, with one wa
     ("1+x-mode", `{@code 1+x-flags}`),
   )
 
-  comment = renaming("`{code}`", "mode", "flags")
+  heir = implementing(["flags"], ["mode"], Docs { summary: "`{code}`" })
+  comment = render(heir, presets.javadoc())
   expect comment.text.lines()[1] == " * {written}"
   expect comment.warnings == [:doubtful_name(:summary, "mode")]
 }
 
 test "any other name is taken for the parameter, with no warning" {
   code = each(`mode="r"`, "f(mode==1)", "f(mode)", "a - mode", "mode.lower()")
-  comment = renaming("`{code}`", "mode", "flags")
+  heir = implementing(["flags"], ["mode"], Docs { summary: "`{code}`" })
+  comment = render(heir, presets.javadoc())
   expect comment.text.lines()[1] == " * \{@code {code.replace("mode", "flags")}}"
   expect comment.warnings.is_empty()
 }

@@ -1,4 +1,5 @@
 import ./doccomment { Declaration, Docs, Example, Layout, Parameter, Reference, Signature }
+import /tests/helpers { each_preset, summarized }
 
 fn every_part() -> Declaration {
   Declaration {
@@ -26,7 +27,7 @@ fn every_part() -> Declaration {
 }
 
 fn summary_in(convention: Convention, summary: Str) -> Text {
-  doccomment.render(Declaration { docs: Docs { summary } }, convention, Layout { width: 24 }).text
+  doccomment.render(summarized(summary), convention, Layout { width: 24 }).text
 }
 
 test "Javadoc has every part" {
@@ -332,10 +333,6 @@ test "JSDoc gets the type * where it could take a brace in the text for the type
     " * @param n - How many.",
     ` * @returns {*} A map such as {a: 1}.`,
   ]
-}
-
-fn each_preset() -> Convention {
-  each(javadoc(), jsdoc(), doxygen(), rustdoc(), csharp(), sphinx())
 }
 
 fn with_examples(examples: [Example], implements: [Declaration] = []) -> Declaration {

@@ -1,4 +1,4 @@
-import ./helpers { describing, taking }
+import /tests/helpers { describing, taking }
 
 fn heir_of(parents: [Declaration], names: [Text] = [], docs: Docs = Docs {}) -> Completed {
   complete(Declaration { signature: taking(names), docs, implements: parents })

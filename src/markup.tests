@@ -1,5 +1,5 @@
 import ../conventions { refusing, replacing }
-import ./helpers { taking }
+import /tests/helpers { taking }
 
 const html = ProseStyle {
   escapes: replacing([("<", "&lt;")]),

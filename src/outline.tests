@@ -1,4 +1,4 @@
-import ./helpers { describing, taking }
+import /tests/helpers { describing, taking }
 
 test "parameters follow the signature, whatever order they were written in" {
   docs = describing([("c", "C"), ("gone", "G"), ("a", "A"), ("b", " ")])

@@ -1,4 +1,4 @@
-import ./helpers { taking }
+import /tests/helpers { taking }
 
 fn rename(text: Str, old_names: [Text], new_names: [Text]) -> Renamed {
   apply(Renaming(taking(old_names), taking(new_names)), text)

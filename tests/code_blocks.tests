@@ -1,7 +1,7 @@
 import doccomment { Declaration, Docs, Example, Warning }
 import doccomment/conventions { BlockStyle, CodeBlock }
 import doccomment/presets { csharp, doxygen, javadoc, jsdoc, rustdoc, sphinx }
-import ./helpers { content, each_preset, inheriting, lua, summarized, with_parameters }
+import ./helpers { content, each_preset, implementing, lua, summarized, with_parameters }
 
 test "Sphinx keeps lists and code blocks inside their fields" {
   var declaration = with_parameters([("mode", "- read\n- write")])
@@ -40,7 +40,8 @@ test "Sphinx keeps lists and code blocks inside their fields" {
 }
 
 test "an inherited code block has an example's escapes, and its text is named in the warnings" {
-  heir = inheriting(Docs { summary: "Does it.", details: "```\na */ b\n\n  @c `n`\n```" })
+  docs = Docs { summary: "Does it.", details: "```\na */ b\n\n  @c `n`\n```" }
+  heir = implementing(["size"], ["n"], docs)
   doubt = Warning.doubtful_name(:details, "n")
   expect content(heir, rustdoc())[2..7] == ["```text", "a */ b", "", "  @c `n`", "```"]
   expect doccomment.render(heir, rustdoc()).warnings == [doubt]
@@ -87,19 +88,20 @@ test "a convention that has no code blocks writes one as escaped words" {
 }
 
 test "inherited code isn't renamed and doesn't stop inheritance, but an old name is reported" {
-  var heir = inheriting(Docs { summary: "```\n`n`\n```" })
-  if each(false, true) { heir.signature.parameters.clear() }
+  names = each<List<Text>>(["size"], [])
+  heir = implementing(names, ["n"], Docs { summary: "```\n`n`\n```" })
   expect content(heir, lua())[0] == "`n`"
   expect doccomment.render(heir, lua()).warnings == [:doubtful_name(:summary, "n")]
 }
 
 test "an inherited fence's language isn't taken for a name" {
-  expect doccomment.render(inheriting(Docs { summary: "```n\na\n```" }), lua()).warnings.is_empty()
+  heir = implementing(["size"], ["n"], Docs { summary: "```n\na\n```" })
+  expect doccomment.render(heir, lua()).warnings.is_empty()
 }
 
 test "inherited lines don't become a fence by being joined" {
   summary = "```\n\n```\nc\n\nb\n\n```"
   convention = each_preset()
-  expect content(inheriting(Docs { summary }), convention)
+  expect content(implementing(["size"], ["n"], Docs { summary }), convention)
     .starts_with(content(summarized(summary), convention))
 }

@@ -5,6 +5,7 @@ import doccomment/conventions {
   CodeBlock, Convention, ExampleStyle, Form, Part, ProseStyle, Quoting, Section, Wrapper,
 }
 import doccomment/presets
+import ./helpers { each_preset, implementing, taking }
 
 // With few names, ancestors often reuse each other's in another position.
 type Name = a | b | c | d
@@ -31,7 +32,7 @@ fn lineage(levels: [List<Slot>]) -> Declaration {
       }
     }
 
-    signature = Signature { parameters: slots.map(slot => Parameter { name: slot.name.name }) }
+    signature = taking(slots.map(slot => "{slot.name.name}"))
     implements = [Declaration { signature, docs, implements }]
   }
 
@@ -99,21 +100,18 @@ table Setting   | before: Str | after: Str | is_mention: Bool {
 
 data Use { position: u8, setting: Setting }
 
-fn named(names: [OddName]) -> Signature {
-  Signature { parameters: Set.of(names).map(each => Parameter { name: each.written }) }
-}
+fn written(names: [OddName]) -> List<Text> { Set.of(names).map(name => "{name.written}") }
 
 const unwrapped = Layout { width: 1 << 40 }
 
 // This escapes and wraps nothing, so the comment shows the summary just as it was inherited.
-fn inherit_summary(summary: Str, above: Signature, signature: Signature) -> doccomment.Comment {
+fn render_verbatim(heir: Declaration) -> doccomment.Comment {
   convention = Convention {
     ..presets.rustdoc(),
     prose: ProseStyle { code: [Quoting { open: "`", close: "`" }] },
   }
 
-  implements = [Declaration { signature: above, docs: Docs { summary } }]
-  doccomment.render(Declaration { signature, implements }, convention, unwrapped)
+  doccomment.render(heir, convention, unwrapped)
 }
 
 test "an inherited name is renamed by position, or else there's a warning" (
@@ -122,13 +120,13 @@ test "an inherited name is renamed by position, or else there's a warning" (
   ours: List<OddName>,
   uses: List<Use>,
 ) {
-  above = named([first] + others)
-  signature = named(ours)
+  old_names = written([first] + others)
+  names = written(ours)
   var given = "S", wanted = "S", gone = Set<Warning>(), doubtful = Set<Warning>()
   for Use { position, setting } in uses {
-    at = Int(position) % above.parameters.size
-    old_name = above.parameters[at].name
-    new_name = signature.parameters.get(at)?.name else ""
+    at = Int(position) % old_names.size
+    old_name = old_names[at]
+    new_name = names.get(at) else ""
     given.add(" {setting.before}{old_name}{setting.after}")
     wanted.add(
       " {setting.before}{if setting.is_mention { new_name } else { old_name }}{setting.after}"
@@ -139,7 +137,8 @@ test "an inherited name is renamed by position, or else there's a warning" (
     }
   }
 
-  comment = inherit_summary(given, above, signature)
+  heir = implementing(names, old_names, Docs { summary: given }, is_described: false)
+  comment = render_verbatim(heir)
   warnings = Set.of(comment.warnings.filter(warning => warning is not :undocumented(_)))
   expect comment.text == if gone.is_empty() { "/// {wanted}\n" } else { "" }
   expect warnings == if gone.is_empty() { doubtful } else { gone }
@@ -173,11 +172,13 @@ test "a changed name gets one warning if it could be another's, and otherwise no
   spans: List<List<Token>>,
 ) {
   codes = spans.map(tokens => "`[{tokens.map(token => token.written).join("")}]`")
-  comment = inherit_summary(
-    "S({codes.join(",")})",
-    Signature { type_parameters: ["T"], parameters: ["a", "b"].map(name => Parameter { name }) },
-    Signature { type_parameters: ["V"], parameters: ["x", "b"].map(name => Parameter { name }) },
-  )
+  ancestor = Declaration {
+    signature: Signature { ..taking(["a", "b"]), type_parameters: ["T"] },
+    docs: Docs { summary: "S({codes.join(",")})" },
+  }
+
+  signature = Signature { ..taking(["x", "b"]), type_parameters: ["V"] }
+  comment = render_verbatim(Declaration { signature, implements: [ancestor] })
 
   var wanted = Set<Warning>()
   shown = comment.text.trim_prefix("/// S(").trim_suffix(")\n").split(',').list()
@@ -195,17 +196,6 @@ test "a changed name gets one warning if it could be another's, and otherwise no
   expect warnings.size == wanted.size and Set.of(warnings) == wanted
 }
 
-fn all_presets() -> List<Convention> {
-  [
-    presets.javadoc(),
-    presets.jsdoc(),
-    presets.doxygen(),
-    presets.rustdoc(),
-    presets.csharp(),
-    presets.sphinx(),
-  ]
-}
-
 test "a preset never refuses prose or code" (prose: Text, code: Text, width: u8) {
   docs = Docs {
     summary: prose,
@@ -215,9 +205,8 @@ test "a preset never refuses prose or code" (prose: Text, code: Text, width: u8)
     references: [doccomment.Reference { target: :url("http:{code}"), note: prose }],
   }
 
-  for convention in all_presets() {
-    expect not doccomment.render(Declaration { docs }, convention, Layout { width }).text.is_empty()
-  }
+  expect not doccomment.render(Declaration { docs }, each_preset(), Layout { width }).text
+    .is_empty()
 }
 
 test "no input and no convention causes a panic" (
@@ -393,12 +382,7 @@ test "a warning numbers what's lost as the ancestor does, and what's kept as the
     }),
   }
 
-  above = Signature { parameters: [Parameter { name: "a" }, Parameter { name: "b" }] }
-  heir = Declaration {
-    signature: Signature { parameters: above.parameters[..1] },
-    implements: [Declaration { signature: above, docs }],
-  }
-
+  heir = implementing(["a"], ["a", "b"], docs, is_described: false)
   var wanted: List<Warning> = [:undocumented(:parameter("a"))]
   for index, note in notes {
     if note is :lost {
@@ -429,7 +413,7 @@ data Draft { code: Filling, caption: Filling }
 fn Draft.is_missing(self) -> Bool { @code.is_blank and @caption.is_blank }
 
 // Each level implements the next.
-fn with_examples(levels: [List<Draft>]) -> Declaration {
+fn drafted(levels: [List<Draft>]) -> Declaration {
   var implements = List<Declaration>()
   for drafts in reverse levels {
     examples = drafts.map(draft => doccomment.Example {
@@ -447,10 +431,15 @@ test "blank examples change nothing but the numbers of mine in the warnings" (
   own: List<Draft>,
   above: List<List<Draft>>,
 ) {
-  convention = each(all_presets() + [Convention { ..presets.rustdoc(), sections: Map() }])
+  convention = if each(false, true) {
+    each_preset()
+  } else {
+    Convention { ..presets.rustdoc(), sections: Map() }
+  }
+
   levels = ([own] + above).map(drafts => drafts.filter(draft => not draft.is_missing()))
   nearest = levels.first_where(drafts => not drafts.is_empty()) else []
-  wanted = doccomment.render(with_examples([nearest]), convention)
+  wanted = doccomment.render(drafted([nearest]), convention)
 
   listed = if levels[0].is_empty() { nearest } else { own }
   numbers = List.filled_by(listed.size, at => at).filter(at => not listed[at].is_missing())
@@ -460,7 +449,7 @@ test "blank examples change nothing but the numbers of mine in the warnings" (
     else => warning
   })
 
-  expect doccomment.render(with_examples([own] + above), convention)
+  expect doccomment.render(drafted([own] + above), convention)
     == doccomment.Comment { text: wanted.text, warnings }
 }
 
@@ -474,7 +463,7 @@ test "blank code has no block and no lines, and any other code has all of its li
   }
 
   lines = code.written.lines().map(line => "|{line}\n").join("")
-  comment = doccomment.render(with_examples([[Draft { code, caption: :word }]]), convention)
+  comment = doccomment.render(drafted([[Draft { code, caption: :word }]]), convention)
   expect comment.text == if code.is_blank { "|f()\n" } else { "|f()\n|<\n{lines}|>\n" }
   expect not comment.warnings.has(:altered(:example(0)))
 }
@@ -495,7 +484,7 @@ test "under the same names, inherited text gives the comment that it would if it
         )) => "{words}{fragment.written}{setting.before}{name.written}{setting.after}"
       )
       .join("")
-  signature = Signature { ..named(OddName.all), returns: "", errors: ["E"] }
+  signature = Signature { ..taking(written(OddName.all)), returns: "", errors: ["E"] }
   docs = Docs {
     summary: text,
     details: text,

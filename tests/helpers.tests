@@ -1,3 +1,4 @@
+// The helpers of every test in the package.
 import doccomment { Comment, Declaration, Docs, Layout, Parameter, Signature }
 import doccomment/conventions { Convention, Form, Part, ProseStyle, Section, Wrapper }
 import doccomment/presets
@@ -33,42 +34,41 @@ pub fn content(declaration: Declaration, convention: Convention, width: Size = 8
   comment.text.lines().map(line => "{line[1..]}")
 }
 
-pub fn summarized(summary: Str) -> Declaration { Declaration { docs: Docs { summary } } }
-
-pub fn detailed(details: Str) -> Declaration {
-  Declaration { docs: Docs { summary: "Does it.", details } }
-}
-
-// The ancestor has these docs and the parameter n, which this declaration calls size.
-pub fn inheriting(docs: Docs) -> Declaration {
-  ancestor = Declaration {
-    signature: Signature { parameters: [Parameter { name: "n" }] },
-    docs: Docs { ..docs, parameters: Map.of_pairs([("n", "N.")]) },
-  }
-
-  Declaration {
-    signature: Signature { parameters: [Parameter { name: "size" }] },
-    implements: [ancestor],
-  }
-}
-
-// Each pair is a parameter's name and its text.
-pub fn with_parameters(texts: [(Text, Text)]) -> Declaration {
-  Declaration {
-    signature: Signature { parameters: texts.map(((name, _)) => Parameter { name }) },
-    docs: Docs { summary: "Does it.", parameters: Map.of_pairs(texts) },
-  }
+pub fn with_spellings(convention: Convention, pairs: [(Text, Text)]) -> Convention {
+  Convention { ..convention, spellings: Map.of_pairs(pairs) }
 }
 
 pub fn taking(names: [Text]) -> Signature {
   Signature { parameters: names.map(name => Parameter { name }) }
 }
 
-// The ancestor has these docs, and each of the heir's parameters has a text of its own.
-pub fn implementing(names: [Text], old_names: [Text], docs: Docs) -> Declaration {
+// Each pair is a parameter's name and its text.
+pub fn describing(texts: [(Text, Text)]) -> Docs { Docs { parameters: Map.of_pairs(texts) } }
+
+pub fn summarized(summary: Str) -> Declaration { Declaration { docs: Docs { summary } } }
+
+pub fn detailed(details: Str) -> Declaration {
+  Declaration { docs: Docs { summary: "Does it.", details } }
+}
+
+pub fn with_parameters(texts: [(Text, Text)]) -> Declaration {
+  Declaration {
+    signature: taking(texts.map(((name, _)) => "{name}")),
+    docs: Docs { ..describing(texts), summary: "Does it." },
+  }
+}
+
+// Returns an heir with these parameters, whose ancestor has the old ones and the docs. If it's
+// described, then each of its parameters has a text of its own, and so no warning.
+pub fn implementing(
+  names: [Text],
+  old_names: [Text],
+  docs: Docs,
+  is_described: Bool = true,
+) -> Declaration {
   Declaration {
     signature: taking(names),
-    docs: Docs { parameters: Map.of(names, name => (name, "Text.")) },
+    docs: if is_described { describing(names.map(name => (name, "Text."))) } else { Docs {} },
     implements: [Declaration { signature: taking(old_names), docs }],
   }
 }

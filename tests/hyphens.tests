@@ -2,7 +2,7 @@
 import doccomment { Declaration, Docs, Example, Warning }
 import doccomment/conventions { Convention }
 import doccomment/presets { jsdoc, rustdoc, sphinx }
-import ./helpers { content, implementing, taking, with_parameters }
+import ./helpers { content, implementing, taking, with_parameters, with_spellings }
 
 test "half of a header's name isn't renamed, but a subtraction is" {
   summary = "Sets `content-type` from `content`, `end-start` and `end-1`."
@@ -14,7 +14,7 @@ test "half of a header's name isn't renamed, but a subtraction is" {
 }
 
 fn with_datetime(convention: Convention) -> Convention {
-  Convention { ..convention, spellings: Map.of_pairs([("date-time", "datetime")]) }
+  with_spellings(convention, [("date-time", "datetime")])
 }
 
 test "a term with a hyphen is spelled, though one of its words is a parameter" {
@@ -45,8 +45,7 @@ test "JSDoc's type is * for an inherited term with a brace, and not for a subtra
     implements: [with_parameters([("x", "One `date-time`."), ("y", "At most `x-y`.")])],
   }
 
-  spellings: Map<Text, Text> = Map.of_pairs([("date-time", `{iso: string}`)])
-  comment = doccomment.render(heir, Convention { ..jsdoc(), spellings })
+  comment = doccomment.render(heir, with_spellings(jsdoc(), [("date-time", `{iso: string}`)]))
   expect comment.warnings == [:doubtful_name(:parameter("time"), "y")]
   expect comment.text.lines()[3..5]
     == [" * @param \{*} date - One `\{iso: string}`.", " * @param time - At most `date-time`."]
@@ -137,6 +136,6 @@ test "a spelling keeps a term's mention if it's a subtraction, but not if it's o
     docs: Docs { summary: "`end[]`" },
   }
 
-  convention = Convention { ..rustdoc(), spellings: Map.of_pairs([("end[]", spelling)]) }
+  convention = with_spellings(rustdoc(), [("end[]", spelling)])
   expect content(declaration, convention) == [wanted]
 }

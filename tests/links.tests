@@ -1,10 +1,11 @@
 import doccomment { Declaration, Docs, Example, Reference }
 import doccomment/conventions { LinkStyle, Quoting }
 import doccomment/presets { csharp, doxygen, javadoc, jsdoc, rustdoc, sphinx }
-import ./helpers { content, each_preset, inheriting, lua, summarized }
+import ./helpers { content, each_preset, implementing, lua, summarized }
 
 test "an inherited link has its label renamed, and its URL left alone with no warning" {
-  heir = inheriting(Docs { summary: "See [the `n` rule](https://x.org/n?a=1&b=2)." })
+  heir =
+    implementing(["size"], ["n"], Docs { summary: "See [the `n` rule](https://x.org/n?a=1&b=2)." })
   (convention, wanted) = each(
     (javadoc(), `See <a href="https://x.org/n?a=1&amp;b=2">the {@code size} rule</a>.`),
     (doxygen(), "@brief See <a href=\"https://x.org/n?a=1&amp;b=2\">the `size` rule</a>."),

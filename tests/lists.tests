@@ -1,7 +1,7 @@
 import doccomment { Declaration, Docs, Example, Layout, Reference }
 import doccomment/conventions { BlockStyle, ListMarkup, ListStyle, Wrapper }
 import doccomment/presets { csharp, doxygen, javadoc, jsdoc, rustdoc, sphinx }
-import ./helpers { content, detailed, each_preset, inheriting, lua, summarized, with_parameters }
+import ./helpers { content, detailed, each_preset, implementing, lua, summarized, with_parameters }
 
 test "Javadoc has a list under its tag, and then what follows" {
   declaration = with_parameters([
@@ -103,13 +103,13 @@ test "a caption and a note have no lists" {
 }
 
 test "an inherited list keeps its items, and their mentions are renamed" {
-  expect content(inheriting(Docs { summary: "- `n`\n  1. a\n  5. `n\n+ 1`" }), lua())[..5]
-    == ["- size", "", "1. a", "", "2. size + 1"]
+  heir = implementing(["size"], ["n"], Docs { summary: "- `n`\n  1. a\n  5. `n\n+ 1`" })
+  expect content(heir, lua())[..5] == ["- size", "", "1. a", "", "2. size + 1"]
 }
 
 test "inherited lines don't become an item by being joined" {
   summary = each("-\na", "1.\na", "1. a\n\n2.\nb")
   convention = each_preset()
-  expect content(inheriting(Docs { summary }), convention)
+  expect content(implementing(["size"], ["n"], Docs { summary }), convention)
     .starts_with(content(summarized(summary), convention))
 }

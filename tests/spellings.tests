@@ -1,14 +1,12 @@
 import doccomment { Comment, Declaration, Docs, Example, Layout, Parameter, Reference, Signature }
 import doccomment/conventions { Convention, TypeBrackets }
 import doccomment/presets { csharp, javadoc, jsdoc, rustdoc, sphinx }
-import ./helpers { content, detailed, each_preset, lua, summarized, with_parameters }
-
-fn spelling(convention: Convention, pairs: [(Text, Text)]) -> Convention {
-  Convention { ..convention, spellings: Map.of_pairs(pairs) }
+import ./helpers {
+  content, detailed, each_preset, implementing, lua, summarized, with_parameters, with_spellings,
 }
 
 fn pythonic(convention: Convention) -> Convention {
-  spelling(convention, [("null", "None"), ("true", "True")])
+  with_spellings(convention, [("null", "None"), ("true", "True")])
 }
 
 test "a term is spelled, whatever spaces are just inside its backticks" {
@@ -61,13 +59,13 @@ test "items, labels and captions are spelled, and URLs, code blocks and examples
 }
 
 test "a spelling isn't looked up again" {
-  convention = spelling(javadoc(), [("integer", "long"), ("long", "BigInteger")])
+  convention = with_spellings(javadoc(), [("integer", "long"), ("long", "BigInteger")])
   expect doccomment.render(summarized("Takes `integer` or `long`."), convention).text
     == `/** Takes {@code long} or {@code BigInteger}. */` + "\n"
 }
 
 test "a spelling is escaped" {
-  convention = spelling(csharp(), [("array", "List<T>")])
+  convention = with_spellings(csharp(), [("array", "List<T>")])
   expect doccomment.render(summarized("Takes one `array`."), convention).text
     == "/// <summary>Takes one <c>List&lt;T&gt;</c>.</summary>\n"
 }
@@ -75,7 +73,7 @@ test "a spelling is escaped" {
 test "lines are wrapped to fit the spelling" {
   declaration = summarized("Takes one `object` or none.")
   layout = Layout { width: 32 }
-  convention = spelling(rustdoc(), [("object", "serde_json::Value")])
+  convention = with_spellings(rustdoc(), [("object", "serde_json::Value")])
   expect doccomment.render(declaration, rustdoc(), layout).text
     == "/// Takes one `object` or none.\n"
   expect doccomment.render(declaration, convention, layout).text
@@ -91,7 +89,7 @@ test "a tag's type is left alone, and so is a term whose spelling is blank" {
     },
   }
 
-  convention = spelling(jsdoc(), [("boolean", "bool"), ("null", each(" ", "", "\n\u{200b}"))])
+  convention = with_spellings(jsdoc(), [("boolean", "bool"), ("null", each(" ", "", "\n\u{200b}"))])
   expect content(declaration, convention).last()
     == "@param \{boolean} flag - A `bool`, never `null`."
 }
@@ -107,7 +105,7 @@ test "a note is spelled, and a reference's target and an error's name aren't" {
 }
 
 test "a spelling is trimmed, and its lines are joined" {
-  convention = spelling(rustdoc(), [("null", "\u{a0} a\r\n  b\u{2028}\nc\n")])
+  convention = with_spellings(rustdoc(), [("null", "\u{a0} a\r\n  b\u{2028}\nc\n")])
   expect content(summarized("Is `null`."), convention) == ["Is `a b c`."]
 }
 
@@ -116,34 +114,37 @@ test "a convention with no markup has its terms spelled, but not in a code block
   expect content(summarized(details), pythonic(lua())) == ["- [None](ab:`null`) null", "", "`null`"]
 }
 
-// The ancestor has this summary and one parameter, which the heir may call something else.
-fn renaming(summary: Str, old_name: Str, name: Str, is_generic: Bool = false) -> Declaration {
-  signatures = [old_name, name].map(each => if is_generic {
-    Signature { type_parameters: [each] }
-  } else {
-    Signature { parameters: [Parameter { name: each }] }
-  })
-
-  ancestor = Declaration { signature: signatures[0], docs: Docs { summary } }
-  Declaration { signature: signatures[1], implements: [ancestor] }
-}
-
 test "an inherited mention names my parameter, even if that's also a term" {
   old_name = each("value", "object")
   summary = each("Copies `{old_name}`.", "[` {old_name} `](ab:c)", "Copies `{old_name}[]`.")
-  heir = renaming(summary, old_name, "object", is_generic: each(false, true))
+  generic = Declaration {
+    signature: Signature { type_parameters: [old_name] },
+    docs: Docs { summary },
+  }
+
+  heir = each(
+    implementing(["object"], [old_name], Docs { summary }, is_described: false),
+    Declaration { signature: Signature { type_parameters: ["object"] }, implements: [generic] },
+  )
+
   convention = each_preset()
   pairs: List<(Text, Text)> = [("object", each("dict", "object?")), ("object[]", "list[dict]")]
-  expect doccomment.render(heir, spelling(convention, pairs)) == doccomment.render(heir, convention)
+  expect doccomment.render(heir, with_spellings(convention, pairs))
+    == doccomment.render(heir, convention)
 }
 
 test "an ancestor's parameter that's called by a term is renamed, and not spelled" {
-  heir = renaming("Copies `null`, if `true`.", "null", "value")
+  heir = implementing(
+    ["value"],
+    ["null"],
+    Docs { summary: "Copies `null`, if `true`." },
+    is_described: false,
+  )
   expect content(heir, pythonic(rustdoc())) == ["Copies `value`, if `True`."]
 }
 
 test "a spelling is never taken for an ancestor's parameter" {
-  heir = renaming("Is `null`.", "None", "value")
+  heir = implementing(["value"], ["None"], Docs { summary: "Is `null`." }, is_described: false)
   expect doccomment.render(heir, pythonic(rustdoc()))
     == Comment { text: "/// Is `None`.\n", warnings: [:undocumented(:parameter("value"))] }
 }
@@ -153,15 +154,17 @@ test "a term that's my parameter's name is taken for the parameter, whoever wrot
   expect content(mine, pythonic(csharp())).last()
     == `<param name="null">Sets <paramref name="null"/> to <c>True</c>.</param>`
 
-  comment = doccomment.render(renaming("Is `null`.", "value", "null"), pythonic(rustdoc()))
+  heir = implementing(["null"], ["value"], Docs { summary: "Is `null`." }, is_described: false)
+  comment = doccomment.render(heir, pythonic(rustdoc()))
   expect comment.text == "/// Is `null`.\n"
   expect comment.warnings.has(:doubtful_name(:summary, "null"))
 }
 
 test "a term is spelled if it loses no mention by that" {
-  convention = spelling(rustdoc(), [("array<T>", "Vec<T>"), ("null", "None")])
+  convention = with_spellings(rustdoc(), [("array<T>", "Vec<T>"), ("null", "None")])
   name = each("T", "n", "")
-  expect content(renaming("`array<T>` or `null`", name, name), convention) == ["`Vec<T>` or `None`"]
+  heir = implementing([name], [name], Docs { summary: "`array<T>` or `null`" }, is_described: false)
+  expect content(heir, convention) == ["`Vec<T>` or `None`"]
 }
 
 test "a spelling that's my parameter's name is marked as that name always is" {
@@ -181,7 +184,7 @@ test "JSDoc's type is * just if the text has a brace once it's spelled" {
     ("```\n`object`\n```", "@param p -"),
   )
 
-  convention = spelling(jsdoc(), [("object", `{}`), (`{}`, "Object")])
+  convention = with_spellings(jsdoc(), [("object", `{}`), (`{}`, "Object")])
   expect content(with_parameters([("p", text)]), convention)[2] == wanted
 }
 
@@ -198,7 +201,7 @@ test "a type's bracket is found wherever a spelling leaves it, whichever charact
   )
 
   term = "a{Char(open)}"
-  var convention = spelling(jsdoc(), [(term, "b")])
+  var convention = with_spellings(jsdoc(), [(term, "b")])
   convention.type_brackets = TypeBrackets { open, close: '>', any_type: "?" }
   expect content(with_parameters([("p", "`{term}`")]), convention)[2] == "@param p - `b`"
   expect content(with_parameters([("p", "`{term}`\n{rest}")]), convention)[2]
@@ -290,13 +293,13 @@ test "the table gives the comment and the warnings that editing each text by han
   }
 
   convention = if each(false, true) { each_preset() } else { lua() }
-  table_of_terms = spelling(convention, [("null", written), ("true", "True")])
+  table_of_terms = with_spellings(convention, [("null", written), ("true", "True")])
   expect doccomment.render(declarations[0], table_of_terms, Layout { width })
     == doccomment.render(declarations[1], convention, Layout { width })
 }
 
 test "a preset never refuses a spelling, or warns of one" (written: Text) {
   declaration = saying("`null` [`null`](ab:c)\n- `null`", "`null`")
-  expect doccomment.render(declaration, spelling(each_preset(), [("null", written)])).warnings
+  expect doccomment.render(declaration, with_spellings(each_preset(), [("null", written)])).warnings
     .is_empty()
 }

@@ -1,7 +1,7 @@
 // Tries lists, code blocks and links together.
 import doccomment { Declaration, Docs }
 import doccomment/presets { csharp, doxygen, javadoc, jsdoc, rustdoc, sphinx }
-import ./helpers { content, detailed, each_preset, inheriting, lua, with_parameters }
+import ./helpers { content, detailed, each_preset, implementing, lua, with_parameters }
 
 test "text that only resembles a list, a code block or a link is written as words" {
   (details, in_html, in_markdown, in_sphinx) = each(
@@ -89,7 +89,8 @@ test "whatever comes before a code block, each preset has all of its lines in or
   code = ["first"] + lines.map(is_blank => if is_blank { "" } else { "- `n` http://n" }) + ["last"]
   block = (["```"] + code + ["```"]).map(line => "\n{margin}{line}").join("")
   details = written(before.filter(mark => not mark.written.contains("`"))) + block
-  shown = content(inheriting(Docs { details }), each_preset(), 10).map(line => line.trim())
+  shown = content(implementing(["size"], ["n"], Docs { details }), each_preset(), 10)
+    .map(line => line.trim())
   start = shown.find("first") else panic("the block was lost")
   expect shown[start..start + code.size] == code
 }
