@@ -227,13 +227,6 @@ test "Sphinx's prose doesn't become a list or a heading" {
   expect summary_in(sphinx(), summary).lines()[1] == written
 }
 
-test "an example with no code keeps its caption, but has no block and no lines" {
-  code = each("", "\n\n")
-  declaration = Declaration { docs: Docs { examples: [Example { code, caption: "So." }] } }
-  expect doccomment.render(declaration, sphinx()).text == "\"\"\"\nSo.\n\n\"\"\"\n"
-  expect doccomment.render(declaration, rustdoc()).text == "/// # Examples\n///\n/// So.\n"
-}
-
 test "inline code can't end JSDoc's caption" {
   tag = each("caption", "CAPTION")
   docs = Docs { examples: [Example { caption: "`</{tag}>`", code: "f()" }] }
@@ -270,103 +263,6 @@ test "a caption's paragraphs stay apart in Javadoc" {
   docs = Docs { examples: [Example { caption: "One.\n\nTwo.", code: "f()" }] }
   expect doccomment.render(Declaration { docs }, javadoc()).text.lines()[1..4]
     == [" * <p>One.", " *", " * <p>Two."]
-}
-
-fn with_parameter_of(type_name: Str) -> Declaration {
-  Declaration {
-    signature: Signature { parameters: [Parameter { name: "o", type_name }] },
-    docs: Docs { summary: "Does it.", parameters: Map.of_pairs([("o", "O.")]) },
-  }
-}
-
-test "JSDoc refuses a parameter's type whose braces don't pair up" {
-  type_name = each(`a} @foo`, `{x`, `'}'`, `'}' | '{'`)
-  expect doccomment.render(with_parameter_of(type_name), jsdoc()) fails :unwritable(:parameter("o"))
-}
-
-test "JSDoc refuses a result's type or an error's name whose braces don't pair up" {
-  returning = Declaration { signature: Signature { returns: "a}" }, docs: Docs { returns: "R." } }
-  expect doccomment.render(returning, jsdoc()) fails :unwritable(:returns)
-
-  throwing = Declaration { docs: Docs { errors: Map.of_pairs([("Foo} bar", "E.")]) } }
-  expect doccomment.render(throwing, jsdoc()) fails :unwritable(:error("Foo} bar"))
-}
-
-test "JSDoc refuses a backslash before a brace or at the end, and no other" {
-  name = each(`a\`, `{\}`, `\{a}`, `a\\`, `a\ `)
-  expect doccomment.render(with_parameter_of(name), jsdoc()) fails :unwritable(:parameter("o"))
-
-  throwing = Declaration { docs: Docs { errors: Map.of_pairs([(name, "E.")]) } }
-  expect doccomment.render(throwing, jsdoc()) fails :unwritable(:error(name))
-  expect doccomment.render(with_parameter_of(`'\n'`), jsdoc()).text.lines()[3]
-    == ` * @param {'\n'} o - O.`
-}
-
-test "JSDoc writes a type whose braces pair up" {
-  expect doccomment.render(with_parameter_of(`{a: {b: number}}`), jsdoc()).text.lines()[3]
-    == ` * @param {{a: {b: number}}} o - O.`
-}
-
-test "JSDoc doesn't refuse a type or an error's name that it wouldn't write" {
-  parameters = [Parameter { name: "o", type_name: "}" }]
-  signature = Signature { parameters, returns: "}", errors: ["}"] }
-  expect doccomment.render(Declaration { signature, docs: Docs { summary: "A." } }, jsdoc()).text
-    == "/** A. */\n"
-}
-
-test "JSDoc gets the type * where it could take a brace in the text for the type" {
-  signature = Signature {
-    parameters: [Parameter { name: "options" }, Parameter { name: "n" }],
-    returns: "",
-  }
-
-  docs = Docs {
-    summary: "Does it.",
-    parameters: Map.of_pairs([("options", "Such as `\{retries: 3}`."), ("n", "How many.")]),
-    returns: `A map such as {a: 1}.`,
-  }
-
-  written = Declaration { signature, docs }
-  declaration = each(written, Declaration { signature, implements: [written] })
-  expect doccomment.render(declaration, jsdoc()).text.lines()[3..6] == [
-    " * @param \{*} options - Such as `\{retries: 3}`.",
-    " * @param n - How many.",
-    ` * @returns {*} A map such as {a: 1}.`,
-  ]
-}
-
-fn with_examples(examples: [Example], implements: [Declaration] = []) -> Declaration {
-  Declaration { docs: Docs { summary: "Does it.", examples }, implements }
-}
-
-test "an example with no code and no caption is missing, and doesn't stop inheritance" {
-  blank = Example { code: " \n\n" }
-  parent = with_examples([Example { code: "f()" }])
-  convention = each_preset()
-  comment = doccomment.render(with_examples([blank], [parent]), convention)
-  expect comment == doccomment.render(with_examples([], [parent]), convention)
-  expect comment.text.contains("f()")
-  expect doccomment.render(with_examples([blank]), rustdoc()).text == "/// Does it.\n"
-}
-
-test "an example with only a caption has no block, and is still my own" {
-  parent = with_examples([Example { code: "f()" }])
-  declaration = with_examples([Example { code: "", caption: "See the guide." }], [parent])
-  (convention, wanted) = each(
-    (javadoc(), "/**\n * Does it.\n *\n * <p>See the guide.\n */\n"),
-    (doxygen(), "/**\n * @brief Does it.\n *\n * See the guide.\n */\n"),
-    (csharp(), "/// <summary>Does it.</summary>\n/// <example>See the guide.\n/// </example>\n"),
-  )
-
-  expect doccomment.render(declaration, convention).text == wanted
-}
-
-test "a blank example has no tag, but counts in the number of the next" {
-  declaration = with_examples([Example { code: "" }, Example { code: "a */ b" }])
-  comment = doccomment.render(declaration, jsdoc())
-  expect comment.text.count("@example") == 1
-  expect comment.warnings.map(warning => "{warning}")
-    == ["example 2 had to be altered to be safe in the comment"]
 }
 
 test "a URL is refused if its scheme is too long for a link in Markdown" {

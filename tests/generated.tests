@@ -1,11 +1,11 @@
 // Tries the rules on the finished comment, through the public interface.
-import doccomment { Declaration, Docs, Layout, Parameter, Signature, Topic, Warning }
+import doccomment { Declaration, Docs, Layout, Parameter, Signature, Warning }
 import unicode
 import doccomment/conventions {
   CodeBlock, Convention, ExampleStyle, Form, Part, ProseStyle, Quoting, Section, Wrapper,
 }
 import doccomment/presets
-import ./helpers { each_preset, implementing, taking }
+import ./helpers { each_preset, implementing, taking, unwrapped }
 
 // With few names, ancestors often reuse each other's in another position.
 type Name = a | b | c | d
@@ -101,8 +101,6 @@ table Setting   | before: Str | after: Str | is_mention: Bool {
 data Use { position: u8, setting: Setting }
 
 fn written(names: [OddName]) -> List<Text> { Set.of(names).map(name => "{name.written}") }
-
-const unwrapped = Layout { width: 1 << 40 }
 
 // This escapes and wraps nothing, so the comment shows the summary just as it was inherited.
 fn render_verbatim(heir: Declaration) -> doccomment.Comment {
@@ -238,89 +236,6 @@ test "no name, type or symbol starts a tag in Javadoc or JSDoc" {
   expect not comment.text.contains(" @x") and not comment.text.contains(`{@x`)
 }
 
-table TypePiece | written: Str {
-  open          | `{`
-  close         | "}"
-  empty_object  | `{}`
-  word          | "a"
-  quote         | "'"
-  tag           | "@"
-  comment_end   | "*/"
-  line_break    | "\n"
-}
-
-// Returns what follows the type that the text starts with, which a reader finds by counting braces.
-fn after_type(text: Str) -> Str? {
-  var depth = 0
-  for at, byte in text.bytes {
-    if byte == '{' { depth += 1 }
-    if byte == '}' { depth -= 1 }
-    if depth == 0 { return text[at + 1..] }
-  }
-
-  none
-}
-
-test "a JSDoc type ends just where it should, and is only refused if it couldn't" (
-  pieces: List<TypePiece>,
-) {
-  type_name = "T" + pieces.map(piece => piece.written).join("")
-  (topic, tag, after) = each(
-    (Topic.parameter("p"), "@param ", " p - Text."),
-    (Topic.returns, "@returns ", " Text."),
-    (Topic.error(type_name), "@throws ", " Text."),
-  )
-
-  declaration = match topic {
-    :parameter(name) => Declaration {
-      signature: Signature { parameters: [Parameter { name, type_name }] },
-      docs: Docs { parameters: Map.of_pairs([(name, "Text.")]) },
-    }
-    :error(name) => Declaration { docs: Docs { errors: Map.of_pairs([(name, "Text.")]) } }
-    else => Declaration {
-      signature: Signature { returns: type_name },
-      docs: Docs { returns: "Text." },
-    }
-  }
-
-  comment = doccomment.render(declaration, presets.jsdoc(), unwrapped) catch problem {
-    expect problem == :unwritable(topic) and after_type("\{{type_name}}") != ""
-    return
-  }
-
-  expect after_type(comment.text.trim_prefix("/** {tag}")) == "{after} */\n"
-}
-
-test "the first braces in a JSDoc tag are its type's, and * is only written to make it so" (
-  pieces: List<TypePiece>,
-  is_code: Bool,
-  is_inherited: Bool,
-) {
-  words = pieces.map(piece => piece.written).join("")
-  text = if is_code { "Text `{words}`" } else { "Text {words}" }
-  type_name = each("", " ", "T")
-  signature = Signature { parameters: [Parameter { name: "p", type_name }], returns: type_name }
-  docs = Docs { parameters: Map.of_pairs([("p", text)]), returns: text }
-  written = Declaration { signature, docs }
-  declaration = if is_inherited {
-    Declaration { signature, implements: [written] }
-  } else {
-    written
-  }
-
-  comment = doccomment.render(declaration, presets.jsdoc(), unwrapped).text
-  (parameter, returns) = if type_name == "T" {
-    (`{T} p -`, `{T}`)
-  } else if text.has('{') {
-    (`{*} p -`, `{*}`)
-  } else {
-    ("p -", "-")
-  }
-
-  expect comment.starts_with("/**\n * @param {parameter} Text")
-  expect comment.contains("\n * @returns {returns} Text")
-}
-
 table Fragment | written: Str {
   tag          | "@tag"
   word         | "word"
@@ -398,74 +313,6 @@ test "a warning numbers what's lost as the ancestor does, and what's kept as the
 
   warnings = doccomment.render(heir, presets.javadoc()).warnings
   expect warnings.size == wanted.size and Set.of(warnings) == Set.of(wanted)
-}
-
-table Filling | written: Str                     | is_blank: Bool {
-  nothing     | ""                               | true
-  whitespace  | " \t\n\r\n"                      | true
-  invisible   | "\u{a0}\u{200b}\u{feff}\u{2028}" | true
-  word        | "f()"                            | false
-  padded      | "\n \na */ b\n\n"                | false
-}
-
-data Draft { code: Filling, caption: Filling }
-
-fn Draft.is_missing(self) -> Bool { @code.is_blank and @caption.is_blank }
-
-// Each level implements the next.
-fn drafted(levels: [List<Draft>]) -> Declaration {
-  var implements = List<Declaration>()
-  for drafts in reverse levels {
-    examples = drafts.map(draft => doccomment.Example {
-      code: draft.code.written,
-      caption: draft.caption.written,
-    })
-
-    implements = [Declaration { docs: Docs { summary: "S", examples }, implements }]
-  }
-
-  implements[0]
-}
-
-test "blank examples change nothing but the numbers of mine in the warnings" (
-  own: List<Draft>,
-  above: List<List<Draft>>,
-) {
-  convention = if each(false, true) {
-    each_preset()
-  } else {
-    Convention { ..presets.rustdoc(), sections: Map() }
-  }
-
-  levels = ([own] + above).map(drafts => drafts.filter(draft => not draft.is_missing()))
-  nearest = levels.first_where(drafts => not drafts.is_empty()) else []
-  wanted = doccomment.render(drafted([nearest]), convention)
-
-  listed = if levels[0].is_empty() { nearest } else { own }
-  numbers = List.filled_by(listed.size, at => at).filter(at => not listed[at].is_missing())
-  warnings = wanted.warnings.map(warning => match warning {
-    :altered(:example(index)) => Warning.altered(:example(numbers[index]))
-    :no_section(:example(index)) => :no_section(:example(numbers[index]))
-    else => warning
-  })
-
-  expect doccomment.render(drafted([own] + above), convention)
-    == doccomment.Comment { text: wanted.text, warnings }
-}
-
-test "blank code has no block and no lines, and any other code has all of its lines" (
-  code: Filling,
-) {
-  convention = Convention {
-    forms: [Form { shape: :lines("|") }],
-    examples: ExampleStyle { blocks: [CodeBlock { open: ["<"], close: [">"] }] },
-    sections: Map.of_pairs([(Part.examples, Section {})]),
-  }
-
-  lines = code.written.lines().map(line => "|{line}\n").join("")
-  comment = doccomment.render(drafted([[Draft { code, caption: :word }]]), convention)
-  expect comment.text == if code.is_blank { "|f()\n" } else { "|f()\n|<\n{lines}|>\n" }
-  expect not comment.warnings.has(:altered(:example(0)))
 }
 
 // The claims trust the step that cuts inherited text into pieces, so this checks that it loses

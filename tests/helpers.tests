@@ -1,5 +1,5 @@
 // The helpers of every test in the package.
-import doccomment { Comment, Declaration, Docs, Layout, Parameter, Signature }
+import doccomment { Declaration, Docs, Layout, Parameter, Signature }
 import doccomment/conventions { Convention, Form, Part, ProseStyle, Section, Wrapper }
 import doccomment/presets
 
@@ -26,6 +26,8 @@ pub fn lua() -> Convention {
     ]),
   }
 }
+
+pub const unwrapped = Layout { width: 1 << 40 }
 
 // Returns the lines that are inside the comment's markers.
 pub fn content(declaration: Declaration, convention: Convention, width: Size = 80) -> List<Text> {

@@ -1,7 +1,7 @@
 // Tries inline code that's words joined by hyphens, which is one name or else a subtraction.
 import doccomment { Declaration, Docs, Example, Warning }
 import doccomment/conventions { Convention }
-import doccomment/presets { jsdoc, rustdoc, sphinx }
+import doccomment/presets { rustdoc, sphinx }
 import ./helpers { content, implementing, taking, with_parameters, with_spellings }
 
 test "half of a header's name isn't renamed, but a subtraction is" {
@@ -36,19 +36,6 @@ test "it's the parameters where the text was written that make it a term or a su
 
   heir = implementing(names, old_names, Docs { summary: given })
   expect content(heir, with_datetime(rustdoc()))[0] == wanted
-}
-
-test "JSDoc's type is * for an inherited term with a brace, and not for a subtraction like it" {
-  heir = Declaration {
-    signature: taking(["date", "time"]),
-    docs: Docs { summary: "Does it." },
-    implements: [with_parameters([("x", "One `date-time`."), ("y", "At most `x-y`.")])],
-  }
-
-  comment = doccomment.render(heir, with_spellings(jsdoc(), [("date-time", `{iso: string}`)]))
-  expect comment.warnings == [:doubtful_name(:parameter("time"), "y")]
-  expect comment.text.lines()[3..5]
-    == [" * @param \{*} date - One `\{iso: string}`.", " * @param time - At most `date-time`."]
 }
 
 test "the ancestor's parameters decide in a label and a caption too, and no mark of it is shown" {

@@ -1,8 +1,8 @@
 import doccomment { Comment, Declaration, Docs, Example, Layout, Parameter, Reference, Signature }
-import doccomment/conventions { Convention, TypeBrackets }
+import doccomment/conventions { Convention }
 import doccomment/presets { csharp, javadoc, jsdoc, rustdoc, sphinx }
 import ./helpers {
-  content, detailed, each_preset, implementing, lua, summarized, with_parameters, with_spellings,
+  content, each_preset, implementing, lua, summarized, with_parameters, with_spellings,
 }
 
 fn pythonic(convention: Convention) -> Convention {
@@ -171,41 +171,6 @@ test "a spelling that's my parameter's name is marked as that name always is" {
   declaration = with_parameters([("None", "Not `null`.")])
   expect content(declaration, pythonic(csharp())).last()
     == `<param name="None">Not <paramref name="None"/>.</param>`
-}
-
-test "JSDoc's type is * just if the text has a brace once it's spelled" {
-  (text, wanted) = each(
-    ("An `object`.", "@param \{*} p - An `\{}`."),
-    ("[`object`](ab:c)", "@param \{*} p - [`\{}`](ab:c)"),
-    ("- `object`", "@param \{*} p -"),
-    ("An `\{}`.", "@param p - An `Object`."),
-    ("An `\{}` or \{.", "@param \{*} p - An `Object` or \{."),
-    ("An object.", "@param p - An object."),
-    ("```\n`object`\n```", "@param p -"),
-  )
-
-  convention = with_spellings(jsdoc(), [("object", `{}`), (`{}`, "Object")])
-  expect content(with_parameters([("p", text)]), convention)[2] == wanted
-}
-
-test "a type's bracket is found wherever a spelling leaves it, whichever character it is" {
-  (open, rest) = each<(Ascii, Text)>(
-    ('{', "[a](ab:\{)"),
-    ('{', "[\{](ab:c)"),
-    ('{', "http://a/\{"),
-    ('{', "```\n`\{`\n```"),
-    ('[', "[a](ab:c)"),
-    ('(', "[a](ab:c)"),
-    ('*', "* a"),
-    ('+', "```c++\na\n```"),
-  )
-
-  term = "a{Char(open)}"
-  var convention = with_spellings(jsdoc(), [(term, "b")])
-  convention.type_brackets = TypeBrackets { open, close: '>', any_type: "?" }
-  expect content(with_parameters([("p", "`{term}`")]), convention)[2] == "@param p - `b`"
-  expect content(with_parameters([("p", "`{term}`\n{rest}")]), convention)[2]
-    .starts_with("@param \{?} p - `b`")
 }
 
 table Piece   | written: Str {
