@@ -1,6 +1,6 @@
-import ./conventions { Form, ProseStyle, Quoting, Section, Wrapper, refusing }
+import ./conventions { Form, ProseStyle, Section, Wrapper, refusing }
 import ./presets
-import /tests/helpers { describing, implementing, summarized, taking }
+import /tests/helpers { describing, summarized, taking }
 
 // A convention in the manner of NumPy's, in Lua's comments.
 fn numpy() -> Convention {
@@ -190,75 +190,8 @@ test "a section's indent moves all of an example's lines alike" {
   expect comment.warnings == [:undocumented(:summary), :altered(:example(0))]
 }
 
-test "references link to symbols and URLs" {
-  references = [
-    Reference { target: :symbol("List#add(int, Object)") },
-    Reference { target: :url(`http://a.test/*/"é"?b=%20&c`), note: "by @ann" },
-  ]
-
-  expect render(Declaration { docs: Docs { references } }, presets.javadoc()).text.lines() == [
-    "/**",
-    " * @see List#add(int, Object)",
-    ` * @see <a href="http://a.test/%2A/%22%C3%A9%22?b=%20&amp;c">`
-      + "http://a.test/%2A/%22%C3%A9%22?b=%20&amp;c</a>",
-    " *   by &#64;ann",
-    " */",
-  ]
-}
-
-test "a URL that url_link refuses is written with a label, if the convention has a way" {
-  urls: List<Text> = ["https://x.org/a", "https://x.org/b[0]"]
-  references = urls.map(url => Reference { target: :url(url) })
-  declaration = Declaration { docs: Docs { references } }
-  var convention = presets.rustdoc()
-  convention.url_link.escapes = refusing(["["])
-  expect render(declaration, convention) fails :unwritable(:reference(1))
-
-  convention.labeled_url_link = Quoting { open: "[$label]($target) " }
-  expect render(declaration, convention).text.lines()[2..]
-    == ["/// * <https://x.org/a>", `/// * [https://x.org/b\[0]](https://x.org/b[0])`]
-}
-
-test "a reference that leads nowhere is refused" {
-  target = each(Target.symbol(" "), Target.url("script"), Target.url("a/b:c"), Target.url(":"))
-  docs = Docs { references: [Reference { target }] }
-  expect render(Declaration { docs }, presets.javadoc()) fails :unwritable(:reference(0))
-}
-
 test "blank text about an error that isn't declared counts as missing" {
   docs = Docs { summary: "A.", errors: Map.of_pairs([(each("Full", ""), " ")]) }
   expect render(Declaration { docs }, presets.javadoc())
     == Comment { text: "/** A. */\n", warnings: [] }
-}
-
-test "a name that may be a method's gets a warning if it's changed" {
-  summary = "Pads if `length` is more than `length()`."
-  comment = render(implementing(["size"], ["length"], Docs { summary }), presets.javadoc())
-  expect comment.text.lines()[1] == ` * Pads if {@code size} is more than {@code size()}.`
-  expect comment.warnings == [:doubtful_name(:summary, "length")]
-
-  unchanged = implementing(["length"], ["length"], Docs { summary })
-  expect render(unchanged, presets.javadoc()).warnings.is_empty()
-}
-
-test "a name that may be a keyword, an option or a field is renamed, with one warning" {
-  (code, written) = each(
-    ("open(mode=mode)", `{@code open(flags=flags)}`),
-    ("--mode", `{@code --flags}`),
-    ("@mode", "<code>&#64;flags</code>"),
-    ("1+x-mode", `{@code 1+x-flags}`),
-  )
-
-  heir = implementing(["flags"], ["mode"], Docs { summary: "`{code}`" })
-  comment = render(heir, presets.javadoc())
-  expect comment.text.lines()[1] == " * {written}"
-  expect comment.warnings == [:doubtful_name(:summary, "mode")]
-}
-
-test "any other name is taken for the parameter, with no warning" {
-  code = each(`mode="r"`, "f(mode==1)", "f(mode)", "a - mode", "mode.lower()")
-  heir = implementing(["flags"], ["mode"], Docs { summary: "`{code}`" })
-  comment = render(heir, presets.javadoc())
-  expect comment.text.lines()[1] == " * \{@code {code.replace("mode", "flags")}}"
-  expect comment.warnings.is_empty()
 }

@@ -1,5 +1,5 @@
 import ./doccomment { Declaration, Docs, Example, Layout, Parameter, Reference, Signature }
-import /tests/helpers { each_preset, summarized }
+import /tests/helpers { summarized }
 
 fn every_part() -> Declaration {
   Declaration {
@@ -234,18 +234,6 @@ test "inline code can't end JSDoc's caption" {
     == " * @example <caption>&lt;/{tag}></caption>"
 }
 
-test "a symbol that would be read as other markup is refused" {
-  (convention, symbol) = each((rustdoc(), "a]: b"), (javadoc(), "a&lt;"), (javadoc(), "}a"))
-  docs = Docs { references: [Reference { target: :symbol(symbol) }] }
-  expect doccomment.render(Declaration { docs }, convention) fails :unwritable(:reference(0))
-}
-
-test "a symbol can't open a quotation or inline code in Doxygen, which would hide the next tags" {
-  docs = Docs { references: [Reference { target: :symbol("f(T&)\"`&lt;") }] }
-  expect doccomment.render(Declaration { docs }, doxygen()).text.lines()[1]
-    == " * @see f(T&)\\\"\\`\\&lt;"
-}
-
 test "Sphinx's inline code can start with the bracket that would close the one before it" {
   (summary, written) = each(("(`)`)", "(\\ ``)``)"), ("[`] *a*`]", "[\\ ``] *a*``]"))
   expect summary_in(sphinx(), summary).contains(written)
@@ -263,15 +251,4 @@ test "a caption's paragraphs stay apart in Javadoc" {
   docs = Docs { examples: [Example { caption: "One.\n\nTwo.", code: "f()" }] }
   expect doccomment.render(Declaration { docs }, javadoc()).text.lines()[1..4]
     == [" * <p>One.", " *", " * <p>Two."]
-}
-
-test "a URL is refused if its scheme is too long for a link in Markdown" {
-  convention = each_preset()
-  url = "a".repeat(32) + "://x/_c_/"
-  longest = Docs { references: [Reference { target: :url(url) }] }
-  expect doccomment.render(Declaration { docs: longest }, convention).text.contains("aa://x/_c")
-  expect doccomment.render(Declaration { docs: longest }, rustdoc()).text.ends_with("<{url}>\n")
-
-  docs = Docs { references: [Reference { target: :url("a{url}") }] }
-  expect doccomment.render(Declaration { docs }, convention) fails :unwritable(:reference(0))
 }

@@ -74,3 +74,15 @@ pub fn implementing(
     implements: [Declaration { signature: taking(old_names), docs }],
   }
 }
+
+// Generated texts are made of these, to put a tag after each thing that could hide a line's start.
+pub table Fragment | written: Str {
+  tag              | "@tag"
+  word             | "word"
+  space            | " "
+  wide_space       | "\u{a0}"
+  invisible        | "\u{200b}"
+  backtick         | "`"
+  tag_as_code      | "`@tag`"
+  paragraph        | "\n\n"
+}
