@@ -1,5 +1,5 @@
 // Parses a file with the JDK, and prints each method's doc comment as HTML, followed by a NUL.
-// A block tag gets a mark for read_back.py, and any tag that the package doesn't write is an error.
+// A block tag gets a mark for read_javadoc.py, and any tag that the package doesn't write is an error.
 import com.sun.source.doctree.*;
 import com.sun.source.tree.MethodTree;
 import com.sun.source.util.*;
