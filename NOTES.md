@@ -62,9 +62,6 @@
   have `&`, `"`, `@`, a brace, `*/` or `\u`.
 - A rustdoc name can't have a backtick. A symbol can't have a backtick or `]:` in rustdoc, `}` in
   JSDoc, or a backtick or a backslash in Sphinx.
-- rustdoc may hide an example's lines that start with `# `, as it does if the language is Rust or
-  isn't given. So it may a code block's, if that's labelled as Rust. They aren't escaped, since
-  Rust's authors write them for that.
 - An example's language has to be one word even if it has only a caption, but not if it's missing.
 - A word of prose that has only invisible characters counts as a space.
 - An item's marker needs a space after it, and not a tab. The rest of its line is always text, so
