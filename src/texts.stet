@@ -90,6 +90,7 @@ pub fn TextWriter.write(self, wrapper: Wrapper, elements: [Element]) -> Written?
       opens_with(blocks, wrapper.open)
     }
 
+    // Each code block stays whole, since blocks are only ever added after it.
     invariant every each in elements[..index] {
       if each is :code(example) { has_code(blocks, example, @convention) }
     }
